@@ -1,0 +1,52 @@
+// Rounds to the places that a machine can reach. Rounding looks only at the place that's wanted,
+// and never at an earlier move, so its errors can't add up.
+
+import ./length { Bounds, Length, Position }
+
+pub type Step = Length where it >= 1
+
+// The multiples of `step` from `low` to `high`. The two ends needn't be multiples themselves.
+pub data Axis { low: Length, high: Length, step: Step } where low.round_up(step) <= high
+
+// Returns none if there's no multiple between the ends.
+pub fn Axis.between(low: Length, high: Length, step: Step) -> Axis? {
+  if low.round_up(step) <= high { Axis { low, high, step } } else { none }
+}
+
+pub spec fn Axis.can_reach(self, place: Int) -> Bool {
+  @low <= place <= @high and place.floor_mod(@step) == 0
+}
+
+pub spec fn Axis.is_nearest(self, place: Int, wanted: Int) -> Bool {
+  @can_reach(place) and every other: Length {
+    if @can_reach(other) { (place - wanted).abs() <= (other - wanted).abs() }
+  }
+}
+
+// Returns the nearest place that can be reached, or none if `wanted` is more than half a step past
+// an end. That half step forgives the float error in a point that was meant to be on the edge.
+pub fn Axis.snap(self, wanted: Length) -> Length? {
+  claim (result is none) == (2 * (@low - wanted) > @step or 2 * (wanted - @high) > @step)
+  claim if result is some(place) { @is_nearest(place, wanted) }
+
+  half_step = @step / 2
+  if wanted < @low - half_step or wanted > @high + half_step { return none }
+  nearest = (wanted + half_step).round_down(@step)
+  nearest.clamp(@low.round_up(@step), @high.round_down(@step))
+}
+
+pub data Grid { x: Axis, y: Axis }
+
+pub fn Grid.area(self) -> Bounds {
+  Bounds { left: @x.low, bottom: @y.low, right: @x.high, top: @y.high }
+}
+
+pub fn Grid.snap(self, wanted: Position) -> Position? {
+  claim if result is some(position) {
+    @x.is_nearest(position.x, wanted.x) and @y.is_nearest(position.y, wanted.y)
+  }
+
+  claim if @area().has(wanted) { result is not none }
+
+  Position { x: try @x.snap(wanted.x), y: try @y.snap(wanted.y) }
+}

@@ -1,0 +1,35 @@
+// Callers give lengths as floats, in millimeters. Everything that reaches the program is a whole
+// number of nanometers, so that it can be compared and written exactly.
+
+pub const nanometers_per_mm = 1_000_000
+
+// This is 1,000 km, which is about as far as an F64 can still tell one nanometer from the next.
+pub const longest = 1_000_000_000_000_000
+
+pub type Length = Int where -longest <= it <= longest
+
+// Returns none for a NaN, an infinity, or more than a Length can hold.
+pub fn from_mm(mm: F64) -> Length? {
+  (mm * F64(nanometers_per_mm)).round().to_int(-longest, longest)
+}
+
+pub fn to_mm(nanometers: Int) -> F64 { F64(nanometers) / F64(nanometers_per_mm) }
+
+// A place in millimeters. With X to the right and Y up, positive angles turn counterclockwise.
+pub data Point { x: F64, y: F64 }
+
+pub fn Point.new(x: F64, y: F64) -> Point { Point { x, y } }
+
+// A place in nanometers.
+pub data Position { x: Length, y: Length }
+
+pub fn Point.to_position(self) -> Position? { Position { x: try from_mm(@x), y: try from_mm(@y) } }
+
+pub fn Position.to_point(self) -> Point { Point(to_mm(@x), to_mm(@y)) }
+
+// A rectangle in nanometers, which includes its edges.
+pub data Bounds { left: Int, bottom: Int, right: Int, top: Int }
+
+pub fn Bounds.has(self, position: Position) -> Bool {
+  @left <= position.x <= @right and @bottom <= position.y <= @top
+}
