@@ -1,0 +1,77 @@
+// A block is one instruction of a G-code program. This module says how each is spelled.
+
+import ./length { Length, Position }
+
+pub table Motion   | code: Int {
+  rapid            | 0
+  line             | 1
+  clockwise        | 2
+  counterclockwise | 3
+}
+
+// A word that's none isn't written, and the machine keeps what it had.
+pub data Move {
+  motion: Motion? = none,
+  x: Length? = none,
+  y: Length? = none,
+  z: Length? = none,
+  to_center: Position? = none,  // From an arc's start. It's the one word that doesn't persist.
+  speed: Int? = none,
+}
+
+pub type Block = move(Move)
+
+// The XY plane, millimeters, no cutter compensation, arc centers from the arc's start, absolute
+// positions, and speeds per minute. The machine's last program may have changed any of them.
+const preamble = "G17 G21 G40 G91.1 G90 G94\n"
+
+pub fn program_text(blocks: [Block]) -> Text {
+  var text: Text = preamble
+  for block in blocks {
+    match block {
+      :move(move) => add_move(edit text, move)
+    }
+
+    text.push('\n')
+  }
+
+  text.add("M2\n")
+  text
+}
+
+fn add_move(edit text: Text, move: Move) {
+  if move.motion is some(motion) { add_word(edit text, "G", motion.code) }
+  if move.x is some(x) { add_millionths(edit text, "X", x) }
+  if move.y is some(y) { add_millionths(edit text, "Y", y) }
+  if move.z is some(z) { add_millionths(edit text, "Z", z) }
+  if move.to_center is some(offset) {
+    add_millionths(edit text, "I", offset.x)
+    add_millionths(edit text, "J", offset.y)
+  }
+
+  if move.speed is some(speed) { add_word(edit text, "F", speed) }
+}
+
+fn add_letter(edit text: Text, letter: Str) {
+  if not text.ends_with("\n") { text.push(' ') }
+  text.add(letter)
+}
+
+fn add_word(edit text: Text, letter: Str, number: Int) {
+  add_letter(edit text, letter)
+  text.add_int(number)
+}
+
+// Writes the exact number, with no trailing zeros.
+fn add_millionths(edit text: Text, letter: Str, millionths: Length) {
+  add_letter(edit text, letter)
+  if millionths < 0 { text.push('-') }
+  text.add_int(millionths.abs() / 1_000_000)
+  var fraction = millionths.abs() % 1_000_000
+  if fraction > 0 { text.push('.') }
+  for _ in 0..6 {
+    if fraction == 0 { break }
+    text.add_int(fraction / 100_000)
+    fraction = fraction % 100_000 * 10
+  }
+}
