@@ -1,0 +1,80 @@
+// Tracks the settings that stay in force from one block to the next, which G-code calls modal, and
+// leaves out the words that would repeat them.
+
+import ./block { Block, Motion, Move }
+import ./length { Length }
+
+// What a program has told the machine so far. None means that the setting could be anything.
+pub data State {
+  motion: Motion? = none,
+  x: Length? = none,
+  y: Length? = none,
+  z: Length? = none,
+  speed: Int? = none,
+}
+
+// What a controller does with a block. The claims rest on this, and the code never calls it.
+pub spec fn State.after(self, block: Block) -> State {
+  match block {
+    :move(move) => State {
+      motion: move.motion else @motion,
+      x: move.x else @x,
+      y: move.y else @y,
+      z: move.z else @z,
+      speed: move.speed else @speed,
+    }
+  }
+}
+
+spec fn State.goes_nowhere(self, block: Block) -> Bool {
+  next = @after(block)
+  block is :move(_) and next.x == @x and next.y == @y and next.z == @z
+}
+
+spec fn State.is_repeated_by(self, block: Block) -> Bool {
+  match block {
+    :move(move) => (move.motion is not none and move.motion == @motion)
+      or (move.x is not none and move.x == @x)
+      or (move.y is not none and move.y == @y)
+      or (move.z is not none and move.z == @z)
+      or (move.speed is not none and move.speed == @speed)
+  }
+}
+
+// Returns the block without the words that are already in force, and records the rest. Returns none
+// if it has nothing to do, so a full circle has to be written as two moves.
+pub fn State.shorten(edit self, block: Block) -> Block? {
+  claim (result is none) == (old self).goes_nowhere(block)
+  claim if result is none { self == old self }
+
+  // The short block has the same effect as the full one, and the record of it is right.
+  claim if result is some(short) {
+    (old self).after(short) == (old self).after(block) and self == (old self).after(block)
+  }
+
+  claim if result is some(:move(short)) {
+    block is :move(full) and short.to_center == full.to_center
+  }
+
+  claim if result is some(short) { not (old self).is_repeated_by(short) }
+
+  match block {
+    :move(move) => :move(try @shorten_move(move))
+  }
+}
+
+fn State.shorten_move(edit self, move: Move) -> Move? {
+  x = change(edit @x, move.x)
+  y = change(edit @y, move.y)
+  z = change(edit @z, move.z)
+  if x is none and y is none and z is none { return none }
+  motion = change(edit @motion, move.motion)
+  Move { motion, x, y, z, to_center: move.to_center, speed: change(edit @speed, move.speed) }
+}
+
+// Updates a setting, and returns the word that's needed for that, if any.
+fn change<T: Equal + Plain>(edit setting: T?, wanted: T?) -> T? {
+  if wanted is none or wanted == setting { return none }
+  setting = wanted
+  wanted
+}
