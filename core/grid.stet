@@ -1,7 +1,7 @@
 // Rounds to the places that a machine can reach. Rounding looks only at the place that's wanted,
 // and never at an earlier move, so its errors can't add up.
 
-import ./length { Bounds, Length, Position }
+import ./length { Bounds, Length, Point, Position }
 
 pub type Step = Length where it >= 1
 
@@ -41,12 +41,17 @@ pub fn Grid.area(self) -> Bounds {
   Bounds { left: @x.low, bottom: @y.low, right: @x.high, top: @y.high }
 }
 
-pub fn Grid.snap(self, wanted: Position) -> Position? {
+// Returns the grid point for a caller's point, or none if that's outside the area or isn't a
+// number.
+pub fn Grid.place(self, point: Point) -> Position? {
   claim if result is some(position) {
-    @x.is_nearest(position.x, wanted.x) and @y.is_nearest(position.y, wanted.y)
+    point.to_position() is some(wanted)
+      and @x.is_nearest(position.x, wanted.x)
+      and @y.is_nearest(position.y, wanted.y)
   }
 
-  claim if @area().has(wanted) { result is not none }
+  claim if point.to_position() is some(wanted) and @area().has(wanted) { result is not none }
 
+  wanted = try point.to_position()
   Position { x: try @x.snap(wanted.x), y: try @y.snap(wanted.y) }
 }

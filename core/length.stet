@@ -33,3 +33,10 @@ pub data Bounds { left: Int, bottom: Int, right: Int, top: Int }
 pub fn Bounds.has(self, position: Position) -> Bool {
   @left <= position.x <= @right and @bottom <= position.y <= @top
 }
+
+// A rectangle in millimeters, from its corner with the least X and Y to the one with the most.
+pub data Rectangle { min: Point, max: Point }
+
+pub fn Rectangle.sized(width: F64, height: F64) -> Rectangle {
+  Rectangle { min: Point(0.0, 0.0), max: Point(width, height) }
+}

@@ -1,0 +1,32 @@
+// How a caller describes a machine. Lengths are in millimeters, and speeds in millimeters a minute.
+
+import ./length { Point, Rectangle }
+
+pub data Machine {
+  area: Rectangle,  // Where the tool may go, including the edges.
+  grid: F64,        // Each X and Y that's written is a multiple of this.
+  max_speed: Int,
+  lift: Lift,
+  home: Point? = none,  // Where a program starts and ends. By default, that's area.min.
+}
+
+// How the tool is raised and lowered.
+pub type Lift = z_axis(ZAxis)
+
+// The Z at which the tool is clear of the work, the Z at which it draws, and the speed in between.
+pub data ZAxis { up: F64, down: F64, speed: Int }
+
+// Says which part of a Machine makes no sense.
+pub type MachineError = bad_area | bad_grid | bad_max_speed | bad_lift | bad_home
+
+MachineError is Shown {
+  fn text(self) -> Text {
+    match self {
+      :bad_area => "the machine's area must hold a grid point, and be within 1,000 km of the origin"
+      :bad_grid => "the machine's grid must be from 0.000001 mm to 1,000 km"
+      :bad_max_speed => "the machine's max_speed must be at least 1"
+      :bad_lift => "the machine's lift needs two different heights, and a speed from 1 to max_speed"
+      :bad_home => "the machine's home is outside its area"
+    }
+  }
+}

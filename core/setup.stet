@@ -1,0 +1,48 @@
+// Checks a caller's description of a machine, and puts it in exact units.
+
+import ./grid { Axis, Grid, Step }
+import ./length { Length, Position, Rectangle, from_mm }
+import ./machine { Lift, Machine, MachineError }
+
+pub type CheckedLift = z_axis(Heights)
+
+pub data Heights { up: Length, down: Length, speed: Int } where up != down
+
+pub type Setup {
+  pub readonly grid: Grid,
+  pub readonly home: Position,
+  pub readonly max_speed: Int,
+  pub readonly lift: CheckedLift,
+}
+
+pub fn Setup.new(machine: Machine) -> Setup fails MachineError {
+  grid = checked_grid(machine.area, machine.grid)
+  if machine.max_speed < 1 { fail :bad_max_speed }
+  Setup {
+    grid,
+    home: grid.place(machine.home else machine.area.min) else fail :bad_home,
+    max_speed: machine.max_speed,
+    lift: checked_lift(machine.lift, machine.max_speed) else fail :bad_lift,
+  }
+}
+
+fn checked_grid(area: Rectangle, step_mm: F64) -> Grid fails MachineError {
+  step = Step.of(from_mm(step_mm) else fail :bad_grid) else fail :bad_grid
+  low = area.min.to_position() else fail :bad_area
+  high = area.max.to_position() else fail :bad_area
+  Grid {
+    x: Axis.between(low.x, high.x, step) else fail :bad_area,
+    y: Axis.between(low.y, high.y, step) else fail :bad_area,
+  }
+}
+
+fn checked_lift(lift: Lift, max_speed: Int) -> CheckedLift? {
+  match lift {
+    :z_axis(axis) => {
+      up = try from_mm(axis.up)
+      down = try from_mm(axis.down)
+      if up == down or not 1 <= axis.speed <= max_speed { return none }
+      :z_axis(Heights { up, down, speed: axis.speed })
+    }
+  }
+}

@@ -1,0 +1,46 @@
+import ./length { Point }
+import ./machine { ZAxis }
+
+const pen_lift = ZAxis { up: 5.0, down: 0.0, speed: 600 }
+
+const plotter = Machine {
+  area: Rectangle { min: Point(-10.0, 0.013), max: Point(297.0, 210.0) },
+  grid: 0.0125,
+  max_speed: 6000,
+  lift: :z_axis(pen_lift),
+}
+
+test "home is the first grid point of the area, unless it's given" {
+  expect Setup(plotter).home == Position { x: -10_000_000, y: 25_000 }
+  expect Setup(Machine { ..plotter, home: Point(1.0, 2.0) }).home
+    == Position { x: 1_000_000, y: 2_000_000 }
+  expect Setup(Machine { ..plotter, home: Point(-11.0, 2.0) }) fails :bad_home
+}
+
+test "a grid has to be a positive length" {
+  expect Setup(Machine { ..plotter, grid: each(0.0, -0.1, 1e-7, 1e10, F64.nan()) }) fails :bad_grid
+}
+
+test "an area can't be backward, endless, or between two grid lines" {
+  area = Rectangle {
+    ..plotter.area,
+    max: Point(297.0, each(-5.0, F64.infinity(), F64.nan(), 0.02)),
+  }
+
+  expect Setup(Machine { ..plotter, area }) fails :bad_area
+}
+
+test "a machine has to be able to move" {
+  expect Setup(Machine { ..plotter, max_speed: 0 }) fails :bad_max_speed
+}
+
+test "a Z axis has to lift, at a speed that the machine has" {
+  axis = each(
+    ZAxis { ..pen_lift, up: 0.0 },
+    ZAxis { ..pen_lift, down: F64.nan() },
+    ZAxis { ..pen_lift, speed: 0 },
+    ZAxis { ..pen_lift, speed: 6001 },
+  )
+
+  expect Setup(Machine { ..plotter, lift: :z_axis(axis) }) fails :bad_lift
+}
