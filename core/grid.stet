@@ -45,13 +45,13 @@ pub fn Grid.area(self) -> Bounds {
 // number.
 pub fn Grid.place(self, point: Point) -> Position? {
   claim if result is some(position) {
-    point.to_position() is some(wanted)
+    Position.from_point(point) is some(wanted)
       and @x.is_nearest(position.x, wanted.x)
       and @y.is_nearest(position.y, wanted.y)
   }
 
-  claim if point.to_position() is some(wanted) and @area().has(wanted) { result is not none }
+  claim if Position.from_point(point) is some(wanted) and @area().has(wanted) { result is not none }
 
-  wanted = try point.to_position()
+  wanted = try Position.from_point(point)
   Position { x: try @x.snap(wanted.x), y: try @y.snap(wanted.y) }
 }

@@ -23,7 +23,9 @@ pub fn Point.new(x: F64, y: F64) -> Point { Point { x, y } }
 // A place in nanometers.
 pub data Position { x: Length, y: Length }
 
-pub fn Point.to_position(self) -> Position? { Position { x: try from_mm(@x), y: try from_mm(@y) } }
+pub fn Position.from_point(point: Point) -> Position? {
+  Position { x: try from_mm(point.x), y: try from_mm(point.y) }
+}
 
 pub fn Position.to_point(self) -> Point { Point(to_mm(@x), to_mm(@y)) }
 

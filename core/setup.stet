@@ -28,8 +28,8 @@ pub fn Setup.new(machine: Machine) -> Setup fails MachineError {
 
 fn checked_grid(area: Rectangle, step_mm: F64) -> Grid fails MachineError {
   step = Step.of(from_mm(step_mm) else fail :bad_grid) else fail :bad_grid
-  low = area.min.to_position() else fail :bad_area
-  high = area.max.to_position() else fail :bad_area
+  low = Position.from_point(area.min) else fail :bad_area
+  high = Position.from_point(area.max) else fail :bad_area
   Grid {
     x: Axis.between(low.x, high.x, step) else fail :bad_area,
     y: Axis.between(low.y, high.y, step) else fail :bad_area,

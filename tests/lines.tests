@@ -1,0 +1,86 @@
+import gcode { Machine, Point, Stroke, StrokeError }
+import ./samples { body, line, plotter }
+
+test "the tool is raised first, between strokes, and at the end" {
+  program = gcode.write(plotter, [line(10.0, 10.0, 20.0, 10.0), line(20.0, 30.0, 0.0, 100.0)])
+  expect program.text == """
+    G17 G21 G40 G91.1 G90 G94
+    G1 Z5 F600
+    G0 X10 Y10
+    G1 Z-0.2
+    X20 F1000
+    Z5 F600
+    G0 Y30
+    G1 Z-0.2
+    X0 Y100 F1000
+    Z5 F600
+    G0 Y0
+    M2
+
+    """
+}
+
+test "with no strokes, the machine just goes home" {
+  expect body(Machine { ..plotter, home: Point(3.0, 4.0) }, []) == "G1 Z5 F600; G0 X3 Y4"
+}
+
+test "a stroke that's shorter than the grid is a dot" {
+  dot = each(Stroke(Point(1.0, 1.0), 1000), line(1.0, 1.0, 1.004, 0.996))
+  expect body(plotter, [dot]) == "G1 Z5 F600; G0 X1 Y1; G1 Z-0.2; Z5; G0 X0 Y0"
+}
+
+test "the tool is lifted even between strokes that meet" {
+  expect body(plotter, [line(0.0, 0.0, 1.0, 0.0), line(1.0, 0.0, 0.0, 0.0)])
+    == "G1 Z5 F600; G0 X0 Y0; G1 Z-0.2; X1 F1000; Z5 F600; Z-0.2; X0 F1000; Z5 F600"
+}
+
+test "the speed can change within a stroke" {
+  var stroke = line(0.0, 0.0, 1.0, 0.0)
+  stroke.change_speed(50)
+  stroke.line_to(Point(1.001, 0.0))  // This rounds away, so the next move has to carry the speed.
+  stroke.line_to(Point(2.0, 0.0))
+  expect body(plotter, [stroke]).contains("; X1 F1000; X2 F50; ")
+}
+
+test "steps that are smaller than the grid still add up to the whole way" {
+  var stroke = Stroke(Point(0.0, 0.0), 1000)
+  for i in 1..=10_000 { stroke.line_to(Point(F64(i) * 0.004, 0.0)) }
+  expect body(plotter, [stroke]).ends_with("; X39.99; X40; Z5 F600; G0 X0")
+}
+
+test "a point outside the area is refused, with its stroke" {
+  x = each(-0.006, 100.006, 1e300, F64.infinity())
+  outside = each(line(x, 1.0, 1.0, 1.0), line(1.0, 1.0, x, 1.0))
+  expect gcode.write(plotter, [line(0.0, 0.0, 1.0, 1.0), outside]) fails StrokeError {
+    index: 1,
+    problem: :outside_area(_),
+  }
+}
+
+test "a point that isn't a number is refused" {
+  expect gcode.write(plotter, [line(1.0, 1.0, 1.0, F64.nan())]) fails StrokeError {
+    index: 0,
+    problem: :outside_area(_),
+  }
+}
+
+test "float error at the edge is forgiven" {
+  expect body(plotter, [line(-1e-13, 50.0, 100.004, 50.0)]).contains("G0 X0 Y50; G1 Z-0.2; X100 F")
+}
+
+test "a speed that the machine doesn't have is refused" {
+  speed = each(-1, 0, 3001)
+  var changed = line(0.0, 0.0, 1.0, 0.0)
+  changed.change_speed(speed)
+  expect gcode.write(plotter, [each(Stroke(Point(0.0, 0.0), speed), changed)]) fails StrokeError {
+    index: 0,
+    problem: :bad_speed(_),
+  }
+
+  expect gcode.write(plotter, [Stroke(Point(0.0, 0.0), each(1, 3000))]) succeeds
+}
+
+test "a failure says what to mend" {
+  expect "{StrokeError { index: 2, problem: :outside_area(Point(120.5, 3.0)) }}"
+    == "stroke 2: (120.5, 3) isn't in the work area"
+}

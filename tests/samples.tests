@@ -1,0 +1,23 @@
+// Machines and strokes that several files of tests use.
+
+import gcode { Machine, Point, Rectangle, Stroke, ZAxis }
+
+pub const plotter = Machine {
+  area: Rectangle.sized(100.0, 100.0),
+  grid: 0.01,
+  max_speed: 3000,
+  lift: :z_axis(ZAxis { up: 5.0, down: -0.2, speed: 600 }),
+}
+
+pub fn line(x1: F64, y1: F64, x2: F64, y2: F64) -> Stroke {
+  var stroke = Stroke(Point(x1, y1), 1000)
+  stroke.line_to(Point(x2, y2))
+  stroke
+}
+
+// The program's blocks on one line, without the first and last, which are always the same.
+pub fn body(machine: Machine, strokes: [Stroke]) -> Text {
+  program = gcode.write(machine, strokes)
+  lines = program.text.lines()
+  lines[1..lines.size - 1].join("; ")
+}
