@@ -18,6 +18,7 @@ pub type Rectangle = length.Rectangle
 pub type Machine = machines.Machine
 pub type Lift = machines.Lift
 pub type ZAxis = machines.ZAxis
+pub type Servo = machines.Servo
 pub type MachineError = machines.MachineError
 
 pub type Stroke = stroke.Stroke

@@ -19,7 +19,11 @@ pub data Move {
   speed: Int? = none,
 }
 
-pub type Block = move(Move)
+// Turns on the spindle's output (M3) and sets its level (S), and then waits for that to take
+// effect. A pen's servo is wired to the same output.
+pub data Spin { turns_on: Bool = true, level: Int?, pause: Duration }
+
+pub type Block = move(Move) | spin(Spin)
 
 // The XY plane, millimeters, no cutter compensation, arc centers from the arc's start, absolute
 // positions, and speeds per minute. The machine's last program may have changed any of them.
@@ -30,6 +34,7 @@ pub fn program_text(blocks: [Block]) -> Text {
   for block in blocks {
     match block {
       :move(move) => add_move(edit text, move)
+      :spin(spin) => add_spin(edit text, spin)
     }
 
     text.push('\n')
@@ -52,6 +57,15 @@ fn add_move(edit text: Text, move: Move) {
   if move.speed is some(speed) { add_word(edit text, "F", speed) }
 }
 
+fn add_spin(edit text: Text, spin: Spin) {
+  if spin.turns_on { add_word(edit text, "M", 3) }
+  if spin.level is some(level) { add_word(edit text, "S", level) }
+  if spin.pause > 0s {
+    text.add("\nG4")
+    add_millionths(edit text, "P", spin.pause.micros())
+  }
+}
+
 fn add_letter(edit text: Text, letter: Str) {
   if not text.ends_with("\n") { text.push(' ') }
   text.add(letter)
@@ -63,7 +77,9 @@ fn add_word(edit text: Text, letter: Str, number: Int) {
 }
 
 // Writes the exact number, with no trailing zeros.
-fn add_millionths(edit text: Text, letter: Str, millionths: Length) {
+fn add_millionths(edit text: Text, letter: Str, millionths: Int) {
+  require millionths > Int.min_value()
+
   add_letter(edit text, letter)
   if millionths < 0 { text.push('-') }
   text.add_int(millionths.abs() / 1_000_000)

@@ -11,10 +11,14 @@ pub data Machine {
 }
 
 // How the tool is raised and lowered.
-pub type Lift = z_axis(ZAxis)
+pub type Lift = z_axis(ZAxis) | servo(Servo)
 
 // The Z at which the tool is clear of the work, the Z at which it draws, and the speed in between.
 pub data ZAxis { up: F64, down: F64, speed: Int }
+
+// A servo on the spindle's output: the S that raises the pen, the S that lowers it, and how long it
+// takes to get from one to the other.
+pub data Servo { up: Int, down: Int, pause: Duration = 200ms }
 
 // Says which part of a Machine makes no sense.
 pub type MachineError = bad_area | bad_grid | bad_max_speed | bad_lift | bad_home
@@ -25,7 +29,8 @@ MachineError is Shown {
       :bad_area => "the machine's area must hold a grid point, and be within 1,000 km of the origin"
       :bad_grid => "the machine's grid must be from 0.000001 mm to 1,000 km"
       :bad_max_speed => "the machine's max_speed must be at least 1"
-      :bad_lift => "the machine's lift needs two different heights, and a speed from 1 to max_speed"
+      :bad_lift => "the machine's lift needs an up and a down that differ, and either a Z speed "
+        + "from 1 to max_speed, or servo settings that aren't negative"
       :bad_home => "the machine's home is outside its area"
     }
   }

@@ -1,7 +1,7 @@
 // Tracks the settings that stay in force from one block to the next, which G-code calls modal, and
 // leaves out the words that would repeat them.
 
-import ./block { Block, Motion, Move }
+import ./block { Block, Motion, Move, Spin }
 import ./length { Length }
 
 // What a program has told the machine so far. None means that the setting could be anything.
@@ -11,24 +11,35 @@ pub data State {
   y: Length? = none,
   z: Length? = none,
   speed: Int? = none,
+  is_spindle_on: Bool? = none,
+  spindle_level: Int? = none,
 }
 
 // What a controller does with a block. The claims rest on this, and the code never calls it.
 pub spec fn State.after(self, block: Block) -> State {
   match block {
     :move(move) => State {
+      ..self,
       motion: move.motion else @motion,
       x: move.x else @x,
       y: move.y else @y,
       z: move.z else @z,
       speed: move.speed else @speed,
     }
+    :spin(spin) => State {
+      ..self,
+      is_spindle_on: if spin.turns_on { true } else { @is_spindle_on },
+      spindle_level: spin.level else @spindle_level,
+    }
   }
 }
 
-spec fn State.goes_nowhere(self, block: Block) -> Bool {
+spec fn State.has_no_need_of(self, block: Block) -> Bool {
   next = @after(block)
-  block is :move(_) and next.x == @x and next.y == @y and next.z == @z
+  match block {
+    :move(_) => next.x == @x and next.y == @y and next.z == @z
+    :spin(_) => next == self
+  }
 }
 
 spec fn State.is_repeated_by(self, block: Block) -> Bool {
@@ -38,13 +49,15 @@ spec fn State.is_repeated_by(self, block: Block) -> Bool {
       or (move.y is not none and move.y == @y)
       or (move.z is not none and move.z == @z)
       or (move.speed is not none and move.speed == @speed)
+    :spin(spin) => (spin.turns_on and @is_spindle_on == true)
+      or (spin.level is not none and spin.level == @spindle_level)
   }
 }
 
 // Returns the block without the words that are already in force, and records the rest. Returns none
 // if it has nothing to do, so a full circle has to be written as two moves.
 pub fn State.shorten(edit self, block: Block) -> Block? {
-  claim (result is none) == (old self).goes_nowhere(block)
+  claim (result is none) == (old self).has_no_need_of(block)
   claim if result is none { self == old self }
 
   // The short block has the same effect as the full one, and the record of it is right.
@@ -60,6 +73,7 @@ pub fn State.shorten(edit self, block: Block) -> Block? {
 
   match block {
     :move(move) => :move(try @shorten_move(move))
+    :spin(spin) => :spin(try @shorten_spin(spin))
   }
 }
 
@@ -70,6 +84,12 @@ fn State.shorten_move(edit self, move: Move) -> Move? {
   if x is none and y is none and z is none { return none }
   motion = change(edit @motion, move.motion)
   Move { motion, x, y, z, to_center: move.to_center, speed: change(edit @speed, move.speed) }
+}
+
+fn State.shorten_spin(edit self, spin: Spin) -> Spin? {
+  turns_on = spin.turns_on and change(edit @is_spindle_on, true) is not none
+  level = change(edit @spindle_level, spin.level)
+  if turns_on or level is not none { Spin { turns_on, level, pause: spin.pause } } else { none }
 }
 
 // Updates a setting, and returns the word that's needed for that, if any.

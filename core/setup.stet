@@ -2,9 +2,9 @@
 
 import ./grid { Axis, Grid, Step }
 import ./length { Length, Position, Rectangle, from_mm }
-import ./machine { Lift, Machine, MachineError }
+import ./machine { Lift, Machine, MachineError, Servo }
 
-pub type CheckedLift = z_axis(Heights)
+pub type CheckedLift = z_axis(Heights) | servo(Servo)
 
 pub data Heights { up: Length, down: Length, speed: Int } where up != down
 
@@ -43,6 +43,10 @@ fn checked_lift(lift: Lift, max_speed: Int) -> CheckedLift? {
       down = try from_mm(axis.down)
       if up == down or not 1 <= axis.speed <= max_speed { return none }
       :z_axis(Heights { up, down, speed: axis.speed })
+    }
+    :servo(servo) => {
+      if servo.up == servo.down or min(servo.up, servo.down) < 0 or servo.pause < 0s { return none }
+      :servo(servo)
     }
   }
 }

@@ -44,3 +44,14 @@ test "a Z axis has to lift, at a speed that the machine has" {
 
   expect Setup(Machine { ..plotter, lift: :z_axis(axis) }) fails :bad_lift
 }
+
+test "a servo has to lift, with settings that can be written" {
+  servo = each(
+    Servo { up: 30, down: 30 },
+    Servo { up: -1, down: 30 },
+    Servo { up: 30, down: -1 },
+    Servo { up: 0, down: 30, pause: -1ms },
+  )
+
+  expect Setup(Machine { ..plotter, lift: :servo(servo) }) fails :bad_lift
+}

@@ -1,6 +1,6 @@
 // A program as it's being built. Every block gets into it through `emit`.
 
-import ./block { Block, Move }
+import ./block { Block, Move, Spin }
 import ./length { Position }
 import ./modal { State }
 import ./setup { Setup }
@@ -26,12 +26,14 @@ fn Toolpath.emit(edit self, block: Block) {
 pub fn Toolpath.raise(edit self) {
   match @setup.lift {
     :z_axis(heights) => @emit(:move(Move { motion: :line, z: heights.up, speed: heights.speed }))
+    :servo(servo) => @emit(:spin(Spin { level: servo.up, pause: servo.pause }))
   }
 }
 
 pub fn Toolpath.lower(edit self) {
   match @setup.lift {
     :z_axis(heights) => @emit(:move(Move { motion: :line, z: heights.down, speed: heights.speed }))
+    :servo(servo) => @emit(:spin(Spin { level: servo.down, pause: servo.pause }))
   }
 }
 

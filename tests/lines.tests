@@ -1,4 +1,4 @@
-import gcode { Machine, Point, Stroke, StrokeError }
+import gcode { Machine, Point, Servo, Stroke, StrokeError }
 import ./samples { body, line, plotter }
 
 test "the tool is raised first, between strokes, and at the end" {
@@ -18,6 +18,18 @@ test "the tool is raised first, between strokes, and at the end" {
     M2
 
     """
+}
+
+test "a servo is given time to move, and is turned on just once" {
+  machine = Machine { ..plotter, lift: :servo(Servo { up: 0, down: 90, pause: 150ms }) }
+  expect body(machine, [line(1.0, 1.0, 2.0, 1.0)])
+    == "M3 S0; G4 P0.15; G0 X1 Y1; S90; G4 P0.15; G1 X2 F1000; S0; G4 P0.15; G0 X0 Y0"
+}
+
+test "a lift that needs no time gets no pause" {
+  machine = Machine { ..plotter, lift: :servo(Servo { up: 0, down: 90, pause: 0s }) }
+  expect body(machine, [line(1.0, 1.0, 2.0, 1.0)])
+    == "M3 S0; G0 X1 Y1; S90; G1 X2 F1000; S0; G0 X0 Y0"
 }
 
 test "with no strokes, the machine just goes home" {
