@@ -19,6 +19,9 @@ pub type Machine = machines.Machine
 pub type Lift = machines.Lift
 pub type ZAxis = machines.ZAxis
 pub type Servo = machines.Servo
+pub type Tool = machines.Tool
+pub type Spindle = machines.Spindle
+pub type ToolChange = machines.ToolChange
 pub type MachineError = machines.MachineError
 
 pub type Stroke = stroke.Stroke

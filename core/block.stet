@@ -23,7 +23,13 @@ pub data Move {
 // effect. A pen's servo is wired to the same output.
 pub data Spin { turns_on: Bool = true, level: Int?, pause: Duration }
 
-pub type Block = move(Move) | spin(Spin)
+pub type Block =
+  | move(Move)
+  | spin(Spin)
+  | stop_spindle
+  | ask_for_tool(Int)
+  | change_tool(Int)
+  | use_tool_length(Int)
 
 // The XY plane, millimeters, no cutter compensation, arc centers from the arc's start, absolute
 // positions, and speeds per minute. The machine's last program may have changed any of them.
@@ -35,6 +41,10 @@ pub fn program_text(blocks: [Block]) -> Text {
     match block {
       :move(move) => add_move(edit text, move)
       :spin(spin) => add_spin(edit text, spin)
+      :stop_spindle => text.add("M5")
+      :ask_for_tool(number) => text.add("M0 (MSG, load tool {number})")
+      :change_tool(number) => text.add("T{number} M6")
+      :use_tool_length(number) => text.add("G43 H{number}")
     }
 
     text.push('\n')

@@ -8,6 +8,8 @@ pub data Machine {
   max_speed: Int,
   lift: Lift,
   home: Point? = none,  // Where a program starts and ends. By default, that's area.min.
+  tools: List<Tool> = [Tool { number: 1 }],
+  tool_change: ToolChange = :fixed,
 }
 
 // How the tool is raised and lowered.
@@ -20,8 +22,24 @@ pub data ZAxis { up: F64, down: F64, speed: Int }
 // takes to get from one to the other.
 pub data Servo { up: Int, down: Int, pause: Duration = 200ms }
 
+// A pen, a blade or a bit. Only a machine with a Z axis can have a tool that spins.
+pub data Tool { number: Int, spindle: Spindle? = none }
+
+pub data Spindle { rpm: Int, spin_up: Duration = 2s }
+
+// A fixed tool is the machine's only one, and is already in place. A manual change pauses the
+// program for the operator (M0), and an automatic one is left to the machine (M6).
+pub type ToolChange = fixed | manual | automatic
+
 // Says which part of a Machine makes no sense.
-pub type MachineError = bad_area | bad_grid | bad_max_speed | bad_lift | bad_home
+pub type MachineError =
+  | bad_area
+  | bad_grid
+  | bad_max_speed
+  | bad_lift
+  | bad_home
+  | bad_tool(Int)
+  | needs_tool_change
 
 MachineError is Shown {
   fn text(self) -> Text {
@@ -32,6 +50,9 @@ MachineError is Shown {
       :bad_lift => "the machine's lift needs an up and a down that differ, and either a Z speed "
         + "from 1 to max_speed, or servo settings that aren't negative"
       :bad_home => "the machine's home is outside its area"
+      :bad_tool(number) => "tool {number} needs a number of its own that isn't negative, and if it "
+        + "spins, a Z axis, an rpm of at least 1 and a spin_up that isn't negative"
+      :needs_tool_change => "a machine with several tools needs a manual or automatic tool_change"
     }
   }
 }

@@ -31,6 +31,13 @@ pub spec fn State.after(self, block: Block) -> State {
       is_spindle_on: if spin.turns_on { true } else { @is_spindle_on },
       spindle_level: spin.level else @spindle_level,
     }
+    :stop_spindle => State { ..self, is_spindle_on: false }
+    // A changer or an operator may move the machine and change its settings. Neither starts a
+    // spindle, but they may stop one.
+    :ask_for_tool(_) | :change_tool(_) => State {
+      is_spindle_on: if @is_spindle_on == false { false } else { none },
+    }
+    :use_tool_length(_) => State { ..self, z: none }
   }
 }
 
@@ -38,7 +45,8 @@ spec fn State.has_no_need_of(self, block: Block) -> Bool {
   next = @after(block)
   match block {
     :move(_) => next.x == @x and next.y == @y and next.z == @z
-    :spin(_) => next == self
+    :spin(_) | :stop_spindle => next == self
+    :ask_for_tool(_) | :change_tool(_) | :use_tool_length(_) => false
   }
 }
 
@@ -51,6 +59,8 @@ spec fn State.is_repeated_by(self, block: Block) -> Bool {
       or (move.speed is not none and move.speed == @speed)
     :spin(spin) => (spin.turns_on and @is_spindle_on == true)
       or (spin.level is not none and spin.level == @spindle_level)
+    :stop_spindle => @is_spindle_on == false
+    :ask_for_tool(_) | :change_tool(_) | :use_tool_length(_) => false
   }
 }
 
@@ -74,6 +84,15 @@ pub fn State.shorten(edit self, block: Block) -> Block? {
   match block {
     :move(move) => :move(try @shorten_move(move))
     :spin(spin) => :spin(try @shorten_spin(spin))
+    :stop_spindle => if change(edit @is_spindle_on, false) is none { none } else { block }
+    :ask_for_tool(_) | :change_tool(_) => {
+      self = if @is_spindle_on == false { State { is_spindle_on: false } } else { State {} }
+      block
+    }
+    :use_tool_length(_) => {
+      @z = none
+      block
+    }
   }
 }
 

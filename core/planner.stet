@@ -11,12 +11,14 @@ pub fn plan(setup: Setup, strokes: [Stroke]) -> Toolpath fails StrokeError {
     draw_stroke(edit toolpath, stroke) catch problem { fail StrokeError { index, problem } }
   }
 
-  toolpath.travel_to(setup.home)
+  toolpath.finish()
   toolpath
 }
 
 fn draw_stroke(edit toolpath: Toolpath, stroke: Stroke) fails Problem {
   var speed = checked_speed(toolpath.setup, stroke.speed)
+  tool = toolpath.setup.tools.get(stroke.tool) else fail :unknown_tool(stroke.tool)
+  toolpath.use_tool(tool)
   toolpath.travel_to(place(toolpath.setup, stroke.start))
   toolpath.lower()
   for segment in stroke.segments {

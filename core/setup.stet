@@ -2,7 +2,7 @@
 
 import ./grid { Axis, Grid, Step }
 import ./length { Length, Position, Rectangle, from_mm }
-import ./machine { Lift, Machine, MachineError, Servo }
+import ./machine { Lift, Machine, MachineError, Servo, Tool, ToolChange }
 
 pub type CheckedLift = z_axis(Heights) | servo(Servo)
 
@@ -13,6 +13,8 @@ pub type Setup {
   pub readonly home: Position,
   pub readonly max_speed: Int,
   pub readonly lift: CheckedLift,
+  pub readonly tools: Map<Int, Tool>,
+  pub readonly tool_change: ToolChange,
 }
 
 pub fn Setup.new(machine: Machine) -> Setup fails MachineError {
@@ -23,6 +25,8 @@ pub fn Setup.new(machine: Machine) -> Setup fails MachineError {
     home: grid.place(machine.home else machine.area.min) else fail :bad_home,
     max_speed: machine.max_speed,
     lift: checked_lift(machine.lift, machine.max_speed) else fail :bad_lift,
+    tools: checked_tools(machine),
+    tool_change: machine.tool_change,
   }
 }
 
@@ -49,4 +53,22 @@ fn checked_lift(lift: Lift, max_speed: Int) -> CheckedLift? {
       :servo(servo)
     }
   }
+}
+
+fn checked_tools(machine: Machine) -> Map<Int, Tool> fails MachineError {
+  if machine.tool_change is :fixed and machine.tools.size > 1 { fail :needs_tool_change }
+  var tools = Map<Int, Tool>()
+  for tool in machine.tools {
+    if not suits(tool, machine.lift) or tools.has(tool.number) { fail :bad_tool(tool.number) }
+    tools[tool.number] = tool
+  }
+
+  tools
+}
+
+// A servo has taken the spindle's output, so starting a spindle there could lower the pen.
+fn suits(tool: Tool, lift: Lift) -> Bool {
+  if tool.number < 0 { return false }
+  spindle = tool.spindle else return true
+  lift is :z_axis(_) and spindle.rpm >= 1 and spindle.spin_up >= 0s
 }

@@ -2,6 +2,7 @@
 
 import ./block { Block, Move, Spin }
 import ./length { Position }
+import ./machine { Tool }
 import ./modal { State }
 import ./setup { Setup }
 
@@ -9,6 +10,7 @@ pub type Toolpath {
   pub readonly setup: Setup,
   pub readonly blocks: List<Block> = [],
   pub readonly state: State = State {},
+  tool: Tool? = none,
 }
 
 // The tool may have been left down, so the first thing that a program does is raise it.
@@ -45,4 +47,38 @@ pub fn Toolpath.travel_to(edit self, end: Position) {
 
 pub fn Toolpath.line_to(edit self, end: Position, speed: Int) {
   @emit(:move(Move { motion: :line, x: end.x, y: end.y, speed }))
+}
+
+// Loads a tool and starts its spindle, unless it's the one in use.
+pub fn Toolpath.use_tool(edit self, tool: Tool) {
+  if @tool == tool { return }
+  match @setup.tool_change {
+    :fixed => {}
+    :manual => {
+      @prepare_for_change()
+      @emit(:ask_for_tool(tool.number))
+    }
+    :automatic => {
+      @prepare_for_change()
+      @emit(:change_tool(tool.number))
+      if @setup.lift is :z_axis(_) { @emit(:use_tool_length(tool.number)) }
+    }
+  }
+
+  @tool = tool
+  @raise()
+  if tool.spindle is some(spindle) {
+    @emit(:spin(Spin { level: spindle.rpm, pause: spindle.spin_up }))
+  }
+}
+
+// A servo's output stays on, since it's what holds the pen up.
+fn Toolpath.prepare_for_change(edit self) {
+  @travel_to(@setup.home)
+  if @setup.lift is :z_axis(_) { @emit(:stop_spindle) }
+}
+
+pub fn Toolpath.finish(edit self) {
+  @travel_to(@setup.home)
+  if @tool is some(tool) and tool.spindle is not none { @emit(:stop_spindle) }
 }

@@ -1,0 +1,58 @@
+import gcode { Machine, MachineError, Point, Servo, Spindle, Stroke, StrokeError, Tool }
+import ./samples { body, line, plotter }
+
+const pens: List<Tool> = [Tool { number: 1 }, Tool { number: 2 }]
+const bit = Tool { number: 1, spindle: Spindle { rpm: 9000 } }
+const servo = Servo { up: 10, down: 90, pause: 0s }
+
+fn dot(tool: Int) -> Stroke { Stroke(Point(7.0, 0.0), 1000, tool) }
+
+test "a fixed bit spins up before it cuts, and stops at home" {
+  expect body(Machine { ..plotter, tools: [bit] }, [line(1.0, 1.0, 2.0, 1.0)])
+    == "G1 Z5 F600; M3 S9000; G4 P2; G0 X1 Y1; G1 Z-0.2; X2 F1000; Z5 F600; G0 X0 Y0; M5"
+}
+
+test "a tool is changed at home with its spindle stopped, and every word is then written again" {
+  machine = Machine { ..plotter, tools: [bit, Tool { ..bit, number: 2 }], tool_change: :automatic }
+  cut = "G1 Z5 F600; M3 S9000; G4 P2; G0 X7 Y0; G1 Z-0.2; Z5; G0 X0; M5"
+  expect body(machine, [dot(1), dot(2)])
+    == "G1 Z5 F600; G0 X0 Y0; M5; T1 M6; G43 H1; {cut}; T2 M6; G43 H2; {cut}"
+}
+
+test "a manual change waits for the operator, while a servo holds the pen up" {
+  machine = Machine { ..plotter, lift: :servo(servo), tools: pens, tool_change: :manual }
+  draw = "M3 S10; G0 X7 Y0; S90; S10; X0"
+  expect body(machine, [dot(2), dot(1)])
+    == "M3 S10; G0 X0 Y0; M0 (MSG, load tool 2); {draw}; M0 (MSG, load tool 1); {draw}"
+}
+
+test "strokes keep their order, and a tool is loaded only when it differs" {
+  machine = Machine { ..plotter, tools: pens, tool_change: :automatic }
+  program = gcode.write(machine, [dot(1), dot(1), dot(2), dot(1)])
+  expect program.text.lines().filter(block => block.ends_with("M6")).join("; ")
+    == "T1 M6; T2 M6; T1 M6"
+  expect program.text.count("M5") == 1
+}
+
+test "a tool that the machine doesn't have is refused" {
+  expect gcode.write(plotter, [dot(1), dot(2)]) fails StrokeError {
+    index: 1,
+    problem: :unknown_tool(2),
+  }
+}
+
+test "several tools need a way to change them" {
+  expect gcode.write(Machine { ..plotter, tools: pens }, []) fails MachineError.needs_tool_change
+}
+
+test "a tool that makes no sense is refused" {
+  machine = each(
+    Machine { ..plotter, tools: [Tool { number: -1 }] },
+    Machine { ..plotter, tools: [bit, bit], tool_change: :manual },
+    Machine { ..plotter, tools: [Tool { ..bit, spindle: Spindle { rpm: 0 } }] },
+    Machine { ..plotter, tools: [Tool { ..bit, spindle: Spindle { rpm: 1, spin_up: -1s } }] },
+    Machine { ..plotter, tools: [bit], lift: :servo(servo) },
+  )
+
+  expect gcode.write(machine, []) fails MachineError.bad_tool(_)
+}
