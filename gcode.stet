@@ -8,6 +8,7 @@ pub module
 import ./core/block
 import ./core/length
 import ./core/machine as machines
+import ./core/odometer
 import ./core/planner
 import ./core/setup { Setup }
 import ./core/stroke
@@ -29,10 +30,20 @@ pub type Segment = stroke.Segment
 pub type Problem = stroke.Problem
 pub type StrokeError = stroke.StrokeError
 
-pub data Program { text: Text }
+pub type Travel = odometer.Travel
+
+pub data Program {
+  text: Text,
+  extent: Rectangle?,  // Around all that the lowered tool touches. It's none if there's no stroke.
+  travel: Travel,      // From home, and back to it.
+}
 
 // Returns a program that draws the strokes in order, and then goes home with the tool raised.
 pub fn write(machine: Machine, strokes: [Stroke]) -> Program fails MachineError | StrokeError {
   toolpath = planner.plan(Setup(machine), strokes)
-  Program { text: block.program_text(toolpath.blocks) }
+  Program {
+    text: block.program_text(toolpath.blocks),
+    extent: toolpath.odometer.extent.map(bounds => bounds.to_rectangle()),
+    travel: toolpath.odometer.travel,
+  }
 }

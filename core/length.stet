@@ -32,6 +32,19 @@ pub fn Position.to_point(self) -> Point { Point(to_mm(@x), to_mm(@y)) }
 // A rectangle in nanometers, which includes its edges.
 pub data Bounds { left: Int, bottom: Int, right: Int, top: Int }
 
+pub fn Bounds.around(position: Position) -> Bounds {
+  Bounds { left: position.x, bottom: position.y, right: position.x, top: position.y }
+}
+
+pub fn Bounds.union(self, other: Bounds) -> Bounds {
+  Bounds {
+    left: min(@left, other.left),
+    bottom: min(@bottom, other.bottom),
+    right: max(@right, other.right),
+    top: max(@top, other.top),
+  }
+}
+
 pub fn Bounds.has(self, position: Position) -> Bool {
   @left <= position.x <= @right and @bottom <= position.y <= @top
 }
@@ -41,4 +54,8 @@ pub data Rectangle { min: Point, max: Point }
 
 pub fn Rectangle.sized(width: F64, height: F64) -> Rectangle {
   Rectangle { min: Point(0.0, 0.0), max: Point(width, height) }
+}
+
+pub fn Bounds.to_rectangle(self) -> Rectangle {
+  Rectangle { min: Point(to_mm(@left), to_mm(@bottom)), max: Point(to_mm(@right), to_mm(@top)) }
 }

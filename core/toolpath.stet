@@ -4,18 +4,20 @@ import ./block { Block, Move, Spin }
 import ./length { Position }
 import ./machine { Tool }
 import ./modal { State }
+import ./odometer { Odometer }
 import ./setup { Setup }
 
 pub type Toolpath {
   pub readonly setup: Setup,
   pub readonly blocks: List<Block> = [],
   pub readonly state: State = State {},
+  pub readonly odometer: Odometer,
   tool: Tool? = none,
 }
 
 // The tool may have been left down, so the first thing that a program does is raise it.
 pub fn Toolpath.new(take setup: Setup) -> Toolpath {
-  var toolpath = Toolpath { setup }
+  var toolpath = Toolpath { odometer: Odometer(setup.home), setup }
   toolpath.raise()
   toolpath
 }
@@ -37,16 +39,20 @@ pub fn Toolpath.lower(edit self) {
     :z_axis(heights) => @emit(:move(Move { motion: :line, z: heights.down, speed: heights.speed }))
     :servo(servo) => @emit(:spin(Spin { level: servo.down, pause: servo.pause }))
   }
+
+  @odometer.add_dot()
 }
 
 // Raises the tool if it's down, and makes a rapid move.
 pub fn Toolpath.travel_to(edit self, end: Position) {
   @raise()
   @emit(:move(Move { motion: :rapid, x: end.x, y: end.y }))
+  @odometer.add_rapid(end)
 }
 
 pub fn Toolpath.line_to(edit self, end: Position, speed: Int) {
   @emit(:move(Move { motion: :line, x: end.x, y: end.y, speed }))
+  @odometer.add_line(end)
 }
 
 // Loads a tool and starts its spindle, unless it's the one in use.

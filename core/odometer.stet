@@ -1,0 +1,38 @@
+// Follows the tool over the work, and measures how far it goes and what it covers.
+
+import ./length { Bounds, Position, nanometers_per_mm }
+
+// Distances across the work, in millimeters. Raising and lowering the tool aren't counted.
+pub data Travel { drawing: F64 = 0.0, rapid: F64 = 0.0 }
+
+pub fn Travel.total(self) -> F64 { @drawing + @rapid }
+
+pub type Odometer {
+  pub readonly position: Position,
+  pub readonly extent: Bounds? = none,
+  pub readonly travel: Travel = Travel {},
+}
+
+pub fn Odometer.new(position: Position) -> Odometer { Odometer { position } }
+
+pub fn Odometer.add_rapid(edit self, end: Position) {
+  @travel.rapid += distance_mm(@position, end)
+  @position = end
+}
+
+// Records that the tool has touched the work where it is.
+pub fn Odometer.add_dot(edit self) { @cover(Bounds.around(@position)) }
+
+pub fn Odometer.add_line(edit self, end: Position) {
+  @travel.drawing += distance_mm(@position, end)
+  @position = end
+  @add_dot()
+}
+
+fn Odometer.cover(edit self, bounds: Bounds) {
+  @extent = if @extent is some(extent) { extent.union(bounds) } else { bounds }
+}
+
+fn distance_mm(a: Position, b: Position) -> F64 {
+  F64(b.x - a.x).hypot(F64(b.y - a.y)) / F64(nanometers_per_mm)
+}
