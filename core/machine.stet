@@ -7,7 +7,8 @@ pub data Machine {
   grid: F64,        // Each X and Y that's written is a multiple of this.
   max_speed: Int,
   lift: Lift,
-  home: Point? = none,  // Where a program starts and ends. By default, that's area.min.
+  arc_tolerance: F64 = 0.01,  // How far the lines that replace an arc may be from it.
+  home: Point? = none,        // Where a program starts and ends. By default, that's area.min.
   tools: List<Tool> = [Tool { number: 1 }],
   tool_change: ToolChange = :fixed,
 }
@@ -37,6 +38,7 @@ pub type MachineError =
   | bad_grid
   | bad_max_speed
   | bad_lift
+  | bad_arc_tolerance
   | bad_home
   | bad_tool(Int)
   | needs_tool_change
@@ -49,6 +51,7 @@ MachineError is Shown {
       :bad_max_speed => "the machine's max_speed must be at least 1"
       :bad_lift => "the machine's lift needs an up and a down that differ, and either a Z speed "
         + "from 1 to max_speed, or servo settings that aren't negative"
+      :bad_arc_tolerance => "the machine's arc_tolerance must be at least 0.000001 mm"
       :bad_home => "the machine's home is outside its area"
       :bad_tool(number) => "tool {number} needs a number of its own that isn't negative, and if it "
         + "spins, a Z axis, an rpm of at least 1 and a spin_up that isn't negative"

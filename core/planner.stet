@@ -1,5 +1,6 @@
 // Turns strokes into a toolpath, and refuses those that the machine can't draw.
 
+import ./arc { Arc, arcs_around, arcs_between }
 import ./length { Point, Position }
 import ./setup { Setup }
 import ./stroke { Problem, Stroke, StrokeError }
@@ -21,12 +22,46 @@ fn draw_stroke(edit toolpath: Toolpath, stroke: Stroke) fails Problem {
   toolpath.use_tool(tool)
   toolpath.travel_to(place(toolpath.setup, stroke.start))
   toolpath.lower()
+
+  // This is the caller's own point, and never a rounded one, or each arc would start from the last
+  // one's error.
+  var here = stroke.start
   for segment in stroke.segments {
     match segment {
-      :line_to(end) => toolpath.line_to(place(toolpath.setup, end), speed)
+      :line_to(end) => {
+        toolpath.line_to(place(toolpath.setup, end), speed)
+        here = end
+      }
+      :arc_to(end, degrees) => {
+        if not degrees.abs() < 360.0 { fail :bad_angle(degrees) }
+        for arc in arcs_between(here, end, degrees) { draw_arc(edit toolpath, arc, speed) }
+        here = end
+      }
+      :arc_around(center, degrees) => {
+        if not degrees.abs() <= 360.0 { fail :bad_angle(degrees) }
+        for arc in arcs_around(here, center, degrees) {
+          draw_arc(edit toolpath, arc, speed)
+          here = arc.end
+        }
+      }
       :change_speed(wanted) => speed = checked_speed(toolpath.setup, wanted)
     }
   }
+}
+
+fn draw_arc(edit toolpath: Toolpath, arc: Arc, speed: Int) fails Problem {
+  end = place(toolpath.setup, arc.end)
+
+  // Lines could cut across a bulge that's outside, but whether a stroke fits shouldn't depend on
+  // how the machine draws arcs.
+  for extreme in arc.extremes() { _ = place(toolpath.setup, extreme) }
+
+  count = arc.line_count(toolpath.setup.arc_tolerance)
+  for i in 1..count {
+    toolpath.line_to(place(toolpath.setup, arc.point_at(F64(i) / F64(count))), speed)
+  }
+
+  toolpath.line_to(end, speed)
 }
 
 fn place(setup: Setup, point: Point) -> Position fails Problem {

@@ -1,7 +1,7 @@
 // Checks a caller's description of a machine, and puts it in exact units.
 
 import ./grid { Axis, Grid, Step }
-import ./length { Length, Position, Rectangle, from_mm }
+import ./length { Length, Position, Rectangle, from_mm, to_mm }
 import ./machine { Lift, Machine, MachineError, Servo, Tool, ToolChange }
 
 pub type CheckedLift = z_axis(Heights) | servo(Servo)
@@ -13,6 +13,7 @@ pub type Setup {
   pub readonly home: Position,
   pub readonly max_speed: Int,
   pub readonly lift: CheckedLift,
+  pub readonly arc_tolerance: F64,
   pub readonly tools: Map<Int, Tool>,
   pub readonly tool_change: ToolChange,
 }
@@ -20,11 +21,13 @@ pub type Setup {
 pub fn Setup.new(machine: Machine) -> Setup fails MachineError {
   grid = checked_grid(machine.area, machine.grid)
   if machine.max_speed < 1 { fail :bad_max_speed }
+  if not machine.arc_tolerance >= to_mm(1) { fail :bad_arc_tolerance }
   Setup {
     grid,
     home: grid.place(machine.home else machine.area.min) else fail :bad_home,
     max_speed: machine.max_speed,
     lift: checked_lift(machine.lift, machine.max_speed) else fail :bad_lift,
+    arc_tolerance: machine.arc_tolerance,
     tools: checked_tools(machine),
     tool_change: machine.tool_change,
   }

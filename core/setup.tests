@@ -55,3 +55,10 @@ test "a servo has to lift, with settings that can be written" {
 
   expect Setup(Machine { ..plotter, lift: :servo(servo) }) fails :bad_lift
 }
+
+test "no number of lines could meet a tolerance of nothing" {
+  expect Setup(Machine {
+    ..plotter,
+    arc_tolerance: each(0.0, -1.0, 1e-7, F64.nan()),
+  }) fails :bad_arc_tolerance
+}

@@ -6,24 +6,40 @@ import ./length { Point }
 pub data Stroke { start: Point, speed: Int, tool: Int = 1, segments: List<Segment> = [] }
 
 // Each segment starts where the last one ended.
-pub type Segment = line_to(Point) | change_speed(Int)
+pub type Segment = line_to(Point) | arc_to(Point, F64) | arc_around(Point, F64) | change_speed(Int)
 
 // The speed is in millimeters a minute, and the tool is the number of one of the machine's.
 pub fn Stroke.new(start: Point, speed: Int, tool: Int = 1) -> Stroke {
   Stroke { start, speed, tool }
 }
 
+// A circle that's drawn counterclockwise, from the point to the right of its center.
+pub fn Stroke.circle(center: Point, radius: F64, speed: Int, tool: Int = 1) -> Stroke {
+  start = Point(center.x + radius, center.y)
+  Stroke { start, speed, tool, segments: [:arc_around(center, 360.0)] }
+}
+
 pub fn Stroke.line_to(edit self, end: Point) { @segments.push(:line_to(end)) }
+
+// Adds an arc that turns through less than 360 degrees on its way to `end`. A positive angle is
+// counterclockwise, and 0 gives a line.
+pub fn Stroke.arc_to(edit self, end: Point, degrees: F64) { @segments.push(:arc_to(end, degrees)) }
+
+// Adds an arc of up to 360 degrees around `center`. A positive angle is counterclockwise.
+pub fn Stroke.arc_around(edit self, center: Point, degrees: F64) {
+  @segments.push(:arc_around(center, degrees))
+}
 
 // Sets the speed of the segments that follow, without lifting the tool.
 pub fn Stroke.change_speed(edit self, speed: Int) { @segments.push(:change_speed(speed)) }
 
-pub type Problem = outside_area(Point) | bad_speed(Int) | unknown_tool(Int)
+pub type Problem = outside_area(Point) | bad_angle(F64) | bad_speed(Int) | unknown_tool(Int)
 
 Problem is Shown {
   fn text(self) -> Text {
     match self {
       :outside_area(point) => "({point.x}, {point.y}) isn't in the work area"
+      :bad_angle(degrees) => "this arc can't turn through {degrees} degrees"
       :bad_speed(speed) => "the speed {speed} isn't from 1 to the machine's max_speed"
       :unknown_tool(number) => "the machine has no tool {number}"
     }
