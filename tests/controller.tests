@@ -1,0 +1,125 @@
+// A strict controller, which runs a program's text and fails the test at anything unsafe, unclear
+// or repeated. It shares no code with the package.
+
+import gcode { Machine, Point }
+import ./pieces { Piece, distance }
+
+// What was drawn between one lowering of the tool and the next lift.
+pub data Mark { tool: Int, start: Point, pieces: List<Piece> = [] }
+
+pub data Controller {
+  machine: Machine,
+  position: Point,
+  tool: Int?,
+  settings: Map<Text, F64> = Map(),  // By letter. A setting that's missing could be anything.
+  is_spinning: Bool = false,
+  marks: List<Mark> = [],
+  rapid_travel: F64 = 0.0,
+}
+
+pub fn run(machine: Machine, home: Point, text: Str) -> Controller {
+  tool = if machine.tool_change is :fixed { some(machine.tools[0].number) } else { none }
+  var controller = Controller { machine, position: home, tool }
+  lines = text.lines()
+  expect lines[0] == "G17 G21 G40 G91.1 G90 G94" and lines[lines.size - 1] == "M2"
+  for i in 1..lines.size - 1 { controller.obey(lines[i], lines[i + 1]) }
+  expect controller.is_raised() and controller.position == home
+  controller
+}
+
+fn number(text: Str) -> F64 { text.to_float() else panic("{text} isn't a number") }
+
+fn Controller.is_raised(self) -> Bool {
+  match @machine.lift {
+    :z_axis(axis) => @settings.get("Z") == axis.up
+    :servo(servo) => @is_spinning and @settings.get("S") == F64(servo.up)
+  }
+}
+
+fn Controller.is_lowered(self) -> Bool {
+  match @machine.lift {
+    :z_axis(axis) => @settings.get("Z") == axis.down
+    :servo(servo) => @is_spinning and @settings.get("S") == F64(servo.down)
+  }
+}
+
+fn Controller.obey(edit self, line: Str, next_line: Str) {
+  was_lowered = @is_lowered()
+  if line.strip_prefix("M0 (MSG, load tool ") is some(rest) {
+    @load(rest.trim_suffix(")"))
+  } else if line.strip_suffix(" M6") is some(rest) {
+    @load(rest.trim_prefix("T"))
+  } else if line == "M5" {
+    expect @is_raised()
+    @is_spinning = false
+  } else if line.contains("S") {
+    expect line.starts_with("M3 ") == not @is_spinning
+    expect next_line.starts_with("G4 P")
+    @is_spinning = true
+    @set(line.trim_prefix("M3 "))
+  } else if not line.starts_with("G4") {
+    @move(line)
+  }
+
+  if @is_lowered() and not was_lowered { @start_mark() }
+}
+
+fn Controller.load(edit self, tool: Str) {
+  expect @is_raised() and (@machine.lift is :servo(_) or not @is_spinning)
+  expect tool.to_int() != @tool
+  @tool = tool.to_int()
+  @settings = Map()
+  @is_spinning = false
+}
+
+fn Controller.start_mark(edit self) {
+  tool = @machine.tools.first_where(each => each.number == @tool) else panic("no tool is loaded")
+  if @machine.lift is :z_axis(_) { expect @is_spinning == (tool.spindle is not none) }
+  if tool.spindle is some(spindle) { expect @settings.get("S") == F64(spindle.rpm) }
+  expect @settings.has("X") and @settings.has("Y")
+  @marks.push(Mark { tool: tool.number, start: @position })
+}
+
+fn Controller.set(edit self, word: Str) {
+  expect @settings.get(word[..1]) != number(word[1..])
+  @settings[word[..1]] = number(word[1..])
+}
+
+fn Controller.setting(self, letter: Str) -> F64 {
+  @settings.get(letter) else panic("{letter} is needed, and hasn't been set")
+}
+
+fn Controller.move(edit self, line: Str) {
+  was_raised = @is_raised()
+  for word in line.words() { @set(word) }
+  expect line.contains("Z") != (line.contains("X") or line.contains("Y"))
+  if line.contains("Z") {
+    expect @setting("G") == 1.0
+    expect @machine.lift is :z_axis(axis) and @setting("F") == F64(axis.speed)
+    return
+  }
+
+  end = Point(@setting("X"), @setting("Y"))
+  @expect_inside(end)
+  for steps in [end.x / @machine.grid, end.y / @machine.grid] {
+    expect steps.is_near(steps.round(), 1e-6)
+  }
+
+  if @setting("G") == 0.0 {
+    expect was_raised
+    @rapid_travel += distance(@position, end)
+  } else {
+    expect @is_lowered() and @setting("G") == 1.0
+    speed = @setting("F").to_int() else panic("a speed is a whole number")
+    @marks[@marks.size - 1].pieces.push(Piece { start: @position, end, speed })
+  }
+
+  @position = end
+}
+
+// The allowance is for this file's own float error, and is a thousandth of the least that's
+// written.
+fn Controller.expect_inside(self, point: Point) {
+  expect @machine.area.min.x - 1e-9 <= point.x <= @machine.area.max.x + 1e-9
+  expect @machine.area.min.y - 1e-9 <= point.y <= @machine.area.max.y + 1e-9
+}
