@@ -1,7 +1,11 @@
-// The geometry of a caller's arc, in millimeters and before any rounding.
+// The geometry of a caller's arc, in millimeters.
 
 import math { pi }
-import ./length { Point }
+import ./bulge { GridArc }
+import ./length { Point, Position, to_mm }
+
+// Controllers refuse an arc of almost no radius, or mistake it for a full circle.
+const min_radius = 0.01
 
 // An arc is held as its ends and the angle that it turns through, and not by its center. Any two
 // ends and any angle agree with each other, and a nearly straight arc loses no precision.
@@ -71,4 +75,16 @@ pub fn Arc.line_count(self, tolerance: F64) -> Int {
   diameter = @chord() / (angle / 2.0).sin()
   widest_angle = 4.0 * (tolerance / diameter).sqrt().asin()
   (angle / widest_angle).ceil().to_int() else panic("an arc in the work area has a finite size")
+}
+
+// Returns the arc that turns through the same angle between the rounded ends, or none if its radius
+// is too small or too large. The caller's own center won't do, since the rounded ends are at
+// different distances from it, and a controller stops with an error at that.
+pub fn Arc.fitted(self, start: Position, end: Position, max_radius: F64) -> GridArc? {
+  x = to_mm(end.x - start.x)
+  y = to_mm(end.y - start.y)
+  lean = 0.5 / (@angle / 2.0).tan()
+  to_center = Point(x / 2.0 - lean * y, y / 2.0 + lean * x)
+  if not min_radius <= to_center.x.hypot(to_center.y) <= max_radius { return none }
+  GridArc { start, end, to_center: try Position.from_point(to_center), is_clockwise: @angle < 0.0 }
 }

@@ -45,6 +45,10 @@ pub fn Bounds.union(self, other: Bounds) -> Bounds {
   }
 }
 
+pub fn Bounds.contains(self, other: Bounds) -> Bool {
+  @left <= other.left and other.right <= @right and @bottom <= other.bottom and other.top <= @top
+}
+
 pub fn Bounds.has(self, position: Position) -> Bool {
   @left <= position.x <= @right and @bottom <= position.y <= @top
 }

@@ -7,8 +7,10 @@ pub data Machine {
   grid: F64,        // Each X and Y that's written is a multiple of this.
   max_speed: Int,
   lift: Lift,
-  arc_tolerance: F64 = 0.01,  // How far the lines that replace an arc may be from it.
-  home: Point? = none,        // Where a program starts and ends. By default, that's area.min.
+  supports_arcs: Bool = false,     // Whether it has G2 and G3.
+  max_arc_radius: F64 = 10_000.0,  // A controller with 32-bit floats loses microns beyond this.
+  arc_tolerance: F64 = 0.01,       // How far the lines that replace an arc may be from it.
+  home: Point? = none,             // Where a program starts and ends. By default, that's area.min.
   tools: List<Tool> = [Tool { number: 1 }],
   tool_change: ToolChange = :fixed,
 }
@@ -38,6 +40,7 @@ pub type MachineError =
   | bad_grid
   | bad_max_speed
   | bad_lift
+  | bad_max_arc_radius
   | bad_arc_tolerance
   | bad_home
   | bad_tool(Int)
@@ -51,6 +54,7 @@ MachineError is Shown {
       :bad_max_speed => "the machine's max_speed must be at least 1"
       :bad_lift => "the machine's lift needs an up and a down that differ, and either a Z speed "
         + "from 1 to max_speed, or servo settings that aren't negative"
+      :bad_max_arc_radius => "the machine's max_arc_radius must be more than 0"
       :bad_arc_tolerance => "the machine's arc_tolerance must be at least 0.000001 mm"
       :bad_home => "the machine's home is outside its area"
       :bad_tool(number) => "tool {number} needs a number of its own that isn't negative, and if it "

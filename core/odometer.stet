@@ -1,5 +1,7 @@
 // Follows the tool over the work, and measures how far it goes and what it covers.
 
+import math { tau }
+import ./bulge { GridArc }
 import ./length { Bounds, Position, nanometers_per_mm }
 
 // Distances across the work, in millimeters. Raising and lowering the tool aren't counted.
@@ -29,10 +31,25 @@ pub fn Odometer.add_line(edit self, end: Position) {
   @add_dot()
 }
 
+pub fn Odometer.add_arc(edit self, arc: GridArc) {
+  @travel.drawing += arc_length_mm(arc)
+  @position = arc.end
+  @cover(arc.bounds())
+}
+
 fn Odometer.cover(edit self, bounds: Bounds) {
   @extent = if @extent is some(extent) { extent.union(bounds) } else { bounds }
 }
 
 fn distance_mm(a: Position, b: Position) -> F64 {
   F64(b.x - a.x).hypot(F64(b.y - a.y)) / F64(nanometers_per_mm)
+}
+
+fn arc_length_mm(arc: GridArc) -> F64 {
+  (radius_x, radius_y) = (-F64(arc.to_center.x), -F64(arc.to_center.y))
+  (chord_x, chord_y) = (F64(arc.end.x - arc.start.x), F64(arc.end.y - arc.start.y))
+  cross = radius_x * chord_y - radius_y * chord_x
+  dot = radius_x * (radius_x + chord_x) + radius_y * (radius_y + chord_y)
+  angle = (if arc.is_clockwise { -cross } else { cross }).atan2(dot).floor_mod(tau)
+  angle * radius_x.hypot(radius_y) / F64(nanometers_per_mm)
 }

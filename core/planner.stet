@@ -1,6 +1,7 @@
 // Turns strokes into a toolpath, and refuses those that the machine can't draw.
 
 import ./arc { Arc, arcs_around, arcs_between }
+import ./bulge { GridArc }
 import ./length { Point, Position }
 import ./setup { Setup }
 import ./stroke { Problem, Stroke, StrokeError }
@@ -57,11 +58,25 @@ fn draw_arc(edit toolpath: Toolpath, arc: Arc, speed: Int) fails Problem {
   for extreme in arc.extremes() { _ = place(toolpath.setup, extreme) }
 
   count = arc.line_count(toolpath.setup.arc_tolerance)
+  if count > 1
+      and native_arc(toolpath.setup, arc, toolpath.odometer.position, end) is some(native) {
+    toolpath.add_arc(native, speed)
+    return
+  }
+
   for i in 1..count {
     toolpath.line_to(place(toolpath.setup, arc.point_at(F64(i) / F64(count))), speed)
   }
 
   toolpath.line_to(end, speed)
+}
+
+// Returns the arc as one G2 or G3, or none if lines have to stand in for it. Rounding its ends can
+// push an arc that touched an edge over it, where each end of a line is rounded to a point inside.
+fn native_arc(setup: Setup, arc: Arc, start: Position, end: Position) -> GridArc? {
+  if not setup.supports_arcs or start == end { return none }
+  fitted = try arc.fitted(start, end, setup.max_arc_radius)
+  if setup.grid.area().contains(fitted.bounds()) { fitted } else { none }
 }
 
 fn place(setup: Setup, point: Point) -> Position fails Problem {

@@ -13,6 +13,8 @@ pub type Setup {
   pub readonly home: Position,
   pub readonly max_speed: Int,
   pub readonly lift: CheckedLift,
+  pub readonly supports_arcs: Bool,
+  pub readonly max_arc_radius: F64,
   pub readonly arc_tolerance: F64,
   pub readonly tools: Map<Int, Tool>,
   pub readonly tool_change: ToolChange,
@@ -21,12 +23,15 @@ pub type Setup {
 pub fn Setup.new(machine: Machine) -> Setup fails MachineError {
   grid = checked_grid(machine.area, machine.grid)
   if machine.max_speed < 1 { fail :bad_max_speed }
+  if not machine.max_arc_radius > 0.0 { fail :bad_max_arc_radius }
   if not machine.arc_tolerance >= to_mm(1) { fail :bad_arc_tolerance }
   Setup {
     grid,
     home: grid.place(machine.home else machine.area.min) else fail :bad_home,
     max_speed: machine.max_speed,
     lift: checked_lift(machine.lift, machine.max_speed) else fail :bad_lift,
+    supports_arcs: machine.supports_arcs,
+    max_arc_radius: machine.max_arc_radius,
     arc_tolerance: machine.arc_tolerance,
     tools: checked_tools(machine),
     tool_change: machine.tool_change,

@@ -62,3 +62,10 @@ test "no number of lines could meet a tolerance of nothing" {
     arc_tolerance: each(0.0, -1.0, 1e-7, F64.nan()),
   }) fails :bad_arc_tolerance
 }
+
+test "the largest arc has to have a size" {
+  expect Setup(Machine {
+    ..plotter,
+    max_arc_radius: each(0.0, -1.0, F64.nan()),
+  }) fails :bad_max_arc_radius
+}

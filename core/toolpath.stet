@@ -1,6 +1,7 @@
 // A program as it's being built. Every block gets into it through `emit`.
 
-import ./block { Block, Move, Spin }
+import ./block { Block, Motion, Move, Spin }
+import ./bulge { GridArc }
 import ./length { Position }
 import ./machine { Tool }
 import ./modal { State }
@@ -53,6 +54,12 @@ pub fn Toolpath.travel_to(edit self, end: Position) {
 pub fn Toolpath.line_to(edit self, end: Position, speed: Int) {
   @emit(:move(Move { motion: :line, x: end.x, y: end.y, speed }))
   @odometer.add_line(end)
+}
+
+pub fn Toolpath.add_arc(edit self, arc: GridArc, speed: Int) {
+  motion: Motion = if arc.is_clockwise { :clockwise } else { :counterclockwise }
+  @emit(:move(Move { motion, x: arc.end.x, y: arc.end.y, to_center: arc.to_center, speed }))
+  @odometer.add_arc(arc)
 }
 
 // Loads a tool and starts its spindle, unless it's the one in use.

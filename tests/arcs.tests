@@ -1,5 +1,8 @@
-import gcode { Machine, Point, Stroke, StrokeError }
+import gcode { Machine, Point, Rectangle, Stroke, StrokeError }
+import math { pi }
 import ./samples { body, plotter }
+
+const with_arcs = Machine { ..plotter, supports_arcs: true }
 
 fn arc(start: Point, end: Point, degrees: F64) -> Stroke {
   var stroke = Stroke(start, 1000)
@@ -15,7 +18,7 @@ test "an arc is replaced by the fewest lines that are within the tolerance" {
 
 test "an arc whose ends are inside is refused if its bulge isn't" {
   // With this tolerance the arc would be one line, which is inside.
-  machine = Machine { ..plotter, arc_tolerance: each(0.01, 50.0) }
+  machine = Machine { ..each(plotter, with_arcs), arc_tolerance: each(0.01, 50.0) }
   stroke = each(
     arc(Point(40.0, 9.0), Point(60.0, 9.0), 180.0),
     arc(Point(40.0, 91.0), Point(60.0, 91.0), -180.0),
@@ -59,4 +62,47 @@ test "ten thousand arcs, each from the last one's end, close their circle" {
   for _ in 0..10_000 { stroke.arc_around(Point(50.0, 50.0), 0.036) }
   expect body(Machine { ..plotter, grid: 0.1, home: stroke.start }, [stroke])
     .ends_with("; Y50; Z5 F600")
+}
+
+test "a machine that has arcs gets G2 and G3, with each center" {
+  var stroke = arc(Point(10.0, 10.0), Point(20.0, 20.0), -90.0)
+  stroke.arc_around(Point(20.0, 25.0), 180.0)
+  expect body(with_arcs, [stroke]).contains("; G2 X20 Y20 I10 J0 F1000; G3 Y30 I0 J5; G1 Z5")
+}
+
+test "a circle is two halves, and its extent and travel include their bulges" {
+  circle = Stroke.circle(Point(50.0, 50.0), 50.0, 1000)
+  expect body(with_arcs, [circle]).contains("; G3 X0 I-50 J0 F1000; X100 I50 J0; G1 Z5")
+  program = gcode.write(with_arcs, [circle])
+  expect program.extent == Rectangle.sized(100.0, 100.0)
+  expect program.travel.drawing.is_near(100.0 * pi, 1e-9)
+}
+
+test "a center is moved to suit the rounded ends" {
+  expect body(Machine { ..with_arcs, grid: 1.0 }, [
+    arc(Point(10.4, 10.0), Point(14.6, 10.0), 180.0),
+  ]).contains("G0 X10 Y10; G1 Z-0.2; G3 X15 I2.5 J0 F1000")
+}
+
+test "an arc that rounding would push over the edge is drawn as lines" {
+  // It has a radius of 2.1 and is 2.4 from the edge. Rounded, those would be 2.5 and 2.
+  text = body(Machine { ..with_arcs, grid: 1.0 }, [arc(Point(10.4, 2.4), Point(14.6, 2.4), 180.0)])
+  expect not text.contains("G3") and text.contains("Y0") and not text.contains("Y-")
+}
+
+test "an arc whose ends round to one point doesn't become a full circle" {
+  machine = Machine { ..with_arcs, grid: 1.0 }
+  expect body(machine, [arc(Point(9.9, 10.0), Point(10.1, 10.0), 170.0)])
+    == "G1 Z5 F600; G0 X10 Y10; G1 Z-0.2; Z5; G0 X0 Y0"
+}
+
+test "an arc that's nearly straight, too large or too small is drawn as lines" {
+  start = Point(10.0, 50.0)
+  (machine, stroke) = each(
+    (with_arcs, arc(start, Point(11.0, 50.0), 1.0)),
+    (Machine { ..with_arcs, max_arc_radius: 39.9 }, arc(start, Point(90.0, 50.0), 180.0)),
+    (Machine { ..with_arcs, grid: 1e-4, arc_tolerance: 1e-4 }, Stroke.circle(start, 0.005, 1000)),
+  )
+
+  expect body(machine, [stroke]) == body(Machine { ..machine, supports_arcs: false }, [stroke])
 }

@@ -2,7 +2,8 @@
 // or repeated. It shares no code with the package.
 
 import gcode { Machine, Point }
-import ./pieces { Piece, distance }
+import math { tau }
+import ./pieces { Piece, bearing, distance }
 
 // What was drawn between one lowering of the tool and the next lift.
 pub data Mark { tool: Int, start: Point, pieces: List<Piece> = [] }
@@ -91,7 +92,12 @@ fn Controller.setting(self, letter: Str) -> F64 {
 
 fn Controller.move(edit self, line: Str) {
   was_raised = @is_raised()
-  for word in line.words() { @set(word) }
+  var offsets = List<F64>()
+  for word in line.words() {
+    if word[0] is 'I' | 'J' { offsets.push(number(word[1..])) } else { @set(word) }
+  }
+
+  expect offsets.size == if @setting("G") >= 2.0 { 2 } else { 0 }
   expect line.contains("Z") != (line.contains("X") or line.contains("Y"))
   if line.contains("Z") {
     expect @setting("G") == 1.0
@@ -109,12 +115,27 @@ fn Controller.move(edit self, line: Str) {
     expect was_raised
     @rapid_travel += distance(@position, end)
   } else {
-    expect @is_lowered() and @setting("G") == 1.0
+    expect @is_lowered()
     speed = @setting("F").to_int() else panic("a speed is a whole number")
-    @marks[@marks.size - 1].pieces.push(Piece { start: @position, end, speed })
+    var piece = Piece { start: @position, end, speed }
+    if offsets is [i, j] {
+      piece = @bent(piece, Point(@position.x + i, @position.y + j))
+    }
+
+    @marks[@marks.size - 1].pieces.push(piece)
   }
 
   @position = end
+}
+
+fn Controller.bent(self, line: Piece, center: Point) -> Piece {
+  radius = distance(center, line.start)
+  expect @machine.supports_arcs and radius <= @machine.max_arc_radius + 1e-6
+  expect radius.is_near(distance(center, line.end), 2e-6)  // GRBL allows 0.005.
+  turn = (bearing(center, line.end) - bearing(center, line.start)).floor_mod(tau)
+  arc = Piece { ..line, center, angle: if @setting("G") == 2.0 { turn - tau } else { turn } }
+  for point in arc.samples() { @expect_inside(point) }
+  arc
 }
 
 // The allowance is for this file's own float error, and is a thousandth of the least that's

@@ -96,3 +96,8 @@ test "a failure says what to mend" {
   expect "{StrokeError { index: 2, problem: :outside_area(Point(120.5, 3.0)) }}"
     == "stroke 2: (120.5, 3) isn't in the work area"
 }
+
+test "the edge forgives half a step, to the nanometer" {
+  expect gcode.write(plotter, [line(1.0, 1.0, 1.0, 100.005_000_4)]) succeeds
+  expect gcode.write(plotter, [line(1.0, 1.0, 1.0, 100.005_000_9)]) fails StrokeError { .. }
+}

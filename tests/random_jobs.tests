@@ -19,6 +19,8 @@ fn random_machine(edit rng: Rng) -> Machine {
       max: Point(pick(edit rng, [10.0, 12.345]), pick(edit rng, [20.0, 15.999])),
     },
     grid: pick(edit rng, [0.001, 0.0125, 0.0254, 0.1, 1.0]),
+    supports_arcs: rng.chance(0.7),
+    max_arc_radius: pick(edit rng, [8.0, 10_000.0]),
     arc_tolerance: pick(edit rng, [0.005, 0.05, 0.5]),
     home: Point(0.0, 0.0),
     tool_change: pick(edit rng, gcode.ToolChange.all),
@@ -157,7 +159,7 @@ test "a random job is drawn as it was asked for, or refused because it doesn't f
       (segment, wanted) = random_segment(edit rng, machine, here, speed)
       strokes[last].segments.push(segment)
       excess = wanted.samples().map(point => distance_outside(machine.area, point)).max() else 0.0
-      if excess > machine.grid / 2.0 + 1e-6 {
+      if excess >= machine.grid / 2.0 + 0.5e-6 {  // A point is read to the nearest nanometer.
         expect gcode.write(machine, strokes) fails StrokeError { problem: :outside_area(_), .. }
         _ = strokes[last].segments.pop()
         continue
