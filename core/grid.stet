@@ -41,6 +41,10 @@ pub fn Grid.area(self) -> Bounds {
   Bounds { left: @x.low, bottom: @y.low, right: @x.high, top: @y.high }
 }
 
+pub spec fn Grid.can_reach(self, position: Position) -> Bool {
+  @x.can_reach(position.x) and @y.can_reach(position.y)
+}
+
 // Returns the grid point for a caller's point, or none if that's outside the area or isn't a
 // number.
 pub fn Grid.place(self, point: Point) -> Position? {

@@ -10,6 +10,8 @@ pub type Length = Int where -longest <= it <= longest
 
 // Returns none for a NaN, an infinity, or more than a Length can hold.
 pub fn from_mm(mm: F64) -> Length? {
+  claim if result is some(length) { (F64(length) - mm * 1e6).abs() <= 1.0 }
+
   (mm * F64(nanometers_per_mm)).round().to_int(-longest, longest)
 }
 

@@ -41,7 +41,7 @@ pub spec fn State.after(self, block: Block) -> State {
   }
 }
 
-spec fn State.has_no_need_of(self, block: Block) -> Bool {
+pub spec fn State.has_no_need_of(self, block: Block) -> Bool {
   next = @after(block)
   match block {
     :move(_) => next.x == @x and next.y == @y and next.z == @z
@@ -64,6 +64,14 @@ spec fn State.is_repeated_by(self, block: Block) -> Bool {
   }
 }
 
+spec fn differ_only_in_settings(short: Block, full: Block) -> Bool {
+  match full {
+    :move(move) => short is :move(kept) and kept.to_center == move.to_center
+    :spin(spin) => short is :spin(kept) and kept.pause == spin.pause
+    :stop_spindle | :ask_for_tool(_) | :change_tool(_) | :use_tool_length(_) => short == full
+  }
+}
+
 // Returns the block without the words that are already in force, and records the rest. Returns none
 // if it has nothing to do, so a full circle has to be written as two moves.
 pub fn State.shorten(edit self, block: Block) -> Block? {
@@ -75,10 +83,7 @@ pub fn State.shorten(edit self, block: Block) -> Block? {
     (old self).after(short) == (old self).after(block) and self == (old self).after(block)
   }
 
-  claim if result is some(:move(short)) {
-    block is :move(full) and short.to_center == full.to_center
-  }
-
+  claim if result is some(short) { differ_only_in_settings(short, block) }
   claim if result is some(short) { not (old self).is_repeated_by(short) }
 
   match block {

@@ -19,8 +19,31 @@ pub type Setup {
   pub readonly tools: Map<Int, Tool>,
   pub readonly tool_change: ToolChange,
 }
+  claim @grid.can_reach(@home)
+  claim match @lift {
+    :z_axis(heights) => 1 <= heights.speed <= @max_speed
+    :servo(servo) => servo.up != servo.down
+  }
+
+// Says that the limits which a program is proved to keep are those that the caller gave.
+pub spec fn Setup.describes(self, machine: Machine) -> Bool {
+  Position.from_point(machine.area.min) == Position { x: @grid.x.low, y: @grid.y.low }
+    and Position.from_point(machine.area.max) == Position { x: @grid.x.high, y: @grid.y.high }
+    and from_mm(machine.grid) == @grid.x.step
+    and from_mm(machine.grid) == @grid.y.step
+    and @max_speed == machine.max_speed
+    and @supports_arcs == machine.supports_arcs
+    and match machine.lift {
+      :z_axis(axis) => @lift is :z_axis(heights)
+        and from_mm(axis.up) == heights.up
+        and from_mm(axis.down) == heights.down
+      :servo(servo) => @lift == :servo(servo)
+    }
+}
 
 pub fn Setup.new(machine: Machine) -> Setup fails MachineError {
+  claim if succeeds { result.describes(machine) }
+
   grid = checked_grid(machine.area, machine.grid)
   if machine.max_speed < 1 { fail :bad_max_speed }
   if not machine.max_arc_radius > 0.0 { fail :bad_max_arc_radius }

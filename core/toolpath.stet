@@ -6,6 +6,7 @@ import ./length { Position }
 import ./machine { Tool }
 import ./modal { State }
 import ./odometer { Odometer }
+import ./safety { can_draw, is_raised, is_safe, is_safe_block, position, state_after }
 import ./setup { Setup }
 
 pub type Toolpath {
@@ -15,20 +16,39 @@ pub type Toolpath {
   pub readonly odometer: Odometer,
   tool: Tool? = none,
 }
+  claim is_safe(@setup, @blocks) and @state == state_after(@blocks)
+  claim every method { identical(@setup, old @setup) }
+
+pub spec fn Toolpath.is_at(self, place: Position) -> Bool {
+  position(@state) == place and @odometer.position == place
+}
+
+pub spec fn Toolpath.is_drawing(self) -> Bool {
+  can_draw(@setup, @state) and @is_at(@odometer.position)
+}
 
 // The tool may have been left down, so the first thing that a program does is raise it.
 pub fn Toolpath.new(take setup: Setup) -> Toolpath {
+  claim identical(result.setup, setup)
+
   var toolpath = Toolpath { odometer: Odometer(setup.home), setup }
   toolpath.raise()
   toolpath
 }
 
 fn Toolpath.emit(edit self, block: Block) {
+  proved require @state.has_no_need_of(block) or is_safe_block(@setup, @state, block)
+  claim @state
+    == if (old @state).has_no_need_of(block) { old @state } else { (old @state).after(block) }
+  claim identical(@odometer, old @odometer)
+
   if @state.shorten(block) is some(short) { @blocks.push(short) }
 }
 
 // A Z axis lifts at a set speed, since a rapid move mustn't start with the tool in the work.
 pub fn Toolpath.raise(edit self) {
+  claim is_raised(@setup, @state)
+
   match @setup.lift {
     :z_axis(heights) => @emit(:move(Move { motion: :line, z: heights.up, speed: heights.speed }))
     :servo(servo) => @emit(:spin(Spin { level: servo.up, pause: servo.pause }))
@@ -36,6 +56,9 @@ pub fn Toolpath.raise(edit self) {
 }
 
 pub fn Toolpath.lower(edit self) {
+  proved require @is_at(@odometer.position), @setup.grid.can_reach(@odometer.position)
+  claim @is_drawing() and @is_at(old @odometer.position)
+
   match @setup.lift {
     :z_axis(heights) => @emit(:move(Move { motion: :line, z: heights.down, speed: heights.speed }))
     :servo(servo) => @emit(:spin(Spin { level: servo.down, pause: servo.pause }))
@@ -46,17 +69,29 @@ pub fn Toolpath.lower(edit self) {
 
 // Raises the tool if it's down, and makes a rapid move.
 pub fn Toolpath.travel_to(edit self, end: Position) {
+  proved require @setup.grid.can_reach(end)
+  claim @is_at(end) and is_raised(@setup, @state)
+
   @raise()
   @emit(:move(Move { motion: :rapid, x: end.x, y: end.y }))
   @odometer.add_rapid(end)
 }
 
 pub fn Toolpath.line_to(edit self, end: Position, speed: Int) {
+  proved require @is_drawing(), @setup.grid.can_reach(end), 1 <= speed <= @setup.max_speed
+  claim @is_drawing() and @is_at(end)
+  claim (old self).is_at(end) or @state.speed == speed
+
   @emit(:move(Move { motion: :line, x: end.x, y: end.y, speed }))
   @odometer.add_line(end)
 }
 
 pub fn Toolpath.add_arc(edit self, arc: GridArc, speed: Int) {
+  proved require @is_drawing(), @setup.grid.can_reach(arc.end), 1 <= speed <= @setup.max_speed
+  proved require @setup.supports_arcs, @is_at(arc.start), arc.end != arc.start
+  proved require arc.stays_in(@setup.grid.area())
+  claim @is_drawing() and @is_at(arc.end) and @state.speed == speed
+
   motion: Motion = if arc.is_clockwise { :clockwise } else { :counterclockwise }
   @emit(:move(Move { motion, x: arc.end.x, y: arc.end.y, to_center: arc.to_center, speed }))
   @odometer.add_arc(arc)

@@ -1,0 +1,70 @@
+// What it means for a program to be safe on a machine. These definitions read the finished blocks
+// as a controller would, with the repeated words already left out. Only claims use them.
+
+import ./block { Block }
+import ./bulge { GridArc }
+import ./length { Position }
+import ./modal { State }
+import ./setup { Setup }
+
+pub spec fn state_after(blocks: [Block]) -> State {
+  last = blocks.last() else return State {}
+  state_after(blocks[..blocks.size - 1]).after(last)
+}
+
+pub spec fn is_safe(setup: Setup, blocks: [Block]) -> Bool {
+  last = blocks.last() else return true
+  earlier = blocks[..blocks.size - 1]
+  is_safe(setup, earlier) and is_safe_block(setup, state_after(earlier), last)
+}
+
+pub spec fn is_safe_block(setup: Setup, before: State, block: Block) -> Bool {
+  match block {
+    :move(move) => is_safe_move(setup, before, before.after(block), move.to_center)
+    :ask_for_tool(_) | :change_tool(_) =>
+      is_raised(setup, before) and (setup.lift is :servo(_) or before.is_spindle_on == false)
+    :spin(_) | :stop_spindle | :use_tool_length(_) => true
+  }
+}
+
+// The area is a rectangle, so a straight move is inside it if both of its ends are.
+spec fn is_safe_move(setup: Setup, before: State, next: State, to_center: Position?) -> Bool {
+  motion = next.motion else return false
+  if motion is :rapid {
+    return is_raised(setup, before) and is_raised(setup, next) and is_on_grid(setup, next)
+  }
+
+  if not (next.speed is some(speed) and 1 <= speed <= setup.max_speed) { return false }
+  if motion is :line and next.x == before.x and next.y == before.y { return true }
+  can_draw(setup, before)
+    and can_draw(setup, next)
+    and (motion is :line or is_safe_arc(setup, before, next, to_center))
+}
+
+spec fn is_safe_arc(setup: Setup, before: State, next: State, to_center: Position?) -> Bool {
+  start = position(before) else return false
+  end = position(next) else return false
+  offset = to_center else return false
+  arc = GridArc { start, end, to_center: offset, is_clockwise: next.motion == :clockwise }
+  setup.supports_arcs and arc.stays_in(setup.grid.area())
+}
+
+pub spec fn is_raised(setup: Setup, state: State) -> Bool {
+  match setup.lift {
+    :z_axis(heights) => state.z == heights.up
+    :servo(servo) => state.is_spindle_on == true and state.spindle_level == servo.up
+  }
+}
+
+pub spec fn can_draw(setup: Setup, state: State) -> Bool {
+  is_on_grid(setup, state) and match setup.lift {
+    :z_axis(heights) => state.z == heights.down
+    :servo(servo) => state.is_spindle_on == true and state.spindle_level == servo.down
+  }
+}
+
+spec fn is_on_grid(setup: Setup, state: State) -> Bool {
+  position(state) is some(place) and setup.grid.can_reach(place)
+}
+
+pub spec fn position(state: State) -> Position? { Position { x: try state.x, y: try state.y } }
