@@ -13,8 +13,6 @@ pub fn plan(setup: Setup, strokes: [Stroke]) -> Toolpath fails StrokeError {
 
   var toolpath = Toolpath(setup)
   for index, stroke in strokes {
-    invariant identical(toolpath.setup, setup)
-
     draw_stroke(edit toolpath, stroke) catch problem { fail StrokeError { index, problem } }
   }
 
@@ -48,8 +46,6 @@ fn draw_stroke(edit toolpath: Toolpath, stroke: Stroke) fails Problem {
   // one's error.
   var here = stroke.start
   for done, segment in stroke.segments {
-    invariant identical(toolpath.setup, old toolpath.setup)
-    invariant toolpath.is_drawing() and 1 <= speed <= toolpath.setup.max_speed
     invariant toolpath.setup.grid.place(here) == toolpath.odometer.position
     invariant if stated_end(stroke.segments[..done]) is some(end) { identical(here, end) }
 

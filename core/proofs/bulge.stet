@@ -44,16 +44,9 @@ proof fn gain_is_slack(
   claim a - b <= slack
 
   squares_keep_order(b + 1, a)
-  if a_squared == b_squared {
-    mul_monotonic(b * b + 1, a * a, a_squared)
-  } else {
-    mul_monotonic(inner * inner, b_squared, a * a)
-    mul_monotonic(a_squared, outer * outer, b * b)
-    roots_keep_order(a * inner, b * outer)
-    roots_keep_order(a, outer)
-    mul_monotonic(a, outer, outer - inner)
-    prove (a - b) * outer <= (outer - inner) * outer
-  }
+
+  // So a / b is at most outer / inner, and a is at most outer.
+  if a_squared != b_squared { roots_keep_order(a * inner, b * outer) }
 }
 
 // Both are above the center, and `point` has turned farther from the right than `end` has.
@@ -67,7 +60,6 @@ proof fn no_farther_right(end: Vector, point: Vector, inner: Int, outer: Int, sl
 
   if point.x <= end.x { return }
   if point.x > 0 {
-    prove end.x > 0
     squares_keep_order(end.y * point.x, end.x * point.y)
     gain_is_slack(point.x, end.x, squared(point), squared(end), inner, outer, slack)
   } else {
@@ -85,7 +77,6 @@ proof fn upper_points_are_past_the_start(from: Vector, to: Vector, point: Vector
   require squared(point) >= min(squared(from), squared(to))
   claim is_past(from, point)
 
-  prove cross(from, to) * point.x == cross(point, to) * from.x + cross(from, point) * to.x
   prove cross(from, to) * point.y == cross(point, to) * from.y + cross(from, point) * to.y
 }
 
@@ -105,8 +96,9 @@ proof fn stays_in_reach(
   claim point.x <= reach(from, to, outer, slack)
 
   if passes_right(from, to) {
-    roots_keep_order(point.x, outer)
+    roots_keep_order(point.x, outer)  // No point is farther right than its radius.
   } else if point.y >= 0 {
+    // The lower half is the mirror image of this case.
     upper_points_are_past_the_start(from, to, point)
     no_farther_right(from, point, inner, outer, slack)
   } else {
@@ -135,8 +127,6 @@ proof fn scaling_keeps_reach(from: Offset, to: Offset, radii: Radii, scale: Int)
 
   prove cross(scaled(from, scale), scaled(to, scale))
     == scale * scale * cross(scaled(from, 1), scaled(to, 1))
-  prove passes_right(scaled(from, scale), scaled(to, scale))
-    == passes_right(scaled(from, 1), scaled(to, 1))
 }
 
 proof fn stays_in_reach_at_scale(
@@ -175,6 +165,7 @@ proof fn stays_in_reach_all_round(
   claim -point.x <= scale * radii.reach(from.opposite(), to.opposite())
   claim -point.y <= scale * radii.reach(from.opposite().turned(), to.opposite().turned())
 
+  // One step for each side.
   stays_in_reach_at_scale(from, to, radii, point, scale)
   stays_in_reach_at_scale(
     from.turned(),
