@@ -5,6 +5,8 @@
 
 pub module
 
+must only panic explicitly
+
 import ./core/block
 import ./core/length
 import ./core/machine as machines

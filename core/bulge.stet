@@ -100,7 +100,7 @@ fn Offset.squared(self) -> i128 { i128(@x) * @x + i128(@y) * @y }
 
 // Both ends' radii are from `inner` to `outer`. The tool may be up to `slack` off the circle
 // through either end.
-data Radii { inner: Int, outer: Int, slack: Int }
+data Radii { inner: Size, outer: Size, slack: Size }
 
 fn Radii.of(from: Offset, to: Offset) -> Radii {
   claim result.suit(from, to)
@@ -129,11 +129,11 @@ fn reach_right(from: Offset, to: Offset, radii: Radii) -> Int {
 
 // Int.isqrt would do for radii of up to three meters, but not for their squares beyond that.
 fn floor_sqrt(n: i128) -> Int {
-  require n >= 0
-  claim result >= 0 and result * result <= n < (result + 1) * (result + 1)
+  require 0 <= n <= i128(5 * longest) * (5 * longest)
+  claim 0 <= result <= 5 * longest and result * result <= n < (result + 1) * (result + 1)
 
   var root = F64(n).sqrt().to_int(0, 5 * longest) else panic("a radius is under five lengths")
   while i128(root) * root > n { root -= 1 }
-  while i128(root + 1) * (root + 1) <= n { root += 1 }
+  while root < 5 * longest and i128(root + 1) * (root + 1) <= n { root += 1 }
   root
 }

@@ -38,6 +38,9 @@ pub fn Axis.snap(self, wanted: Length) -> Length? {
 pub data Grid { x: Axis, y: Axis }
 
 pub fn Grid.area(self) -> Bounds {
+  claim result.left == @x.low and result.right == @x.high
+  claim result.bottom == @y.low and result.top == @y.high
+
   Bounds { left: @x.low, bottom: @y.low, right: @x.high, top: @y.high }
 }
 

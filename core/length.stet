@@ -26,6 +26,10 @@ pub fn Point.new(x: F64, y: F64) -> Point { Point { x, y } }
 pub data Position { x: Length, y: Length }
 
 pub fn Position.from_point(point: Point) -> Position? {
+  claim if result is some(position) {
+    from_mm(point.x) == position.x and from_mm(point.y) == position.y
+  }
+
   Position { x: try from_mm(point.x), y: try from_mm(point.y) }
 }
 
