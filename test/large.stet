@@ -1,0 +1,42 @@
+// Writes a stroke of a million lines and one of a million arcs, with and without G2 and G3, and
+// checks that each still ends exactly where it should.
+
+import gcode { Machine, Point, Rectangle, Stroke, ZAxis }
+
+const count = 1_000_000
+
+// Crosses the area in rows of a thousand steps, none of which is a whole number of grid steps.
+fn zigzag(degrees: F64) -> Stroke {
+  var stroke = Stroke(Point(1.0, 1.0), 3000)
+  for i in 1..=count {
+    column = if i / 1000 % 2 == 0 { i % 1000 } else { 1000 - i % 1000 }
+    end = Point(1.0 + F64(column) * 0.997, 1.0 + F64(i) * 0.000_997)
+    if degrees == 0.0 { stroke.line_to(end) } else { stroke.arc_to(end, degrees) }
+  }
+
+  stroke
+}
+
+fn main() -> u8 {
+  for (degrees, supports_arcs) in [(0.0, false), (90.0, true), (90.0, false)] {
+    machine = Machine {
+      area: Rectangle.sized(1000.0, 1000.0),
+      grid: 0.0125,
+      max_speed: 3000,
+      lift: :z_axis(ZAxis { up: 5.0, down: 0.0, speed: 600 }),
+      supports_arcs,
+    }
+
+    program = gcode.write(machine, [zigzag(degrees)])
+    moves = program.text.count("\n")
+    Console.print("{moves} blocks, {program.text.size} bytes")
+    last_words = program.text.lines().last_items(4)[0].words().list()
+    rapid = (2.0).sqrt() + (998.0).hypot(1.0)  // Out to (1, 1), and back from (1, 998).
+    if moves < count or not last_words.has("X1") or not program.travel.rapid.is_near(rapid, 1e-9) {
+      Log.line("the stroke didn't end at (1, 998)")
+      return 1
+    }
+  }
+
+  0
+}
