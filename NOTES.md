@@ -7,6 +7,9 @@ SPEC.md leaves these open. Each says what the package does today.
 - **Is a path that leaves the work area clipped or refused?** It's refused, and no program is
   returned, since a clipped cut spoils the piece without saying so.
 - **Does the lift itself count as a rapid move?** It would if it were written as G0, so it's a G1.
+- **Does the grid apply to every number?** Only to X and Y. Heights and arc centers are written to the
+  nanometer, since a center on the grid would give an arc two radii, which controllers refuse.
+- **Should a stroke or a tool have its own depth?** It has none. A machine has one Z for drawing.
 
 ## Rules that must always hold
 1. The tool is raised before every rapid move, so it never drags across my work.
@@ -15,3 +18,23 @@ SPEC.md leaves these open. Each says what the package does today.
 4. Leaving out a repeated word never changes where a move goes, or how fast.
 5. Every stroke is drawn, in order, with my tool and at my speed, or else I'm told why not.
 6. The extent and the travel that I'm given are those of the program that I'm given.
+
+## Other rules
+- A length is read to the nearest nanometer, and has to be within 1,000 km of the origin.
+- A point goes to the nearest grid point inside the area, and a tie goes toward +X or +Y.
+- A point or a bulge that's up to half a grid step outside is drawn inside. Farther out, it's refused.
+- A move that rounds to nothing isn't written.
+- The tool is lifted between any two strokes, even if one starts where the other ends.
+- An arc of more than half a turn is written as two.
+- A machine with arcs still gets lines for one that's within `arc_tolerance` of straight, has a radius
+  under 0.01 mm, has ends that round to one point, or might cross an edge once it's rounded.
+- The extent of a G2 or G3 may be a few nanometers too large, and is never too small.
+- Unless it's fixed, the first tool is loaded like any other.
+- Before a tool change, a machine with a Z axis stops its spindle. After an automatic one, it applies
+  the tool's length with G43.
+- A tool change may move the machine or alter its settings, so after one the tool is raised again, and
+  the position, speed and kind of move are written again. Travel assumes that it ends at home.
+- A servo's pause is 0.2 s and a spindle's is 2 s, unless they're given. G4's P is in seconds.
+- A servo machine can't have a spinning tool, since both use the spindle's output.
+- M2 turns that output off, so a servo may let its pen go once it's home.
+- A Z axis's `up` may be less than its `down`, as on plotters whose Z points at the paper.
