@@ -33,8 +33,6 @@ pub fn Position.from_point(point: Point) -> Position? {
   Position { x: try from_mm(point.x), y: try from_mm(point.y) }
 }
 
-pub fn Position.to_point(self) -> Point { Point(to_mm(@x), to_mm(@y)) }
-
 // A rectangle in nanometers, which includes its edges.
 pub data Bounds { left: Int, bottom: Int, right: Int, top: Int }
 

@@ -69,3 +69,9 @@ test "the largest arc has to have a size" {
     max_arc_radius: each(0.0, -1.0, F64.nan()),
   }) fails :bad_max_arc_radius
 }
+
+test "the area's least corner is checked too, and the failure says what to mend" {
+  area = Rectangle { ..plotter.area, min: Point(each(300.0, F64.nan()), 0.0) }
+  expect Setup(Machine { ..plotter, area }) fails :bad_area
+  expect "{MachineError.bad_area}".starts_with("the machine's area must hold a grid point")
+}
