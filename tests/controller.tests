@@ -1,7 +1,7 @@
 // A strict controller, which runs a program's text and fails the test at anything unsafe, unclear
 // or repeated. It shares no code with the package.
 
-import gcode { Machine, Point }
+import gcode { Machine, Point, Tool }
 import math { tau }
 import ./pieces { Piece, bearing, distance }
 
@@ -10,8 +10,11 @@ pub data Mark { tool: Int, start: Point, pieces: List<Piece> = [] }
 
 pub data Controller {
   machine: Machine,
+  home: Point,
   position: Point,
   tool: Int?,
+  tool_length: Int? = none,          // The tool whose length G43 has applied.
+  pause_owed: Duration = 0s,         // Until the servo or the spindle has done as it was told.
   settings: Map<Text, F64> = Map(),  // By letter. A setting that's missing could be anything.
   is_spinning: Bool = false,
   marks: List<Mark> = [],
@@ -20,11 +23,12 @@ pub data Controller {
 
 pub fn run(machine: Machine, home: Point, text: Str) -> Controller {
   tool = if machine.tool_change is :fixed { some(machine.tools[0].number) } else { none }
-  var controller = Controller { machine, position: home, tool }
+  var controller = Controller { machine, home, position: home, tool }
   lines = text.lines()
   expect lines[0] == "G17 G21 G40 G91.1 G90 G94" and lines[lines.size - 1] == "M2"
-  for i in 1..lines.size - 1 { controller.obey(lines[i], lines[i + 1]) }
-  expect controller.is_raised() and controller.position == home
+  for line in lines[1..lines.size - 1] { controller.obey(line) }
+  expect controller.is_raised() and controller.position == home and controller.pause_owed == 0s
+  expect machine.lift is :servo(_) or not controller.is_spinning
   controller
 }
 
@@ -44,37 +48,61 @@ fn Controller.is_lowered(self) -> Bool {
   }
 }
 
-fn Controller.obey(edit self, line: Str, next_line: Str) {
+fn Controller.obey(edit self, line: Str) {
   was_lowered = @is_lowered()
-  if line.strip_prefix("M0 (MSG, load tool ") is some(rest) {
+  expect line.starts_with("G4 P") == (@pause_owed > 0s)
+  if line.strip_prefix("G4 P") is some(seconds) {
+    expect number(seconds).is_near(@pause_owed.float_seconds(), 1e-9)
+    @pause_owed = 0s
+  } else if line.strip_prefix("M0 (MSG, load tool ") is some(rest) {
+    expect @machine.tool_change is :manual
     @load(rest.trim_suffix(")"))
   } else if line.strip_suffix(" M6") is some(rest) {
+    expect @machine.tool_change is :automatic
     @load(rest.trim_prefix("T"))
+  } else if line.strip_prefix("G43 H") is some(tool) {
+    expect @machine.tool_change is :automatic and @machine.lift is :z_axis(_)
+    @tool_length = tool.to_int()
   } else if line == "M5" {
-    expect @is_raised()
+    expect @is_raised() and @machine.lift is :z_axis(_)
     @is_spinning = false
   } else if line.contains("S") {
-    expect line.starts_with("M3 ") == not @is_spinning
-    expect next_line.starts_with("G4 P")
-    @is_spinning = true
-    @set(line.trim_prefix("M3 "))
-  } else if not line.starts_with("G4") {
+    @spin(line)
+  } else {
     @move(line)
   }
 
   if @is_lowered() and not was_lowered { @start_mark() }
 }
 
+fn Controller.spin(edit self, line: Str) {
+  expect line.starts_with("M3 ") == not @is_spinning
+  @is_spinning = true
+  @set(line.trim_prefix("M3 "))
+  if @machine.lift is :servo(servo) {
+    expect @is_raised() or @is_lowered()
+    @pause_owed = servo.pause
+  } else {
+    expect @is_raised()
+    spindle = @loaded_tool().spindle else panic("this tool mustn't spin")
+    @pause_owed = spindle.spin_up
+  }
+}
+
 fn Controller.load(edit self, tool: Str) {
   expect @is_raised() and (@machine.lift is :servo(_) or not @is_spinning)
-  expect tool.to_int() != @tool
+  expect @position == @home and tool.to_int() != @tool
   @tool = tool.to_int()
   @settings = Map()
   @is_spinning = false
 }
 
+fn Controller.loaded_tool(self) -> Tool {
+  @machine.tools.first_where(each => each.number == @tool) else panic("no tool is loaded")
+}
+
 fn Controller.start_mark(edit self) {
-  tool = @machine.tools.first_where(each => each.number == @tool) else panic("no tool is loaded")
+  tool = @loaded_tool()
   if @machine.lift is :z_axis(_) { expect @is_spinning == (tool.spindle is not none) }
   if tool.spindle is some(spindle) { expect @settings.get("S") == F64(spindle.rpm) }
   expect @settings.has("X") and @settings.has("Y")
@@ -102,6 +130,8 @@ fn Controller.move(edit self, line: Str) {
   if line.contains("Z") {
     expect @setting("G") == 1.0
     expect @machine.lift is :z_axis(axis) and @setting("F") == F64(axis.speed)
+    expect @is_raised() or @is_lowered()
+    if @machine.tool_change is :automatic { expect @tool_length == @tool }
     return
   }
 

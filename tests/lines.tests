@@ -54,6 +54,11 @@ test "the speed can change within a stroke" {
   expect body(plotter, [stroke]).contains("; X1 F1000; X2 F50; ")
 }
 
+test "a fast machine is given all of its speed" {
+  stroke = Stroke { ..line(0.0, 0.0, 1.0, 0.0), speed: 250_000 }
+  expect body(Machine { ..plotter, max_speed: 250_000 }, [stroke]).contains("; X1 F250000; ")
+}
+
 test "steps that are smaller than the grid still add up to the whole way" {
   var stroke = Stroke(Point(0.0, 0.0), 1000)
   for i in 1..=10_000 { stroke.line_to(Point(F64(i) * 0.004, 0.0)) }

@@ -2,38 +2,71 @@
 // drew with what was asked for.
 
 import gcode {
-  Machine, Point, Program, Rectangle, Segment, Servo, Spindle, Stroke, StrokeError, Tool,
+  Lift, Machine, Point, Program, Rectangle, Segment, Servo, Spindle, Stroke, StrokeError, Tool,
+  ZAxis,
 }
 import random { Rng }
 import ./controller { Controller, run }
 import ./pieces { Piece, distance, rotated }
-import ./samples { plotter }
 
 fn pick<T: Plain>(edit rng: Rng, choices: [T]) -> T { choices[rng.below(choices.size)] }
 
+fn random_pause(edit rng: Rng) -> Duration { pick(edit rng, [0s, 1us, 200ms, 2s, 7500ms, 2m]) }
+
+fn random_speed(edit rng: Rng, max_speed: Int) -> Int {
+  pick(edit rng, [1, 600, max_speed, 1 + rng.below(max_speed)])
+}
+
+fn random_lift(edit rng: Rng, max_speed: Int) -> Lift {
+  if rng.below(3) == 0 {
+    (up, down) = pick(edit rng, [(20, 80), (0, 1000), (255, 0)])
+    return :servo(Servo { up, down, pause: random_pause(edit rng) })
+  }
+
+  (up, down) = pick(edit rng, [(5.0, -0.2), (0.0, 3.5), (120.0, 60.000_001)])
+  :z_axis(ZAxis { up, down, speed: random_speed(edit rng, max_speed) })
+}
+
+fn random_tool(edit rng: Rng, number: Int, lift: Lift) -> Tool {
+  if lift is :servo(_) or rng.chance(0.4) { return Tool { number } }
+  rpm = pick(edit rng, [1, 8000, 60_000])
+  Tool { number, spindle: Spindle { rpm, spin_up: random_pause(edit rng) } }
+}
+
+// No field is left at its default, or code that ignored it would pass.
 fn random_machine(edit rng: Rng) -> Machine {
-  var machine = Machine {
-    ..plotter,
+  max_speed = pick(edit rng, [600, 3000, 250_000])
+  lift = random_lift(edit rng, max_speed)
+  tool_change = pick(edit rng, gcode.ToolChange.all)
+  var tools: List<Tool> = [random_tool(edit rng, pick(edit rng, [1, 12]), lift)]
+  if tool_change is not :fixed {
+    for number in [7, 0] { tools.push(random_tool(edit rng, number, lift)) }
+  }
+
+  // Each home is on its grid, so that the controller can be told where that is.
+  (grid, home) = pick(edit rng, [
+    (0.001, Point(-7.777, 15.999)),
+    (0.0125, Point(0.0, 0.0)),
+    (0.0254, Point(2.54, 5.08)),
+    (0.1, Point(0.0, 0.0)),
+    (1.0, Point(10.0, 3.0)),
+  ])
+
+  Machine {
     area: Rectangle {
       min: Point(pick(edit rng, [-10.0, -7.777]), pick(edit rng, [0.0, -3.001])),
       max: Point(pick(edit rng, [10.0, 12.345]), pick(edit rng, [20.0, 15.999])),
     },
-    grid: pick(edit rng, [0.001, 0.0125, 0.0254, 0.1, 1.0]),
+    grid,
+    max_speed,
+    lift,
     supports_arcs: rng.chance(0.7),
     max_arc_radius: pick(edit rng, [8.0, 10_000.0]),
     arc_tolerance: pick(edit rng, [0.005, 0.05, 0.5]),
-    home: Point(0.0, 0.0),
-    tool_change: pick(edit rng, gcode.ToolChange.all),
+    home,
+    tools,
+    tool_change,
   }
-
-  if machine.tool_change is not :fixed { machine.tools.push(Tool { number: 7 }) }
-  match rng.below(3) {
-    0 => machine.lift = :servo(Servo { up: 20, down: 80 })
-    1 => machine.tools[0].spindle = Spindle { rpm: 8000 }
-    else => {}
-  }
-
-  machine
 }
 
 // Edges and round numbers come often, so that points repeat and arcs touch the edges.
@@ -135,7 +168,7 @@ fn expect_measured(program: Program, ran: Controller) {
 
 fn write_and_run(machine: Machine, strokes: [Stroke]) -> Controller {
   program = gcode.write(machine, strokes)
-  ran = run(machine, Point(0.0, 0.0), program.text)
+  ran = run(machine, machine.home else machine.area.min, program.text)
   expect_measured(program, ran)
   expect ran.marks.map(mark => mark.tool) == strokes.map(stroke => stroke.tool)
   for i, mark in ran.marks { expect_nearest(machine, mark.start, strokes[i].start) }
@@ -147,12 +180,13 @@ test "a random job is drawn as it was asked for, or refused because it doesn't f
   var rng = random.new(seed), strokes = List<Stroke>()
   machine = random_machine(edit rng)
   for last in 0..3 {
-    var here = random_point(edit rng, machine.area), speed = pick(edit rng, [600, 3000])
+    var here = random_point(edit rng, machine.area)
+    var speed = random_speed(edit rng, machine.max_speed)
     strokes.push(Stroke(here, speed, pick(edit rng, machine.tools).number))
     var mark = write_and_run(machine, strokes).marks[last]
     for _ in 0..4 {
       if rng.below(3) == 0 {
-        speed = pick(edit rng, [1, 600, 3000])
+        speed = random_speed(edit rng, machine.max_speed)
         strokes[last].change_speed(speed)
       }
 

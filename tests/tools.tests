@@ -12,6 +12,12 @@ test "a fixed bit spins up before it cuts, and stops at home" {
     == "G1 Z5 F600; M3 S9000; G4 P2; G0 X1 Y1; G1 Z-0.2; X2 F1000; Z5 F600; G0 X0 Y0; M5"
 }
 
+test "a bit is given its own time to spin up" {
+  slow = Tool { number: 1, spindle: Spindle { rpm: 24_000, spin_up: 7500ms } }
+  expect body(Machine { ..plotter, tools: [slow] }, [dot(1)])
+    == "G1 Z5 F600; M3 S24000; G4 P7.5; G0 X7 Y0; G1 Z-0.2; Z5; G0 X0; M5"
+}
+
 test "a tool is changed at home with its spindle stopped, and every word is then written again" {
   machine = Machine { ..plotter, tools: [bit, Tool { ..bit, number: 2 }], tool_change: :automatic }
   cut = "G1 Z5 F600; M3 S9000; G4 P2; G0 X7 Y0; G1 Z-0.2; Z5; G0 X0; M5"
