@@ -1,9 +1,17 @@
 // Writes a stroke of a million lines and one of a million arcs, with and without G2 and G3, and
-// checks that each still ends exactly where it should.
+// checks that each still ends exactly where it should. Then it writes a million strokes, and checks
+// that each is there.
 
 import gcode { Machine, Point, Rectangle, Stroke, ZAxis }
 
 const count = 1_000_000
+
+const plotter = Machine {
+  area: Rectangle.sized(1000.0, 1000.0),
+  grid: 0.0125,
+  max_speed: 3000,
+  lift: :z_axis(ZAxis { up: 5.0, down: 0.0, speed: 600 }),
+}
 
 // Crosses the area in rows of a thousand steps, none of which is a whole number of grid steps.
 fn zigzag(degrees: F64) -> Stroke {
@@ -17,17 +25,21 @@ fn zigzag(degrees: F64) -> Stroke {
   stroke
 }
 
+// Each dot is at a new X, so each has a rapid move that names it.
+fn draws_every_dot() -> Bool {
+  dots = List.filled_by(count, i => Stroke(Point(F64(i % 1000), F64(i / 1000)), 3000))
+  program = gcode.write(plotter, dots) catch _ { return false }
+  var seen = 0
+  for block in program.text.split('\n') {
+    if seen < count and block.words().has("X{seen % 1000}") { seen += 1 }
+  }
+
+  seen == count and program.text.count("G1 Z0\n") == count
+}
+
 fn main() -> u8 {
   for (degrees, supports_arcs) in [(0.0, false), (90.0, true), (90.0, false)] {
-    machine = Machine {
-      area: Rectangle.sized(1000.0, 1000.0),
-      grid: 0.0125,
-      max_speed: 3000,
-      lift: :z_axis(ZAxis { up: 5.0, down: 0.0, speed: 600 }),
-      supports_arcs,
-    }
-
-    program = gcode.write(machine, [zigzag(degrees)])
+    program = gcode.write(Machine { ..plotter, supports_arcs }, [zigzag(degrees)])
     moves = program.text.count("\n")
     Console.print("{moves} blocks, {program.text.size} bytes")
     last_words = program.text.lines().last_items(4)[0].words().list()
@@ -36,6 +48,11 @@ fn main() -> u8 {
       Log.line("the stroke didn't end at (1, 998)")
       return 1
     }
+  }
+
+  if not draws_every_dot() {
+    Log.line("a dot is missing, or out of order")
+    return 1
   }
 
   0

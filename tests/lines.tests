@@ -74,6 +74,12 @@ test "a point outside the area is refused, with its stroke" {
   }
 }
 
+test "a refusal names the first bad stroke, wherever that is" {
+  bad = each(0..100)
+  strokes = List.filled_by(100, i => line(1.0, 1.0, if i < bad { 2.0 } else { 200.0 }, 1.0))
+  expect gcode.write(plotter, strokes) fails StrokeError(e) and e.index == bad
+}
+
 test "a point that isn't a number is refused" {
   expect gcode.write(plotter, [line(1.0, 1.0, 1.0, F64.nan())]) fails StrokeError {
     index: 0,

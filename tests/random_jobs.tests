@@ -55,7 +55,7 @@ fn random_machine(edit rng: Rng) -> Machine {
   Machine {
     area: Rectangle {
       min: Point(pick(edit rng, [-10.0, -7.777]), pick(edit rng, [0.0, -3.001])),
-      max: Point(pick(edit rng, [10.0, 12.345]), pick(edit rng, [20.0, 15.999])),
+      max: Point(pick(edit rng, [10.0, 12.345, 2440.0]), pick(edit rng, [20.0, 15.999, 1220.0])),
     },
     grid,
     max_speed,
@@ -207,4 +207,53 @@ test "a random job is drawn as it was asked for, or refused because it doesn't f
       here = wanted.end
     }
   }
+}
+
+// Returns a stroke that's inside the area, and the pieces that it stands for.
+fn fitting_stroke(edit rng: Rng, machine: Machine, size: Int) -> (Stroke, List<Piece>) {
+  var here = random_point(edit rng, machine.area), speed = random_speed(edit rng, machine.max_speed)
+  var stroke = Stroke(here, speed, pick(edit rng, machine.tools).number), pieces = List<Piece>()
+  while pieces.size < size {
+    (segment, wanted) = random_segment(edit rng, machine, here, speed)
+    if wanted.samples().any(point => distance_outside(machine.area, point) > 1e-9) { continue }
+    speed = random_speed(edit rng, machine.max_speed)
+    stroke.segments.extend([segment, :change_speed(speed)])
+    pieces.push(wanted)
+    here = wanted.end
+  }
+
+  (stroke, pieces)
+}
+
+test "each stroke of a long job is drawn just as it would be alone" (seed: u32) {
+  var rng = random.new(seed)
+  machine = random_machine(edit rng)
+  var strokes = List<Stroke>()
+  for i in 0..300 { strokes.push(fitting_stroke(edit rng, machine, i % 3).0) }
+  for i, mark in write_and_run(machine, strokes).marks {
+    expect [mark] == write_and_run(machine, [strokes[i]]).marks
+  }
+}
+
+test "each segment of a long stroke is drawn in its turn, and at its speed" (seed: u32) {
+  var rng = random.new(seed)
+  machine = random_machine(edit rng)
+  (stroke, wanted) = fitting_stroke(edit rng, machine, 300)
+  drawn = write_and_run(machine, [stroke]).marks[0].pieces
+  var done = 0
+  for i, piece in wanted {
+    alone = Stroke {
+      ..stroke,
+      start: piece.start,
+      speed: piece.speed,
+      segments: [stroke.segments[2 * i]],
+    }
+
+    mark = write_and_run(machine, [alone]).marks[0]
+    expect_follows(machine, mark.start, mark.pieces, piece)
+    expect drawn[done..done + mark.pieces.size] == mark.pieces
+    done += mark.pieces.size
+  }
+
+  expect done == drawn.size
 }
