@@ -50,7 +50,7 @@ pub spec fn State.has_no_need_of(self, block: Block) -> Bool {
   }
 }
 
-spec fn State.is_repeated_by(self, block: Block) -> Bool {
+pub spec fn State.is_repeated_by(self, block: Block) -> Bool {
   match block {
     :move(move) => (move.motion is not none and move.motion == @motion)
       or (move.x is not none and move.x == @x)

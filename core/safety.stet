@@ -18,11 +18,19 @@ pub spec fn is_safe(setup: Setup, blocks: [Block]) -> Bool {
   is_safe(setup, earlier) and is_safe_block(setup, state_after(earlier), last)
 }
 
+// No block is idle, and no word repeats a setting that's known.
+pub spec fn repeats_nothing(blocks: [Block]) -> Bool {
+  last = blocks.last() else return true
+  earlier = blocks[..blocks.size - 1]
+  before = state_after(earlier)
+  repeats_nothing(earlier) and not before.has_no_need_of(last) and not before.is_repeated_by(last)
+}
+
 pub spec fn is_safe_block(setup: Setup, before: State, block: Block) -> Bool {
   match block {
     :move(move) => is_safe_move(setup, before, before.after(block), move.to_center)
     :ask_for_tool(_) | :change_tool(_) =>
-      is_raised(setup, before) and (setup.lift is :servo(_) or before.is_spindle_on == false)
+      is_parked(setup, before) and (setup.lift is :servo(_) or before.is_spindle_on == false)
     :spin(_) | :stop_spindle | :use_tool_length(_) => true
   }
 }
@@ -30,15 +38,26 @@ pub spec fn is_safe_block(setup: Setup, before: State, block: Block) -> Bool {
 // The area is a rectangle, so a straight move is inside it if both of its ends are.
 spec fn is_safe_move(setup: Setup, before: State, next: State, to_center: Position?) -> Bool {
   motion = next.motion else return false
+  if motion is :rapid | :line and to_center is not none { return false }
   if motion is :rapid {
     return is_raised(setup, before) and is_raised(setup, next) and is_on_grid(setup, next)
   }
 
   if not (next.speed is some(speed) and 1 <= speed <= setup.max_speed) { return false }
-  if motion is :line and next.x == before.x and next.y == before.y { return true }
+  if motion is :line and next.x == before.x and next.y == before.y {
+    return is_safe_lift(setup, next)
+  }
+
   can_draw(setup, before)
     and can_draw(setup, next)
     and (motion is :line or is_safe_arc(setup, before, next, to_center))
+}
+
+// A move in Z alone goes to one of the machine's two heights, and to no other.
+spec fn is_safe_lift(setup: Setup, next: State) -> Bool {
+  setup.lift is :z_axis(heights)
+    and next.speed == heights.speed
+    and (is_raised(setup, next) or can_draw(setup, next))
 }
 
 spec fn is_safe_arc(setup: Setup, before: State, next: State, to_center: Position?) -> Bool {
@@ -47,6 +66,13 @@ spec fn is_safe_arc(setup: Setup, before: State, next: State, to_center: Positio
   offset = to_center else return false
   arc = GridArc { start, end, to_center: offset, is_clockwise: next.motion == :clockwise }
   setup.supports_arcs and arc.stays_in(setup.grid.area())
+}
+
+// The tool is raised and at home, and the program has left no spindle on.
+pub spec fn is_parked(setup: Setup, state: State) -> Bool {
+  is_raised(setup, state)
+    and position(state) == setup.home
+    and (setup.lift is :servo(_) or state.is_spindle_on != true)
 }
 
 pub spec fn is_raised(setup: Setup, state: State) -> Bool {

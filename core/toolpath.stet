@@ -6,7 +6,9 @@ import ./length { Position }
 import ./machine { Tool }
 import ./modal { State }
 import ./odometer { Odometer }
-import ./safety { can_draw, is_raised, is_safe, is_safe_block, position, state_after }
+import ./safety {
+  can_draw, is_parked, is_raised, is_safe, is_safe_block, position, repeats_nothing, state_after,
+}
 import ./setup { Setup }
 
 pub type Toolpath {
@@ -17,6 +19,7 @@ pub type Toolpath {
   tool: Tool? = none,
 }
   claim is_safe(@setup, @blocks) and @state == state_after(@blocks)
+  claim repeats_nothing(@blocks)
   claim every method { identical(@setup, old @setup) }
 
 pub spec fn Toolpath.is_at(self, place: Position) -> Bool {

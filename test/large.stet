@@ -39,7 +39,7 @@ fn draws_every_dot() -> Bool {
 
 fn main() -> u8 {
   for (degrees, supports_arcs) in [(0.0, false), (90.0, true), (90.0, false)] {
-    program = gcode.write(Machine { ..plotter, supports_arcs }, [zigzag(degrees)])
+    program = gcode.write(Machine { ..copy plotter, supports_arcs }, [zigzag(degrees)])
     moves = program.text.count("\n")
     Console.print("{moves} blocks, {program.text.size} bytes")
     last_words = program.text.lines().last_items(4)[0].words().list()
