@@ -13,6 +13,8 @@ pub data State {
   speed: Int? = none,
   is_spindle_on: Bool? = none,
   spindle_level: Int? = none,
+  tool: Int? = none,
+  tool_length: Int? = none,  // The tool whose length is applied.
 }
 
 // What a controller does with a block. The claims rest on this, and the code never calls it.
@@ -34,10 +36,11 @@ pub spec fn State.after(self, block: Block) -> State {
     :stop_spindle => State { ..self, is_spindle_on: false }
     // A changer or an operator may move the machine and change its settings. Neither starts a
     // spindle, but they may stop one.
-    :ask_for_tool(_) | :change_tool(_) => State {
+    :ask_for_tool(tool) | :change_tool(tool) => State {
       is_spindle_on: if @is_spindle_on == false { false } else { none },
+      tool,
     }
-    :use_tool_length(_) => State { ..self, z: none }
+    :use_tool_length(tool) => State { ..self, z: none, tool_length: tool }
   }
 }
 
@@ -90,12 +93,13 @@ pub fn State.shorten(edit self, block: Block) -> Block? {
     :move(move) => :move(try @shorten_move(move))
     :spin(spin) => :spin(try @shorten_spin(spin))
     :stop_spindle => if change(edit @is_spindle_on, false) is none { none } else { block }
-    :ask_for_tool(_) | :change_tool(_) => {
-      self = if @is_spindle_on == false { State { is_spindle_on: false } } else { State {} }
+    :ask_for_tool(tool) | :change_tool(tool) => {
+      self = State { is_spindle_on: if @is_spindle_on == false { false } else { none }, tool }
       block
     }
-    :use_tool_length(_) => {
+    :use_tool_length(tool) => {
       @z = none
+      @tool_length = tool
       block
     }
   }

@@ -3,7 +3,7 @@
 import ./arc { Arc, arcs_around, arcs_between }
 import ./bulge { GridArc }
 import ./length { Point, Position }
-import ./safety { is_safe, repeats_nothing }
+import ./safety { is_parked, is_safe, repeats_nothing, state_after }
 import ./setup { Setup }
 import ./stroke { Problem, Segment, Stroke, StrokeError }
 import ./toolpath { Toolpath }
@@ -12,6 +12,8 @@ pub fn plan(setup: Setup, strokes: [Stroke]) -> Toolpath fails StrokeError {
   claim if succeeds {
     is_safe(setup, result.blocks) and repeats_nothing(result.blocks)
   }
+
+  claim if succeeds { is_parked(setup, state_after(result.blocks)) }
 
   var toolpath = Toolpath(setup)
   for index, stroke in strokes {
@@ -31,7 +33,8 @@ spec fn stated_end(segments: [Segment]) -> Point? {
 }
 
 fn draw_stroke(edit toolpath: Toolpath, stroke: Stroke) fails Problem {
-  claim identical(toolpath.setup, old toolpath.setup)
+  proved require toolpath.knows_its_tool()
+  claim identical(toolpath.setup, old toolpath.setup) and toolpath.knows_its_tool()
 
   // Rounding doesn't add up: where a stroke ends depends on nothing but its last point.
   claim if succeeds and stated_end(stroke.segments) is some(end) {

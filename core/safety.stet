@@ -1,9 +1,10 @@
 // What it means for a program to be safe on a machine. These definitions read the finished blocks
 // as a controller would, with the repeated words already left out. Only claims use them.
 
-import ./block { Block }
+import ./block { Block, Spin }
 import ./bulge { GridArc }
 import ./length { Position }
+import ./machine { Tool }
 import ./modal { State }
 import ./setup { Setup }
 
@@ -29,10 +30,28 @@ pub spec fn repeats_nothing(blocks: [Block]) -> Bool {
 pub spec fn is_safe_block(setup: Setup, before: State, block: Block) -> Bool {
   match block {
     :move(move) => is_safe_move(setup, before, before.after(block), move.to_center)
-    :ask_for_tool(_) | :change_tool(_) =>
-      is_parked(setup, before) and (setup.lift is :servo(_) or before.is_spindle_on == false)
-    :spin(_) | :stop_spindle | :use_tool_length(_) => true
+    :spin(spin) => is_safe_spin(setup, before, before.after(block), spin)
+    :stop_spindle => setup.lift is :z_axis(_) and is_raised(setup, before)
+    :ask_for_tool(tool) => setup.tool_change is :manual and can_load(setup, before, tool)
+    :change_tool(tool) => setup.tool_change is :automatic and can_load(setup, before, tool)
+    :use_tool_length(tool) => setup.applies_tool_length() and before.tool == tool
   }
+}
+
+// Nothing else happens until a servo has had time to move, or a spindle to get up to speed.
+spec fn is_safe_spin(setup: Setup, before: State, next: State, spin: Spin) -> Bool {
+  if setup.lift is :servo(servo) {
+    return spin.pause == servo.pause and (is_raised(setup, next) or can_draw(setup, next))
+  }
+
+  spindle = loaded_tool(setup, before)?.spindle else return false
+  is_raised(setup, before) and is_ready(setup, next) and spin.pause == spindle.spin_up
+}
+
+spec fn can_load(setup: Setup, state: State, tool: Int) -> Bool {
+  setup.tools.has(tool)
+    and is_parked(setup, state)
+    and (setup.lift is :servo(_) or state.is_spindle_on == false)
 }
 
 // The area is a rectangle, so a straight move is inside it if both of its ends are.
@@ -57,6 +76,7 @@ spec fn is_safe_move(setup: Setup, before: State, next: State, to_center: Positi
 spec fn is_safe_lift(setup: Setup, next: State) -> Bool {
   setup.lift is :z_axis(heights)
     and next.speed == heights.speed
+    and knows_tool_length(setup, next)
     and (is_raised(setup, next) or can_draw(setup, next))
 }
 
@@ -70,9 +90,28 @@ spec fn is_safe_arc(setup: Setup, before: State, next: State, to_center: Positio
 
 // The tool is raised and at home, and the program has left no spindle on.
 pub spec fn is_parked(setup: Setup, state: State) -> Bool {
-  is_raised(setup, state)
-    and position(state) == setup.home
-    and (setup.lift is :servo(_) or state.is_spindle_on != true)
+  is_raised(setup, state) and position(state) == setup.home and not is_spinning(setup, state)
+}
+
+pub spec fn is_spinning(setup: Setup, state: State) -> Bool {
+  setup.lift is :z_axis(_) and state.is_spindle_on == true
+}
+
+pub spec fn knows_tool_length(setup: Setup, state: State) -> Bool {
+  not setup.applies_tool_length() or state.tool_length == state.tool
+}
+
+pub spec fn loaded_tool(setup: Setup, state: State) -> Tool? {
+  setup.tools.get(
+    try if setup.tool_change is :fixed { setup.tools.keys().first() } else { state.tool }
+  )
+}
+
+// A tool is loaded, and turns at its own rpm if it's one that spins, and not at all otherwise.
+pub spec fn is_ready(setup: Setup, state: State) -> Bool {
+  tool = loaded_tool(setup, state) else return false
+  spindle = tool.spindle else return not is_spinning(setup, state)
+  is_spinning(setup, state) and state.spindle_level == spindle.rpm
 }
 
 pub spec fn is_raised(setup: Setup, state: State) -> Bool {
@@ -83,7 +122,7 @@ pub spec fn is_raised(setup: Setup, state: State) -> Bool {
 }
 
 pub spec fn can_draw(setup: Setup, state: State) -> Bool {
-  is_on_grid(setup, state) and match setup.lift {
+  is_on_grid(setup, state) and is_ready(setup, state) and match setup.lift {
     :z_axis(heights) => state.z == heights.down
     :servo(servo) => state.is_spindle_on == true and state.spindle_level == servo.down
   }

@@ -24,6 +24,15 @@ pub type Setup {
     :z_axis(heights) => 1 <= heights.speed <= @max_speed
     :servo(servo) => servo.up != servo.down
   }
+  claim every number, tool in @tools {
+    tool.number == number and (tool.spindle is none or @lift is :z_axis(_))
+  }
+  claim @tool_change is not :fixed or @tools.size <= 1
+
+// Only a changer's tools have known lengths, and only a Z axis can make up for them.
+pub spec fn Setup.applies_tool_length(self) -> Bool {
+  @tool_change is :automatic and @lift is :z_axis(_)
+}
 
 // Says that the limits which a program is proved to keep are those that the caller gave.
 pub spec fn Setup.describes(self, machine: Machine) -> Bool {

@@ -7,7 +7,8 @@ import ./machine { Tool }
 import ./modal { State }
 import ./odometer { Odometer }
 import ./safety {
-  can_draw, is_parked, is_raised, is_safe, is_safe_block, position, repeats_nothing, state_after,
+  can_draw, is_parked, is_raised, is_ready, is_safe, is_safe_block, is_spinning, knows_tool_length,
+  loaded_tool, position, repeats_nothing, state_after,
 }
 import ./setup { Setup }
 
@@ -27,12 +28,23 @@ pub spec fn Toolpath.is_at(self, place: Position) -> Bool {
 }
 
 pub spec fn Toolpath.is_drawing(self) -> Bool {
-  can_draw(@setup, @state) and @is_at(@odometer.position)
+  can_draw(@setup, @state) and @is_at(@odometer.position) and @knows_its_tool()
+}
+
+// The tool that's on record is the one that the blocks have loaded and started. That's so between
+// any two calls, until `finish`.
+pub spec fn Toolpath.knows_its_tool(self) -> Bool {
+  knows_tool_length(@setup, @state)
+    and if @tool is none { not is_spinning(@setup, @state) } else { @holds(@tool) }
+}
+
+pub spec fn Toolpath.holds(self, tool: Tool?) -> Bool {
+  loaded_tool(@setup, @state) == tool and is_ready(@setup, @state)
 }
 
 // The tool may have been left down, so the first thing that a program does is raise it.
 pub fn Toolpath.new(take setup: Setup) -> Toolpath {
-  claim identical(result.setup, setup)
+  claim identical(result.setup, setup) and result.knows_its_tool()
 
   var toolpath = Toolpath { odometer: Odometer(setup.home), setup }
   toolpath.raise()
@@ -43,13 +55,14 @@ fn Toolpath.emit(edit self, block: Block) {
   proved require @state.has_no_need_of(block) or is_safe_block(@setup, @state, block)
   claim @state
     == if (old @state).has_no_need_of(block) { old @state } else { (old @state).after(block) }
-  claim identical(@odometer, old @odometer)
+  claim identical(@odometer, old @odometer) and @tool == old @tool
 
   if @state.shorten(block) is some(short) { @blocks.push(short) }
 }
 
 // A Z axis lifts at a set speed, since a rapid move mustn't start with the tool in the work.
 pub fn Toolpath.raise(edit self) {
+  proved require knows_tool_length(@setup, @state)
   claim is_raised(@setup, @state)
 
   match @setup.lift {
@@ -60,6 +73,7 @@ pub fn Toolpath.raise(edit self) {
 
 pub fn Toolpath.lower(edit self) {
   proved require @is_at(@odometer.position), @setup.grid.can_reach(@odometer.position)
+  proved require @knows_its_tool(), is_ready(@setup, @state)
   claim @is_drawing() and @is_at(old @odometer.position)
 
   match @setup.lift {
@@ -72,7 +86,7 @@ pub fn Toolpath.lower(edit self) {
 
 // Raises the tool if it's down, and makes a rapid move.
 pub fn Toolpath.travel_to(edit self, end: Position) {
-  proved require @setup.grid.can_reach(end)
+  proved require @setup.grid.can_reach(end), knows_tool_length(@setup, @state)
   claim @is_at(end) and is_raised(@setup, @state)
 
   @raise()
@@ -102,6 +116,9 @@ pub fn Toolpath.add_arc(edit self, arc: GridArc, speed: Int) {
 
 // Loads a tool and starts its spindle, unless it's the one in use.
 pub fn Toolpath.use_tool(edit self, tool: Tool) {
+  proved require @knows_its_tool(), @setup.tools.get(tool.number) == tool
+  claim @knows_its_tool() and @holds(tool)
+
   if @tool == tool { return }
   match @setup.tool_change {
     :fixed => {}
@@ -125,11 +142,16 @@ pub fn Toolpath.use_tool(edit self, tool: Tool) {
 
 // A servo's output stays on, since it's what holds the pen up.
 fn Toolpath.prepare_for_change(edit self) {
+  proved require knows_tool_length(@setup, @state)
+
   @travel_to(@setup.home)
   if @setup.lift is :z_axis(_) { @emit(:stop_spindle) }
 }
 
 pub fn Toolpath.finish(edit self) {
+  proved require @knows_its_tool()
+  claim is_parked(@setup, @state)
+
   @travel_to(@setup.home)
   if @tool is some(tool) and tool.spindle is not none { @emit(:stop_spindle) }
 }
