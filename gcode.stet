@@ -7,12 +7,13 @@ pub module
 
 must only panic explicitly
 
-import ./core/block
+import ./core/block { Block }
 import ./core/length
 import ./core/machine as machines
 import ./core/odometer
 import ./core/planner
-import ./core/setup { Setup }
+import ./core/safety
+import ./core/setup { Setup, makes_sense }
 import ./core/stroke
 
 pub type Point = length.Point
@@ -42,6 +43,17 @@ pub data Program {
 
 // Returns a program that draws the strokes in order, and then goes home with the tool raised.
 pub fn write(machine: Machine, strokes: [Stroke]) -> Program fails MachineError | StrokeError {
+  claim (fails MachineError) == not makes_sense(machine)
+
+  // The text is that of blocks which keep every rule, on the machine that the caller described.
+  claim if succeeds {
+    any setup: Setup, blocks: List<Block> {
+      setup.describes(machine)
+        and result.text == block.program_text(blocks)
+        and safety.is_sound(setup, blocks)
+    }
+  }
+
   toolpath = planner.plan(Setup(machine), strokes)
   Program {
     text: block.program_text(toolpath.blocks),

@@ -11,6 +11,7 @@ pub type Length = Int where -longest <= it <= longest
 // Returns none for a NaN, an infinity, or more than a Length can hold.
 pub fn from_mm(mm: F64) -> Length? {
   claim if result is some(length) { (F64(length) - mm * 1e6).abs() <= 1.0 }
+  claim if mm.abs() <= 1e9 { result is not none }
 
   (mm * F64(nanometers_per_mm)).round().to_int(-longest, longest)
 }
@@ -26,6 +27,7 @@ pub fn Point.new(x: F64, y: F64) -> Point { Point { x, y } }
 pub data Position { x: Length, y: Length }
 
 pub fn Position.from_point(point: Point) -> Position? {
+  claim (result is none) == (from_mm(point.x) is none or from_mm(point.y) is none)
   claim if result is some(position) {
     from_mm(point.x) == position.x and from_mm(point.y) == position.y
   }

@@ -3,17 +3,15 @@
 import ./arc { Arc, arcs_around, arcs_between }
 import ./bulge { GridArc }
 import ./length { Point, Position }
-import ./safety { is_parked, is_safe, repeats_nothing, state_after }
+import ./safety { is_sound }
 import ./setup { Setup }
 import ./stroke { Problem, Segment, Stroke, StrokeError }
 import ./toolpath { Toolpath }
 
 pub fn plan(setup: Setup, strokes: [Stroke]) -> Toolpath fails StrokeError {
   claim if succeeds {
-    is_safe(setup, result.blocks) and repeats_nothing(result.blocks)
+    identical(result.setup, setup) and is_sound(setup, result.blocks)
   }
-
-  claim if succeeds { is_parked(setup, state_after(result.blocks)) }
 
   var toolpath = Toolpath(setup)
   for index, stroke in strokes {

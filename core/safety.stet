@@ -8,6 +8,11 @@ import ./machine { Tool }
 import ./modal { State }
 import ./setup { Setup }
 
+// All that's asked of a whole program, whatever it draws.
+pub spec fn is_sound(setup: Setup, blocks: [Block]) -> Bool {
+  is_safe(setup, blocks) and repeats_nothing(blocks) and is_parked(setup, state_after(blocks))
+}
+
 pub spec fn state_after(blocks: [Block]) -> State {
   last = blocks.last() else return State {}
   state_after(blocks[..blocks.size - 1]).after(last)

@@ -40,17 +40,71 @@ pub spec fn Setup.describes(self, machine: Machine) -> Bool {
     and Position.from_point(machine.area.max) == Position { x: @grid.x.high, y: @grid.y.high }
     and from_mm(machine.grid) == @grid.x.step
     and from_mm(machine.grid) == @grid.y.step
+    and @grid.place(machine.home else machine.area.min) == @home
     and @max_speed == machine.max_speed
     and @supports_arcs == machine.supports_arcs
+    and identical(@max_arc_radius, machine.max_arc_radius)
+    and identical(@arc_tolerance, machine.arc_tolerance)
+    and has_just(@tools, machine.tools)
+    and @tool_change == machine.tool_change
     and match machine.lift {
       :z_axis(axis) => @lift is :z_axis(heights)
         and from_mm(axis.up) == heights.up
         and from_mm(axis.down) == heights.down
+        and axis.speed == heights.speed
       :servo(servo) => @lift == :servo(servo)
     }
 }
 
+spec fn has_just(by_number: Map<Int, Tool>, tools: [Tool]) -> Bool {
+  by_number.size == tools.size
+    and every tool in tools { by_number.get(tool.number) == tool }
+    and every number, tool in by_number { tool.number == number and tools.has(tool) }
+}
+
+// Says that the machine has none of the faults that a MachineError names.
+pub spec fn makes_sense(machine: Machine) -> Bool {
+  grid = grid_of(machine.area, machine.grid) else return false
+  grid.place(machine.home else machine.area.min) is not none
+    and machine.max_speed >= 1
+    and machine.max_arc_radius > 0.0
+    and machine.arc_tolerance >= 0.000_001
+    and can_lift(machine)
+    and are_usable(machine.tools, machine.lift)
+    and (machine.tool_change is not :fixed or machine.tools.size <= 1)
+}
+
+spec fn grid_of(area: Rectangle, step_mm: F64) -> Grid? {
+  step = try from_mm(step_mm)
+  low = try Position.from_point(area.min)
+  high = try Position.from_point(area.max)
+  if step < 1 or low.x.round_up(step) > high.x or low.y.round_up(step) > high.y { return none }
+  Grid { x: Axis { low: low.x, high: high.x, step }, y: Axis { low: low.y, high: high.y, step } }
+}
+
+spec fn can_lift(machine: Machine) -> Bool {
+  match machine.lift {
+    :z_axis(axis) => from_mm(axis.up) is some(up)
+      and from_mm(axis.down) is some(down)
+      and up != down
+      and 1 <= axis.speed <= machine.max_speed
+    :servo(servo) =>
+      servo.up != servo.down and servo.up >= 0 and servo.down >= 0 and servo.pause >= 0s
+  }
+}
+
+spec fn are_usable(tools: [Tool], lift: Lift) -> Bool {
+  every i, tool in tools {
+    tool.number >= 0
+      and every earlier in tools[..i] { earlier.number != tool.number }
+      and if tool.spindle is some(spindle) {
+        lift is :z_axis(_) and spindle.rpm >= 1 and spindle.spin_up >= 0s
+      }
+  }
+}
+
 pub fn Setup.new(machine: Machine) -> Setup fails MachineError {
+  claim succeeds == makes_sense(machine)
   claim if succeeds { result.describes(machine) }
 
   grid = checked_grid(machine.area, machine.grid)
@@ -71,6 +125,8 @@ pub fn Setup.new(machine: Machine) -> Setup fails MachineError {
 }
 
 fn checked_grid(area: Rectangle, step_mm: F64) -> Grid fails MachineError {
+  claim if grid_of(area, step_mm) is some(grid) { succeeds and result == grid } else { fails }
+
   step = Step.of(from_mm(step_mm) else fail :bad_grid) else fail :bad_grid
   low = Position.from_point(area.min) else fail :bad_area
   high = Position.from_point(area.max) else fail :bad_area
@@ -96,9 +152,17 @@ fn checked_lift(lift: Lift, max_speed: Int) -> CheckedLift? {
 }
 
 fn checked_tools(machine: Machine) -> Map<Int, Tool> fails MachineError {
+  claim succeeds
+    == (are_usable(machine.tools, machine.lift)
+      and (machine.tool_change is not :fixed or machine.tools.size <= 1))
+  claim if succeeds { has_just(result, machine.tools) }
+
   if machine.tool_change is :fixed and machine.tools.size > 1 { fail :needs_tool_change }
   var tools = Map<Int, Tool>()
-  for tool in machine.tools {
+  for done, tool in machine.tools {
+    invariant has_just(tools, machine.tools[..done])
+      and are_usable(machine.tools[..done], machine.lift)
+
     if not suits(tool, machine.lift) or tools.has(tool.number) { fail :bad_tool(tool.number) }
     tools[tool.number] = tool
   }
