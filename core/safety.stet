@@ -126,11 +126,15 @@ pub spec fn is_raised(setup: Setup, state: State) -> Bool {
   }
 }
 
-pub spec fn can_draw(setup: Setup, state: State) -> Bool {
-  is_on_grid(setup, state) and is_ready(setup, state) and match setup.lift {
+pub spec fn is_lowered(setup: Setup, state: State) -> Bool {
+  match setup.lift {
     :z_axis(heights) => state.z == heights.down
     :servo(servo) => state.is_spindle_on == true and state.spindle_level == servo.down
   }
+}
+
+pub spec fn can_draw(setup: Setup, state: State) -> Bool {
+  is_lowered(setup, state) and is_on_grid(setup, state) and is_ready(setup, state)
 }
 
 spec fn is_on_grid(setup: Setup, state: State) -> Bool {

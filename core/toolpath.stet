@@ -11,6 +11,7 @@ import ./safety {
   loaded_tool, position, repeats_nothing, state_after,
 }
 import ./setup { Setup }
+import ./touch { Touch, straight, touches, touches_of }
 
 pub type Toolpath {
   pub readonly setup: Setup,
@@ -22,6 +23,8 @@ pub type Toolpath {
   claim is_safe(@setup, @blocks) and @state == state_after(@blocks)
   claim repeats_nothing(@blocks)
   claim every method { identical(@setup, old @setup) }
+
+pub spec fn Toolpath.touches(self) -> [Touch] { touches(@setup, @blocks) }
 
 pub spec fn Toolpath.is_at(self, place: Position) -> Bool {
   position(@state) == place and @odometer.position == place
@@ -44,7 +47,7 @@ pub spec fn Toolpath.holds(self, tool: Tool?) -> Bool {
 
 // The tool may have been left down, so the first thing that a program does is raise it.
 pub fn Toolpath.new(take setup: Setup) -> Toolpath {
-  claim identical(result.setup, setup) and result.knows_its_tool()
+  claim identical(result.setup, setup) and result.knows_its_tool() and result.touches() == []
 
   var toolpath = Toolpath { odometer: Odometer(setup.home), setup }
   toolpath.raise()
@@ -56,6 +59,7 @@ fn Toolpath.emit(edit self, block: Block) {
   claim @state
     == if (old @state).has_no_need_of(block) { old @state } else { (old @state).after(block) }
   claim identical(@odometer, old @odometer) and @tool == old @tool
+  claim @touches() == (old self).touches() + touches_of(@setup, old @state, block)
 
   if @state.shorten(block) is some(short) { @blocks.push(short) }
 }
@@ -63,7 +67,7 @@ fn Toolpath.emit(edit self, block: Block) {
 // A Z axis lifts at a set speed, since a rapid move mustn't start with the tool in the work.
 pub fn Toolpath.raise(edit self) {
   proved require knows_tool_length(@setup, @state)
-  claim is_raised(@setup, @state)
+  claim is_raised(@setup, @state) and @touches() == (old self).touches()
 
   match @setup.lift {
     :z_axis(heights) => @emit(:move(Move { motion: :line, z: heights.up, speed: heights.speed }))
@@ -73,8 +77,10 @@ pub fn Toolpath.raise(edit self) {
 
 pub fn Toolpath.lower(edit self) {
   proved require @is_at(@odometer.position), @setup.grid.can_reach(@odometer.position)
-  proved require @knows_its_tool(), is_ready(@setup, @state)
+  proved require @knows_its_tool(), is_ready(@setup, @state), is_raised(@setup, @state)
   claim @is_drawing() and @is_at(old @odometer.position)
+  claim loaded_tool(@setup, old @state) is some(tool)
+    and @touches() == (old self).touches() + [:landing(@odometer.position, tool)]
 
   match @setup.lift {
     :z_axis(heights) => @emit(:move(Move { motion: :line, z: heights.down, speed: heights.speed }))
@@ -87,7 +93,7 @@ pub fn Toolpath.lower(edit self) {
 // Raises the tool if it's down, and makes a rapid move.
 pub fn Toolpath.travel_to(edit self, end: Position) {
   proved require @setup.grid.can_reach(end), knows_tool_length(@setup, @state)
-  claim @is_at(end) and is_raised(@setup, @state)
+  claim @is_at(end) and is_raised(@setup, @state) and @touches() == (old self).touches()
 
   @raise()
   @emit(:move(Move { motion: :rapid, x: end.x, y: end.y }))
@@ -97,7 +103,7 @@ pub fn Toolpath.travel_to(edit self, end: Position) {
 pub fn Toolpath.line_to(edit self, end: Position, speed: Int) {
   proved require @is_drawing(), @setup.grid.can_reach(end), 1 <= speed <= @setup.max_speed
   claim @is_drawing() and @is_at(end)
-  claim (old self).is_at(end) or @state.speed == speed
+  claim @touches() == (old self).touches() + straight(old @odometer.position, end, speed)
 
   @emit(:move(Move { motion: :line, x: end.x, y: end.y, speed }))
   @odometer.add_line(end)
@@ -107,7 +113,8 @@ pub fn Toolpath.add_arc(edit self, arc: GridArc, speed: Int) {
   proved require @is_drawing(), @setup.grid.can_reach(arc.end), 1 <= speed <= @setup.max_speed
   proved require @setup.supports_arcs, @is_at(arc.start), arc.end != arc.start
   proved require arc.stays_in(@setup.grid.area())
-  claim @is_drawing() and @is_at(arc.end) and @state.speed == speed
+  claim @is_drawing() and @is_at(arc.end)
+  claim @touches() == (old self).touches() + [:arc(arc, speed)]
 
   motion: Motion = if arc.is_clockwise { :clockwise } else { :counterclockwise }
   @emit(:move(Move { motion, x: arc.end.x, y: arc.end.y, to_center: arc.to_center, speed }))
@@ -117,7 +124,7 @@ pub fn Toolpath.add_arc(edit self, arc: GridArc, speed: Int) {
 // Loads a tool and starts its spindle, unless it's the one in use.
 pub fn Toolpath.use_tool(edit self, tool: Tool) {
   proved require @knows_its_tool(), @setup.tools.get(tool.number) == tool
-  claim @knows_its_tool() and @holds(tool)
+  claim @knows_its_tool() and @holds(tool) and @touches() == (old self).touches()
 
   if @tool == tool { return }
   match @setup.tool_change {
@@ -143,6 +150,8 @@ pub fn Toolpath.use_tool(edit self, tool: Tool) {
 // A servo's output stays on, since it's what holds the pen up.
 fn Toolpath.prepare_for_change(edit self) {
   proved require knows_tool_length(@setup, @state)
+  claim is_parked(@setup, @state) and (@setup.lift is :servo(_) or @state.is_spindle_on == false)
+  claim @touches() == (old self).touches()
 
   @travel_to(@setup.home)
   if @setup.lift is :z_axis(_) { @emit(:stop_spindle) }
@@ -150,7 +159,7 @@ fn Toolpath.prepare_for_change(edit self) {
 
 pub fn Toolpath.finish(edit self) {
   proved require @knows_its_tool()
-  claim is_parked(@setup, @state)
+  claim is_parked(@setup, @state) and @touches() == (old self).touches()
 
   @travel_to(@setup.home)
   if @tool is some(tool) and tool.spindle is not none { @emit(:stop_spindle) }

@@ -1,0 +1,49 @@
+// What a program does to the work, read from its finished blocks. Only claims use this.
+
+import ./block { Block }
+import ./bulge { GridArc }
+import ./length { Position }
+import ./machine { Tool }
+import ./modal { State }
+import ./safety { is_lowered, loaded_tool, position, state_after }
+import ./setup { Setup }
+
+// The tool comes down, or it moves at some speed while it's down.
+pub spec type Touch = landing(Position, Tool) | line(Position, Position, Int) | arc(GridArc, Int)
+
+pub spec fn Touch.end(self) -> Position {
+  match self {
+    :landing(end, _) | :line(_, end, _) => end
+    :arc(arc, _) => arc.end
+  }
+}
+
+pub spec fn touches(setup: Setup, blocks: [Block]) -> [Touch] {
+  opaque
+  last = blocks.last() else return []
+  earlier = blocks[..blocks.size - 1]
+  touches(setup, earlier) + touches_of(setup, state_after(earlier), last)
+}
+
+// There's at most one. In a safe program, a lowered tool has a known place, number and speed.
+pub spec fn touches_of(setup: Setup, before: State, block: Block) -> [Touch] {
+  next = before.after(block)
+  if not is_lowered(setup, next) { return [] }
+  end = position(next) else return []
+  tool = loaded_tool(setup, next) else return []
+  if not is_lowered(setup, before) { return [:landing(end, tool)] }
+
+  start = position(before) else return []
+  speed = next.speed else return []
+  if start == end { return [] }
+  if block is :move(move) and move.to_center is some(to_center) {
+    [:arc(GridArc { start, end, to_center, is_clockwise: next.motion == :clockwise }, speed)]
+  } else {
+    [:line(start, end, speed)]
+  }
+}
+
+// A line of no length isn't drawn.
+pub spec fn straight(start: Position, end: Position, speed: Int) -> [Touch] {
+  if start == end { [] } else { [:line(start, end, speed)] }
+}
