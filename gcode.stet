@@ -8,6 +8,7 @@ pub module
 must only panic explicitly
 
 import ./core/block { Block }
+import ./core/drawing
 import ./core/length
 import ./core/machine as machines
 import ./core/odometer
@@ -15,6 +16,7 @@ import ./core/planner
 import ./core/safety
 import ./core/setup { Setup, makes_sense }
 import ./core/stroke
+import ./core/touch { touches }
 
 pub type Point = length.Point
 pub type Rectangle = length.Rectangle
@@ -51,6 +53,7 @@ pub fn write(machine: Machine, strokes: [Stroke]) -> Program fails MachineError 
       setup.describes(machine)
         and result.text == block.program_text(blocks)
         and safety.is_sound(setup, blocks)
+        and drawing.draws_all(setup, strokes, touches(setup, blocks))
     }
   }
 

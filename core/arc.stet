@@ -20,9 +20,12 @@ pub fn arcs_between(start: Point, end: Point, degrees: F64) -> List<Arc> {
 
 pub fn arcs_around(start: Point, center: Point, degrees: F64) -> List<Arc> {
   angle = degrees.to_radians()
-  end = if degrees.abs() == 360.0 { start } else { turned(start, center, angle) }
-  whole = Arc { start, end, angle }
+  whole = Arc { start, end: end_around(start, center, degrees), angle }
   if degrees.abs() <= 180.0 { [whole] } else { halves(whole, turned(start, center, angle / 2.0)) }
+}
+
+pub fn end_around(start: Point, center: Point, degrees: F64) -> Point {
+  if degrees.abs() == 360.0 { start } else { turned(start, center, degrees.to_radians()) }
 }
 
 fn halves(whole: Arc, middle: Point) -> List<Arc> {

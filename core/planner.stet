@@ -2,90 +2,143 @@
 
 import ./arc { Arc, arcs_around, arcs_between }
 import ./bulge { GridArc }
+import ./drawing { Pen, draws_all, draws_segment, draws_stroke, pen_after }
 import ./length { Point, Position }
 import ./safety { is_sound }
 import ./setup { Setup }
 import ./stroke { Problem, Segment, Stroke, StrokeError }
 import ./toolpath { Toolpath }
+import ./touch { leads }
 
 pub fn plan(setup: Setup, strokes: [Stroke]) -> Toolpath fails StrokeError {
   claim if succeeds {
     identical(result.setup, setup) and is_sound(setup, result.blocks)
   }
 
+  claim if succeeds { draws_all(setup, strokes, result.touches()) }
+
   var toolpath = Toolpath(setup)
   for index, stroke in strokes {
+    invariant draws_all(setup, strokes[..index], toolpath.touches())
+
+    spec before = toolpath
     draw_stroke(edit toolpath, stroke) catch problem { fail StrokeError { index, problem } }
+    proof drawing.one_more_stroke(
+      setup,
+      strokes,
+      index,
+      before.touches(),
+      toolpath.touches_since(before),
+    )
   }
 
   toolpath.finish()
   toolpath
 }
 
-spec fn stated_end(segments: [Segment]) -> Point? {
-  last = try segments.last()
-  match last {
-    :line_to(end) | :arc_to(end, _) => end
-    :arc_around(_, _) | :change_speed(_) => none
-  }
-}
-
 fn draw_stroke(edit toolpath: Toolpath, stroke: Stroke) fails Problem {
   proved require toolpath.knows_its_tool()
-  claim identical(toolpath.setup, old toolpath.setup) and toolpath.knows_its_tool()
-
-  // Rounding doesn't add up: where a stroke ends depends on nothing but its last point.
-  claim if succeeds and stated_end(stroke.segments) is some(end) {
-    toolpath.setup.grid.place(end) is some(nearest) and toolpath.is_at(nearest)
+  claim toolpath.continues(old toolpath) and toolpath.knows_its_tool()
+  claim if succeeds {
+    draws_stroke(toolpath.setup, stroke, stroke.segments, toolpath.touches_since(old toolpath))
   }
 
-  var speed = checked_speed(toolpath.setup, stroke.speed)
+  var pen = Pen { at: stroke.start, speed: checked_speed(toolpath.setup, stroke.speed) }
   tool = toolpath.setup.tools.get(stroke.tool) else fail :unknown_tool(stroke.tool)
   toolpath.use_tool(tool)
   toolpath.travel_to(place(toolpath.setup, stroke.start))
   toolpath.lower()
 
-  // This is the caller's own point, and never a rounded one, or each arc would start from the last
-  // one's error.
-  var here = stroke.start
   for done, segment in stroke.segments {
-    invariant toolpath.setup.grid.place(here) == toolpath.odometer.position
-    invariant if stated_end(stroke.segments[..done]) is some(end) { identical(here, end) }
+    invariant toolpath.continues(old toolpath) and is_at_pen(toolpath, pen)
+    invariant identical(pen, pen_after(stroke, stroke.segments[..done]))
+    invariant draws_stroke(
+      toolpath.setup,
+      stroke,
+      stroke.segments[..done],
+      toolpath.touches_since(old toolpath),
+    )
 
-    match segment {
-      :line_to(end) => {
-        toolpath.line_to(place(toolpath.setup, end), speed)
-        here = end
-      }
-      :arc_to(end, degrees) => {
-        if not degrees.abs() < 360.0 { fail :bad_angle(degrees) }
-        draw_arcs(edit toolpath, arcs_between(here, end, degrees), speed)
-        here = end
-      }
-      :arc_around(center, degrees) => {
-        if not degrees.abs() <= 360.0 { fail :bad_angle(degrees) }
-        arcs = arcs_around(here, center, degrees)
-        draw_arcs(edit toolpath, arcs, speed)
-        here = arcs[arcs.size - 1].end
-      }
-      :change_speed(wanted) => speed = checked_speed(toolpath.setup, wanted)
-    }
+    spec before = toolpath
+    draw_segment(edit toolpath, edit pen, segment)
+    proof drawing.one_more_segment(
+      toolpath.setup,
+      stroke,
+      done,
+      before.touches_since(old toolpath),
+      toolpath.touches_since(before),
+    )
+    prove toolpath.touches_since(old toolpath)
+      == before.touches_since(old toolpath) + toolpath.touches_since(before)
   }
+}
+
+spec fn is_at_pen(toolpath: Toolpath, pen: Pen) -> Bool {
+  toolpath.is_drawing()
+    and toolpath.setup.grid.place(pen.at) == toolpath.odometer.position
+    and 1 <= pen.speed <= toolpath.setup.max_speed
+}
+
+fn draw_segment(edit toolpath: Toolpath, edit pen: Pen, segment: Segment) fails Problem {
+  proved require is_at_pen(toolpath, pen)
+  claim toolpath.continues(old toolpath) and toolpath.is_drawing()
+  claim if succeeds {
+    identical(pen, (old pen).after(segment)) and is_at_pen(toolpath, pen)
+  }
+
+  claim if succeeds {
+    draws_segment(toolpath.setup, old pen, segment, toolpath.touches_since(old toolpath))
+  }
+
+  match segment {
+    :line_to(end) => {
+      toolpath.line_to(place(toolpath.setup, end), pen.speed)
+      pen.at = end
+    }
+    :arc_to(end, degrees) => {
+      if not degrees.abs() < 360.0 { fail :bad_angle(degrees) }
+      draw_arcs(edit toolpath, arcs_between(pen.at, end, degrees), pen.speed)
+      pen.at = end
+    }
+    :arc_around(center, degrees) => {
+      if not degrees.abs() <= 360.0 { fail :bad_angle(degrees) }
+      arcs = arcs_around(pen.at, center, degrees)
+      draw_arcs(edit toolpath, arcs, pen.speed)
+      pen.at = arcs[arcs.size - 1].end
+    }
+    :change_speed(wanted) => pen.speed = checked_speed(toolpath.setup, wanted)
+  }
+}
+
+// Says that the tool has only gone on drawing since `earlier`, and at that speed.
+spec fn has_drawn_on(toolpath: Toolpath, earlier: Toolpath, speed: Int) -> Bool {
+  toolpath.continues(earlier)
+    and toolpath.is_drawing()
+    and leads(
+      earlier.odometer.position,
+      toolpath.odometer.position,
+      speed,
+      toolpath.touches_since(earlier),
+    )
 }
 
 fn draw_arcs(edit toolpath: Toolpath, arcs: [Arc], speed: Int) fails Problem {
   proved require toolpath.is_drawing(), 1 <= speed <= toolpath.setup.max_speed
-  claim identical(toolpath.setup, old toolpath.setup) and toolpath.is_drawing()
+  claim has_drawn_on(toolpath, old toolpath, speed)
   claim if succeeds and arcs.last() is some(last) {
     toolpath.setup.grid.place(last.end) == toolpath.odometer.position
   }
 
-  for arc in arcs { draw_arc(edit toolpath, arc, speed) }
+  for arc in arcs {
+    invariant has_drawn_on(toolpath, old toolpath, speed)
+
+    draw_arc(edit toolpath, arc, speed)
+  }
 }
 
 fn draw_arc(edit toolpath: Toolpath, arc: Arc, speed: Int) fails Problem {
   proved require toolpath.is_drawing(), 1 <= speed <= toolpath.setup.max_speed
-  claim identical(toolpath.setup, old toolpath.setup) and toolpath.is_drawing()
+  claim has_drawn_on(toolpath, old toolpath, speed)
   claim if succeeds {
     toolpath.setup.grid.place(arc.end) == toolpath.odometer.position
   }
@@ -104,6 +157,8 @@ fn draw_arc(edit toolpath: Toolpath, arc: Arc, speed: Int) fails Problem {
   }
 
   for i in 1..count {
+    invariant has_drawn_on(toolpath, old toolpath, speed)
+
     toolpath.line_to(place(toolpath.setup, arc.point_at(F64(i) / F64(count))), speed)
   }
 

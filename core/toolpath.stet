@@ -26,6 +26,15 @@ pub type Toolpath {
 
 pub spec fn Toolpath.touches(self) -> [Touch] { touches(@setup, @blocks) }
 
+pub spec fn Toolpath.continues(self, earlier: Toolpath) -> Bool {
+  identical(@setup, earlier.setup) and @touches() == earlier.touches() + @touches_since(earlier)
+}
+
+// The touches that have been added since it was `earlier`.
+pub spec fn Toolpath.touches_since(self, earlier: Toolpath) -> [Touch] {
+  @touches()[min(earlier.touches().size, @touches().size)..]
+}
+
 pub spec fn Toolpath.is_at(self, place: Position) -> Bool {
   position(@state) == place and @odometer.position == place
 }

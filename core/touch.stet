@@ -18,6 +18,13 @@ pub spec fn Touch.end(self) -> Position {
   }
 }
 
+spec fn Touch.speed(self) -> Int? {
+  match self {
+    :landing(_, _) => none
+    :line(_, _, speed) | :arc(_, speed) => speed
+  }
+}
+
 pub spec fn touches(setup: Setup, blocks: [Block]) -> [Touch] {
   opaque
   last = blocks.last() else return []
@@ -46,4 +53,10 @@ pub spec fn touches_of(setup: Setup, before: State, block: Block) -> [Touch] {
 // A line of no length isn't drawn.
 pub spec fn straight(start: Position, end: Position, speed: Int) -> [Touch] {
   if start == end { [] } else { [:line(start, end, speed)] }
+}
+
+// Says that the touches go from one place to another at one speed, with no lift, by any route.
+pub spec fn leads(start: Position, end: Position, speed: Int, touches: [Touch]) -> Bool {
+  (if touches.last() is some(last) { last.end() } else { start }) == end
+    and every touch in touches { touch.speed() == speed }
 }

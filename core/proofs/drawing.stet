@@ -1,0 +1,38 @@
+// These name the split that `draws_all` and `draws_stroke` ask for.
+
+part of drawing
+
+pub proof fn one_more_stroke(
+  setup: Setup,
+  strokes: [Stroke],
+  done: Int,
+  earlier: [Touch],
+  added: [Touch],
+) {
+  require 0 <= done < strokes.size
+  require draws_all(setup, strokes[..done], earlier)
+  require draws_stroke(setup, strokes[done], strokes[done].segments, added)
+  claim draws_all(setup, strokes[..done + 1], earlier + added)
+
+  prove (earlier + added)[..earlier.size] == earlier and (earlier + added)[earlier.size..] == added
+}
+
+pub proof fn one_more_segment(
+  setup: Setup,
+  stroke: Stroke,
+  done: Int,
+  earlier: [Touch],
+  added: [Touch],
+) {
+  require 0 <= done < stroke.segments.size
+  require draws_stroke(setup, stroke, stroke.segments[..done], earlier)
+  require draws_segment(
+    setup,
+    pen_after(stroke, stroke.segments[..done]),
+    stroke.segments[done],
+    added,
+  )
+  claim draws_stroke(setup, stroke, stroke.segments[..done + 1], earlier + added)
+
+  prove (earlier + added)[..earlier.size] == earlier and (earlier + added)[earlier.size..] == added
+}
