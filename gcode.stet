@@ -46,6 +46,11 @@ pub data Program {
 // Returns a program that draws the strokes in order, and then goes home with the tool raised.
 pub fn write(machine: Machine, strokes: [Stroke]) -> Program fails MachineError | StrokeError {
   claim (fails MachineError) == not makes_sense(machine)
+  claim if fails stroke.StrokeError(error) {
+    any setup: Setup {
+      setup.describes(machine) and drawing.is_justified(setup, strokes, error)
+    }
+  }
 
   // The text is that of blocks which keep every rule, on the machine that the caller described.
   claim if succeeds {

@@ -5,7 +5,7 @@ part proofs/drawing
 import ./arc { end_around }
 import ./length { Point }
 import ./setup { Setup }
-import ./stroke { Segment, Stroke }
+import ./stroke { Problem, Segment, Stroke, StrokeError }
 import ./touch { Touch, leads, straight }
 
 // Where a stroke has got to. This is the caller's own point, and never a rounded one, or each arc
@@ -64,4 +64,40 @@ pub spec fn draws_segment(setup: Setup, pen: Pen, segment: Segment, touches: [To
     :arc_to(_, _) | :arc_around(_, _) => leads(start, end, pen.speed, touches)
     :change_speed(_) => touches.is_empty()
   }
+}
+
+// Says that a refusal is true: the stroke does ask for that, and the machine can't do it.
+pub spec fn is_justified(setup: Setup, strokes: [Stroke], error: StrokeError) -> Bool {
+  strokes.get(error.index) is some(stroke) and has_problem(setup, stroke, error.problem)
+}
+
+pub spec fn has_problem(setup: Setup, stroke: Stroke, problem: Problem) -> Bool {
+  is_bad_speed(setup, stroke.speed, problem)
+    or (problem is :unknown_tool(tool) and tool == stroke.tool and not setup.tools.has(tool))
+    or is_outside(setup, stroke.start, problem)
+    or any segment in stroke.segments { segment_has_problem(setup, segment, problem) }
+}
+
+pub spec fn segment_has_problem(setup: Setup, segment: Segment, problem: Problem) -> Bool {
+  match segment {
+    :line_to(end) => is_outside(setup, end, problem)
+    :arc_to(_, degrees) => names_a_point_outside(setup, problem)
+      or (identical(problem, :bad_angle(degrees)) and not -360.0 < degrees < 360.0)
+    :arc_around(_, degrees) => names_a_point_outside(setup, problem)
+      or (identical(problem, :bad_angle(degrees)) and not -360.0 <= degrees <= 360.0)
+    :change_speed(speed) => is_bad_speed(setup, speed, problem)
+  }
+}
+
+spec fn is_bad_speed(setup: Setup, speed: Int, problem: Problem) -> Bool {
+  problem == :bad_speed(speed) and (speed < 1 or speed > setup.max_speed)
+}
+
+spec fn is_outside(setup: Setup, point: Point, problem: Problem) -> Bool {
+  identical(problem, :outside_area(point)) and setup.grid.place(point) is none
+}
+
+// This doesn't say that the point is on the arc.
+pub spec fn names_a_point_outside(setup: Setup, problem: Problem) -> Bool {
+  problem is :outside_area(point) and setup.grid.place(point) is none
 }

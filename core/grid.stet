@@ -23,10 +23,14 @@ pub spec fn Axis.is_nearest(self, place: Int, wanted: Int) -> Bool {
   }
 }
 
+spec fn Axis.is_too_far(self, wanted: Int) -> Bool {
+  2 * (@low - wanted) > @step or 2 * (wanted - @high) > @step
+}
+
 // Returns the nearest place that can be reached, or none if `wanted` is more than half a step past
 // an end. That half step forgives the float error in a point that was meant to be on the edge.
 pub fn Axis.snap(self, wanted: Length) -> Length? {
-  claim (result is none) == (2 * (@low - wanted) > @step or 2 * (wanted - @high) > @step)
+  claim (result is none) == @is_too_far(wanted)
   claim if result is some(place) { @is_nearest(place, wanted) }
 
   half_step = @step / 2
@@ -58,6 +62,9 @@ pub fn Grid.place(self, point: Point) -> Position? {
   }
 
   claim if Position.from_point(point) is some(wanted) and @area().has(wanted) { result is not none }
+  claim if Position.from_point(point) is some(wanted) {
+    (result is none) == (@x.is_too_far(wanted.x) or @y.is_too_far(wanted.y))
+  }
 
   wanted = try Position.from_point(point)
   Position { x: try @x.snap(wanted.x), y: try @y.snap(wanted.y) }

@@ -2,7 +2,10 @@
 
 import ./arc { Arc, arcs_around, arcs_between }
 import ./bulge { GridArc }
-import ./drawing { Pen, draws_all, draws_segment, draws_stroke, pen_after }
+import ./drawing {
+  Pen, draws_all, draws_segment, draws_stroke, has_problem, is_justified, names_a_point_outside,
+  pen_after, segment_has_problem,
+}
 import ./length { Point, Position }
 import ./safety { is_sound }
 import ./setup { Setup }
@@ -16,6 +19,7 @@ pub fn plan(setup: Setup, strokes: [Stroke]) -> Toolpath fails StrokeError {
   }
 
   claim if succeeds { draws_all(setup, strokes, result.touches()) }
+  claim if fails StrokeError(error) { is_justified(setup, strokes, error) }
 
   var toolpath = Toolpath(setup)
   for index, stroke in strokes {
@@ -42,6 +46,8 @@ fn draw_stroke(edit toolpath: Toolpath, stroke: Stroke) fails Problem {
   claim if succeeds {
     draws_stroke(toolpath.setup, stroke, stroke.segments, toolpath.touches_since(old toolpath))
   }
+
+  claim if fails Problem(problem) { has_problem(toolpath.setup, stroke, problem) }
 
   var pen = Pen { at: stroke.start, speed: checked_speed(toolpath.setup, stroke.speed) }
   tool = toolpath.setup.tools.get(stroke.tool) else fail :unknown_tool(stroke.tool)
@@ -90,6 +96,8 @@ fn draw_segment(edit toolpath: Toolpath, edit pen: Pen, segment: Segment) fails 
     draws_segment(toolpath.setup, old pen, segment, toolpath.touches_since(old toolpath))
   }
 
+  claim if fails Problem(problem) { segment_has_problem(toolpath.setup, segment, problem) }
+
   match segment {
     :line_to(end) => {
       toolpath.line_to(place(toolpath.setup, end), pen.speed)
@@ -129,6 +137,8 @@ fn draw_arcs(edit toolpath: Toolpath, arcs: [Arc], speed: Int) fails Problem {
     toolpath.setup.grid.place(last.end) == toolpath.odometer.position
   }
 
+  claim if fails Problem(problem) { names_a_point_outside(toolpath.setup, problem) }
+
   for arc in arcs {
     invariant has_drawn_on(toolpath, old toolpath, speed)
 
@@ -142,6 +152,8 @@ fn draw_arc(edit toolpath: Toolpath, arc: Arc, speed: Int) fails Problem {
   claim if succeeds {
     toolpath.setup.grid.place(arc.end) == toolpath.odometer.position
   }
+
+  claim if fails Problem(problem) { names_a_point_outside(toolpath.setup, problem) }
 
   end = place(toolpath.setup, arc.end)
 
