@@ -11,6 +11,7 @@ import ./core/block { Block }
 import ./core/drawing
 import ./core/length
 import ./core/machine as machines
+import ./core/measures
 import ./core/odometer
 import ./core/planner
 import ./core/safety
@@ -59,6 +60,10 @@ pub fn write(machine: Machine, strokes: [Stroke]) -> Program fails MachineError 
         and result.text == block.program_text(blocks)
         and safety.is_sound(setup, blocks)
         and drawing.draws_all(setup, strokes, touches(setup, blocks))
+        and identical(
+          result.extent,
+          measures.extent_of(touches(setup, blocks)).map(bounds => bounds.to_rectangle()),
+        )
     }
   }
 

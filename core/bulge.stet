@@ -59,7 +59,9 @@ pub spec fn GridArc.stays_in(self, bounds: Bounds) -> Bool {
 // Returns a rectangle that holds the whole arc. It's larger than it needs to be by no more than the
 // difference between the two radii, and two nanometers.
 pub fn GridArc.bounds(self) -> Bounds {
-  claim @stays_in(result)
+  claim @stays_in(result) and result.has(@end)
+  claim never panics
+  claim terminates
 
   center_x = @start.x + @to_center.x
   center_y = @start.y + @to_center.y
@@ -88,6 +90,8 @@ pub fn GridArc.bounds(self) -> Bounds {
     )
   }
 
+  proof visits_its_end(self)
+  prove covers(bounds, @end.x, @end.y, 1)
   bounds
 }
 
@@ -132,7 +136,7 @@ fn floor_sqrt(n: i128) -> Int {
   require 0 <= n <= i128(5 * longest) * (5 * longest)
   claim 0 <= result <= 5 * longest and result * result <= n < (result + 1) * (result + 1)
 
-  var root = F64(n).sqrt().to_int(0, 5 * longest) else panic("a radius is under five lengths")
+  var root = F64(n).sqrt().to_int_clamped(0, 5 * longest)
   while i128(root) * root > n { root -= 1 }
   while root < 5 * longest and i128(root + 1) * (root + 1) <= n { root += 1 }
   root

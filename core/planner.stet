@@ -18,12 +18,15 @@ pub fn plan(setup: Setup, strokes: [Stroke]) -> Toolpath fails StrokeError {
     identical(result.setup, setup) and is_sound(setup, result.blocks)
   }
 
-  claim if succeeds { draws_all(setup, strokes, result.touches()) }
+  claim if succeeds {
+    draws_all(setup, strokes, result.touches()) and result.is_measured()
+  }
+
   claim if fails StrokeError(error) { is_justified(setup, strokes, error) }
 
   var toolpath = Toolpath(setup)
   for index, stroke in strokes {
-    invariant draws_all(setup, strokes[..index], toolpath.touches())
+    invariant draws_all(setup, strokes[..index], toolpath.touches()) and toolpath.is_measured()
 
     spec before = toolpath
     draw_stroke(edit toolpath, stroke) catch problem { fail StrokeError { index, problem } }

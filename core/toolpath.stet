@@ -4,11 +4,12 @@ import ./block { Block, Motion, Move, Spin }
 import ./bulge { GridArc }
 import ./length { Position }
 import ./machine { Tool }
+import ./measures { extent_of }
 import ./modal { State }
 import ./odometer { Odometer }
 import ./safety {
-  can_draw, is_parked, is_raised, is_ready, is_safe, is_safe_block, is_spinning, knows_tool_length,
-  loaded_tool, position, repeats_nothing, state_after,
+  can_draw, is_lowered, is_parked, is_raised, is_ready, is_safe, is_safe_block, is_spinning,
+  knows_tool_length, loaded_tool, position, repeats_nothing, state_after,
 }
 import ./setup { Setup }
 import ./touch { Touch, straight, touches, touches_of }
@@ -23,16 +24,29 @@ pub type Toolpath {
   claim is_safe(@setup, @blocks) and @state == state_after(@blocks)
   claim repeats_nothing(@blocks)
   claim every method { identical(@setup, old @setup) }
+  claim every pub method {
+    if (old self).is_measured() { @is_measured() }
+  }
 
 pub spec fn Toolpath.touches(self) -> [Touch] { touches(@setup, @blocks) }
 
 pub spec fn Toolpath.continues(self, earlier: Toolpath) -> Bool {
-  identical(@setup, earlier.setup) and @touches() == earlier.touches() + @touches_since(earlier)
+  identical(@setup, earlier.setup)
+    and @touches() == earlier.touches() + @touches_since(earlier)
+    and if earlier.is_measured() { @is_measured() }
 }
 
 // The touches that have been added since it was `earlier`.
 pub spec fn Toolpath.touches_since(self, earlier: Toolpath) -> [Touch] {
   @touches()[min(earlier.touches().size, @touches().size)..]
+}
+
+// The odometer agrees with the blocks. It's a step behind them just after `emit`.
+pub spec fn Toolpath.is_measured(self) -> Bool {
+  @odometer.extent == extent_of(@touches())
+    and if is_lowered(@setup, @state) {
+      @odometer.extent is some(extent) and extent.has(@odometer.position)
+    }
 }
 
 pub spec fn Toolpath.is_at(self, place: Position) -> Bool {
@@ -57,6 +71,7 @@ pub spec fn Toolpath.holds(self, tool: Tool?) -> Bool {
 // The tool may have been left down, so the first thing that a program does is raise it.
 pub fn Toolpath.new(take setup: Setup) -> Toolpath {
   claim identical(result.setup, setup) and result.knows_its_tool() and result.touches() == []
+  claim result.is_measured()
 
   var toolpath = Toolpath { odometer: Odometer(setup.home), setup }
   toolpath.raise()

@@ -189,3 +189,10 @@ proof fn stays_in_reach_all_round(
     scale,
   )
 }
+
+proof fn visits_its_end(arc: GridArc) { claim arc.may_visit(arc.end.x, arc.end.y, 1) }
+
+pub proof fn stays_in_more(arc: GridArc, inner: Bounds, outer: Bounds) {
+  require arc.stays_in(inner), outer.contains(inner)
+  claim arc.stays_in(outer)
+}
