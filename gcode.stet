@@ -60,6 +60,7 @@ pub fn write(machine: Machine, strokes: [Stroke]) -> Program fails MachineError 
         and result.text == block.program_text(blocks)
         and safety.is_sound(setup, blocks)
         and drawing.draws_all(setup, strokes, touches(setup, blocks))
+        and identical(result.travel, measures.travel_of(setup, blocks))
         and identical(
           result.extent,
           measures.extent_of(touches(setup, blocks)).map(bounds => bounds.to_rectangle()),

@@ -1,14 +1,58 @@
-// The extent of a program, read from its finished blocks. Only claims use this.
+// The extent and the travel of a program, read from its finished blocks. Only claims use this.
 
+part proofs/measures
+
+import ./block { Block }
 import ./bulge { stays_in_more }
 import ./length { Bounds, Position }
-import ./touch { Touch }
+import ./modal { State }
+import ./odometer { Travel, arc_length_mm, distance_mm }
+import ./safety { position, state_after }
+import ./setup { Setup }
+import ./touch { Touch, touches }
+
+pub spec fn travel_of(setup: Setup, blocks: [Block]) -> Travel {
+  Travel { drawing: drawn_length(touches(setup, blocks)), rapid: rapid_length(setup, blocks) }
+}
+
+pub spec fn drawn_length(touches: [Touch]) -> F64 {
+  opaque
+  last = touches.last() else return 0.0
+  plus_touch(drawn_length(touches[..touches.size - 1]), last)
+}
+
+spec fn plus_touch(total: F64, touch: Touch) -> F64 {
+  match touch {
+    :landing(_, _) => total
+    :line(start, end, _) => total + distance_mm(start, end)
+    :arc(arc, _) => total + arc_length_mm(arc)
+  }
+}
+
+pub spec fn rapid_length(setup: Setup, blocks: [Block]) -> F64 {
+  opaque
+  last = blocks.last() else return 0.0
+  earlier = blocks[..blocks.size - 1]
+  plus_rapid(setup, rapid_length(setup, earlier), state_after(earlier), last)
+}
+
+pub spec fn plus_rapid(setup: Setup, total: F64, before: State, block: Block) -> F64 {
+  next = before.after(block)
+  (start, end) = (whereabouts(setup, before), whereabouts(setup, next))
+  if next.motion == :rapid and start != end { total + distance_mm(start, end) } else { total }
+}
+
+// The machine is taken to be at home when a program starts, and after a tool change.
+pub spec fn whereabouts(setup: Setup, state: State) -> Position { position(state) else setup.home }
 
 pub spec fn extent_of(touches: [Touch]) -> Bounds? {
   opaque
   last = touches.last() else return none
-  earlier = extent_of(touches[..touches.size - 1]) else return bounds_of(last)
-  around_both(earlier, bounds_of(last))
+  widened(extent_of(touches[..touches.size - 1]), last)
+}
+
+spec fn widened(extent: Bounds?, touch: Touch) -> Bounds {
+  if extent is some(bounds) { around_both(bounds, bounds_of(touch)) } else { bounds_of(touch) }
 }
 
 spec fn bounds_of(touch: Touch) -> Bounds {
@@ -54,11 +98,4 @@ pub proof fn extent_holds_all(touches: [Touch]) {
       if touch is :arc(arc, _) { stays_in_more(arc, arc.bounds(), extent) }
     }
   }
-}
-
-proof fn extent_contains(touches: [Touch], i: Int) {
-  require 0 <= i < touches.size
-  claim extent_of(touches) is some(extent) and extent.contains(bounds_of(touches[i]))
-
-  if i < touches.size - 1 { extent_contains(touches[..touches.size - 1], i) }
 }

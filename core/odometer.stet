@@ -18,6 +18,7 @@ pub type Odometer {
 pub fn Odometer.new(position: Position) -> Odometer { Odometer { position } }
 
 pub fn Odometer.add_rapid(edit self, end: Position) {
+  if end == @position { return }
   @travel.rapid += distance_mm(@position, end)
   @position = end
 }
@@ -26,6 +27,7 @@ pub fn Odometer.add_rapid(edit self, end: Position) {
 pub fn Odometer.add_dot(edit self) { @cover(Bounds.around(@position)) }
 
 pub fn Odometer.add_line(edit self, end: Position) {
+  if end == @position { return }
   @travel.drawing += distance_mm(@position, end)
   @position = end
   @add_dot()
@@ -41,11 +43,11 @@ fn Odometer.cover(edit self, bounds: Bounds) {
   @extent = if @extent is some(extent) { extent.union(bounds) } else { bounds }
 }
 
-fn distance_mm(a: Position, b: Position) -> F64 {
+pub fn distance_mm(a: Position, b: Position) -> F64 {
   F64(b.x - a.x).hypot(F64(b.y - a.y)) / F64(nanometers_per_mm)
 }
 
-fn arc_length_mm(arc: GridArc) -> F64 {
+pub fn arc_length_mm(arc: GridArc) -> F64 {
   (radius_x, radius_y) = (-F64(arc.to_center.x), -F64(arc.to_center.y))
   (chord_x, chord_y) = (F64(arc.end.x - arc.start.x), F64(arc.end.y - arc.start.y))
   cross = radius_x * chord_y - radius_y * chord_x

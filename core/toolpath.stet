@@ -4,7 +4,7 @@ import ./block { Block, Motion, Move, Spin }
 import ./bulge { GridArc }
 import ./length { Position }
 import ./machine { Tool }
-import ./measures { extent_of }
+import ./measures { extent_of, one_more_touch, plus_rapid, rapid_length, travel_of, whereabouts }
 import ./modal { State }
 import ./odometer { Odometer }
 import ./safety {
@@ -44,6 +44,8 @@ pub spec fn Toolpath.touches_since(self, earlier: Toolpath) -> [Touch] {
 // The odometer agrees with the blocks. It's a step behind them just after `emit`.
 pub spec fn Toolpath.is_measured(self) -> Bool {
   @odometer.extent == extent_of(@touches())
+    and identical(@odometer.travel, travel_of(@setup, @blocks))
+    and @odometer.position == whereabouts(@setup, @state)
     and if is_lowered(@setup, @state) {
       @odometer.extent is some(extent) and extent.has(@odometer.position)
     }
@@ -84,6 +86,10 @@ fn Toolpath.emit(edit self, block: Block) {
     == if (old @state).has_no_need_of(block) { old @state } else { (old @state).after(block) }
   claim identical(@odometer, old @odometer) and @tool == old @tool
   claim @touches() == (old self).touches() + touches_of(@setup, old @state, block)
+  claim identical(
+    rapid_length(@setup, @blocks),
+    plus_rapid(@setup, rapid_length(@setup, old @blocks), old @state, block),
+  )
 
   if @state.shorten(block) is some(short) { @blocks.push(short) }
 }
@@ -112,12 +118,16 @@ pub fn Toolpath.lower(edit self) {
   }
 
   @odometer.add_dot()
+  proof one_more_touch((old self).touches(), @touches()[@touches().size - 1])
 }
 
 // Raises the tool if it's down, and makes a rapid move.
 pub fn Toolpath.travel_to(edit self, end: Position) {
   proved require @setup.grid.can_reach(end), knows_tool_length(@setup, @state)
   claim @is_at(end) and is_raised(@setup, @state) and @touches() == (old self).touches()
+  claim if (old self).knows_its_tool() { @knows_its_tool() }
+  claim loaded_tool(@setup, @state) == loaded_tool(@setup, old @state)
+  claim is_ready(@setup, @state) == is_ready(@setup, old @state)
 
   @raise()
   @emit(:move(Move { motion: :rapid, x: end.x, y: end.y }))
@@ -131,6 +141,7 @@ pub fn Toolpath.line_to(edit self, end: Position, speed: Int) {
 
   @emit(:move(Move { motion: :line, x: end.x, y: end.y, speed }))
   @odometer.add_line(end)
+  proof one_more_touch((old self).touches(), :line(old @odometer.position, end, speed))
 }
 
 pub fn Toolpath.add_arc(edit self, arc: GridArc, speed: Int) {
@@ -143,6 +154,7 @@ pub fn Toolpath.add_arc(edit self, arc: GridArc, speed: Int) {
   motion: Motion = if arc.is_clockwise { :clockwise } else { :counterclockwise }
   @emit(:move(Move { motion, x: arc.end.x, y: arc.end.y, to_center: arc.to_center, speed }))
   @odometer.add_arc(arc)
+  proof one_more_touch((old self).touches(), :arc(arc, speed))
 }
 
 // Loads a tool and starts its spindle, unless it's the one in use.
@@ -151,6 +163,20 @@ pub fn Toolpath.use_tool(edit self, tool: Tool) {
   claim @knows_its_tool() and @holds(tool) and @touches() == (old self).touches()
 
   if @tool == tool { return }
+  @load(tool)
+  @tool = tool
+  @raise()
+  if tool.spindle is some(spindle) {
+    @emit(:spin(Spin { level: spindle.rpm, pause: spindle.spin_up }))
+  }
+}
+
+fn Toolpath.load(edit self, tool: Tool) {
+  proved require @knows_its_tool(), @setup.tools.get(tool.number) == tool, @tool != tool
+  claim loaded_tool(@setup, @state) == tool and knows_tool_length(@setup, @state)
+  claim not is_spinning(@setup, @state) and @touches() == (old self).touches()
+  claim if (old self).is_measured() { @is_measured() }
+
   match @setup.tool_change {
     :fixed => {}
     :manual => {
@@ -163,12 +189,6 @@ pub fn Toolpath.use_tool(edit self, tool: Tool) {
       if @setup.lift is :z_axis(_) { @emit(:use_tool_length(tool.number)) }
     }
   }
-
-  @tool = tool
-  @raise()
-  if tool.spindle is some(spindle) {
-    @emit(:spin(Spin { level: spindle.rpm, pause: spindle.spin_up }))
-  }
 }
 
 // A servo's output stays on, since it's what holds the pen up.
@@ -176,6 +196,7 @@ fn Toolpath.prepare_for_change(edit self) {
   proved require knows_tool_length(@setup, @state)
   claim is_parked(@setup, @state) and (@setup.lift is :servo(_) or @state.is_spindle_on == false)
   claim @touches() == (old self).touches()
+  claim if (old self).is_measured() { @is_measured() }
 
   @travel_to(@setup.home)
   if @setup.lift is :z_axis(_) { @emit(:stop_spindle) }
