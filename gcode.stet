@@ -16,6 +16,7 @@ import ./core/odometer
 import ./core/planner
 import ./core/safety
 import ./core/setup { Setup, makes_sense }
+import ./core/spelling { spelled }
 import ./core/stroke
 import ./core/touch { touches }
 
@@ -57,7 +58,7 @@ pub fn write(machine: Machine, strokes: [Stroke]) -> Program fails MachineError 
   claim if succeeds {
     any setup: Setup, blocks: List<Block> {
       setup.describes(machine)
-        and result.text == block.program_text(blocks)
+        and result.text == spelled(blocks)
         and safety.is_sound(setup, blocks)
         and drawing.draws_all(setup, strokes, touches(setup, blocks))
         and identical(result.travel, measures.travel_of(setup, blocks))

@@ -1,6 +1,10 @@
 // A block is one instruction of a G-code program. This module says how each is spelled.
 
 import ./length { Length, Position }
+import ./spelling {
+  fraction_digits, lines_of, spelled, spin_line, starts_a_line, with_move, with_integer,
+  with_millionths, with_word,
+}
 
 pub table Motion   | code: Int {
   rapid            | 0
@@ -36,8 +40,12 @@ pub type Block =
 const preamble = "G17 G21 G40 G91.1 G90 G94\n"
 
 pub fn program_text(blocks: [Block]) -> Text {
+  claim result == spelled(blocks)
+
   var text: Text = preamble
-  for block in blocks {
+  for done, block in blocks {
+    invariant text == preamble + lines_of(blocks[..done]) and text.bytes.last() == '\n'
+
     match block {
       :move(move) => add_move(edit text, move)
       :spin(spin) => add_spin(edit text, spin)
@@ -55,6 +63,10 @@ pub fn program_text(blocks: [Block]) -> Text {
 }
 
 fn add_move(edit text: Text, move: Move) {
+  proved require text.bytes.last() == '\n'
+  claim text == old text + with_move([], move)
+
+  proof starts_a_line(text, move)
   if move.motion is some(motion) { add_word(edit text, "G", motion.code) }
   if move.x is some(x) { add_millionths(edit text, "X", x) }
   if move.y is some(y) { add_millionths(edit text, "Y", y) }
@@ -68,6 +80,9 @@ fn add_move(edit text: Text, move: Move) {
 }
 
 fn add_spin(edit text: Text, spin: Spin) {
+  proved require text.bytes.last() == '\n'
+  claim text == old text + spin_line(spin)
+
   if spin.turns_on { add_word(edit text, "M", 3) }
   if spin.level is some(level) { add_word(edit text, "S", level) }
   if spin.pause > 0s {
@@ -82,6 +97,9 @@ fn add_letter(edit text: Text, letter: Str) {
 }
 
 fn add_word(edit text: Text, letter: Str, number: Int) {
+  proved require text.size > 0
+  claim text == with_integer(old text, letter, number)
+
   add_letter(edit text, letter)
   text.add_int(number)
 }
@@ -89,13 +107,18 @@ fn add_word(edit text: Text, letter: Str, number: Int) {
 // Writes the exact number, with no trailing zeros.
 fn add_millionths(edit text: Text, letter: Str, millionths: Int) {
   require millionths > Int.min_value()
+  proved require text.size > 0
+  claim text == with_millionths(old text, letter, millionths)
 
   add_letter(edit text, letter)
   if millionths < 0 { text.push('-') }
   text.add_int(millionths.abs() / 1_000_000)
   var fraction = millionths.abs() % 1_000_000
   if fraction > 0 { text.push('.') }
-  for _ in 0..6 {
+  spec whole = text + fraction_digits(fraction, 6)
+  for place in 0..6 {
+    invariant text + fraction_digits(fraction, 6 - place) == whole and 0 <= fraction < 1_000_000
+
     if fraction == 0 { break }
     text.add_int(fraction / 100_000)
     fraction = fraction % 100_000 * 10

@@ -1,8 +1,8 @@
 import ./length { from_mm }
 
-fn spelled(x: Length) -> Text { program_text([:move(Move { x })]).lines()[1] }
+fn x_word(x: Length) -> Text { program_text([:move(Move { x })]).lines()[1] }
 
-test spelled {
+test x_word {
   0          => "X0"
   1          => "X0.000001"
   -500_000   => "X-0.5"
@@ -11,7 +11,7 @@ test spelled {
 }
 
 test "a number reads back as exactly what was written" (x: Length) {
-  expect spelled(x).trim_prefix("X").to_float() is some(mm) and from_mm(mm) == x
+  expect x_word(x).trim_prefix("X").to_float() is some(mm) and from_mm(mm) == x
 }
 
 test "a program sets its modes, writes the words that each move has, and ends" {
