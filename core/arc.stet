@@ -68,16 +68,18 @@ pub fn Arc.extremes(self) -> List<Point> {
 
 fn Arc.chord(self) -> F64 { (@end.x - @start.x).hypot(@end.y - @start.y) }
 
-// Returns the fewest equal lines that stay within `tolerance` of the arc. Its ends have to be
-// finite.
-pub fn Arc.line_count(self, tolerance: F64) -> Int {
+// Returns the fewest equal lines that stay within `tolerance` of the arc. It's none if the ends
+// aren't finite.
+pub fn Arc.line_count(self, tolerance: F64) -> Size? {
+  claim if result is some(count) { count >= 1 }
+
   angle = @angle.abs()
   if @chord() / 2.0 * (angle / 4.0).tan() <= tolerance { return 1 }
 
   // A chord across the angle a is at most 2r sin²(a / 4) from its arc.
   diameter = @chord() / (angle / 2.0).sin()
   widest_angle = 4.0 * (tolerance / diameter).sqrt().asin()
-  (angle / widest_angle).ceil().to_int() else panic("an arc in the work area has a finite size")
+  (angle / widest_angle).ceil().to_int(1, Size.largest())
 }
 
 // Returns the arc that turns through the same angle between the rounded ends, or none if its radius

@@ -38,7 +38,7 @@ test "the extremes are those that the arc passes" {
 
 test "there are just enough lines for the tolerance" {
   tolerance = each(9.9, 1.0, 0.01, 1e-6)
-  count = F64(dome.line_count(tolerance))
+  count = F64(dome.line_count(tolerance) else panic("its ends are finite"))
   expect 10.0 * (1.0 - (pi / count / 2.0).cos()) <= tolerance
   expect 10.0 * (1.0 - (pi / (count - 1.0) / 2.0).cos()) > tolerance
 }

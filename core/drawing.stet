@@ -2,8 +2,8 @@
 
 part proofs/drawing
 
-import ./arc { end_around }
-import ./length { Point }
+import ./arc { Arc, arcs_around, arcs_between, end_around }
+import ./length { Point, Position }
 import ./setup { Setup }
 import ./stroke { Problem, Segment, Stroke, StrokeError }
 import ./touch { Touch, leads, straight }
@@ -62,8 +62,52 @@ pub spec fn draws_segment(setup: Setup, pen: Pen, segment: Segment, touches: [To
   match segment {
     :line_to(_) => touches == straight(start, end, pen.speed)
     :arc_to(_, _) | :arc_around(_, _) => leads(start, end, pen.speed, touches)
+      and draws_arcs(setup, pen.arcs_of(segment), pen.speed, touches)
     :change_speed(_) => touches.is_empty()
   }
+}
+
+// The proofs stop at arc.stet. They say that the points and the count of lines which it works out
+// are the ones that are drawn, and not that its trigonometry is right.
+spec fn Pen.arcs_of(self, segment: Segment) -> [Arc] {
+  match segment {
+    :arc_to(end, degrees) => arcs_between(@at, end, degrees)
+    :arc_around(center, degrees) => arcs_around(@at, center, degrees)
+    :line_to(_) | :change_speed(_) => []
+  }
+}
+
+pub spec fn draws_arcs(setup: Setup, arcs: [Arc], speed: Int, touches: [Touch]) -> Bool {
+  last = arcs.last() else return touches.is_empty()
+  any split in 0..=touches.size {
+    draws_arcs(setup, arcs[..arcs.size - 1], speed, touches[..split])
+      and draws_arc(setup, last, speed, touches[split..])
+  }
+}
+
+// An arc that fits is drawn as one G2 or G3, or as the lines that the machine's tolerance calls
+// for.
+pub spec fn draws_arc(setup: Setup, arc: Arc, speed: Int, touches: [Touch]) -> Bool {
+  opaque
+  start = setup.grid.place(arc.start) else return false
+  end = setup.grid.place(arc.end) else return false
+  count = arc.line_count(setup.arc_tolerance) else return false
+  if any extreme in arc.extremes() { setup.grid.place(extreme) is none } { return false }
+  (arc.fitted(start, end, setup.max_arc_radius) is some(native)
+      and touches == [:arc(native, speed)])
+    or first_lines(setup, arc, count, count, speed) == touches
+}
+
+pub spec fn first_lines(setup: Setup, arc: Arc, done: Int, count: Size, speed: Int) -> [Touch]? {
+  if done <= 0 { return [] }
+  earlier = try first_lines(setup, arc, done - 1, count, speed)
+  start = try setup.grid.place(corner(arc, done - 1, count))
+  end = try setup.grid.place(corner(arc, done, count))
+  earlier + straight(start, end, speed)
+}
+
+pub spec fn corner(arc: Arc, i: Int, count: Size) -> Point {
+  if i <= 0 { arc.start } else if i >= count { arc.end } else { arc.point_at(F64(i) / F64(count)) }
 }
 
 // Says that a refusal is true: the stroke does ask for that, and the machine can't do it.

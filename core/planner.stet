@@ -3,8 +3,8 @@
 import ./arc { Arc, arcs_around, arcs_between }
 import ./bulge { GridArc }
 import ./drawing {
-  Pen, draws_all, draws_segment, draws_stroke, has_problem, is_justified, names_a_point_outside,
-  pen_after, segment_has_problem,
+  Pen, corner, draws_all, draws_arc, draws_arcs, first_lines, draws_segment, draws_stroke,
+  has_problem, is_justified, names_a_point_outside, pen_after, segment_has_problem,
 }
 import ./length { Point, Position }
 import ./safety { is_sound }
@@ -70,15 +70,10 @@ fn draw_stroke(edit toolpath: Toolpath, stroke: Stroke) fails Problem {
 
     spec before = toolpath
     draw_segment(edit toolpath, edit pen, segment)
-    proof drawing.one_more_segment(
-      toolpath.setup,
-      stroke,
-      done,
-      before.touches_since(old toolpath),
-      toolpath.touches_since(before),
-    )
-    prove toolpath.touches_since(old toolpath)
-      == before.touches_since(old toolpath) + toolpath.touches_since(before)
+    spec earlier = before.touches_since(old toolpath)
+    spec added = toolpath.touches_since(before)
+    proof drawing.one_more_segment(toolpath.setup, stroke, done, earlier, added)
+    prove toolpath.touches_since(old toolpath) == earlier + added
   }
 }
 
@@ -135,25 +130,48 @@ spec fn has_drawn_on(toolpath: Toolpath, earlier: Toolpath, speed: Int) -> Bool 
 
 fn draw_arcs(edit toolpath: Toolpath, arcs: [Arc], speed: Int) fails Problem {
   proved require toolpath.is_drawing(), 1 <= speed <= toolpath.setup.max_speed
+  proved require every i, arc in arcs {
+    if i == 0 {
+      toolpath.setup.grid.place(arc.start) == toolpath.odometer.position
+    } else {
+      identical(arc.start, arcs[i - 1].end)
+    }
+  }
+
   claim has_drawn_on(toolpath, old toolpath, speed)
+  claim if succeeds {
+    draws_arcs(toolpath.setup, arcs, speed, toolpath.touches_since(old toolpath))
+  }
+
   claim if succeeds and arcs.last() is some(last) {
     toolpath.setup.grid.place(last.end) == toolpath.odometer.position
   }
 
   claim if fails Problem(problem) { names_a_point_outside(toolpath.setup, problem) }
 
-  for arc in arcs {
+  for done, arc in arcs {
     invariant has_drawn_on(toolpath, old toolpath, speed)
+    invariant done == 0
+      or toolpath.setup.grid.place(arcs[done - 1].end) == toolpath.odometer.position
+    invariant done > 0 or toolpath.odometer.position == old toolpath.odometer.position
+    invariant draws_arcs(toolpath.setup, arcs[..done], speed, toolpath.touches_since(old toolpath))
 
+    spec before = toolpath
     draw_arc(edit toolpath, arc, speed)
+    spec earlier = before.touches_since(old toolpath)
+    spec added = toolpath.touches_since(before)
+    proof drawing.one_more_arc(toolpath.setup, arcs, speed, done, earlier, added)
+    prove toolpath.touches_since(old toolpath) == earlier + added
   }
 }
 
 fn draw_arc(edit toolpath: Toolpath, arc: Arc, speed: Int) fails Problem {
   proved require toolpath.is_drawing(), 1 <= speed <= toolpath.setup.max_speed
+  proved require toolpath.setup.grid.place(arc.start) == toolpath.odometer.position
   claim has_drawn_on(toolpath, old toolpath, speed)
   claim if succeeds {
     toolpath.setup.grid.place(arc.end) == toolpath.odometer.position
+      and draws_arc(toolpath.setup, arc, speed, toolpath.touches_since(old toolpath))
   }
 
   claim if fails Problem(problem) { names_a_point_outside(toolpath.setup, problem) }
@@ -165,6 +183,7 @@ fn draw_arc(edit toolpath: Toolpath, arc: Arc, speed: Int) fails Problem {
   for extreme in arc.extremes() { _ = place(toolpath.setup, extreme) }
 
   count = arc.line_count(toolpath.setup.arc_tolerance)
+    else panic("an arc in the work area has a finite size")
   if count > 1
       and native_arc(toolpath.setup, arc, toolpath.odometer.position, end) is some(native) {
     toolpath.add_arc(native, speed)
@@ -173,6 +192,9 @@ fn draw_arc(edit toolpath: Toolpath, arc: Arc, speed: Int) fails Problem {
 
   for i in 1..count {
     invariant has_drawn_on(toolpath, old toolpath, speed)
+    invariant toolpath.setup.grid.place(corner(arc, i - 1, count)) == toolpath.odometer.position
+    invariant first_lines(toolpath.setup, arc, i - 1, count, speed)
+      == toolpath.touches_since(old toolpath)
 
     toolpath.line_to(place(toolpath.setup, arc.point_at(F64(i) / F64(count))), speed)
   }
@@ -185,6 +207,7 @@ fn draw_arc(edit toolpath: Toolpath, arc: Arc, speed: Int) fails Problem {
 fn native_arc(setup: Setup, arc: Arc, start: Position, end: Position) -> GridArc? {
   claim if result is some(native) {
     setup.supports_arcs
+      and arc.fitted(start, end, setup.max_arc_radius) == native
       and native.start == start
       and native.end == end
       and start != end

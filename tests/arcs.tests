@@ -1,5 +1,7 @@
 import gcode { Machine, Point, Rectangle, Stroke, StrokeError }
 import math { pi }
+import ./controller { run }
+import ./pieces { distance }
 import ./samples { body, plotter }
 
 const with_arcs = Machine { ..plotter, supports_arcs: true }
@@ -14,6 +16,25 @@ test "an arc is replaced by the fewest lines that are within the tolerance" {
   coarse = Machine { ..plotter, arc_tolerance: 1.0 }
   expect body(coarse, [arc(Point(20.0, 0.0), Point(0.0, 0.0), 180.0)])
     .contains("Z-0.2; X17.07 Y7.07 F1000; X10 Y10; X2.93 Y7.07; X0 Y0; Z5")
+}
+
+test "however large an arc is, and however fine the tolerance, its lines keep to it" {
+  (radius, tolerance) = each((1.0, 1e-5), (50.0, 1e-5), (50.0, 0.003), (1e4, 1e-4), (1e7, 0.1))
+  machine = Machine {
+    ..plotter,
+    area: Rectangle.sized(2.0 * radius, radius),
+    grid: max(1e-6, radius * 1e-8),  // The controller's floats couldn't check a finer one.
+    arc_tolerance: tolerance,
+  }
+
+  center = Point(radius, 0.0)
+  text = gcode.write(machine, [arc(Point(2.0 * radius, 0.0), Point(0.0, 0.0), 180.0)]).text
+  lines = run(machine, Point(0.0, 0.0), text).marks[0].pieces
+  expect F64(lines.size) == (pi / 2.0 / (1.0 - tolerance / radius).acos()).ceil()
+  for line in lines {
+    expect distance(center, line.end).is_near(radius, machine.grid)
+    expect line.distance_to(center) >= radius - tolerance - machine.grid
+  }
 }
 
 test "an arc whose ends are inside is refused if its bulge isn't" {

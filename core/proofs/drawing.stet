@@ -1,4 +1,4 @@
-// These name the split that `draws_all` and `draws_stroke` ask for.
+// These name the split that `draws_all`, `draws_stroke` and `draws_arcs` ask for.
 
 part of drawing
 
@@ -33,6 +33,22 @@ pub proof fn one_more_segment(
     added,
   )
   claim draws_stroke(setup, stroke, stroke.segments[..done + 1], earlier + added)
+
+  prove (earlier + added)[..earlier.size] == earlier and (earlier + added)[earlier.size..] == added
+}
+
+pub proof fn one_more_arc(
+  setup: Setup,
+  arcs: [Arc],
+  speed: Int,
+  done: Int,
+  earlier: [Touch],
+  added: [Touch],
+) {
+  require 0 <= done < arcs.size
+  require draws_arcs(setup, arcs[..done], speed, earlier),
+    draws_arc(setup, arcs[done], speed, added)
+  claim draws_arcs(setup, arcs[..done + 1], speed, earlier + added)
 
   prove (earlier + added)[..earlier.size] == earlier and (earlier + added)[earlier.size..] == added
 }
