@@ -119,16 +119,23 @@ pub spec fn has_problem(setup: Setup, stroke: Stroke, problem: Problem) -> Bool 
   is_bad_speed(setup, stroke.speed, problem)
     or (problem is :unknown_tool(tool) and tool == stroke.tool and not setup.tools.has(tool))
     or is_outside(setup, stroke.start, problem)
-    or any segment in stroke.segments { segment_has_problem(setup, segment, problem) }
+    or any i, segment in stroke.segments {
+      segment_has_problem(setup, pen_after(stroke, stroke.segments[..i]), segment, problem)
+    }
 }
 
-pub spec fn segment_has_problem(setup: Setup, segment: Segment, problem: Problem) -> Bool {
+pub spec fn segment_has_problem(
+  setup: Setup,
+  pen: Pen,
+  segment: Segment,
+  problem: Problem,
+) -> Bool {
+  if any arc in pen.arcs_of(segment) { arc_is_outside(setup, arc, problem) } { return true }
   match segment {
     :line_to(end) => is_outside(setup, end, problem)
-    :arc_to(_, degrees) => names_a_point_outside(setup, problem)
-      or (identical(problem, :bad_angle(degrees)) and not -360.0 < degrees < 360.0)
-    :arc_around(_, degrees) => names_a_point_outside(setup, problem)
-      or (identical(problem, :bad_angle(degrees)) and not -360.0 <= degrees <= 360.0)
+    :arc_to(_, degrees) => identical(problem, :bad_angle(degrees)) and not -360.0 < degrees < 360.0
+    :arc_around(_, degrees) =>
+      identical(problem, :bad_angle(degrees)) and not -360.0 <= degrees <= 360.0
     :change_speed(speed) => is_bad_speed(setup, speed, problem)
   }
 }
@@ -141,7 +148,10 @@ spec fn is_outside(setup: Setup, point: Point, problem: Problem) -> Bool {
   identical(problem, :outside_area(point)) and setup.grid.place(point) is none
 }
 
-// This doesn't say that the point is on the arc.
-pub spec fn names_a_point_outside(setup: Setup, problem: Problem) -> Bool {
-  problem is :outside_area(point) and setup.grid.place(point) is none
+pub spec fn arc_is_outside(setup: Setup, arc: Arc, problem: Problem) -> Bool {
+  opaque
+  count = arc.line_count(setup.arc_tolerance) else 1
+  is_outside(setup, arc.end, problem)
+    or any extreme in arc.extremes() { is_outside(setup, extreme, problem) }
+    or any i in 1..count { is_outside(setup, corner(arc, i, count), problem) }
 }

@@ -3,8 +3,8 @@
 import ./arc { Arc, arcs_around, arcs_between }
 import ./bulge { GridArc }
 import ./drawing {
-  Pen, corner, draws_all, draws_arc, draws_arcs, first_lines, draws_segment, draws_stroke,
-  has_problem, is_justified, names_a_point_outside, pen_after, segment_has_problem,
+  Pen, arc_is_outside, corner, draws_all, draws_arc, draws_arcs, first_lines, draws_segment,
+  draws_stroke, has_problem, is_justified, pen_after, segment_has_problem,
 }
 import ./length { Point, Position }
 import ./safety { is_sound }
@@ -94,7 +94,9 @@ fn draw_segment(edit toolpath: Toolpath, edit pen: Pen, segment: Segment) fails 
     draws_segment(toolpath.setup, old pen, segment, toolpath.touches_since(old toolpath))
   }
 
-  claim if fails Problem(problem) { segment_has_problem(toolpath.setup, segment, problem) }
+  claim if fails Problem(problem) {
+    segment_has_problem(toolpath.setup, old pen, segment, problem)
+  }
 
   match segment {
     :line_to(end) => {
@@ -147,7 +149,9 @@ fn draw_arcs(edit toolpath: Toolpath, arcs: [Arc], speed: Int) fails Problem {
     toolpath.setup.grid.place(last.end) == toolpath.odometer.position
   }
 
-  claim if fails Problem(problem) { names_a_point_outside(toolpath.setup, problem) }
+  claim if fails Problem(problem) {
+    any arc in arcs { arc_is_outside(toolpath.setup, arc, problem) }
+  }
 
   for done, arc in arcs {
     invariant has_drawn_on(toolpath, old toolpath, speed)
@@ -174,7 +178,7 @@ fn draw_arc(edit toolpath: Toolpath, arc: Arc, speed: Int) fails Problem {
       and draws_arc(toolpath.setup, arc, speed, toolpath.touches_since(old toolpath))
   }
 
-  claim if fails Problem(problem) { names_a_point_outside(toolpath.setup, problem) }
+  claim if fails Problem(problem) { arc_is_outside(toolpath.setup, arc, problem) }
 
   end = place(toolpath.setup, arc.end)
 
