@@ -10,28 +10,52 @@ pub type Segment = line_to(Point) | arc_to(Point, F64) | arc_around(Point, F64) 
 
 // The speed is in millimeters a minute, and the tool is the number of one of the machine's.
 pub fn Stroke.new(start: Point, speed: Int, tool: Int = 1) -> Stroke {
+  claim identical(result, Stroke { start, speed, tool, segments: [] })
+
   Stroke { start, speed, tool }
 }
 
 // A circle that's drawn counterclockwise, from the point to the right of its center.
 pub fn Stroke.circle(center: Point, radius: F64, speed: Int, tool: Int = 1) -> Stroke {
+  claim result.speed == speed and result.tool == tool
+  claim identical(result.segments, [:arc_around(center, 360.0)])
+
   start = Point(center.x + radius, center.y)
   Stroke { start, speed, tool, segments: [:arc_around(center, 360.0)] }
 }
 
-pub fn Stroke.line_to(edit self, end: Point) { @segments.push(:line_to(end)) }
+spec fn Stroke.adds(self, earlier: Stroke, segment: Segment) -> Bool {
+  identical(self, Stroke { ..earlier, segments: @segments })
+    and identical(@segments, earlier.segments + [segment])
+}
+
+pub fn Stroke.line_to(edit self, end: Point) {
+  claim @adds(old self, :line_to(end))
+
+  @segments.push(:line_to(end))
+}
 
 // Adds an arc that turns through less than 360 degrees on its way to `end`. A positive angle is
 // counterclockwise, and 0 gives a line.
-pub fn Stroke.arc_to(edit self, end: Point, degrees: F64) { @segments.push(:arc_to(end, degrees)) }
+pub fn Stroke.arc_to(edit self, end: Point, degrees: F64) {
+  claim @adds(old self, :arc_to(end, degrees))
+
+  @segments.push(:arc_to(end, degrees))
+}
 
 // Adds an arc of up to 360 degrees around `center`. A positive angle is counterclockwise.
 pub fn Stroke.arc_around(edit self, center: Point, degrees: F64) {
+  claim @adds(old self, :arc_around(center, degrees))
+
   @segments.push(:arc_around(center, degrees))
 }
 
 // Sets the speed of the segments that follow, without lifting the tool.
-pub fn Stroke.change_speed(edit self, speed: Int) { @segments.push(:change_speed(speed)) }
+pub fn Stroke.change_speed(edit self, speed: Int) {
+  claim @adds(old self, :change_speed(speed))
+
+  @segments.push(:change_speed(speed))
+}
 
 pub type Problem = outside_area(Point) | bad_angle(F64) | bad_speed(Int) | unknown_tool(Int)
 
