@@ -86,6 +86,8 @@ pub fn Arc.line_count(self, tolerance: F64) -> Size? {
 // is too small or too large. The caller's own center won't do, since the rounded ends are at
 // different distances from it, and a controller stops with an error at that.
 pub fn Arc.fitted(self, start: Position, end: Position, max_radius: F64) -> GridArc? {
+  claim if result is some(arc) { arc.is_clockwise == (@angle < 0.0) }
+
   x = to_mm(end.x - start.x)
   y = to_mm(end.y - start.y)
   lean = 0.5 / (@angle / 2.0).tan()

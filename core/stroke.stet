@@ -19,6 +19,7 @@ pub fn Stroke.new(start: Point, speed: Int, tool: Int = 1) -> Stroke {
 pub fn Stroke.circle(center: Point, radius: F64, speed: Int, tool: Int = 1) -> Stroke {
   claim result.speed == speed and result.tool == tool
   claim identical(result.segments, [:arc_around(center, 360.0)])
+  claim identical(result.start, Point { x: center.x + radius, y: center.y })
 
   start = Point(center.x + radius, center.y)
   Stroke { start, speed, tool, segments: [:arc_around(center, 360.0)] }

@@ -1,7 +1,7 @@
 import gcode { Machine, Point, Rectangle, Stroke, StrokeError }
 import math { pi }
 import ./controller { run }
-import ./pieces { distance }
+import ./pieces { distance, rotated }
 import ./samples { body, plotter }
 
 const with_arcs = Machine { ..plotter, supports_arcs: true }
@@ -97,6 +97,39 @@ test "a circle is two halves, and its extent and travel include their bulges" {
   program = gcode.write(with_arcs, [circle])
   expect program.extent == Rectangle.sized(100.0, 100.0)
   expect program.travel.drawing.is_near(100.0 * pi, 1e-9)
+}
+
+// Each of these is more than the tolerance from straight, and the first radius is almost the least.
+test "an arc of any size is one G2 or G3 that turns the right way, or two if it's over half a turn" {
+  (radius, size) = each(
+    (0.0101, 180.0),
+    (0.0101, 359.9),
+    (1.0, 7.0),
+    (40.0, 180.001),
+    (40.0, 359.995),
+    (9000.0, 0.06),
+    (9000.0, 91.0),
+  )
+
+  degrees = size * each(1.0, -1.0)
+  machine = Machine {
+    ..with_arcs,
+    area: Rectangle { min: Point(-20_000.0, -20_000.0), max: Point(20_000.0, 20_000.0) },
+    grid: 1e-5,
+    arc_tolerance: 0.001,
+  }
+
+  (start, center) = (Point(radius, 0.0), Point(0.0, 0.0))
+  stroke = Stroke { start, speed: 1000, segments: [:arc_around(center, degrees)] }
+  program = gcode.write(machine, [stroke])
+  pieces = run(machine, machine.area.min, program.text).marks[0].pieces
+  expect pieces.size == if size > 180.0 { 2 } else { 1 }
+
+  // Each center is rounded to the nanometer, which changes a small arc's angle most.
+  expect pieces.sum(piece => piece.angle).is_near(degrees.to_radians(), 4e-6 / radius)
+  end = rotated(start, center, degrees.to_radians())
+  expect distance(pieces[pieces.size - 1].end, end) <= machine.grid
+  expect program.travel.drawing.is_near(radius * size.to_radians(), 1e-4)
 }
 
 test "a center is moved to suit the rounded ends" {

@@ -1,0 +1,8 @@
+fn message(problem: Problem) -> Text { "{StrokeError { index: 3, problem }}" }
+
+test message {
+  :outside_area(Point(1.5, -2.0)) => "stroke 3: (1.5, -2) isn't in the work area"
+  :bad_angle(400.0)               => "stroke 3: this arc can't turn through 400 degrees"
+  :bad_speed(0)                   => "stroke 3: the speed 0 isn't from 1 to the machine's max_speed"
+  :unknown_tool(7)                => "stroke 3: the machine has no tool 7"
+}
