@@ -18,6 +18,8 @@ SPEC.md leaves these open. Each says what the package does today.
 4. Leaving out a repeated word never changes where a move goes, or how fast.
 5. Every stroke is drawn, in order, with my tool and at my speed, or else I'm told why not.
 6. The extent and the travel that I'm given are those of the program that I'm given.
+7. A bit never enters the work before it's up to speed, and never goes deeper than I said.
+8. A program ends at home, with the tool raised and the spindle stopped.
 
 ## Other rules
 - A length is read to the nearest nanometer, and has to be within 1,000 km of the origin.

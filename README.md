@@ -76,27 +76,65 @@ which has the stroke's `index` and its `problem`, if a stroke leaves the area or
 tool or angle that can't be had. Nothing is clipped or slowed down to make it fit.
 
 ## What's proved
-These are proved of every program that's returned, as the list of instructions that its text is
-spelled from. core/safety.stet states the first three.
-- The tool is raised before and throughout every rapid move, and before every tool change.
+These are proved of `gcode.write`, for every machine and every list of strokes. Its claims are in
+gcode.stet, and the files named here define their terms.
+
+**The program is safe on the machine that you described** (core/safety.stet).
+- The tool is raised before and throughout every rapid move.
 - Every move across the work ends on a grid point in the work area, and no point of an arc is outside
   it. That covers the arc as it's written, with its rounded ends and center.
-- Each line and arc is drawn with the tool down, at a speed that the machine has.
-- A stroke whose last segment is a `line_to` or an `arc_to` ends on the grid point in the area that's
-  nearest to the point you gave, however many segments came before.
-- Leaving out repeated words doesn't change the position, speed or kind of any move, and no word that
-  stays repeats a setting that's known.
-- Nothing overflows or reads out of range.
+- Z goes only to your `up` and `down`, at your Z speed. A servo is set only to its `up` and `down`,
+  and each setting is followed by its `pause`.
+- A tool that spins is started while it's raised, and gets its whole `spin_up` before it comes down.
+  It turns at its own rpm for as long as it's down. No spindle is started for any other tool.
+- A tool is changed only at home, raised, and with a Z axis's spindle stopped. After an automatic
+  change, Z doesn't move until that tool's length is applied.
+- The program ends at home, with the tool raised and no spindle left on by it.
+- No word repeats a setting that's known. All the rest is proved with those words left out.
 
-The proofs take lengths as whole nanometers, and take it that the machine starts at home.
+**It draws your strokes, and nothing else** (core/drawing.stet).
+- Each stroke's tool comes down once, in order, at the stroke's start, and stays down to its end.
+- Each segment is drawn in its turn, at just the speed that you gave it. A `line_to` is one line, or
+  none if it rounds to nothing.
+- A stroke's start, and the end of each `line_to` and `arc_to`, is the grid point in the area that's
+  nearest to the point you gave, however many segments came before. If such a point is more than half
+  a step outside, no program is returned.
+
+**A refusal is true** (core/setup.stet and core/drawing.stet).
+- There's a `MachineError` if and only if the machine has one of the faults that it lists.
+- A `StrokeError` names a stroke that does have that speed, tool, angle or point, and which the
+  machine can't do. So a job of lines and dots in the area, with the machine's tools and speeds, is
+  never refused.
+
+**The result describes that same program** (core/spelling.stet and core/measures.stet).
+- The text spells its instructions, and each length and pause in it reads back exactly.
+- The extent, in nanometers, holds all that's drawn, including bulges. For lines and dots, it's the
+  smallest rectangle that does.
+- The travel adds up the length of each of its moves across the work, once.
+
+Nothing overflows or reads out of range.
+
+## Where the proofs stop
+- **At the trigonometry in core/arc.stet.** An arc is proved to be drawn as the G2 or G3, or the
+  lines, that this works out, and to be refused only for a point that it works out. It isn't proved
+  that those follow the curve you asked for. They're safe whatever it works out.
+- **At floats.** The proofs take each length as the whole number of nanometers that it's read as,
+  which is proved to be within one of the float product of your number and a million. The formulas for
+  the length of one move, and for the extent in millimeters, aren't proved.
+- **At the controller.** `State.after` in core/modal.stet says what each instruction is taken to do,
+  and core/spelling.stet how it's written. The machine is taken to start at home with a fixed tool in
+  place and its spindle off, and to be at home after a tool change.
+- **At calls that don't return.** A job can run out of memory. One check remains at run time, and
+  panics if it fails: that an arc in the work area needs a finite count of lines.
 
 ## What's only tested
-- That the instructions are spelled correctly as text, with the pauses for a servo or a spindle.
-- That each stroke is drawn, in order, with its tool and speeds, and is refused only if it has to be.
-- The float geometry: where an `arc_around` ends, and that arcs, and the lines that replace them,
-  follow the curve that you asked for.
-- The extent and the travel.
+- That arcs, and the lines that replace them, follow your curve within the tolerance, and where an
+  `arc_around` ends.
+- That an arc is refused just when its bulge is outside, and when a machine with arcs gets lines.
+- That an arc's extent is hardly larger than the arc, and that each move's length is right.
+- That a length is read to the nearest nanometer.
+- Which `MachineError` you get, and the wording of each failure.
 
-The tests run random jobs on a strict controller that shares no code with the package. No program
-has been run on a real machine, so try your first one with the tool clear of the work. Two checks
-remain at run time, that an arc's radius and its count of lines are of a possible size.
+The tests run random jobs on a strict controller that shares no code with the package, and
+test/large.stet writes a million segments and a million strokes. No program has been run on a real
+machine, so try your first one with the tool clear of the work.
