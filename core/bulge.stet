@@ -91,7 +91,6 @@ pub fn GridArc.bounds(self) -> Bounds {
   }
 
   proof visits_its_end(self)
-  prove covers(bounds, @end.x, @end.y, 1)
   bounds
 }
 

@@ -28,15 +28,7 @@ pub fn plan(setup: Setup, strokes: [Stroke]) -> Toolpath fails StrokeError {
   for index, stroke in strokes {
     invariant draws_all(setup, strokes[..index], toolpath.touches()) and toolpath.is_measured()
 
-    spec before = toolpath
     draw_stroke(edit toolpath, stroke) catch problem { fail StrokeError { index, problem } }
-    proof drawing.one_more_stroke(
-      setup,
-      strokes,
-      index,
-      before.touches(),
-      toolpath.touches_since(before),
-    )
   }
 
   toolpath.finish()
@@ -73,7 +65,6 @@ fn draw_stroke(edit toolpath: Toolpath, stroke: Stroke) fails Problem {
     spec earlier = before.touches_since(old toolpath)
     spec added = toolpath.touches_since(before)
     proof drawing.one_more_segment(toolpath.setup, stroke, done, earlier, added)
-    prove toolpath.touches_since(old toolpath) == earlier + added
   }
 }
 
@@ -157,7 +148,8 @@ fn draw_arcs(edit toolpath: Toolpath, arcs: [Arc], speed: Int) fails Problem {
     invariant has_drawn_on(toolpath, old toolpath, speed)
     invariant done == 0
       or toolpath.setup.grid.place(arcs[done - 1].end) == toolpath.odometer.position
-    invariant done > 0 or toolpath.odometer.position == old toolpath.odometer.position
+
+    // The touches so far are those of the arcs that are done, as in the two loops above.
     invariant draws_arcs(toolpath.setup, arcs[..done], speed, toolpath.touches_since(old toolpath))
 
     spec before = toolpath

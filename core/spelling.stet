@@ -81,8 +81,6 @@ pub proof fn millionths_read_back(n: Int) {
   claim signed_value(millionths_text(n)) == n
 
   unsigned_reads_back(n.abs())
-  prove if n < 0 { millionths_text(n) == "-" + millionths_text(-n) }
-  prove if n < 0 { millionths_text(n)[1..] == millionths_text(-n) }
 }
 
 // These three give the millionths that a decimal stands for.

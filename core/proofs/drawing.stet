@@ -1,21 +1,6 @@
-// These name the split that `draws_all`, `draws_stroke` and `draws_arcs` ask for.
+// These name the split that `draws_stroke` and `draws_arcs` ask for.
 
 part of drawing
-
-pub proof fn one_more_stroke(
-  setup: Setup,
-  strokes: [Stroke],
-  done: Int,
-  earlier: [Touch],
-  added: [Touch],
-) {
-  require 0 <= done < strokes.size
-  require draws_all(setup, strokes[..done], earlier)
-  require draws_stroke(setup, strokes[done], strokes[done].segments, added)
-  claim draws_all(setup, strokes[..done + 1], earlier + added)
-
-  prove (earlier + added)[..earlier.size] == earlier and (earlier + added)[earlier.size..] == added
-}
 
 pub proof fn one_more_segment(
   setup: Setup,
