@@ -65,6 +65,11 @@ test "steps that are smaller than the grid still add up to the whole way" {
   expect body(plotter, [stroke]).ends_with("; X39.99; X40; Z5 F600; G0 X0")
 }
 
+test "a grid of 96 steps to the millimeter has a point at each millimeter, and at the edge" {
+  expect body(Machine { ..plotter, grid: 1.0 / 96.0 }, [line(10.0, 0.01, 100.0, 50.0)])
+    .contains("G0 X10 Y0.010417; G1 Z-0.2; X100 Y50 F1000")
+}
+
 test "a point outside the area is refused, with its stroke" {
   x = each(-0.006, 100.006, 1e300, F64.infinity())
   outside = each(line(x, 1.0, 1.0, 1.0), line(1.0, 1.0, x, 1.0))
