@@ -137,8 +137,10 @@ fn Controller.move(edit self, line: Str) {
 
   end = Point(@setting("X"), @setting("Y"))
   @expect_inside(end)
-  for steps in [end.x / @machine.grid, end.y / @machine.grid] {
-    expect steps.is_near(steps.round(), 1e-6)
+
+  // A place on the grid is written to the nearest nanometer.
+  for place in [end.x, end.y] {
+    expect place.is_near((place / @machine.grid).round() * @machine.grid, 0.51e-6)
   }
 
   if @setting("G") == 0.0 {

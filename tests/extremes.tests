@@ -1,4 +1,5 @@
 import gcode { Machine, Point, Rectangle, Segment, Stroke }
+import random
 import ./controller { run }
 import ./samples { body, line, plotter }
 
@@ -34,4 +35,20 @@ test "the largest area can be drawn to its edges on the finest grid" {
     .contains("X-1000000000 Y999999999.999999 F1000")
   expect body(machine, [Stroke.circle(Point(0.0, 0.0), 1e9, 1000)])
     .contains("G3 X-1000000000 I-1000000000 J0 F1000; X1000000000 I1000000000 J0")
+}
+
+// The machine takes `steps` steps to go `pitch` millimeters, as in one turn of a screw or a pulley.
+test "on any grid, a place that the machine can reach is drawn just there, however far out" (
+  seed: u32,
+) {
+  var rng = random.new(seed)
+  (pitch, steps) = (1 + rng.below(100), 1 + rng.below(51_200))
+  edge = F64(pitch * (1 + rng.below(each(10, 1_000_000))))
+  machine = Machine {
+    ..plotter,
+    area: Rectangle { min: Point(-edge, -edge), max: Point(edge, edge) },
+    grid: F64(pitch) / F64(steps),
+  }
+
+  expect gcode.write(machine, [line(-edge, -edge, edge, edge)]).extent == machine.area
 }

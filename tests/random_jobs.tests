@@ -50,6 +50,8 @@ fn random_machine(edit rng: Rng) -> Machine {
     (0.0254, Point(2.54, 5.08)),
     (0.1, Point(0.0, 0.0)),
     (1.0, Point(10.0, 3.0)),
+    (1.0 / F64(1 + rng.below(3200)), Point(-7.0, 15.0)),
+    (5.0 / F64(5 + rng.below(500)), Point(10.0, 5.0)),
   ])
 
   Machine {
@@ -193,7 +195,9 @@ test "a random job is drawn as it was asked for, or refused because it doesn't f
       (segment, wanted) = random_segment(edit rng, machine, here, speed)
       strokes[last].segments.push(segment)
       excess = wanted.samples().map(point => distance_outside(machine.area, point)).max() else 0.0
-      if excess >= machine.grid / 2.0 + 0.5e-6 {  // A point is read to the nearest nanometer.
+
+      // A point is read to the nearest nanometer.
+      if excess.round_to(6) > machine.grid / 2.0 + 1e-12 {
         expect gcode.write(machine, strokes) fails StrokeError { problem: :outside_area(_), .. }
         _ = strokes[last].segments.pop()
         continue
