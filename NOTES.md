@@ -23,6 +23,7 @@ SPEC.md leaves these open. Each says what the package does today.
 
 ## Other rules
 - A length is read to the nearest nanometer, and has to be within 1,000 km of the origin.
+- The grid's step isn't rounded, but each multiple of it is written to the nearest nanometer.
 - A point goes to the nearest grid point inside the area, and a tie goes toward +X or +Y.
 - A point or a bulge that's up to half a grid step outside is drawn inside. Farther out, it's refused.
 - A move that rounds to nothing isn't written.

@@ -55,7 +55,7 @@ demo/main.stet is a longer example, with two pens and a servo.
 | Field | Default | What it says |
 |-|-|-|
 | `area` | | Where the tool may go, including the edges. |
-| `grid` | | The step that each X and Y is rounded to. |
+| `grid` | | The step that each X and Y is rounded to. For 96 steps a millimeter, give `1.0 / 96.0`. |
 | `max_speed` | | The fastest that it may draw or lift. |
 | `lift` | | `:z_axis(ZAxis { up, down, speed })`, or `:servo(Servo { up, down, pause })` for a servo that `M3 S…` sets. |
 | `supports_arcs` | `false` | Whether it has G2 and G3. If not, arcs become lines. |
@@ -119,8 +119,9 @@ Nothing overflows or reads out of range.
   lines, that this works out, and to be refused only for a point that it works out. It isn't proved
   that those follow the curve you asked for. They're safe whatever it works out.
 - **At floats.** The proofs take each length as the whole number of nanometers that it's read as,
-  which is proved to be within one of the float product of your number and a million. The formulas for
-  the length of one move, and for the extent in millimeters, aren't proved.
+  which is proved to be within one of the float product of your number and a million. The grid's step
+  is proved to be yours to 14 digits, and a grid point is a multiple of it, to the nearest nanometer.
+  The formulas for the length of one move, and for the extent in millimeters, aren't proved.
 - **At the controller.** `State.after` in core/modal.stet says what each instruction is taken to do,
   and core/spelling.stet how it's written. The machine is taken to start at home with a fixed tool in
   place and its spindle off, and to be at home after a tool change.

@@ -1,4 +1,6 @@
-fn snapped(wanted: Length) -> Length? { Axis { low: -100, high: 107, step: 10 }.snap(wanted) }
+const ten = Step { nanometers: 10, extra_parts: 0 }
+
+fn snapped(wanted: Length) -> Length? { Axis { low: -100, high: 107, step: ten }.snap(wanted) }
 
 test snapped {
   14   => 10
@@ -13,7 +15,12 @@ test snapped {
 }
 
 test "an axis needs a place to stand" {
-  expect Axis.between(1, 9, 10) is none
-  expect Axis.between(10, 0, 10) is none
-  expect Axis.between(1, 10, 10) is not none
+  expect Axis.between(1, 9, ten) is none
+  expect Axis.between(10, 0, ten) is none
+  expect Axis.between(1, 10, ten) is not none
+}
+
+test "a step that's a whole number of nanometers is held exactly" (nanometers: Length) {
+  expect Step.from_mm(to_mm(nanometers))
+    == if nanometers >= 1 { some(Step { nanometers, extra_parts: 0 }) } else { none }
 }

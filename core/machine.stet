@@ -4,7 +4,7 @@ import ./length { Point, Rectangle }
 
 pub data Machine {
   area: Rectangle,  // Where the tool may go, including the edges.
-  grid: F64,        // Each X and Y that's written is a multiple of this.
+  grid: F64,        // Each X and Y that's written is a multiple of this, to the nanometer.
   max_speed: Int,
   lift: Lift,
   supports_arcs: Bool = false,     // Whether it has G2 and G3.

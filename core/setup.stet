@@ -38,8 +38,8 @@ pub spec fn Setup.applies_tool_length(self) -> Bool {
 pub spec fn Setup.describes(self, machine: Machine) -> Bool {
   Position.from_point(machine.area.min) == Position { x: @grid.x.low, y: @grid.y.low }
     and Position.from_point(machine.area.max) == Position { x: @grid.x.high, y: @grid.y.high }
-    and from_mm(machine.grid) == @grid.x.step
-    and from_mm(machine.grid) == @grid.y.step
+    and Step.from_mm(machine.grid) == @grid.x.step
+    and Step.from_mm(machine.grid) == @grid.y.step
     and @grid.place(machine.home else machine.area.min) == @home
     and @max_speed == machine.max_speed
     and @supports_arcs == machine.supports_arcs
@@ -75,11 +75,10 @@ pub spec fn makes_sense(machine: Machine) -> Bool {
 }
 
 spec fn grid_of(area: Rectangle, step_mm: F64) -> Grid? {
-  step = try from_mm(step_mm)
+  step = try Step.from_mm(step_mm)
   low = try Position.from_point(area.min)
   high = try Position.from_point(area.max)
-  if step < 1 or low.x.round_up(step) > high.x or low.y.round_up(step) > high.y { return none }
-  Grid { x: Axis { low: low.x, high: high.x, step }, y: Axis { low: low.y, high: high.y, step } }
+  Grid { x: try Axis.between(low.x, high.x, step), y: try Axis.between(low.y, high.y, step) }
 }
 
 spec fn can_lift(machine: Machine) -> Bool {
@@ -127,7 +126,7 @@ pub fn Setup.new(machine: Machine) -> Setup fails MachineError {
 fn checked_grid(area: Rectangle, step_mm: F64) -> Grid fails MachineError {
   claim if grid_of(area, step_mm) is some(grid) { succeeds and result == grid } else { fails }
 
-  step = Step.of(from_mm(step_mm) else fail :bad_grid) else fail :bad_grid
+  step = Step.from_mm(step_mm) else fail :bad_grid
   low = Position.from_point(area.min) else fail :bad_area
   high = Position.from_point(area.max) else fail :bad_area
   Grid {
