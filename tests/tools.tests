@@ -32,6 +32,14 @@ test "a manual change waits for the operator, while a servo holds the pen up" {
     == "M3 S10; G0 X0 Y0; M0 (MSG, load tool 2); {draw}; M0 (MSG, load tool 1); {draw}"
 }
 
+test "a program doesn't take its modes for granted after a tool change" {
+  machine = Machine { ..plotter, tools: pens, tool_change: each(:manual, :automatic) }
+  lines = gcode.write(machine, [dot(2)]).text.lines()
+  change =
+    lines.find_where(line => line.contains("tool 2") or line == "T2 M6") else panic("no change")
+  expect lines[change + 1] == "G17 G21 G40 G91.1 G90 G94"
+}
+
 test "strokes keep their order, and a tool is loaded only when it differs" {
   machine = Machine { ..plotter, tools: pens, tool_change: :automatic }
   program = gcode.write(machine, [dot(1), dot(1), dot(2), dot(1)])
