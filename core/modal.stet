@@ -6,6 +6,7 @@ import ./length { Length }
 
 // What a program has told the machine so far. None means that the setting could be anything.
 pub data State {
+  has_modes: Bool = true,  // Those of a program's first line, which give every number its meaning.
   motion: Motion? = none,
   x: Length? = none,
   y: Length? = none,
@@ -37,6 +38,7 @@ pub spec fn State.after(self, block: Block) -> State {
     // A changer or an operator may move the machine and change its settings. Neither starts a
     // spindle, but they may stop one.
     :ask_for_tool(tool) | :change_tool(tool) => State {
+      has_modes: false,
       is_spindle_on: if @is_spindle_on == false { false } else { none },
       tool,
     }
@@ -94,7 +96,12 @@ pub fn State.shorten(edit self, block: Block) -> Block? {
     :spin(spin) => :spin(try @shorten_spin(spin))
     :stop_spindle => if change(edit @is_spindle_on, false) is none { none } else { block }
     :ask_for_tool(tool) | :change_tool(tool) => {
-      self = State { is_spindle_on: if @is_spindle_on == false { false } else { none }, tool }
+      self = State {
+        has_modes: false,
+        is_spindle_on: if @is_spindle_on == false { false } else { none },
+        tool,
+      }
+
       block
     }
     :use_tool_length(tool) => {

@@ -34,7 +34,8 @@ pub spec fn repeats_nothing(blocks: [Block]) -> Bool {
 
 pub spec fn is_safe_block(setup: Setup, before: State, block: Block) -> Bool {
   match block {
-    :move(move) => is_safe_move(setup, before, before.after(block), move.to_center)
+    :move(move) =>
+      before.has_modes and is_safe_move(setup, before, before.after(block), move.to_center)
     :spin(spin) => is_safe_spin(setup, before, before.after(block), spin)
     :stop_spindle => setup.lift is :z_axis(_) and is_raised(setup, before)
     :ask_for_tool(tool) => setup.tool_change is :manual and can_load(setup, before, tool)

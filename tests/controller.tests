@@ -5,6 +5,8 @@ import gcode { Machine, Point, Tool }
 import math { tau }
 import ./pieces { Piece, bearing, distance }
 
+const modes = "G17 G21 G40 G91.1 G90 G94"
+
 // What was drawn between one lowering of the tool and the next lift.
 pub data Mark { tool: Int, start: Point, pieces: List<Piece> = [] }
 
@@ -16,6 +18,7 @@ pub data Controller {
   tool_length: Int? = none,          // The tool whose length G43 has applied.
   pause_owed: Duration = 0s,         // Until the servo or the spindle has done as it was told.
   settings: Map<Text, F64> = Map(),  // By letter. A setting that's missing could be anything.
+  has_modes: Bool = false,           // If not, it may be in inches, or take places as distances.
   is_spinning: Bool = false,
   marks: List<Mark> = [],
   rapid_travel: F64 = 0.0,
@@ -25,8 +28,8 @@ pub fn run(machine: Machine, home: Point, text: Str) -> Controller {
   tool = if machine.tool_change is :fixed { some(machine.tools[0].number) } else { none }
   var controller = Controller { machine, home, position: home, tool }
   lines = text.lines()
-  expect lines[0] == "G17 G21 G40 G91.1 G90 G94" and lines[lines.size - 1] == "M2"
-  for line in lines[1..lines.size - 1] { controller.obey(line) }
+  expect lines[lines.size - 1] == "M2"
+  for line in lines[..lines.size - 1] { controller.obey(line) }
   expect controller.is_raised() and controller.position == home and controller.pause_owed == 0s
   expect machine.lift is :servo(_) or not controller.is_spinning
   controller
@@ -51,7 +54,10 @@ fn Controller.is_lowered(self) -> Bool {
 fn Controller.obey(edit self, line: Str) {
   was_lowered = @is_lowered()
   expect line.starts_with("G4 P") == (@pause_owed > 0s)
-  if line.strip_prefix("G4 P") is some(seconds) {
+  expect (line == modes) == not @has_modes
+  if line == modes {
+    @has_modes = true
+  } else if line.strip_prefix("G4 P") is some(seconds) {
     expect number(seconds).is_near(@pause_owed.float_seconds(), 1e-9)
     @pause_owed = 0s
   } else if line.strip_prefix("M0 (MSG, load tool ") is some(rest) {
@@ -94,6 +100,7 @@ fn Controller.load(edit self, tool: Str) {
   expect @position == @home and tool.to_int() != @tool
   @tool = tool.to_int()
   @settings = Map()
+  @has_modes = false
   @is_spinning = false
 }
 
