@@ -35,8 +35,9 @@ SPEC.md leaves these open. Each says what the package does today.
 - Unless it's fixed, the first tool is loaded like any other.
 - Before a tool change, a machine with a Z axis stops its spindle. After an automatic one, it applies
   the tool's length with G43.
-- A tool change may move the machine or alter its settings, so after one the tool is raised again, and
-  the position, speed and kind of move are written again. Travel assumes that it ends at home.
+- A tool change may move the machine or alter its settings, so after one the modes are set and
+  the tool is raised again, and the position, speed and kind of move are written again. Travel assumes
+  that it ends at home.
 - A servo's pause is 0.2 s and a spindle's is 2 s, unless they're given. G4's P is in seconds.
 - A servo machine can't have a spinning tool, since both use the spindle's output.
 - M2 turns that output off, so a servo may let its pen go once it's home.

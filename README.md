@@ -89,6 +89,8 @@ gcode.stet, and the files named here define their terms.
   It turns at its own rpm for as long as it's down. No spindle is started for any other tool.
 - A tool is changed only at home, raised, and with a Z axis's spindle stopped. After an automatic
   change, Z doesn't move until that tool's length is applied.
+- After any change, nothing moves until millimeters, absolute positions and the other modes of the
+  first line are set again.
 - The program ends at home, with the tool raised and no spindle left on by it.
 - No word repeats a setting that's known. All the rest is proved with those words left out.
 

@@ -33,11 +33,13 @@ pub type Block =
   | stop_spindle
   | ask_for_tool(Int)
   | change_tool(Int)
+  | set_modes
   | use_tool_length(Int)
 
 // The XY plane, millimeters, no cutter compensation, arc centers from the arc's start, absolute
-// positions, and speeds per minute. The machine's last program may have changed any of them.
-const preamble = "G17 G21 G40 G91.1 G90 G94\n"
+// positions, and speeds per minute. An earlier program or a tool change may have altered them.
+const modes = "G17 G21 G40 G91.1 G90 G94"
+const preamble = modes + "\n"
 
 pub fn program_text(blocks: [Block]) -> Text {
   claim result == spelled(blocks)
@@ -52,6 +54,7 @@ pub fn program_text(blocks: [Block]) -> Text {
       :stop_spindle => text.add("M5")
       :ask_for_tool(number) => text.add("M0 (MSG, load tool {number})")
       :change_tool(number) => text.add("T{number} M6")
+      :set_modes => text.add(modes)
       :use_tool_length(number) => text.add("G43 H{number}")
     }
 

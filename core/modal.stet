@@ -42,6 +42,7 @@ pub spec fn State.after(self, block: Block) -> State {
       is_spindle_on: if @is_spindle_on == false { false } else { none },
       tool,
     }
+    :set_modes => State { ..self, has_modes: true }
     :use_tool_length(tool) => State { ..self, z: none, tool_length: tool }
   }
 }
@@ -50,7 +51,7 @@ pub spec fn State.has_no_need_of(self, block: Block) -> Bool {
   next = @after(block)
   match block {
     :move(_) => next.x == @x and next.y == @y and next.z == @z
-    :spin(_) | :stop_spindle => next == self
+    :spin(_) | :stop_spindle | :set_modes => next == self
     :ask_for_tool(_) | :change_tool(_) | :use_tool_length(_) => false
   }
 }
@@ -65,6 +66,7 @@ pub spec fn State.is_repeated_by(self, block: Block) -> Bool {
     :spin(spin) => (spin.turns_on and @is_spindle_on == true)
       or (spin.level is not none and spin.level == @spindle_level)
     :stop_spindle => @is_spindle_on == false
+    :set_modes => @has_modes
     :ask_for_tool(_) | :change_tool(_) | :use_tool_length(_) => false
   }
 }
@@ -73,7 +75,8 @@ spec fn differ_only_in_settings(short: Block, full: Block) -> Bool {
   match full {
     :move(move) => short is :move(kept) and kept.to_center == move.to_center
     :spin(spin) => short is :spin(kept) and kept.pause == spin.pause
-    :stop_spindle | :ask_for_tool(_) | :change_tool(_) | :use_tool_length(_) => short == full
+    :stop_spindle | :ask_for_tool(_) | :change_tool(_) | :set_modes | :use_tool_length(_) =>
+      short == full
   }
 }
 
@@ -104,6 +107,7 @@ pub fn State.shorten(edit self, block: Block) -> Block? {
 
       block
     }
+    :set_modes => if replace(edit @has_modes, true) { none } else { block }
     :use_tool_length(tool) => {
       @z = none
       @tool_length = tool

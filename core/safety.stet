@@ -40,6 +40,7 @@ pub spec fn is_safe_block(setup: Setup, before: State, block: Block) -> Bool {
     :stop_spindle => setup.lift is :z_axis(_) and is_raised(setup, before)
     :ask_for_tool(tool) => setup.tool_change is :manual and can_load(setup, before, tool)
     :change_tool(tool) => setup.tool_change is :automatic and can_load(setup, before, tool)
+    :set_modes => true
     :use_tool_length(tool) => setup.applies_tool_length() and before.tool == tool
   }
 }
@@ -82,7 +83,7 @@ spec fn is_safe_move(setup: Setup, before: State, next: State, to_center: Positi
 spec fn is_safe_lift(setup: Setup, next: State) -> Bool {
   setup.lift is :z_axis(heights)
     and next.speed == heights.speed
-    and knows_tool_length(setup, next)
+    and is_calibrated(setup, next)
     and (is_raised(setup, next) or can_draw(setup, next))
 }
 
@@ -103,8 +104,9 @@ pub spec fn is_spinning(setup: Setup, state: State) -> Bool {
   setup.lift is :z_axis(_) and state.is_spindle_on == true
 }
 
-pub spec fn knows_tool_length(setup: Setup, state: State) -> Bool {
-  not setup.applies_tool_length() or state.tool_length == state.tool
+// The machine will take a place or a height as it's meant.
+pub spec fn is_calibrated(setup: Setup, state: State) -> Bool {
+  state.has_modes and (not setup.applies_tool_length() or state.tool_length == state.tool)
 }
 
 pub spec fn loaded_tool(setup: Setup, state: State) -> Tool? {

@@ -5,7 +5,7 @@ part proofs/spelling
 import ./block { Block, Motion, Move, Spin }
 
 pub spec fn spelled(blocks: [Block]) -> [u8] {
-  "G17 G21 G40 G91.1 G90 G94\n" + lines_of(blocks) + "M2\n"
+  line_of(:set_modes) + "\n" + lines_of(blocks) + "M2\n"
 }
 
 pub spec fn lines_of(blocks: [Block]) -> [u8] { blocks.flat_map(block => line_of(block) + "\n") }
@@ -18,6 +18,7 @@ pub spec fn line_of(block: Block) -> [u8] {
     :stop_spindle => "M5"
     :ask_for_tool(tool) => "M0 (MSG, load tool " + signed_decimal(tool) + ")"
     :change_tool(tool) => "T" + signed_decimal(tool) + " M6"
+    :set_modes => "G17 G21 G40 G91.1 G90 G94"
     :use_tool_length(tool) => "G43 H" + signed_decimal(tool)
   }
 }

@@ -8,8 +8,8 @@ import ./measures { extent_of, one_more_touch, plus_rapid, rapid_length, travel_
 import ./modal { State }
 import ./odometer { Odometer }
 import ./safety {
-  can_draw, is_lowered, is_parked, is_raised, is_ready, is_safe, is_safe_block, is_spinning,
-  knows_tool_length, loaded_tool, position, repeats_nothing, state_after,
+  can_draw, is_calibrated, is_lowered, is_parked, is_raised, is_ready, is_safe, is_safe_block,
+  is_spinning, loaded_tool, position, repeats_nothing, state_after,
 }
 import ./setup { Setup }
 import ./touch { Touch, straight, touches, touches_of }
@@ -62,7 +62,7 @@ pub spec fn Toolpath.is_drawing(self) -> Bool {
 // The tool that's on record is the one that the blocks have loaded and started. That's so between
 // any two calls, until `finish`.
 pub spec fn Toolpath.knows_its_tool(self) -> Bool {
-  knows_tool_length(@setup, @state)
+  is_calibrated(@setup, @state)
     and if @tool is none { not is_spinning(@setup, @state) } else { @holds(@tool) }
 }
 
@@ -96,7 +96,7 @@ fn Toolpath.emit(edit self, block: Block) {
 
 // A Z axis lifts at a set speed, since a rapid move mustn't start with the tool in the work.
 pub fn Toolpath.raise(edit self) {
-  proved require knows_tool_length(@setup, @state)
+  proved require is_calibrated(@setup, @state)
   claim is_raised(@setup, @state) and @touches() == (old self).touches()
 
   match @setup.lift {
@@ -123,7 +123,7 @@ pub fn Toolpath.lower(edit self) {
 
 // Raises the tool if it's down, and makes a rapid move.
 pub fn Toolpath.travel_to(edit self, end: Position) {
-  proved require @setup.grid.can_reach(end), knows_tool_length(@setup, @state)
+  proved require @setup.grid.can_reach(end), is_calibrated(@setup, @state)
   claim @is_at(end) and is_raised(@setup, @state) and @touches() == (old self).touches()
   claim if (old self).knows_its_tool() { @knows_its_tool() }
   claim loaded_tool(@setup, @state) == loaded_tool(@setup, old @state)
@@ -173,7 +173,7 @@ pub fn Toolpath.use_tool(edit self, tool: Tool) {
 
 fn Toolpath.load(edit self, tool: Tool) {
   proved require @knows_its_tool(), @setup.tools.get(tool.number) == tool, @tool != tool
-  claim loaded_tool(@setup, @state) == tool and knows_tool_length(@setup, @state)
+  claim loaded_tool(@setup, @state) == tool and is_calibrated(@setup, @state)
   claim not is_spinning(@setup, @state) and @touches() == (old self).touches()
   claim if (old self).is_measured() { @is_measured() }
 
@@ -182,10 +182,12 @@ fn Toolpath.load(edit self, tool: Tool) {
     :manual => {
       @prepare_for_change()
       @emit(:ask_for_tool(tool.number))
+      @emit(:set_modes)
     }
     :automatic => {
       @prepare_for_change()
       @emit(:change_tool(tool.number))
+      @emit(:set_modes)
       if @setup.lift is :z_axis(_) { @emit(:use_tool_length(tool.number)) }
     }
   }
@@ -193,7 +195,7 @@ fn Toolpath.load(edit self, tool: Tool) {
 
 // A servo's output stays on, since it's what holds the pen up.
 fn Toolpath.prepare_for_change(edit self) {
-  proved require knows_tool_length(@setup, @state)
+  proved require is_calibrated(@setup, @state)
   claim is_parked(@setup, @state) and (@setup.lift is :servo(_) or @state.is_spindle_on == false)
   claim @touches() == (old self).touches()
   claim if (old self).is_measured() { @is_measured() }

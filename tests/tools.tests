@@ -1,6 +1,7 @@
 import gcode { Machine, MachineError, Point, Servo, Spindle, Stroke, StrokeError, Tool }
 import ./samples { body, line, plotter }
 
+const modes = "G17 G21 G40 G91.1 G90 G94"
 const pens: List<Tool> = [Tool { number: 1 }, Tool { number: 2 }]
 const bit = Tool { number: 1, spindle: Spindle { rpm: 9000 } }
 const servo = Servo { up: 10, down: 90, pause: 0s }
@@ -22,12 +23,12 @@ test "a tool is changed at home with its spindle stopped, and every word is then
   machine = Machine { ..plotter, tools: [bit, Tool { ..bit, number: 2 }], tool_change: :automatic }
   cut = "G1 Z5 F600; M3 S9000; G4 P2; G0 X7 Y0; G1 Z-0.2; Z5; G0 X0; M5"
   expect body(machine, [dot(1), dot(2)])
-    == "G1 Z5 F600; G0 X0 Y0; M5; T1 M6; G43 H1; {cut}; T2 M6; G43 H2; {cut}"
+    == "G1 Z5 F600; G0 X0 Y0; M5; T1 M6; {modes}; G43 H1; {cut}; T2 M6; {modes}; G43 H2; {cut}"
 }
 
 test "a manual change waits for the operator, while a servo holds the pen up" {
   machine = Machine { ..plotter, lift: :servo(servo), tools: pens, tool_change: :manual }
-  draw = "M3 S10; G0 X7 Y0; S90; S10; X0"
+  draw = "{modes}; M3 S10; G0 X7 Y0; S90; S10; X0"
   expect body(machine, [dot(2), dot(1)])
     == "M3 S10; G0 X0 Y0; M0 (MSG, load tool 2); {draw}; M0 (MSG, load tool 1); {draw}"
 }
@@ -37,7 +38,7 @@ test "a program doesn't take its modes for granted after a tool change" {
   lines = gcode.write(machine, [dot(2)]).text.lines()
   change =
     lines.find_where(line => line.contains("tool 2") or line == "T2 M6") else panic("no change")
-  expect lines[change + 1] == "G17 G21 G40 G91.1 G90 G94"
+  expect lines[change + 1] == modes
 }
 
 test "strokes keep their order, and a tool is loaded only when it differs" {
