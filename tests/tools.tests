@@ -41,6 +41,11 @@ test "a program doesn't take its modes for granted after a tool change" {
   expect lines[change + 1] == modes
 }
 
+test "a changer's machine applies the length of the tool that it holds before its first lift" {
+  machine = Machine { ..plotter, tools: pens, tool_change: :automatic }
+  expect body(machine, []) == "G43; G1 Z5 F600; G0 X0 Y0"
+}
+
 test "strokes keep their order, and a tool is loaded only when it differs" {
   machine = Machine { ..plotter, tools: pens, tool_change: :automatic }
   program = gcode.write(machine, [dot(1), dot(1), dot(2), dot(1)])
