@@ -15,7 +15,7 @@ pub data State {
   is_spindle_on: Bool? = none,
   spindle_level: Int? = none,
   tool: Int? = none,
-  tool_length: Int? = none,  // The tool whose length is applied.
+  has_tool_length: Bool = false,  // The length that's applied is known to be the loaded tool's.
 }
 
 // What a controller does with a block. The claims rest on this, and the code never calls it.
@@ -43,7 +43,7 @@ pub spec fn State.after(self, block: Block) -> State {
       tool,
     }
     :set_modes => State { ..self, has_modes: true }
-    :use_tool_length(tool) => State { ..self, z: none, tool_length: tool }
+    :use_tool_length(tool) => State { ..self, z: none, has_tool_length: tool == @tool }
   }
 }
 
@@ -110,7 +110,7 @@ pub fn State.shorten(edit self, block: Block) -> Block? {
     :set_modes => if replace(edit @has_modes, true) { none } else { block }
     :use_tool_length(tool) => {
       @z = none
-      @tool_length = tool
+      @has_tool_length = tool == @tool
       block
     }
   }

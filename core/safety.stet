@@ -106,7 +106,7 @@ pub spec fn is_spinning(setup: Setup, state: State) -> Bool {
 
 // The machine will take a place or a height as it's meant.
 pub spec fn is_calibrated(setup: Setup, state: State) -> Bool {
-  state.has_modes and (not setup.applies_tool_length() or state.tool_length == state.tool)
+  state.has_modes and (not setup.applies_tool_length() or state.has_tool_length)
 }
 
 pub spec fn loaded_tool(setup: Setup, state: State) -> Tool? {

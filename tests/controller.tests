@@ -15,7 +15,7 @@ pub data Controller {
   home: Point,
   position: Point,
   tool: Int?,
-  tool_length: Int? = none,          // The tool whose length G43 has applied.
+  has_tool_length: Bool = false,     // G43 has applied the length of the tool that's loaded.
   pause_owed: Duration = 0s,         // Until the servo or the spindle has done as it was told.
   settings: Map<Text, F64> = Map(),  // By letter. A setting that's missing could be anything.
   has_modes: Bool = false,           // If not, it may be in inches, or take places as distances.
@@ -68,7 +68,7 @@ fn Controller.obey(edit self, line: Str) {
     @load(rest.trim_prefix("T"))
   } else if line.strip_prefix("G43 H") is some(tool) {
     expect @machine.tool_change is :automatic and @machine.lift is :z_axis(_)
-    @tool_length = tool.to_int()
+    @has_tool_length = "{@loaded_tool().number}" == tool
   } else if line == "M5" {
     expect @is_raised() and @machine.lift is :z_axis(_)
     @is_spinning = false
@@ -101,6 +101,7 @@ fn Controller.load(edit self, tool: Str) {
   @tool = tool.to_int()
   @settings = Map()
   @has_modes = false
+  @has_tool_length = false
   @is_spinning = false
 }
 
@@ -138,7 +139,7 @@ fn Controller.move(edit self, line: Str) {
     expect @setting("G") == 1.0
     expect @machine.lift is :z_axis(axis) and @setting("F") == F64(axis.speed)
     expect @is_raised() or @is_lowered()
-    if @machine.tool_change is :automatic { expect @tool_length == @tool }
+    if @machine.tool_change is :automatic { expect @has_tool_length }
     return
   }
 
