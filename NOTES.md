@@ -34,7 +34,7 @@ SPEC.md leaves these open. Each says what the package does today.
 - The extent of a G2 or G3 may be a few nanometers too large, and is never too small.
 - Unless it's fixed, the first tool is loaded like any other.
 - Before a tool change, a machine with a Z axis stops its spindle. After an automatic one, it applies
-  the tool's length with G43.
+  the tool's length with G43. It also starts with a G43, for whichever tool is already loaded.
 - A tool change may move the machine or alter its settings, so after one the modes are set and
   the tool is raised again, and the position, speed and kind of move are written again. Travel assumes
   that it ends at home.

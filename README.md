@@ -87,8 +87,8 @@ gcode.stet, and the files named here define their terms.
   and each setting is followed by its `pause`.
 - A tool that spins is started while it's raised, and gets its whole `spin_up` before it comes down.
   It turns at its own rpm for as long as it's down. No spindle is started for any other tool.
-- A tool is changed only at home, raised, and with a Z axis's spindle stopped. After an automatic
-  change, Z doesn't move until that tool's length is applied.
+- A tool is changed only at home, raised, and with a Z axis's spindle stopped. With an automatic
+  changer, Z never moves until the loaded tool's length is applied, at the start or after a change.
 - After any change, nothing moves until millimeters, absolute positions and the other modes of the
   first line are set again.
 - The program ends at home, with the tool raised and no spindle left on by it.

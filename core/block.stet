@@ -34,7 +34,7 @@ pub type Block =
   | ask_for_tool(Int)
   | change_tool(Int)
   | set_modes
-  | use_tool_length(Int)
+  | use_tool_length(Int?)  // With no number, it's that of whichever tool is loaded.
 
 // The XY plane, millimeters, no cutter compensation, arc centers from the arc's start, absolute
 // positions, and speeds per minute. An earlier program or a tool change may have altered them.
@@ -55,7 +55,8 @@ pub fn program_text(blocks: [Block]) -> Text {
       :ask_for_tool(number) => text.add("M0 (MSG, load tool {number})")
       :change_tool(number) => text.add("T{number} M6")
       :set_modes => text.add(modes)
-      :use_tool_length(number) => text.add("G43 H{number}")
+      :use_tool_length(some(number)) => text.add("G43 H{number}")
+      :use_tool_length(none) => text.add("G43")
     }
 
     text.push('\n')

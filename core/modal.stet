@@ -43,7 +43,11 @@ pub spec fn State.after(self, block: Block) -> State {
       tool,
     }
     :set_modes => State { ..self, has_modes: true }
-    :use_tool_length(tool) => State { ..self, z: none, has_tool_length: tool == @tool }
+    :use_tool_length(tool) => State {
+      ..self,
+      z: none,
+      has_tool_length: tool is none or tool == @tool,
+    }
   }
 }
 
@@ -110,7 +114,7 @@ pub fn State.shorten(edit self, block: Block) -> Block? {
     :set_modes => if replace(edit @has_modes, true) { none } else { block }
     :use_tool_length(tool) => {
       @z = none
-      @has_tool_length = tool == @tool
+      @has_tool_length = tool is none or tool == @tool
       block
     }
   }

@@ -41,7 +41,7 @@ pub spec fn is_safe_block(setup: Setup, before: State, block: Block) -> Bool {
     :ask_for_tool(tool) => setup.tool_change is :manual and can_load(setup, before, tool)
     :change_tool(tool) => setup.tool_change is :automatic and can_load(setup, before, tool)
     :set_modes => true
-    :use_tool_length(tool) => setup.applies_tool_length() and before.tool == tool
+    :use_tool_length(tool) => setup.applies_tool_length() and (tool is none or before.tool == tool)
   }
 }
 

@@ -19,7 +19,8 @@ pub spec fn line_of(block: Block) -> [u8] {
     :ask_for_tool(tool) => "M0 (MSG, load tool " + signed_decimal(tool) + ")"
     :change_tool(tool) => "T" + signed_decimal(tool) + " M6"
     :set_modes => "G17 G21 G40 G91.1 G90 G94"
-    :use_tool_length(tool) => "G43 H" + signed_decimal(tool)
+    :use_tool_length(some(tool)) => "G43 H" + signed_decimal(tool)
+    :use_tool_length(none) => "G43"
   }
 }
 

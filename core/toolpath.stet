@@ -76,6 +76,7 @@ pub fn Toolpath.new(take setup: Setup) -> Toolpath {
   claim result.is_measured()
 
   var toolpath = Toolpath { odometer: Odometer(setup.home), setup }
+  toolpath.apply_tool_length(none)
   toolpath.raise()
   toolpath
 }
@@ -188,8 +189,17 @@ fn Toolpath.load(edit self, tool: Tool) {
       @prepare_for_change()
       @emit(:change_tool(tool.number))
       @emit(:set_modes)
-      if @setup.lift is :z_axis(_) { @emit(:use_tool_length(tool.number)) }
+      @apply_tool_length(tool.number)
     }
+  }
+}
+
+// Where tools have lengths, a height means nothing until the loaded one's is applied.
+fn Toolpath.apply_tool_length(edit self, number: Int?) {
+  proved require number is none or number == @state.tool
+
+  if @setup.tool_change is :automatic and @setup.lift is :z_axis(_) {
+    @emit(:use_tool_length(number))
   }
 }
 

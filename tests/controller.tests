@@ -66,9 +66,9 @@ fn Controller.obey(edit self, line: Str) {
   } else if line.strip_suffix(" M6") is some(rest) {
     expect @machine.tool_change is :automatic
     @load(rest.trim_prefix("T"))
-  } else if line.strip_prefix("G43 H") is some(tool) {
+  } else if line.strip_prefix("G43") is some(rest) {
     expect @machine.tool_change is :automatic and @machine.lift is :z_axis(_)
-    @has_tool_length = "{@loaded_tool().number}" == tool
+    @has_tool_length = rest.is_empty() or rest == " H{@loaded_tool().number}"
   } else if line == "M5" {
     expect @is_raised() and @machine.lift is :z_axis(_)
     @is_spinning = false
