@@ -11,7 +11,11 @@ const parts_per_nanometer: i128 = 1_000_000_000_000_000_000
 pub data Step { nanometers: Length, extra_parts: Int }
   where nanometers * parts_per_nanometer + extra_parts >= parts_per_nanometer / 10
 
-fn Step.parts(self) -> i128 { @nanometers * parts_per_nanometer + @extra_parts }
+fn Step.parts(self) -> i128 {
+  claim result == @nanometers * 1_000_000_000_000_000_000 + @extra_parts
+
+  @nanometers * parts_per_nanometer + @extra_parts
+}
 
 // Returns none unless it's a Length of at least a nanometer.
 pub fn Step.from_mm(mm: F64) -> Step? {
@@ -40,6 +44,10 @@ pub fn Step.from_mm(mm: F64) -> Step? {
 pub spec fn Step.reaches(self, place: Int) -> Bool {
   opaque
   any count: Int { @rounds_to(count, place) }
+}
+
+pub spec fn Step.lands_in(self, low: Int, high: Int) -> Bool {
+  any place in low..=high { @reaches(place) }
 }
 
 spec fn Step.rounds_to(self, count: Int, place: Int) -> Bool {
@@ -81,8 +89,7 @@ pub data Axis { low: Length, high: Length, step: Step } where low <= step.around
 
 // Returns none if there's no multiple between the ends.
 pub fn Axis.between(low: Length, high: Length, step: Step) -> Axis? {
-  claim (result is not none) == any place in low..=high { step.reaches(place) }
-  claim if result is some(axis) { axis.low == low and axis.high == high and axis.step == step }
+  claim (result is not none) == step.lands_in(low, high)
 
   if low <= step.around(high).0 { Axis { low, high, step } } else { none }
 }

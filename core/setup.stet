@@ -78,7 +78,8 @@ spec fn grid_of(area: Rectangle, step_mm: F64) -> Grid? {
   step = try Step.from_mm(step_mm)
   low = try Position.from_point(area.min)
   high = try Position.from_point(area.max)
-  Grid { x: try Axis.between(low.x, high.x, step), y: try Axis.between(low.y, high.y, step) }
+  if not (step.lands_in(low.x, high.x) and step.lands_in(low.y, high.y)) { return none }
+  Grid { x: Axis { low: low.x, high: high.x, step }, y: Axis { low: low.y, high: high.y, step } }
 }
 
 spec fn can_lift(machine: Machine) -> Bool {
