@@ -10,6 +10,17 @@ SPEC.md leaves these open. Each says what the package does today.
 - **Does the grid apply to every number?** Only to X and Y. Heights and arc centers are written to the
   nanometer, since a center on the grid would give an arc two radii, which controllers refuse.
 - **Should a stroke or a tool have its own depth?** It has none. A machine has one Z for drawing.
+- **May a servo's pen drop at the end?** It may. M2 turns the servo's output off, and so may M6. If
+  off means down, as with `down: 0`, the pen makes a dot at home, outside the extent. Leaving M2 out
+  would hold it up on GRBL, but LinuxCNC refuses a program that has no end.
+- **Should a program stop a spindle that it finds running?** With a fixed tool it doesn't, so a pen or
+  a blade would be spun. An M5 at the start would also stop a bit that its operator starts by hand.
+- **Should a tool change wait for the spindle to stop?** It doesn't. M0 or M6 follows M5 at once, so
+  an operator is asked for a tool while the last one may still be turning.
+- **Does the travel include lifts?** It doesn't. It's the distance across the work, and a servo's lift
+  has no length.
+- **Is a circle with a negative radius refused?** It's drawn, from the left of its center. So a hole
+  whose radius went below 0, once the bit's was subtracted, is cut too large with no warning.
 
 ## Rules that must always hold
 1. The tool is raised before every rapid move, so it never drags across my work.
@@ -30,7 +41,8 @@ SPEC.md leaves these open. Each says what the package does today.
 - The tool is lifted between any two strokes, even if one starts where the other ends.
 - An arc of more than half a turn is written as two.
 - A machine with arcs still gets lines for one that's within `arc_tolerance` of straight, has a radius
-  under 0.01 mm, has ends that round to one point, or might cross an edge once it's rounded.
+  under 0.01 mm, has ends that round to one point, or might cross an edge once it's rounded. That
+  includes most arcs that start or end on an edge.
 - The extent of a G2 or G3 may be a few nanometers too large, and is never too small.
 - Unless it's fixed, the first tool is loaded like any other.
 - Before a tool change, a machine with a Z axis stops its spindle. After an automatic one, it applies
@@ -40,5 +52,4 @@ SPEC.md leaves these open. Each says what the package does today.
   that it ends at home.
 - A servo's pause is 0.2 s and a spindle's is 2 s, unless they're given. G4's P is in seconds.
 - A servo machine can't have a spinning tool, since both use the spindle's output.
-- M2 turns that output off, so a servo may let its pen go once it's home.
 - A Z axis's `up` may be less than its `down`, as on plotters whose Z points at the paper.

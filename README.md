@@ -89,9 +89,9 @@ gcode.stet, and the files named here define their terms.
   It turns at its own rpm for as long as it's down. No spindle is started for any other tool.
 - A tool is changed only at home, raised, and with a Z axis's spindle stopped. With an automatic
   changer, Z never moves until the loaded tool's length is applied, at the start or after a change.
-- After any change, nothing moves until millimeters, absolute positions and the other modes of the
+- After any change, no axis moves until millimeters, absolute positions and the other modes of the
   first line are set again.
-- The program ends at home, with the tool raised and no spindle left on by it.
+- The program reaches its last line, M2, at home, with the tool raised and no spindle left on by it.
 - No word repeats a setting that's known. All the rest is proved with those words left out.
 
 **It draws your strokes, and nothing else** (core/drawing.stet).
@@ -126,13 +126,17 @@ Nothing overflows or reads out of range.
   The formulas for the length of one move, and for the extent in millimeters, aren't proved.
 - **At the controller.** `State.after` in core/modal.stet says what each instruction is taken to do,
   and core/spelling.stet how it's written. The machine is taken to start at home with a fixed tool in
-  place and its spindle off, and to be at home after a tool change.
+  place and its spindle off, and to be at home after a tool change, with no spindle started. A G43
+  with no H is taken to apply the loaded tool's length, as on LinuxCNC. What M2 does isn't covered: it
+  turns a servo's output off, which may let the pen down at home.
 - **At calls that don't return.** A job can run out of memory. One check remains at run time, and
   panics if it fails: that an arc in the work area needs a finite count of lines.
 
 ## What's only tested
 - That arcs, and the lines that replace them, follow your curve within the tolerance, and where an
   `arc_around` ends.
+- That a G2 or G3 has the same radius at both ends, to two nanometers.
+- That no rapid move or tool change is made without need.
 - That an arc is refused just when its bulge is outside, and when a machine with arcs gets lines.
 - That an arc's extent is hardly larger than the arc, and that each move's length is right.
 - That a length is read to the nearest nanometer.
