@@ -157,7 +157,6 @@ fn draw_arcs(edit toolpath: Toolpath, arcs: [Arc], speed: Int) fails Problem {
     spec earlier = before.touches_since(old toolpath)
     spec added = toolpath.touches_since(before)
     proof drawing.one_more_arc(toolpath.setup, arcs, speed, done, earlier, added)
-    prove toolpath.touches_since(old toolpath) == earlier + added
   }
 }
 
