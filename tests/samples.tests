@@ -1,12 +1,21 @@
 // Machines and strokes that several files of tests use.
 
-import gcode { Machine, Point, Rectangle, Stroke, ZAxis }
+import gcode { Machine, Point, Rectangle, Spindle, Stroke, Tool, ZAxis }
 
 pub const plotter = Machine {
   area: Rectangle.sized(100.0, 100.0),
   grid: 0.01,
   max_speed: 3000,
   lift: :z_axis(ZAxis { up: 5.0, down: -0.2, speed: 600 }),
+}
+
+pub const engraver = Machine {
+  area: Rectangle.sized(297.0, 210.0),
+  grid: 0.01,
+  max_speed: 3000,
+  lift: :z_axis(ZAxis { up: 5.0, down: -1.0, speed: 600 }),
+  supports_arcs: true,
+  tools: [Tool { number: 1, spindle: Spindle { rpm: 12_000, spin_up: 3s } }],
 }
 
 pub fn line(x1: F64, y1: F64, x2: F64, y2: F64) -> Stroke {

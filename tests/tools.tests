@@ -1,5 +1,5 @@
 import gcode { Machine, MachineError, Point, Servo, Spindle, Stroke, StrokeError, Tool }
-import ./samples { body, line, plotter }
+import ./samples { body, engraver, line, plotter }
 
 const modes = "G17 G21 G40 G91.1 G90 G94"
 const pens: List<Tool> = [Tool { number: 1 }, Tool { number: 2 }]
@@ -24,6 +24,45 @@ test "a tool is changed at home with its spindle stopped, and every word is then
   cut = "G1 Z5 F600; M3 S9000; G4 P2; G0 X7 Y0; G1 Z-0.2; Z5; G0 X0; M5"
   expect body(machine, [dot(1), dot(2)])
     == "G43; G1 Z5 F600; G0 X0 Y0; M5; T1 M6; {modes}; G43 H1; {cut}; T2 M6; {modes}; G43 H2; {cut}"
+}
+
+fn three_tools(tool_change: gcode.ToolChange, first_spin_up: Duration = 3s) -> Machine {
+  tools: List<Tool> = [
+    Tool { number: 1, spindle: Spindle { rpm: 12_000, spin_up: first_spin_up } },
+    Tool { number: 2, spindle: Spindle { rpm: 8000, spin_up: 1500ms } },
+    Tool { number: 3 },
+  ]
+
+  Machine { ..engraver, tools, tool_change }
+}
+
+fn dot_at(x: F64, tool: Int) -> Stroke { Stroke(Point(x, 10.0), 600, tool) }
+
+test "a bit comes to rest before the operator is asked to change it" {
+  expect body(three_tools(:manual), [dot_at(10.0, 1), dot_at(20.0, 2)])
+    == "G1 Z5 F600; G0 X0 Y0; M5; M0 (MSG, load tool 1); {modes}; "
+      + "G1 Z5 F600; M3 S12000; G4 P3; G0 X10 Y10; G1 Z-1; Z5; G0 X0 Y0; "
+      + "M5; G4 P3; M0 (MSG, load tool 2); {modes}; "
+      + "G1 Z5 F600; M3 S8000; G4 P1.5; G0 X20 Y10; G1 Z-1; Z5; G0 X0 Y0; M5"
+}
+
+test "a changer waits for the tool that's coming out, and only if that one spins" {
+  expect body(three_tools(:automatic), [dot_at(10.0, 2), dot_at(20.0, 3), dot_at(30.0, 1)])
+    == "G43; G1 Z5 F600; G0 X0 Y0; M5; T2 M6; {modes}; G43 H2; "
+      + "G1 Z5 F600; M3 S8000; G4 P1.5; G0 X10 Y10; G1 Z-1; Z5; G0 X0 Y0; "
+      + "M5; G4 P1.5; T3 M6; {modes}; G43 H3; "
+      + "G1 Z5 F600; G0 X20 Y10; G1 Z-1; Z5; G0 X0 Y0; T1 M6; {modes}; G43 H1; "
+      + "G1 Z5 F600; M3 S12000; G4 P3; G0 X30 Y10; G1 Z-1; Z5; G0 X0 Y0; M5"
+}
+
+test "a bit that takes no time to spin up is changed with no pause" {
+  expect body(three_tools(:manual, first_spin_up: 0s), [dot_at(10.0, 1), dot_at(20.0, 2)])
+    .contains("; M5; M0 (MSG, load tool 2); ")
+}
+
+test "no pause follows the M5 that ends a program" {
+  expect body(engraver, [dot_at(10.0, 1)])
+    == "G1 Z5 F600; M3 S12000; G4 P3; G0 X10 Y10; G1 Z-1; Z5; G0 X0 Y0; M5"
 }
 
 test "a manual change waits for the operator, while a servo holds the pen up" {
