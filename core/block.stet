@@ -2,7 +2,7 @@
 
 import ./length { Length, Position }
 import ./spelling {
-  fraction_digits, lines_of, spelled, spin_line, starts_a_line, with_move, with_integer,
+  fraction_digits, lines_of, pause_line, spelled, spin_line, starts_a_line, with_move, with_integer,
   with_millionths, with_word,
 }
 
@@ -31,6 +31,7 @@ pub type Block =
   | move(Move)
   | spin(Spin)
   | stop_spindle
+  | wait(Duration)
   | ask_for_tool(Int)
   | change_tool(Int)
   | set_modes
@@ -52,6 +53,7 @@ pub fn program_text(blocks: [Block]) -> Text {
       :move(move) => add_move(edit text, move)
       :spin(spin) => add_spin(edit text, spin)
       :stop_spindle => text.add("M5")
+      :wait(pause) => add_pause(edit text, pause)
       :ask_for_tool(number) => text.add("M0 (MSG, load tool {number})")
       :change_tool(number) => text.add("T{number} M6")
       :set_modes => text.add(modes)
@@ -90,9 +92,16 @@ fn add_spin(edit text: Text, spin: Spin) {
   if spin.turns_on { add_word(edit text, "M", 3) }
   if spin.level is some(level) { add_word(edit text, "S", level) }
   if spin.pause > 0s {
-    text.add("\nG4")
-    add_millionths(edit text, "P", spin.pause.micros())
+    text.push('\n')
+    add_pause(edit text, spin.pause)
   }
+}
+
+fn add_pause(edit text: Text, pause: Duration) {
+  claim text == old text + pause_line(pause)
+
+  text.add("G4")
+  add_millionths(edit text, "P", pause.micros())
 }
 
 fn add_letter(edit text: Text, letter: Str) {

@@ -14,6 +14,7 @@ pub data State {
   speed: Int? = none,
   is_spindle_on: Bool? = none,
   spindle_level: Int? = none,
+  waited: Duration = 0s,  // Since the spindle was last turned off, or the tool was changed.
   tool: Int? = none,
   has_tool_length: Bool = false,  // The length that's applied is known to be the loaded tool's.
 }
@@ -34,7 +35,12 @@ pub spec fn State.after(self, block: Block) -> State {
       is_spindle_on: if spin.turns_on { true } else { @is_spindle_on },
       spindle_level: spin.level else @spindle_level,
     }
-    :stop_spindle => State { ..self, is_spindle_on: false }
+    :stop_spindle => State {
+      ..self,
+      is_spindle_on: false,
+      waited: if @is_spindle_on == false { @waited } else { 0s },
+    }
+    :wait(pause) => State { ..self, waited: @waited + pause }
     // A changer or an operator may move the machine and change its settings. Neither starts a
     // spindle, but they may stop one.
     :ask_for_tool(tool) | :change_tool(tool) => State {
@@ -56,6 +62,7 @@ pub spec fn State.has_no_need_of(self, block: Block) -> Bool {
   match block {
     :move(_) => next.x == @x and next.y == @y and next.z == @z
     :spin(_) | :stop_spindle | :set_modes => next == self
+    :wait(pause) => pause <= 0s
     :ask_for_tool(_) | :change_tool(_) | :use_tool_length(_) => false
   }
 }
@@ -71,7 +78,7 @@ pub spec fn State.is_repeated_by(self, block: Block) -> Bool {
       or (spin.level is not none and spin.level == @spindle_level)
     :stop_spindle => @is_spindle_on == false
     :set_modes => @has_modes
-    :ask_for_tool(_) | :change_tool(_) | :use_tool_length(_) => false
+    :wait(_) | :ask_for_tool(_) | :change_tool(_) | :use_tool_length(_) => false
   }
 }
 
@@ -79,8 +86,8 @@ spec fn differ_only_in_settings(short: Block, full: Block) -> Bool {
   match full {
     :move(move) => short is :move(kept) and kept.to_center == move.to_center
     :spin(spin) => short is :spin(kept) and kept.pause == spin.pause
-    :stop_spindle | :ask_for_tool(_) | :change_tool(_) | :set_modes | :use_tool_length(_) =>
-      short == full
+    :stop_spindle | :wait(_) | :set_modes => short == full
+    :ask_for_tool(_) | :change_tool(_) | :use_tool_length(_) => short == full
   }
 }
 
@@ -101,7 +108,16 @@ pub fn State.shorten(edit self, block: Block) -> Block? {
   match block {
     :move(move) => :move(try @shorten_move(move))
     :spin(spin) => :spin(try @shorten_spin(spin))
-    :stop_spindle => if change(edit @is_spindle_on, false) is none { none } else { block }
+    :stop_spindle => {
+      if change(edit @is_spindle_on, false) is none { return none }
+      @waited = 0s
+      block
+    }
+    :wait(pause) => {
+      if pause <= 0s { return none }
+      @waited += pause
+      block
+    }
     :ask_for_tool(tool) | :change_tool(tool) => {
       self = State {
         has_modes: false,

@@ -38,6 +38,7 @@ pub spec fn is_safe_block(setup: Setup, before: State, block: Block) -> Bool {
       before.has_modes and is_safe_move(setup, before, before.after(block), move.to_center)
     :spin(spin) => is_safe_spin(setup, before, before.after(block), spin)
     :stop_spindle => setup.lift is :z_axis(_) and is_raised(setup, before)
+    :wait(pause) => is_safe_wait(setup, before, pause)
     :ask_for_tool(tool) => setup.tool_change is :manual and can_load(setup, before, tool)
     :change_tool(tool) => setup.tool_change is :automatic and can_load(setup, before, tool)
     :set_modes => true
@@ -55,10 +56,22 @@ spec fn is_safe_spin(setup: Setup, before: State, next: State, spin: Spin) -> Bo
   is_raised(setup, before) and is_ready(setup, next) and spin.pause == spindle.spin_up
 }
 
+// The only wait that stands alone is for a tool that has been stopped, and is that tool's own time.
+spec fn is_safe_wait(setup: Setup, before: State, pause: Duration) -> Bool {
+  spindle = loaded_tool(setup, before)?.spindle else return false
+  before.is_spindle_on == false and before.waited == 0s and pause == spindle.spin_up
+}
+
 spec fn can_load(setup: Setup, state: State, tool: Int) -> Bool {
-  setup.tools.has(tool)
-    and is_parked(setup, state)
-    and (setup.lift is :servo(_) or state.is_spindle_on == false)
+  setup.tools.has(tool) and is_parked(setup, state) and is_at_rest(setup, state)
+}
+
+// A hand or a changer can take hold of the tool. One that spins goes on turning once it's turned
+// off, for as long as it takes to spin up.
+pub spec fn is_at_rest(setup: Setup, state: State) -> Bool {
+  if setup.lift is :servo(_) { return true }
+  state.is_spindle_on == false
+    and if loaded_tool(setup, state)?.spindle is some(spindle) { state.waited >= spindle.spin_up }
 }
 
 // The area is a rectangle, so a straight move is inside it if both of its ends are.

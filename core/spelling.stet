@@ -16,6 +16,7 @@ pub spec fn line_of(block: Block) -> [u8] {
     :move(move) => with_move([], move)
     :spin(spin) => spin_line(spin)
     :stop_spindle => "M5"
+    :wait(pause) => pause_line(pause)
     :ask_for_tool(tool) => "M0 (MSG, load tool " + signed_decimal(tool) + ")"
     :change_tool(tool) => "T" + signed_decimal(tool) + " M6"
     :set_modes => "G17 G21 G40 G91.1 G90 G94"
@@ -44,11 +45,14 @@ spec fn g_number(motion: Motion?) -> Int? {
   }
 }
 
-// The pause is a line of its own, and is in seconds.
+// The pause is a line of its own.
 pub spec fn spin_line(spin: Spin) -> [u8] {
   line = with_integer(if spin.turns_on { "M3" } else { "" }, "S", spin.level)
-  if spin.pause > 0s { line + "\nG4 P" + millionths_text(spin.pause.micros()) } else { line }
+  if spin.pause > 0s { line + "\n" + pause_line(spin.pause) } else { line }
 }
+
+// A pause is in seconds.
+pub spec fn pause_line(pause: Duration) -> [u8] { "G4 P" + millionths_text(pause.micros()) }
 
 pub spec fn with_integer(line: [u8], letter: [u8], number: Int?) -> [u8] {
   opaque

@@ -8,8 +8,8 @@ import ./measures { extent_of, one_more_touch, plus_rapid, rapid_length, travel_
 import ./modal { State }
 import ./odometer { Odometer }
 import ./safety {
-  can_draw, is_calibrated, is_lowered, is_parked, is_raised, is_ready, is_safe, is_safe_block,
-  is_spinning, loaded_tool, position, repeats_nothing, state_after,
+  can_draw, is_at_rest, is_calibrated, is_lowered, is_parked, is_raised, is_ready, is_safe,
+  is_safe_block, is_spinning, loaded_tool, position, repeats_nothing, state_after,
 }
 import ./setup { Setup }
 import ./touch { Touch, straight, touches, touches_of }
@@ -206,7 +206,7 @@ fn Toolpath.apply_tool_length(edit self, number: Int?) {
 // A servo's output stays on, since it's what holds the pen up.
 fn Toolpath.prepare_for_change(edit self) {
   proved require is_calibrated(@setup, @state)
-  claim is_parked(@setup, @state) and (@setup.lift is :servo(_) or @state.is_spindle_on == false)
+  claim is_parked(@setup, @state) and is_at_rest(@setup, @state)
   claim @touches() == (old self).touches()
   claim if (old self).is_measured() { @is_measured() }
 

@@ -30,8 +30,12 @@ pub fn run(machine: Machine, home: Point, text: Str) -> Controller {
   lines = text.lines()
   expect lines[lines.size - 1] == "M2"
   for line in lines[..lines.size - 1] { controller.obey(line) }
-  expect controller.is_raised() and controller.position == home and controller.pause_owed == 0s
+  expect controller.is_raised() and controller.position == home
   expect machine.lift is :servo(_) or not controller.is_spinning
+
+  // Only the M5 that ends a program goes without its pause, and nothing comes between it and M2.
+  expect controller.pause_owed == 0s or lines[lines.size - 2] == "M5"
+  expect lines[lines.size - 3] != "M5"
   controller
 }
 
@@ -71,6 +75,7 @@ fn Controller.obey(edit self, line: Str) {
     @has_tool_length = rest.is_empty() or rest == " H{@loaded_tool().number}"
   } else if line == "M5" {
     expect @is_raised() and @machine.lift is :z_axis(_)
+    if @is_spinning and @loaded_tool().spindle is some(spindle) { @pause_owed = spindle.spin_up }
     @is_spinning = false
   } else if line.contains("S") {
     @spin(line)
