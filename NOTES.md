@@ -15,8 +15,6 @@ SPEC.md leaves these open. Each says what the package does today.
   would hold it up on GRBL, but LinuxCNC refuses a program that has no end.
 - **Should a program stop a spindle that it finds running?** With a fixed tool it doesn't, so a pen or
   a blade would be spun. An M5 at the start would also stop a bit that its operator starts by hand.
-- **Should a tool change wait for the spindle to stop?** It doesn't. M0 or M6 follows M5 at once, so
-  an operator is asked for a tool while the last one may still be turning.
 - **Does the travel include lifts?** It doesn't. It's the distance across the work, and a servo's lift
   has no length.
 - **Is a circle with a negative radius refused?** It's drawn, from the left of its center. So a hole
@@ -31,6 +29,8 @@ SPEC.md leaves these open. Each says what the package does today.
 6. The extent and the travel that I'm given are those of the program that I'm given.
 7. A bit never enters the work before it's up to speed, and never goes deeper than I said.
 8. A program ends at home, with the tool raised and the spindle stopped.
+9. A tool that the program set turning is never changed until it has been stopped and given its whole
+   `spin_up` to come to rest.
 
 ## Other rules
 - A length is read to the nearest nanometer, and has to be within 1,000 km of the origin.

@@ -65,6 +65,10 @@ demo/main.stet is a longer example, with two pens and a servo.
 | `tools` | Tool 1 | Each is a `Tool { number }`. For a bit, add `spindle: Spindle { rpm, spin_up }`. |
 | `tool_change` | `:fixed` | `:fixed` for one tool, `:manual` to pause with M0, or `:automatic` for M6. |
 
+A bit's `spin_up` serves for stopping too, so give the longer of the times that it takes to get up to
+speed and to come to rest. Before that bit is changed, `M5` is followed by a pause (`G4`) of its whole
+`spin_up`. There's no pause before the first tool is loaded, or after the `M5` that ends the program.
+
 ## The result
 `gcode.write(machine, strokes)` returns a `Program`:
 - `text` is the G-code.
@@ -87,8 +91,10 @@ gcode.stet, and the files named here define their terms.
   and each setting is followed by its `pause`.
 - A tool that spins is started while it's raised, and gets its whole `spin_up` before it comes down.
   It turns at its own rpm for as long as it's down. No spindle is started for any other tool.
-- A tool is changed only at home, raised, and with a Z axis's spindle stopped. With an automatic
-  changer, Z never moves until the loaded tool's length is applied, at the start or after a change.
+- A tool is changed only at home, raised, and with a Z axis's spindle stopped. If the program set it
+  turning, it has had its whole `spin_up` since then to come to rest.
+- With an automatic changer, Z never moves until the loaded tool's length is applied, at the start or
+  after a change.
 - After any change, no axis moves until millimeters, absolute positions and the other modes of the
   first line are set again.
 - The program reaches its last line, M2, at home, with the tool raised and no spindle left on by it.
@@ -126,9 +132,10 @@ Nothing overflows or reads out of range.
   The formulas for the length of one move, and for the extent in millimeters, aren't proved.
 - **At the controller.** `State.after` in core/modal.stet says what each instruction is taken to do,
   and core/spelling.stet how it's written. The machine is taken to start at home with a fixed tool in
-  place and its spindle off, and to be at home after a tool change, with no spindle started. A G43
-  with no H is taken to apply the loaded tool's length, as on LinuxCNC. What M2 does isn't covered: it
-  turns a servo's output off, which may let the pen down at home.
+  place and its spindle off, and to be at home after a tool change, with no spindle started. A bit
+  is taken to stop within its `spin_up`, and a G43 with no H to apply the loaded tool's length, as on
+  LinuxCNC. What M2 does isn't covered: it turns a servo's output off, which may let the pen down at
+  home.
 - **At calls that don't return.** A job can run out of memory. One check remains at run time, and
   panics if it fails: that an arc in the work area needs a finite count of lines.
 
@@ -136,7 +143,7 @@ Nothing overflows or reads out of range.
 - That arcs, and the lines that replace them, follow your curve within the tolerance, and where an
   `arc_around` ends.
 - That a G2 or G3 has the same radius at both ends, to two nanometers.
-- That no rapid move or tool change is made without need.
+- That no rapid move or tool change is made without need, and that no pause follows the last `M5`.
 - That an arc is refused just when its bulge is outside, and when a machine with arcs gets lines.
 - That an arc's extent is hardly larger than the arc, and that each move's length is right.
 - That a length is read to the nearest nanometer.

@@ -28,6 +28,7 @@ pub data Servo { up: Int, down: Int, pause: Duration = 200ms }
 // A pen, a blade or a bit. Only a machine with a Z axis can have a tool that spins.
 pub data Tool { number: Int, spindle: Spindle? = none }
 
+// `spin_up` is how long it takes to get up to speed or to come to rest, whichever is longer.
 pub data Spindle { rpm: Int, spin_up: Duration = 2s }
 
 // A fixed tool is the machine's only one, and is already in place. A manual change pauses the

@@ -63,7 +63,11 @@ pub spec fn Toolpath.is_drawing(self) -> Bool {
 // any two calls, until `finish`.
 pub spec fn Toolpath.knows_its_tool(self) -> Bool {
   is_calibrated(@setup, @state)
-    and if @tool is none { not is_spinning(@setup, @state) } else { @holds(@tool) }
+    and if @tool is none {
+      @state.tool is none and not is_spinning(@setup, @state)
+    } else {
+      @holds(@tool)
+    }
 }
 
 pub spec fn Toolpath.holds(self, tool: Tool?) -> Bool {
@@ -205,13 +209,14 @@ fn Toolpath.apply_tool_length(edit self, number: Int?) {
 
 // A servo's output stays on, since it's what holds the pen up.
 fn Toolpath.prepare_for_change(edit self) {
-  proved require is_calibrated(@setup, @state)
+  proved require @knows_its_tool(), @setup.tool_change is not :fixed
   claim is_parked(@setup, @state) and is_at_rest(@setup, @state)
   claim @touches() == (old self).touches()
   claim if (old self).is_measured() { @is_measured() }
 
   @travel_to(@setup.home)
   if @setup.lift is :z_axis(_) { @emit(:stop_spindle) }
+  if @tool?.spindle is some(spindle) { @emit(:wait(spindle.spin_up)) }
 }
 
 pub fn Toolpath.finish(edit self) {

@@ -23,7 +23,8 @@ test "a tool is changed at home with its spindle stopped, and every word is then
   machine = Machine { ..plotter, tools: [bit, Tool { ..bit, number: 2 }], tool_change: :automatic }
   cut = "G1 Z5 F600; M3 S9000; G4 P2; G0 X7 Y0; G1 Z-0.2; Z5; G0 X0; M5"
   expect body(machine, [dot(1), dot(2)])
-    == "G43; G1 Z5 F600; G0 X0 Y0; M5; T1 M6; {modes}; G43 H1; {cut}; T2 M6; {modes}; G43 H2; {cut}"
+    == "G43; G1 Z5 F600; G0 X0 Y0; M5; T1 M6; {modes}; G43 H1; {cut}; "
+      + "G4 P2; T2 M6; {modes}; G43 H2; {cut}"
 }
 
 fn three_tools(tool_change: gcode.ToolChange, first_spin_up: Duration = 3s) -> Machine {
