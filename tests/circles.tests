@@ -1,0 +1,47 @@
+import gcode { Point, Stroke, StrokeError }
+import ./samples { body, engraver }
+
+const center = Point(50.0, 50.0)
+
+fn dot(x: F64, y: F64) -> Stroke { Stroke(Point(x, y), 600) }
+
+fn circle(radius: F64) -> Stroke { Stroke.circle(center, radius, 600) }
+
+fn refusal(strokes: [Stroke]) -> StrokeError? {
+  _ = gcode.write(engraver, strokes) catch StrokeError(error) { return error }
+  none
+}
+
+test "a circle with a negative radius is refused, whatever is added to it" {
+  var hole = circle(-0.5)
+  if each(false, true) { hole.line_to(Point(60.0, 50.0)) }
+  expect refusal([dot(10.0, 10.0), hole]) is some(error)
+    and error.index == 1
+    and "{error}".contains("-0.5")
+}
+
+test "a radius that's a nanometer below 0 is refused" {
+  expect refusal([dot(10.0, 10.0), circle(-0.000_001)])?.index == 1
+}
+
+test "a circle whose radius reads as 0 is a dot" {
+  radius = each(0.0, -0.0, 0.3 - 0.1 - 0.2, -0.000_000_49, 0.000_000_49)
+  expect gcode.write(engraver, [circle(radius)]) == gcode.write(engraver, [dot(50.0, 50.0)])
+}
+
+test "a radius that isn't a finite number is refused" {
+  expect refusal([circle(each(F64.nan(), F64.infinity(), -F64.infinity()))])?.index == 0
+}
+
+test "a stroke that's outside is refused ahead of a later circle with a negative radius" {
+  expect gcode.write(engraver, [dot(400.0, 10.0), circle(-0.5)]) fails StrokeError {
+    index: 0,
+    problem: :outside_area(_),
+  }
+}
+
+test "a whole turn may start to the left of its center" {
+  var stroke = dot(49.5, 50.0)
+  stroke.arc_around(center, 360.0)
+  expect body(engraver, [stroke]).contains("; G3 X50.5 I0.5 J0; X49.5 I-0.5 J0; ")
+}
