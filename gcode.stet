@@ -54,6 +54,8 @@ pub fn write(machine: Machine, strokes: [Stroke]) -> Program fails MachineError 
     }
   }
 
+  claim if any given in strokes { drawing.has_negative_radius(given) } { fails }
+
   // The text is that of blocks which keep every rule, on the machine that the caller described.
   claim if succeeds {
     any setup: Setup, blocks: List<Block> {

@@ -110,6 +110,11 @@ pub spec fn corner(arc: Arc, i: Int, count: Size) -> Point {
   if i <= 0 { arc.start } else if i >= count { arc.end } else { arc.point_at(F64(i) / F64(count)) }
 }
 
+// To the nearest nanometer, the radius that its circle was given is below 0.
+pub spec fn has_negative_radius(stroke: Stroke) -> Bool {
+  stroke.circle_radius is some(radius) and radius * 1e6 <= -0.5
+}
+
 // Says that a refusal is true: the stroke does ask for that, and the machine can't do it.
 pub spec fn is_justified(setup: Setup, strokes: [Stroke], error: StrokeError) -> Bool {
   strokes.get(error.index) is some(stroke) and has_problem(setup, stroke, error.problem)

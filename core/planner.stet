@@ -4,7 +4,7 @@ import ./arc { Arc, arcs_around, arcs_between }
 import ./bulge { GridArc }
 import ./drawing {
   Pen, arc_is_outside, corner, draws_all, draws_arc, draws_arcs, first_lines, draws_segment,
-  draws_stroke, has_problem, is_justified, pen_after, segment_has_problem,
+  draws_stroke, has_negative_radius, has_problem, is_justified, pen_after, segment_has_problem,
 }
 import ./length { Point, Position }
 import ./safety { is_sound }
@@ -22,11 +22,16 @@ pub fn plan(setup: Setup, strokes: [Stroke]) -> Toolpath fails StrokeError {
     draws_all(setup, strokes, result.touches()) and result.is_measured()
   }
 
+  claim if succeeds {
+    every stroke in strokes { not has_negative_radius(stroke) }
+  }
+
   claim if fails StrokeError(error) { is_justified(setup, strokes, error) }
 
   var toolpath = Toolpath(setup)
   for index, stroke in strokes {
     invariant draws_all(setup, strokes[..index], toolpath.touches()) and toolpath.is_measured()
+    invariant every done in strokes[..index] { not has_negative_radius(done) }
 
     draw_stroke(edit toolpath, stroke) catch problem { fail StrokeError { index, problem } }
   }
@@ -42,6 +47,7 @@ fn draw_stroke(edit toolpath: Toolpath, stroke: Stroke) fails Problem {
     draws_stroke(toolpath.setup, stroke, stroke.segments, toolpath.touches_since(old toolpath))
   }
 
+  claim if has_negative_radius(stroke) { fails }
   claim if fails Problem(problem) { has_problem(toolpath.setup, stroke, problem) }
 
   var pen = Pen { at: stroke.start, speed: checked_speed(toolpath.setup, stroke.speed) }

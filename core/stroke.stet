@@ -3,7 +3,13 @@
 import ./length { Point }
 
 // What's drawn between lowering the tool and raising it. With no segments, it's a dot.
-pub data Stroke { start: Point, speed: Int, tool: Int = 1, segments: List<Segment> = [] }
+pub data Stroke {
+  start: Point,
+  speed: Int,
+  tool: Int = 1,
+  segments: List<Segment> = [],
+  circle_radius: F64? = none,  // What `Stroke.circle` was given, since the path has lost its sign.
+}
 
 // Each segment starts where the last one ended.
 pub type Segment = line_to(Point) | arc_to(Point, F64) | arc_around(Point, F64) | change_speed(Int)
@@ -17,12 +23,12 @@ pub fn Stroke.new(start: Point, speed: Int, tool: Int = 1) -> Stroke {
 
 // A circle that's drawn counterclockwise, from the point to the right of its center.
 pub fn Stroke.circle(center: Point, radius: F64, speed: Int, tool: Int = 1) -> Stroke {
-  claim result.speed == speed and result.tool == tool
+  claim result.speed == speed and result.tool == tool and identical(result.circle_radius, radius)
   claim identical(result.segments, [:arc_around(center, 360.0)])
   claim identical(result.start, Point { x: center.x + radius, y: center.y })
 
   start = Point(center.x + radius, center.y)
-  Stroke { start, speed, tool, segments: [:arc_around(center, 360.0)] }
+  Stroke { start, speed, tool, segments: [:arc_around(center, 360.0)], circle_radius: radius }
 }
 
 spec fn Stroke.adds(self, earlier: Stroke, segment: Segment) -> Bool {

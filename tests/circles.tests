@@ -45,3 +45,16 @@ test "a whole turn may start to the left of its center" {
   stroke.arc_around(center, 360.0)
   expect body(engraver, [stroke]).contains("; G3 X50.5 I0.5 J0; X49.5 I-0.5 J0; ")
 }
+
+// The floats here are of every size, and include infinities and NaN.
+test "a circle that's cut is as wide as twice the radius that it was given" (number: F64) {
+  radius = number * each(1.0, 1e-6)
+  program = gcode.write(engraver, [circle(radius)]) catch StrokeError(_) {
+    expect not 0.0 <= radius <= 50.0
+    return
+  }
+
+  extent = program.extent else panic("something was drawn")
+  expect radius > -0.000_000_5
+  expect (extent.max.x - extent.min.x).is_near(2.0 * radius, engraver.grid + 1e-5)
+}
