@@ -17,8 +17,6 @@ SPEC.md leaves these open. Each says what the package does today.
   a blade would be spun. An M5 at the start would also stop a bit that its operator starts by hand.
 - **Does the travel include lifts?** It doesn't. It's the distance across the work, and a servo's lift
   has no length.
-- **Is a circle with a negative radius refused?** It's drawn, from the left of its center. So a hole
-  whose radius went below 0, once the bit's was subtracted, is cut too large with no warning.
 
 ## Rules that must always hold
 1. The tool is raised before every rapid move, so it never drags across my work.
@@ -31,12 +29,15 @@ SPEC.md leaves these open. Each says what the package does today.
 8. A program ends at home, with the tool raised and the spindle stopped.
 9. A tool that the program set turning is never changed until it has been stopped and given its whole
    `spin_up` to come to rest.
+10. No program is returned for a job that has a circle with a negative radius.
 
 ## Other rules
 - A length is read to the nearest nanometer, and has to be within 1,000 km of the origin.
 - The grid's step isn't rounded, but each multiple of it is written to the nearest nanometer.
 - A point goes to the nearest grid point inside the area, and a tie goes toward +X or +Y.
 - A point or a bulge that's up to half a grid step outside is drawn inside. Farther out, it's refused.
+- A negative radius is reported ahead of any other problem with its stroke, and minus infinity counts
+  as one. Any other radius that isn't a finite number is refused as outside the area.
 - A move that rounds to nothing isn't written.
 - The tool is lifted between any two strokes, even if one starts where the other ends.
 - An arc of more than half a turn is written as two.

@@ -45,7 +45,7 @@ demo/main.stet is a longer example, with two pens and a servo.
 | Call | What it does |
 |-|-|
 | `Stroke(start, speed, tool = 1)` | Starts a stroke. With nothing added, it's a dot. |
-| `Stroke.circle(center, radius, speed, tool = 1)` | Makes a whole circle. |
+| `Stroke.circle(center, radius, speed, tool = 1)` | Makes a whole circle. A radius that reads as 0, to the nearest nanometer, gives a dot. |
 | `line_to(end)` | Adds a line. |
 | `arc_to(end, degrees)` | Adds an arc that turns through less than 360°. Positive is counterclockwise. |
 | `arc_around(center, degrees)` | Adds an arc of up to 360° around a point. |
@@ -76,8 +76,12 @@ speed and to come to rest. Before that bit is changed, `M5` is followed by a pau
 - `travel` has `drawing`, `rapid` and `total()`, in millimeters across the work, from home and back.
 
 It fails with a `MachineError` if the description makes no sense. It fails with a `StrokeError`,
-which has the stroke's `index` and its `problem`, if a stroke leaves the area or asks for a speed,
-tool or angle that can't be had. Nothing is clipped or slowed down to make it fit.
+which has the `index` and the `problem` of the first stroke that can't be drawn, if one leaves the
+area, asks for a speed, tool or angle that can't be had, or is a circle with a negative radius. Nothing
+is clipped or slowed down to make it fit.
+
+A stroke from `Stroke.circle` keeps its radius in `circle_radius`, which is what's checked. If you
+build one stroke from another's fields, carry that over too, as `Stroke { ..other, … }` does.
 
 ## What's proved
 These are proved of `gcode.write`, for every machine and every list of strokes. Its claims are in
@@ -107,10 +111,12 @@ gcode.stet, and the files named here define their terms.
 - A stroke's start, and the end of each `line_to` and `arc_to`, is the grid point in the area that's
   nearest to the point you gave, however many segments came before. If such a point is more than half
   a step outside, no program is returned.
+- No program is returned if a stroke from `Stroke.circle` has a radius that's negative to the nearest
+  nanometer, whatever has been added to it.
 
 **A refusal is true** (core/setup.stet and core/drawing.stet).
 - There's a `MachineError` if and only if the machine has one of the faults that it lists.
-- A `StrokeError` names a stroke that does have that speed, tool, angle or point, and which the
+- A `StrokeError` names a stroke that does have that speed, tool, angle, radius or point, and which the
   machine can't do. So a job of lines and dots in the area, with the machine's tools and speeds, is
   never refused.
 
@@ -147,7 +153,8 @@ Nothing overflows or reads out of range.
 - That an arc is refused just when its bulge is outside, and when a machine with arcs gets lines.
 - That an arc's extent is hardly larger than the arc, and that each move's length is right.
 - That a length is read to the nearest nanometer.
-- Which `MachineError` you get, and the wording of each failure.
+- Which `MachineError` you get, that a `StrokeError` is for the first stroke that can't be drawn, which
+  of its problems is named, and the wording of each failure.
 
 The tests run random jobs on a strict controller that shares no code with the package, and
 test/large.stet writes a million segments and a million strokes. No program has been run on a real

@@ -3,7 +3,7 @@
 part proofs/drawing
 
 import ./arc { Arc, arcs_around, arcs_between, end_around }
-import ./length { Point, Position }
+import ./length { Point, Position, from_mm }
 import ./setup { Setup }
 import ./stroke { Problem, Segment, Stroke, StrokeError }
 import ./touch { Touch, leads, straight }
@@ -110,9 +110,11 @@ pub spec fn corner(arc: Arc, i: Int, count: Size) -> Point {
   if i <= 0 { arc.start } else if i >= count { arc.end } else { arc.point_at(F64(i) / F64(count)) }
 }
 
-// To the nearest nanometer, the radius that its circle was given is below 0.
+// To the nearest nanometer, the radius that its circle was given is below 0. One of just half a
+// nanometer is a tie, which goes the way that any length does.
 pub spec fn has_negative_radius(stroke: Stroke) -> Bool {
-  stroke.circle_radius is some(radius) and radius * 1e6 <= -0.5
+  radius = stroke.circle_radius else return false
+  radius * 1e6 < -0.5 or from_mm(radius) == -1
 }
 
 // Says that a refusal is true: the stroke does ask for that, and the machine can't do it.
@@ -123,6 +125,9 @@ pub spec fn is_justified(setup: Setup, strokes: [Stroke], error: StrokeError) ->
 pub spec fn has_problem(setup: Setup, stroke: Stroke, problem: Problem) -> Bool {
   is_bad_speed(setup, stroke.speed, problem)
     or (problem is :unknown_tool(tool) and tool == stroke.tool and not setup.tools.has(tool))
+    or (problem is :negative_radius(radius)
+      and identical(stroke.circle_radius, radius)
+      and has_negative_radius(stroke))
     or is_outside(setup, stroke.start, problem)
     or any i, segment in stroke.segments {
       segment_has_problem(setup, pen_after(stroke, stroke.segments[..i]), segment, problem)

@@ -16,6 +16,13 @@ pub fn from_mm(mm: F64) -> Length? {
   (mm * F64(nanometers_per_mm)).round().to_int(-longest, longest)
 }
 
+// Says whether it's below 0 to the nearest nanometer, even if it's more than a Length can hold.
+pub fn is_negative(mm: F64) -> Bool {
+  claim result == (mm * 1e6 < -0.5 or from_mm(mm) == -1)
+
+  mm < 0.0 and from_mm(mm) != 0
+}
+
 pub fn to_mm(nanometers: Int) -> F64 { F64(nanometers) / F64(nanometers_per_mm) }
 
 // A place in millimeters. With X to the right and Y up, positive angles turn counterclockwise.

@@ -6,7 +6,7 @@ import ./drawing {
   Pen, arc_is_outside, corner, draws_all, draws_arc, draws_arcs, first_lines, draws_segment,
   draws_stroke, has_negative_radius, has_problem, is_justified, pen_after, segment_has_problem,
 }
-import ./length { Point, Position }
+import ./length { Point, Position, is_negative }
 import ./safety { is_sound }
 import ./setup { Setup }
 import ./stroke { Problem, Segment, Stroke, StrokeError }
@@ -49,6 +49,9 @@ fn draw_stroke(edit toolpath: Toolpath, stroke: Stroke) fails Problem {
 
   claim if has_negative_radius(stroke) { fails }
   claim if fails Problem(problem) { has_problem(toolpath.setup, stroke, problem) }
+
+  // This comes first, since a negative radius may also be what puts the start outside.
+  if stroke.circle_radius is some(radius) and is_negative(radius) { fail :negative_radius(radius) }
 
   var pen = Pen { at: stroke.start, speed: checked_speed(toolpath.setup, stroke.speed) }
   tool = toolpath.setup.tools.get(stroke.tool) else fail :unknown_tool(stroke.tool)

@@ -21,7 +21,8 @@ pub fn Stroke.new(start: Point, speed: Int, tool: Int = 1) -> Stroke {
   Stroke { start, speed, tool }
 }
 
-// A circle that's drawn counterclockwise, from the point to the right of its center.
+// A circle that's drawn counterclockwise, from the point to the right of its center. If its radius
+// is negative, `write` refuses it.
 pub fn Stroke.circle(center: Point, radius: F64, speed: Int, tool: Int = 1) -> Stroke {
   claim result.speed == speed and result.tool == tool and identical(result.circle_radius, radius)
   claim identical(result.segments, [:arc_around(center, 360.0)])
@@ -64,7 +65,12 @@ pub fn Stroke.change_speed(edit self, speed: Int) {
   @segments.push(:change_speed(speed))
 }
 
-pub type Problem = outside_area(Point) | bad_angle(F64) | bad_speed(Int) | unknown_tool(Int)
+pub type Problem =
+  | outside_area(Point)
+  | bad_angle(F64)
+  | bad_speed(Int)
+  | unknown_tool(Int)
+  | negative_radius(F64)
 
 Problem is Shown {
   fn text(self) -> Text {
@@ -73,6 +79,7 @@ Problem is Shown {
       :bad_angle(degrees) => "this arc can't turn through {degrees} degrees"
       :bad_speed(speed) => "the speed {speed} isn't from 1 to the machine's max_speed"
       :unknown_tool(number) => "the machine has no tool {number}"
+      :negative_radius(radius) => "a radius can't be negative, and this one is {radius}"
     }
   }
 }

@@ -24,6 +24,13 @@ test "a radius that's a nanometer below 0 is refused" {
   expect refusal([dot(10.0, 10.0), circle(-0.000_001)])?.index == 1
 }
 
+test "a negative radius is named as the problem, however large it is and wherever its circle is" {
+  radius = each(-0.000_000_5, -0.000_000_51, -0.5, -60.0, -1e12, -F64.max_value())
+  stroke = Stroke.circle(each(center, Point(0.2, 50.0), Point(400.0, 50.0)), radius, 600)
+  expect refusal([stroke, dot(400.0, 10.0)])
+    == StrokeError { index: 0, problem: :negative_radius(radius) }
+}
+
 test "a circle whose radius reads as 0 is a dot" {
   radius = each(0.0, -0.0, 0.3 - 0.1 - 0.2, -0.000_000_49, 0.000_000_49)
   expect gcode.write(engraver, [circle(radius)]) == gcode.write(engraver, [dot(50.0, 50.0)])
