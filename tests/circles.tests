@@ -36,6 +36,13 @@ test "a circle whose radius reads as 0 is a dot" {
   expect gcode.write(engraver, [circle(radius)]) == gcode.write(engraver, [dot(50.0, 50.0)])
 }
 
+// Each center is within a nanometer of halfway between two grid points.
+test "a radius that reads as 0 gives the dot at its center, even on a tie" {
+  place = Point(50.004_999 + F64(each(0..=20)) * 1e-7, 50.0)
+  radius = each(-0.000_000_4, 0.000_000_4)
+  expect body(engraver, [Stroke.circle(place, radius, 600)]) == body(engraver, [Stroke(place, 600)])
+}
+
 test "a radius that isn't a finite number is refused" {
   expect refusal([circle(each(F64.nan(), F64.infinity(), -F64.infinity()))])?.index == 0
 }
