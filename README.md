@@ -152,7 +152,7 @@ Nothing overflows or reads out of range.
 - That no rapid move or tool change is made without need, and that no pause follows the last `M5`.
 - That an arc is refused just when its bulge is outside, and when a machine with arcs gets lines.
 - That an arc's extent is hardly larger than the arc, and that each move's length is right.
-- That a length is read to the nearest nanometer.
+- That a length is read to the nearest nanometer, and that a circle whose radius reads as 0 is a dot.
 - Which `MachineError` you get, that a `StrokeError` is for the first stroke that can't be drawn, which
   of its problems is named, and the wording of each failure.
 

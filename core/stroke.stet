@@ -1,6 +1,6 @@
 // How a caller describes what to draw. Nothing is checked until a machine is known.
 
-import ./length { Point }
+import ./length { Point, from_mm }
 
 // What's drawn between lowering the tool and raising it. With no segments, it's a dot.
 pub data Stroke {
@@ -26,9 +26,13 @@ pub fn Stroke.new(start: Point, speed: Int, tool: Int = 1) -> Stroke {
 pub fn Stroke.circle(center: Point, radius: F64, speed: Int, tool: Int = 1) -> Stroke {
   claim result.speed == speed and result.tool == tool and identical(result.circle_radius, radius)
   claim identical(result.segments, [:arc_around(center, 360.0)])
-  claim identical(result.start, Point { x: center.x + radius, y: center.y })
+  claim identical(
+    result.start,
+    if from_mm(radius) == 0 { center } else { Point { x: center.x + radius, y: center.y } },
+  )
 
-  start = Point(center.x + radius, center.y)
+  // The two sides of a dot could otherwise round to different grid points.
+  start = if from_mm(radius) == 0 { center } else { Point(center.x + radius, center.y) }
   Stroke { start, speed, tool, segments: [:arc_around(center, 360.0)], circle_radius: radius }
 }
 
