@@ -10,13 +10,6 @@ SPEC.md leaves these open. Each says what the package does today.
 - **Does the grid apply to every number?** Only to X and Y. Heights and arc centers are written to the
   nanometer, since a center on the grid would give an arc two radii, which controllers refuse.
 - **Should a stroke or a tool have its own depth?** It has none. A machine has one Z for drawing.
-- **May a servo's pen drop at the end?** It may. M2 turns the servo's output off, and so may M6. If
-  off means down, as with `down: 0`, the pen makes a dot at home, outside the extent. Leaving M2 out
-  would hold it up on GRBL, but LinuxCNC refuses a program that has no end.
-- **Should a program stop a spindle that it finds running?** With a fixed tool it doesn't, so a pen or
-  a blade would be spun. An M5 at the start would also stop a bit that its operator starts by hand.
-- **Does the travel include lifts?** It doesn't. It's the distance across the work, and a servo's lift
-  has no length.
 
 ## Rules that must always hold
 1. The tool is raised before every rapid move, so it never drags across my work.
@@ -26,7 +19,8 @@ SPEC.md leaves these open. Each says what the package does today.
 5. Every stroke is drawn, in order, with my tool and at my speed, or else I'm told why not.
 6. The extent and the travel that I'm given are those of the program that I'm given.
 7. A bit never enters the work before it's up to speed, and never goes deeper than I said.
-8. A program ends at home, with the tool raised and the spindle stopped.
+8. A program reaches its last line at home, with the tool raised and any spindle that it started
+   stopped. That line is M2, which turns a servo's output off, and so may let its pen down at home.
 9. A tool that the program set turning is never changed until it has been stopped and given its whole
    `spin_up` to come to rest.
 10. No program is returned for a job that has a circle with a negative radius.
@@ -45,6 +39,7 @@ SPEC.md leaves these open. Each says what the package does today.
   under 0.01 mm, has ends that round to one point, or might cross an edge once it's rounded. That
   includes most arcs that start or end on an edge.
 - The extent of a G2 or G3 may be a few nanometers too large, and is never too small.
+- With a fixed tool, a spindle that's found running is left alone.
 - Unless it's fixed, the first tool is loaded like any other.
 - Before a tool change, a machine with a Z axis stops its spindle. After an automatic one, it applies
   the tool's length with G43. It also starts with a G43, for whichever tool is already loaded.

@@ -69,11 +69,15 @@ A bit's `spin_up` serves for stopping too, so give the longer of the times that 
 speed and to come to rest. Before that bit is changed, `M5` is followed by a pause (`G4`) of its whole
 `spin_up`. There's no pause before the first tool is loaded, or after the `M5` that ends the program.
 
+A program ends with `M2`, which turns a servo's output off, and an `M6` may do so too. If that lets
+your pen down, as with `down: 0`, choose a `home` that's in the area but off the paper.
+
 ## The result
 `gcode.write(machine, strokes)` returns a `Program`:
 - `text` is the G-code.
 - `extent` is the rectangle around all that's drawn, including bulges. It's none with no strokes.
 - `travel` has `drawing`, `rapid` and `total()`, in millimeters across the work, from home and back.
+  It leaves out lifts.
 
 It fails with a `MachineError` if the description makes no sense. It fails with a `StrokeError`,
 which has the `index` and the `problem` of the first stroke that can't be drawn, if one leaves the
