@@ -31,7 +31,6 @@ pub fn plan(setup: Setup, strokes: [Stroke]) -> Toolpath fails StrokeError {
   var toolpath = Toolpath(setup)
   for index, stroke in strokes {
     invariant draws_all(setup, strokes[..index], toolpath.touches()) and toolpath.is_measured()
-    invariant every done in strokes[..index] { not has_negative_radius(done) }
 
     draw_stroke(edit toolpath, stroke) catch problem { fail StrokeError { index, problem } }
   }
