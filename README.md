@@ -100,7 +100,7 @@ gcode.stet, and the files named here define their terms.
 - A tool that spins is started while it's raised, and gets its whole `spin_up` before it comes down.
   It turns at its own rpm for as long as it's down. No spindle is started for any other tool.
 - A tool is changed only at home, raised, and with a Z axis's spindle stopped. If the program set it
-  turning, it has had its whole `spin_up` since then to come to rest.
+  turning, it has been given its whole `spin_up`, after the stop, to come to rest.
 - With an automatic changer, Z never moves until the loaded tool's length is applied, at the start or
   after a change.
 - After any change, no axis moves until millimeters, absolute positions and the other modes of the
