@@ -9,9 +9,9 @@ SPEC.md leaves these open. Each says what the package does today.
 - **Does the lift itself count as a rapid move?** It would if it were written as G0, so it's a G1.
 - **Does the grid apply to every number?** Only to X and Y. Heights and arc centers are written to the
   nanometer, since a center on the grid would give an arc two radii, which controllers refuse.
-- **Should a stroke or a tool have its own depth?** It has none. A machine has one Z for drawing.
 
 ## Rules that must always hold
+Each holds for every pass of a stroke.
 1. The tool is raised before every rapid move, so it never drags across my work.
 2. No path leaves the work area, and that includes the bulge of an arc.
 3. Rounding never adds up: the millionth point is as close to where I asked as the first.
@@ -24,6 +24,10 @@ SPEC.md leaves these open. Each says what the package does today.
 9. A tool that the program set turning is never changed until it has been stopped and given its whole
    `spin_up` to come to rest.
 10. No program is returned for a job that has a circle with a negative radius.
+11. No pass goes more than its tool's `step_down` below that stroke's pass before it, or below the
+    surface if it's the first.
+12. Every stroke's whole path is cut at just its depth, and never deeper, and nothing goes beyond
+    `max_depth`.
 
 ## Other rules
 - A length is read to the nearest nanometer, and has to be within 1,000 km of the origin.
@@ -34,6 +38,15 @@ SPEC.md leaves these open. Each says what the package does today.
   as one. Any other radius that isn't a finite number is refused as outside the area.
 - A move that rounds to nothing isn't written.
 - The tool is lifted between any two strokes, even if one starts where the other ends.
+- Whether a stroke is closed goes by its rounded path. One whose moves all round to nothing is a dot,
+  and one that goes out and comes back along the same line is closed.
+- Depths, heights and steps are compared once they're read to the nanometer, so a depth of -0.0000004
+  is 0.
+- The limit of 1,000 passes also applies to a stroke with no `depth` of its own. The refusal holds the
+  number of passes that the stroke needs in all.
+- A problem with a stroke's depth or passes is reported after one with its radius, first speed or
+  tool, and ahead of one with its path.
+- A `step_down` is checked even if no stroke uses its tool.
 - An arc of more than half a turn is written as two.
 - A machine with arcs still gets lines for one that's within `arc_tolerance` of straight, has a radius
   under 0.01 mm, has ends that round to one point, or might cross an edge once it's rounded. That
