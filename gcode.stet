@@ -26,6 +26,7 @@ pub type Rectangle = length.Rectangle
 pub type Machine = machines.Machine
 pub type Lift = machines.Lift
 pub type ZAxis = machines.ZAxis
+pub type Work = machines.Work
 pub type Servo = machines.Servo
 pub type Tool = machines.Tool
 pub type Spindle = machines.Spindle

@@ -18,8 +18,13 @@ pub data Machine {
 // How the tool is raised and lowered.
 pub type Lift = z_axis(ZAxis) | servo(Servo)
 
-// The Z at which the tool is clear of the work, the Z at which it draws, and the speed in between.
-pub data ZAxis { up: F64, down: F64, speed: Int }
+// The Z at which the tool is clear of the work, the Z at which it draws a stroke that has no depth
+// of its own, and the speed of every move in Z.
+pub data ZAxis { up: F64, down: F64, speed: Int, work: Work? = none }
+
+// The Z of the material's top, and the deepest that anything may go. Depth is counted from the
+// surface, away from `up`, whichever way Z points.
+pub data Work { surface: F64, max_depth: F64 }
 
 // A servo on the spindle's output: the S that raises the pen, the S that lowers it, and how long it
 // takes to get from one to the other.
@@ -41,6 +46,7 @@ pub type MachineError =
   | bad_grid
   | bad_max_speed
   | bad_lift
+  | bad_work
   | bad_max_arc_radius
   | bad_arc_tolerance
   | bad_home
@@ -55,6 +61,8 @@ MachineError is Shown {
       :bad_max_speed => "the machine's max_speed must be at least 1"
       :bad_lift => "the machine's lift needs an up and a down that differ, and either a Z speed "
         + "from 1 to max_speed, or servo settings that aren't negative"
+      :bad_work => "the machine's work needs a surface that's between up and down, or at down, and "
+        + "a max_depth that reaches down, is at most 1,000 km, and ends within that of the origin"
       :bad_max_arc_radius => "the machine's max_arc_radius must be more than 0"
       :bad_arc_tolerance => "the machine's arc_tolerance must be at least 0.000001 mm"
       :bad_home => "the machine's home is outside its area"

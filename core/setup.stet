@@ -1,12 +1,21 @@
 // Checks a caller's description of a machine, and puts it in exact units.
 
 import ./grid { Axis, Grid, Step }
-import ./length { Length, Position, Rectangle, from_mm, to_mm }
-import ./machine { Lift, Machine, MachineError, Servo, Tool, ToolChange }
+import ./length { Length, Position, Rectangle, from_mm, longest, to_mm }
+import ./machine { Lift, Machine, MachineError, Servo, Tool, ToolChange, Work }
 
 pub type CheckedLift = z_axis(Heights) | servo(Servo)
 
-pub data Heights { up: Length, down: Length, speed: Int } where up != down
+pub data Heights { up: Length, down: Length, speed: Int, work: CheckedWork? } where up != down
+
+pub data CheckedWork { surface: Length, max_depth: Length }
+
+// The surface is between `up` and `down`, `down` is within `max_depth` of it, and the deepest Z
+// that's allowed can be written.
+spec fn CheckedWork.fits(self, up: Length, down: Length) -> Bool {
+  (up > @surface >= down >= @surface - @max_depth >= -longest)
+    or (up < @surface <= down <= @surface + @max_depth <= longest)
+}
 
 pub type Setup {
   pub readonly grid: Grid,
@@ -22,6 +31,7 @@ pub type Setup {
   claim @grid.can_reach(@home)
   claim match @lift {
     :z_axis(heights) => 1 <= heights.speed <= @max_speed
+      and if heights.work is some(work) { work.fits(heights.up, heights.down) }
     :servo(servo) => servo.up != servo.down
   }
   claim every number, tool in @tools {
@@ -52,8 +62,17 @@ pub spec fn Setup.describes(self, machine: Machine) -> Bool {
         and from_mm(axis.up) == heights.up
         and from_mm(axis.down) == heights.down
         and axis.speed == heights.speed
+        and if axis.work is some(work) {
+          heights.work is not none and heights.work == as_read(work)
+        } else {
+          heights.work is none
+        }
       :servo(servo) => @lift == :servo(servo)
     }
+}
+
+spec fn as_read(work: Work) -> CheckedWork? {
+  CheckedWork { surface: try from_mm(work.surface), max_depth: try from_mm(work.max_depth) }
 }
 
 spec fn has_just(by_number: Map<Int, Tool>, tools: [Tool]) -> Bool {
@@ -88,6 +107,7 @@ spec fn can_lift(machine: Machine) -> Bool {
       and from_mm(axis.down) is some(down)
       and up != down
       and 1 <= axis.speed <= machine.max_speed
+      and if axis.work is some(work) { as_read(work) is some(exact) and exact.fits(up, down) }
     :servo(servo) =>
       servo.up != servo.down and servo.up >= 0 and servo.down >= 0 and servo.pause >= 0s
   }
@@ -115,7 +135,7 @@ pub fn Setup.new(machine: Machine) -> Setup fails MachineError {
     grid,
     home: grid.place(machine.home else machine.area.min) else fail :bad_home,
     max_speed: machine.max_speed,
-    lift: checked_lift(machine.lift, machine.max_speed) else fail :bad_lift,
+    lift: checked_lift(machine.lift, machine.max_speed),
     supports_arcs: machine.supports_arcs,
     max_arc_radius: machine.max_arc_radius,
     arc_tolerance: machine.arc_tolerance,
@@ -136,19 +156,32 @@ fn checked_grid(area: Rectangle, step_mm: F64) -> Grid fails MachineError {
   }
 }
 
-fn checked_lift(lift: Lift, max_speed: Int) -> CheckedLift? {
+fn checked_lift(lift: Lift, max_speed: Int) -> CheckedLift fails MachineError {
   match lift {
     :z_axis(axis) => {
-      up = try from_mm(axis.up)
-      down = try from_mm(axis.down)
-      if up == down or not 1 <= axis.speed <= max_speed { return none }
-      :z_axis(Heights { up, down, speed: axis.speed })
+      up = from_mm(axis.up) else fail :bad_lift
+      down = from_mm(axis.down) else fail :bad_lift
+      if up == down or not 1 <= axis.speed <= max_speed { fail :bad_lift }
+      work = if axis.work is some(given) { some(checked_work(given, up, down)) } else { none }
+      :z_axis(Heights { up, down, speed: axis.speed, work })
     }
     :servo(servo) => {
-      if servo.up == servo.down or min(servo.up, servo.down) < 0 or servo.pause < 0s { return none }
+      if servo.up == servo.down or min(servo.up, servo.down) < 0 or servo.pause < 0s {
+        fail :bad_lift
+      }
+
       :servo(servo)
     }
   }
+}
+
+fn checked_work(work: Work, up: Length, down: Length) -> CheckedWork fails MachineError {
+  surface = from_mm(work.surface) else fail :bad_work
+  max_depth = from_mm(work.max_depth) else fail :bad_work
+  if surface == up or not min(up, down) <= surface <= max(up, down) { fail :bad_work }
+  deepest = if down < up { surface - max_depth } else { surface + max_depth }
+  if max_depth < (down - surface).abs() or deepest.abs() > longest { fail :bad_work }
+  CheckedWork { surface, max_depth }
 }
 
 fn checked_tools(machine: Machine) -> Map<Int, Tool> fails MachineError {

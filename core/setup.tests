@@ -45,6 +45,40 @@ test "a Z axis has to lift, at a speed that the machine has" {
   expect Setup(Machine { ..plotter, lift: :z_axis(axis) }) fails :bad_lift
 }
 
+// `sign` says which way Z points.
+fn with_work(sign: F64, surface: F64, max_depth: F64) -> Machine {
+  work = Work { surface: sign * surface, max_depth }
+  Machine {
+    ..plotter,
+    lift: :z_axis(ZAxis { up: sign * 5.0, down: sign * -0.2, speed: 300, work }),
+  }
+}
+
+test "the surface is between up and down, and isn't at up" {
+  surface = each(5.0, 4.999_999_6, 6.0, -0.3, -0.200_001, F64.nan(), F64.infinity())
+  expect Setup(with_work(each(1.0, -1.0), surface, each(3.0, 10.0))) fails :bad_work
+}
+
+test "max_depth reaches down, and both it and the Z that it allows can be read" {
+  (surface, max_depth) = each(
+    (0.0, 0.1),
+    (0.0, 0.199_999),
+    (0.0, -3.0),
+    (0.0, F64.infinity()),
+    (0.0, F64.nan()),
+    (1.0, 1e9 + 0.5),
+    (-0.000_001, 1e9),
+  )
+
+  expect Setup(with_work(each(1.0, -1.0), surface, max_depth)) fails :bad_work
+}
+
+test "work that's just within those limits is accepted" {
+  (surface, max_depth) = each((-0.2, 0.0), (0.0, 0.2), (4.999_999, 5.199_999), (0.0, 1e9))
+  expect Setup(with_work(each(1.0, -1.0), surface, max_depth)).lift is :z_axis(heights)
+    and heights.work?.max_depth == from_mm(max_depth)
+}
+
 test "a servo has to lift, with settings that can be written" {
   servo = each(
     Servo { up: 30, down: 30 },
