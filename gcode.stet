@@ -44,6 +44,7 @@ pub data Program {
   text: Text,
   extent: Rectangle?,  // Around all that the lowered tool touches. It's none if there's no stroke.
   travel: Travel,      // From home, and back to it.
+  depth: F64?,         // The greatest that it reaches. It's none if there's no work or no stroke.
 }
 
 // Returns a program that draws the strokes in order, and then goes home with the tool raised.
@@ -69,6 +70,7 @@ pub fn write(machine: Machine, strokes: [Stroke]) -> Program fails MachineError 
           result.extent,
           measures.extent_of(touches(setup, blocks)).map(bounds => bounds.to_rectangle()),
         )
+        and measures.is_depth_of(setup, touches(setup, blocks), result.depth)
     }
   }
 
@@ -77,5 +79,10 @@ pub fn write(machine: Machine, strokes: [Stroke]) -> Program fails MachineError 
     text: block.program_text(toolpath.blocks),
     extent: toolpath.odometer.extent.map(bounds => bounds.to_rectangle()),
     travel: toolpath.odometer.travel,
+    depth: if toolpath.setup.work() is none {
+      none
+    } else {
+      toolpath.odometer.depth.map(length.to_mm)
+    },
   }
 }

@@ -39,7 +39,24 @@ pub spec fn draws_stroke(
 spec fn lands(setup: Setup, stroke: Stroke, touches: [Touch]) -> Bool {
   start = setup.grid.place(stroke.start) else return false
   tool = setup.tools.get(stroke.tool) else return false
-  touches == [:landing(start, tool)]
+  depth = wanted_depth(setup, stroke) else return false
+  touches == [:landing(start, tool, depth)]
+}
+
+// It's none if the stroke asks for a depth that it can't have.
+pub spec fn wanted_depth(setup: Setup, stroke: Stroke) -> Int? {
+  given = stroke.depth else return depth_of_down(setup)
+  work = try setup.work()
+  depth = try from_mm(given)
+  if 0 <= depth <= work.max_depth { depth } else { none }
+}
+
+spec fn depth_of_down(setup: Setup) -> Int {
+  if setup.lift is :z_axis(heights) and heights.work is some(work) {
+    max(heights.down - work.surface, work.surface - heights.down)
+  } else {
+    0
+  }
 }
 
 pub spec fn pen_after(stroke: Stroke, segments: [Segment]) -> Pen {
@@ -128,6 +145,9 @@ pub spec fn has_problem(setup: Setup, stroke: Stroke, problem: Problem) -> Bool 
     or (problem is :negative_radius(radius)
       and identical(stroke.circle_radius, radius)
       and has_negative_radius(stroke))
+    or (problem is :bad_depth(depth)
+      and identical(stroke.depth, depth)
+      and wanted_depth(setup, stroke) is none)
     or is_outside(setup, stroke.start, problem)
     or any i, segment in stroke.segments {
       segment_has_problem(setup, pen_after(stroke, stroke.segments[..i]), segment, problem)

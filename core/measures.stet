@@ -1,10 +1,10 @@
-// The extent and the travel of a program, read from its finished blocks. Only claims use this.
+// The extent, travel and depth of a program, read from its finished blocks. Only claims use this.
 
 part proofs/measures
 
 import ./block { Block }
 import ./bulge { stays_in_more }
-import ./length { Bounds, Position }
+import ./length { Bounds, Position, longest, to_mm }
 import ./modal { State }
 import ./odometer { Travel, arc_length_mm, distance_mm }
 import ./safety { position, state_after }
@@ -23,7 +23,7 @@ pub spec fn drawn_length(touches: [Touch]) -> F64 {
 
 spec fn plus_touch(total: F64, touch: Touch) -> F64 {
   match touch {
-    :landing(_, _) => total
+    :landing(_, _, _) => total
     :line(start, end, _) => total + distance_mm(start, end)
     :arc(arc, _) => total + arc_length_mm(arc)
   }
@@ -45,6 +45,26 @@ pub spec fn plus_rapid(setup: Setup, total: F64, before: State, block: Block) ->
 // The machine is taken to be at home when a program starts, and after a tool change.
 pub spec fn whereabouts(setup: Setup, state: State) -> Position { position(state) else setup.home }
 
+// Only a machine with work has depths to report.
+pub spec fn is_depth_of(setup: Setup, touches: [Touch], mm: F64?) -> Bool {
+  if setup.work() is not none and deepest(touches) is some(depth) {
+    depth.abs() <= longest and identical(mm, to_mm(depth))
+  } else {
+    mm is none
+  }
+}
+
+pub spec fn deepest(touches: [Touch]) -> Int? {
+  opaque
+  last = touches.last() else return none
+  deepened(deepest(touches[..touches.size - 1]), last)
+}
+
+spec fn deepened(greatest: Int?, touch: Touch) -> Int? {
+  depth = touch.new_depth() else return greatest
+  if greatest is some(earlier) and earlier > depth { earlier } else { depth }
+}
+
 pub spec fn extent_of(touches: [Touch]) -> Bounds? {
   opaque
   last = touches.last() else return none
@@ -57,7 +77,7 @@ spec fn widened(extent: Bounds?, touch: Touch) -> Bounds {
 
 spec fn bounds_of(touch: Touch) -> Bounds {
   match touch {
-    :landing(place, _) => around(place)
+    :landing(place, _, _) => around(place)
     :line(start, end, _) => around_both(around(start), around(end))
     :arc(arc, _) => arc.bounds()
   }
@@ -83,7 +103,7 @@ pub spec fn holds_all(extent: Bounds?, touches: [Touch]) -> Bool {
 
 spec fn holds(bounds: Bounds, touch: Touch) -> Bool {
   match touch {
-    :landing(place, _) => bounds.has(place)
+    :landing(place, _, _) => bounds.has(place)
     :line(start, end, _) => bounds.has(start) and bounds.has(end)
     :arc(arc, _) => arc.stays_in(bounds)
   }

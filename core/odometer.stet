@@ -2,7 +2,7 @@
 
 import math { tau }
 import ./bulge { GridArc }
-import ./length { Bounds, Position, nanometers_per_mm }
+import ./length { Bounds, Length, Position, nanometers_per_mm }
 
 // Distances across the work, in millimeters. Raising and lowering the tool aren't counted.
 pub data Travel { drawing: F64 = 0.0, rapid: F64 = 0.0 }
@@ -12,6 +12,7 @@ pub fn Travel.total(self) -> F64 { @drawing + @rapid }
 pub type Odometer {
   pub readonly position: Position,
   pub readonly extent: Bounds? = none,
+  pub readonly depth: Length? = none,  // The greatest so far.
   pub readonly travel: Travel = Travel {},
 }
 
@@ -23,14 +24,17 @@ pub fn Odometer.add_rapid(edit self, end: Position) {
   @position = end
 }
 
-// Records that the tool has touched the work where it is.
-pub fn Odometer.add_dot(edit self) { @cover(Bounds.around(@position)) }
+// Records that the tool has gone down into the work where it is.
+pub fn Odometer.add_descent(edit self, depth: Length) {
+  @depth = max(@depth else depth, depth)
+  @cover(Bounds.around(@position))
+}
 
 pub fn Odometer.add_line(edit self, end: Position) {
   if end == @position { return }
   @travel.drawing += distance_mm(@position, end)
   @position = end
-  @add_dot()
+  @cover(Bounds.around(end))
 }
 
 pub fn Odometer.add_arc(edit self, arc: GridArc) {

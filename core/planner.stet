@@ -6,7 +6,7 @@ import ./drawing {
   Pen, arc_is_outside, corner, draws_all, draws_arc, draws_arcs, first_lines, draws_segment,
   draws_stroke, has_negative_radius, has_problem, is_justified, pen_after, segment_has_problem,
 }
-import ./length { Point, Position, is_negative }
+import ./length { Length, Point, Position, from_mm, is_negative }
 import ./safety { is_sound }
 import ./setup { Setup }
 import ./stroke { Problem, Segment, Stroke, StrokeError }
@@ -54,9 +54,10 @@ fn draw_stroke(edit toolpath: Toolpath, stroke: Stroke) fails Problem {
 
   var pen = Pen { at: stroke.start, speed: checked_speed(toolpath.setup, stroke.speed) }
   tool = toolpath.setup.tools.get(stroke.tool) else fail :unknown_tool(stroke.tool)
+  depth = checked_depth(toolpath.setup, stroke)
   toolpath.use_tool(tool)
   toolpath.travel_to(place(toolpath.setup, stroke.start))
-  toolpath.lower()
+  toolpath.lower(depth)
 
   for done, segment in stroke.segments {
     invariant toolpath.continues(old toolpath) and is_at_pen(toolpath, pen)
@@ -229,4 +230,12 @@ fn place(setup: Setup, point: Point) -> Position fails Problem {
 fn checked_speed(setup: Setup, speed: Int) -> Int fails Problem {
   if not 1 <= speed <= setup.max_speed { fail :bad_speed(speed) }
   speed
+}
+
+fn checked_depth(setup: Setup, stroke: Stroke) -> Length fails Problem {
+  given = stroke.depth else return setup.depth_of_down()
+  work = setup.work() else fail :bad_depth(given)
+  depth = from_mm(given) else fail :bad_depth(given)
+  if not 0 <= depth <= work.max_depth { fail :bad_depth(given) }
+  depth
 }

@@ -89,10 +89,11 @@ spec fn is_safe_move(setup: Setup, before: State, next: State, to_center: Positi
 
   can_draw(setup, before)
     and can_draw(setup, next)
+    and next.z == before.z
     and (motion is :line or is_safe_arc(setup, before, next, to_center))
 }
 
-// A move in Z alone goes to one of the machine's two heights, and to no other.
+// A move in Z alone goes to `up` or to a depth that the machine allows, and to no other height.
 spec fn is_safe_lift(setup: Setup, next: State) -> Bool {
   setup.lift is :z_axis(heights)
     and next.speed == heights.speed
@@ -143,9 +144,24 @@ pub spec fn is_raised(setup: Setup, state: State) -> Bool {
 }
 
 pub spec fn is_lowered(setup: Setup, state: State) -> Bool {
+  depth_of_tool(setup, state) is not none
+}
+
+// It's none unless the tool is from the surface to `max_depth`. With no work, it's 0 at `down`, and
+// none anywhere else.
+pub spec fn depth_of_tool(setup: Setup, state: State) -> Int? {
   match setup.lift {
-    :z_axis(heights) => state.z == heights.down
-    :servo(servo) => state.is_spindle_on == true and state.spindle_level == servo.down
+    :z_axis(heights) => {
+      z = try state.z
+      work = heights.work else return if z == heights.down { 0 } else { none }
+      depth = if heights.up > work.surface { work.surface - z } else { z - work.surface }
+      if 0 <= depth <= work.max_depth { depth } else { none }
+    }
+    :servo(servo) => if state.is_spindle_on == true and state.spindle_level == servo.down {
+      0
+    } else {
+      none
+    }
   }
 }
 

@@ -17,6 +17,9 @@ spec fn CheckedWork.fits(self, up: Length, down: Length) -> Bool {
     or (up < @surface <= down <= @surface + @max_depth <= longest)
 }
 
+// With no work, the only depth is 0, which stands for `down`.
+pub fn Heights.surface(self) -> Length { @work?.surface else @down }
+
 pub type Setup {
   pub readonly grid: Grid,
   pub readonly home: Position,
@@ -38,6 +41,19 @@ pub type Setup {
     tool.number == number and (tool.spindle is none or @lift is :z_axis(_))
   }
   claim @tool_change is not :fixed or @tools.size <= 1
+
+pub fn Setup.work(self) -> CheckedWork? {
+  if @lift is :z_axis(heights) { heights.work } else { none }
+}
+
+// How deep a stroke is if it doesn't say.
+pub fn Setup.depth_of_down(self) -> Length {
+  if @lift is :z_axis(heights) { (heights.down - heights.surface()).abs() } else { 0 }
+}
+
+pub spec fn Setup.allows_depth(self, depth: Int) -> Bool {
+  0 <= depth <= (@work()?.max_depth else 0)
+}
 
 // Only a changer's tools have known lengths, and only a Z axis can make up for them.
 pub spec fn Setup.applies_tool_length(self) -> Bool {

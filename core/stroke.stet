@@ -7,6 +7,7 @@ pub data Stroke {
   start: Point,
   speed: Int,
   tool: Int = 1,
+  depth: F64? = none,  // Below the work's surface. By default, it's that of the machine's `down`.
   segments: List<Segment> = [],
   circle_radius: F64? = none,  // What `Stroke.circle` was given, since the path has lost its sign.
 }
@@ -15,16 +16,23 @@ pub data Stroke {
 pub type Segment = line_to(Point) | arc_to(Point, F64) | arc_around(Point, F64) | change_speed(Int)
 
 // The speed is in millimeters a minute, and the tool is the number of one of the machine's.
-pub fn Stroke.new(start: Point, speed: Int, tool: Int = 1) -> Stroke {
-  claim identical(result, Stroke { start, speed, tool, segments: [] })
+pub fn Stroke.new(start: Point, speed: Int, tool: Int = 1, depth: F64? = none) -> Stroke {
+  claim identical(result, Stroke { start, speed, tool, depth, segments: [] })
 
-  Stroke { start, speed, tool }
+  Stroke { start, speed, tool, depth }
 }
 
 // A circle that's drawn counterclockwise, from the point to the right of its center. If its radius
 // is negative, `write` refuses it.
-pub fn Stroke.circle(center: Point, radius: F64, speed: Int, tool: Int = 1) -> Stroke {
+pub fn Stroke.circle(
+  center: Point,
+  radius: F64,
+  speed: Int,
+  tool: Int = 1,
+  depth: F64? = none,
+) -> Stroke {
   claim result.speed == speed and result.tool == tool and identical(result.circle_radius, radius)
+  claim identical(result.depth, depth)
   claim identical(result.segments, [:arc_around(center, 360.0)])
   claim identical(
     result.start,
@@ -33,7 +41,14 @@ pub fn Stroke.circle(center: Point, radius: F64, speed: Int, tool: Int = 1) -> S
 
   // The two sides of a dot could otherwise round to different grid points.
   start = if from_mm(radius) == 0 { center } else { Point(center.x + radius, center.y) }
-  Stroke { start, speed, tool, segments: [:arc_around(center, 360.0)], circle_radius: radius }
+  Stroke {
+    start,
+    speed,
+    tool,
+    depth,
+    segments: [:arc_around(center, 360.0)],
+    circle_radius: radius,
+  }
 }
 
 spec fn Stroke.adds(self, earlier: Stroke, segment: Segment) -> Bool {
@@ -75,6 +90,7 @@ pub type Problem =
   | bad_speed(Int)
   | unknown_tool(Int)
   | negative_radius(F64)
+  | bad_depth(F64)
 
 Problem is Shown {
   fn text(self) -> Text {
@@ -84,6 +100,7 @@ Problem is Shown {
       :bad_speed(speed) => "the speed {speed} isn't from 1 to the machine's max_speed"
       :unknown_tool(number) => "the machine has no tool {number}"
       :negative_radius(radius) => "a radius can't be negative, and this one is {radius}"
+      :bad_depth(depth) => "the depth {depth} isn't from 0 to max_depth, or the machine has no work"
     }
   }
 }

@@ -6,4 +6,5 @@ test message {
   :bad_speed(0)                   => "stroke 3: the speed 0 isn't from 1 to the machine's max_speed"
   :unknown_tool(7)                => "stroke 3: the machine has no tool 7"
   :negative_radius(-0.5)          => "stroke 3: a radius can't be negative, and this one is -0.5"
+  :bad_depth(3.5)                 => "stroke 3: the depth 3.5 isn't from 0 to max_depth, or the machine has no work"
 }

@@ -2,9 +2,11 @@
 
 import ./block { Block, Motion, Move, Spin }
 import ./bulge { GridArc }
-import ./length { Position }
+import ./length { Length, Position }
 import ./machine { Tool }
-import ./measures { extent_of, one_more_touch, plus_rapid, rapid_length, travel_of, whereabouts }
+import ./measures {
+  deepest, extent_of, one_more_touch, plus_rapid, rapid_length, travel_of, whereabouts,
+}
 import ./modal { State }
 import ./odometer { Odometer }
 import ./safety {
@@ -44,6 +46,7 @@ pub spec fn Toolpath.touches_since(self, earlier: Toolpath) -> [Touch] {
 // The odometer agrees with the blocks. It's a step behind them just after `emit`.
 pub spec fn Toolpath.is_measured(self) -> Bool {
   @odometer.extent == extent_of(@touches())
+    and @odometer.depth == deepest(@touches())
     and identical(@odometer.travel, travel_of(@setup, @blocks))
     and @odometer.position == whereabouts(@setup, @state)
     and if is_lowered(@setup, @state) {
@@ -110,19 +113,28 @@ pub fn Toolpath.raise(edit self) {
   }
 }
 
-pub fn Toolpath.lower(edit self) {
+pub fn Toolpath.lower(edit self, depth: Length) {
+  proved require @setup.allows_depth(depth)
   proved require @is_at(@odometer.position), @setup.grid.can_reach(@odometer.position)
   proved require @knows_its_tool(), is_ready(@setup, @state), is_raised(@setup, @state)
   claim @is_drawing() and @is_at(old @odometer.position)
   claim loaded_tool(@setup, old @state) is some(tool)
-    and @touches() == (old self).touches() + [:landing(@odometer.position, tool)]
+    and @touches() == (old self).touches() + [:landing(@odometer.position, tool, depth)]
 
   match @setup.lift {
-    :z_axis(heights) => @emit(:move(Move { motion: :line, z: heights.down, speed: heights.speed }))
+    :z_axis(heights) => {
+      z = if heights.down < heights.up {
+        heights.surface() - depth
+      } else {
+        heights.surface() + depth
+      }
+
+      @emit(:move(Move { motion: :line, z, speed: heights.speed }))
+    }
     :servo(servo) => @emit(:spin(Spin { level: servo.down, pause: servo.pause }))
   }
 
-  @odometer.add_dot()
+  @odometer.add_descent(depth)
   proof one_more_touch((old self).touches(), @touches()[@touches().size - 1])
 }
 

@@ -5,23 +5,34 @@ import ./bulge { GridArc }
 import ./length { Position }
 import ./machine { Tool }
 import ./modal { State }
-import ./safety { is_lowered, loaded_tool, position, state_after }
+import ./safety { depth_of_tool, is_lowered, loaded_tool, position, state_after }
 import ./setup { Setup }
 
-// The tool comes down, or it moves at some speed while it's down.
-pub spec type Touch = landing(Position, Tool) | line(Position, Position, Int) | arc(GridArc, Int)
+// The tool comes down to some depth, or it moves across the work at some speed while it's down. In
+// a safe program, it keeps its depth as it does so.
+pub spec type Touch =
+  | landing(Position, Tool, Int)
+  | line(Position, Position, Int)
+  | arc(GridArc, Int)
 
 pub spec fn Touch.end(self) -> Position {
   match self {
-    :landing(end, _) | :line(_, end, _) => end
+    :landing(end, _, _) | :line(_, end, _) => end
     :arc(arc, _) => arc.end
   }
 }
 
 spec fn Touch.speed(self) -> Int? {
   match self {
-    :landing(_, _) => none
+    :landing(_, _, _) => none
     :line(_, _, speed) | :arc(_, speed) => speed
+  }
+}
+
+pub spec fn Touch.new_depth(self) -> Int? {
+  match self {
+    :landing(_, _, depth) => depth
+    :line(_, _, _) | :arc(_, _) => none
   }
 }
 
@@ -35,10 +46,10 @@ pub spec fn touches(setup: Setup, blocks: [Block]) -> [Touch] {
 // There's at most one. In a safe program, a lowered tool has a known place, number and speed.
 pub spec fn touches_of(setup: Setup, before: State, block: Block) -> [Touch] {
   next = before.after(block)
-  if not is_lowered(setup, next) { return [] }
+  depth = depth_of_tool(setup, next) else return []
   end = position(next) else return []
   tool = loaded_tool(setup, next) else return []
-  if not is_lowered(setup, before) { return [:landing(end, tool)] }
+  if not is_lowered(setup, before) { return [:landing(end, tool, depth)] }
 
   start = position(before) else return []
   speed = next.speed else return []

@@ -8,7 +8,7 @@ import ./pieces { Piece, bearing, distance }
 const modes = "G17 G21 G40 G91.1 G90 G94"
 
 // What was drawn between one lowering of the tool and the next lift.
-pub data Mark { tool: Int, start: Point, pieces: List<Piece> = [] }
+pub data Mark { tool: Int, start: Point, depth: F64?, pieces: List<Piece> = [] }
 
 pub data Controller {
   machine: Machine,
@@ -50,9 +50,21 @@ fn Controller.is_raised(self) -> Bool {
 
 fn Controller.is_lowered(self) -> Bool {
   match @machine.lift {
-    :z_axis(axis) => @settings.get("Z") == axis.down
+    :z_axis(axis) => if axis.work is some(work) {
+      @depth() is some(depth) and 0.0 <= depth <= work.max_depth
+    } else {
+      @settings.get("Z") == axis.down
+    }
     :servo(servo) => @is_spinning and @settings.get("S") == F64(servo.down)
   }
+}
+
+// How far the tool is past the work's surface, to the nanometer.
+fn Controller.depth(self) -> F64? {
+  :z_axis(axis) = @machine.lift else return none
+  work = try axis.work
+  z = try @settings.get("Z")
+  ((z - work.surface) * (axis.down - axis.up).sign()).round_to(6)
 }
 
 fn Controller.obey(edit self, line: Str) {
@@ -119,7 +131,7 @@ fn Controller.start_mark(edit self) {
   if @machine.lift is :z_axis(_) { expect @is_spinning == (tool.spindle is not none) }
   if tool.spindle is some(spindle) { expect @settings.get("S") == F64(spindle.rpm) }
   expect @settings.has("X") and @settings.has("Y")
-  @marks.push(Mark { tool: tool.number, start: @position })
+  @marks.push(Mark { tool: tool.number, start: @position, depth: @depth() })
 }
 
 fn Controller.set(edit self, word: Str) {

@@ -2,6 +2,7 @@ part of measures
 
 pub proof fn one_more_touch(earlier: [Touch], touch: Touch) {
   claim extent_of(earlier + [touch]) == widened(extent_of(earlier), touch)
+  claim deepest(earlier + [touch]) == deepened(deepest(earlier), touch)
   claim identical(drawn_length(earlier + [touch]), plus_touch(drawn_length(earlier), touch))
 }
 
