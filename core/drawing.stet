@@ -3,6 +3,7 @@
 part proofs/drawing
 
 import ./arc { Arc, arcs_around, arcs_between, end_around }
+import ./cut { has_pass_problem, wanted_cut }
 import ./length { Point, Position, from_mm }
 import ./setup { Setup }
 import ./stroke { Problem, Segment, Stroke, StrokeError }
@@ -17,45 +18,31 @@ pub spec fn draws_all(setup: Setup, strokes: [Stroke], touches: [Touch]) -> Bool
   last = strokes.last() else return touches.is_empty()
   any split in 0..=touches.size {
     draws_all(setup, strokes[..strokes.size - 1], touches[..split])
-      and draws_stroke(setup, last, last.segments, touches[split..])
+      and draws_stroke(setup, last, touches[split..])
   }
 }
 
-// The stroke's tool comes down at its start, and stays down for all of the segments.
-pub spec fn draws_stroke(
+// The stroke's path follows its first landing, and each of its passes follows that same path.
+pub spec fn draws_stroke(setup: Setup, stroke: Stroke, touches: [Touch]) -> Bool {
+  cut = wanted_cut(setup, stroke) else return false
+  any end in 1..=touches.size {
+    draws_path(setup, stroke, stroke.segments, touches[1..end])
+      and touches == cut.passes(touches[1..end], cut.pass_count())
+  }
+}
+
+// The tool stays down for all of the segments.
+pub spec fn draws_path(
   setup: Setup,
   stroke: Stroke,
   segments: [Segment],
   touches: [Touch],
 ) -> Bool {
-  last = segments.last() else return lands(setup, stroke, touches)
+  last = segments.last() else return touches.is_empty()
   earlier = segments[..segments.size - 1]
   any split in 0..=touches.size {
-    draws_stroke(setup, stroke, earlier, touches[..split])
+    draws_path(setup, stroke, earlier, touches[..split])
       and draws_segment(setup, pen_after(stroke, earlier), last, touches[split..])
-  }
-}
-
-spec fn lands(setup: Setup, stroke: Stroke, touches: [Touch]) -> Bool {
-  start = setup.grid.place(stroke.start) else return false
-  tool = setup.tools.get(stroke.tool) else return false
-  depth = wanted_depth(setup, stroke) else return false
-  touches == [:landing(start, tool, depth)]
-}
-
-// It's none if the stroke asks for a depth that it can't have.
-pub spec fn wanted_depth(setup: Setup, stroke: Stroke) -> Int? {
-  given = stroke.depth else return depth_of_down(setup)
-  work = try setup.work()
-  depth = try from_mm(given)
-  if 0 <= depth <= work.max_depth { depth } else { none }
-}
-
-spec fn depth_of_down(setup: Setup) -> Int {
-  if setup.lift is :z_axis(heights) and heights.work is some(work) {
-    max(heights.down - work.surface, work.surface - heights.down)
-  } else {
-    0
   }
 }
 
@@ -145,9 +132,7 @@ pub spec fn has_problem(setup: Setup, stroke: Stroke, problem: Problem) -> Bool 
     or (problem is :negative_radius(radius)
       and identical(stroke.circle_radius, radius)
       and has_negative_radius(stroke))
-    or (problem is :bad_depth(depth)
-      and identical(stroke.depth, depth)
-      and wanted_depth(setup, stroke) is none)
+    or has_pass_problem(setup, stroke, problem)
     or is_outside(setup, stroke.start, problem)
     or any i, segment in stroke.segments {
       segment_has_problem(setup, pen_after(stroke, stroke.segments[..i]), segment, problem)

@@ -3,13 +3,14 @@
 import ./arc { Arc, arcs_around, arcs_between }
 import ./bulge { GridArc }
 import ./drawing {
-  Pen, arc_is_outside, corner, draws_all, draws_arc, draws_arcs, first_lines, draws_segment,
-  draws_stroke, has_negative_radius, has_problem, is_justified, pen_after, segment_has_problem,
+  Pen, arc_is_outside, corner, draws_all, draws_arc, draws_arcs, first_lines, draws_path,
+  draws_segment, draws_stroke, has_negative_radius, has_problem, is_justified, pen_after,
+  segment_has_problem,
 }
 import ./length { Length, Point, Position, from_mm, is_negative }
 import ./safety { is_sound }
 import ./setup { Setup }
-import ./stroke { Problem, Segment, Stroke, StrokeError }
+import ./stroke { Problem, Segment, Stroke, StrokeError, max_passes }
 import ./toolpath { Toolpath }
 import ./touch { leads }
 
@@ -43,7 +44,7 @@ fn draw_stroke(edit toolpath: Toolpath, stroke: Stroke) fails Problem {
   proved require toolpath.knows_its_tool()
   claim toolpath.continues(old toolpath) and toolpath.knows_its_tool()
   claim if succeeds {
-    draws_stroke(toolpath.setup, stroke, stroke.segments, toolpath.touches_since(old toolpath))
+    draws_stroke(toolpath.setup, stroke, toolpath.touches_since(old toolpath))
   }
 
   claim if has_negative_radius(stroke) { fails }
@@ -52,17 +53,38 @@ fn draw_stroke(edit toolpath: Toolpath, stroke: Stroke) fails Problem {
   // This comes first, since a negative radius may also be what puts the start outside.
   if stroke.circle_radius is some(radius) and is_negative(radius) { fail :negative_radius(radius) }
 
-  var pen = Pen { at: stroke.start, speed: checked_speed(toolpath.setup, stroke.speed) }
+  _ = checked_speed(toolpath.setup, stroke.speed)
   tool = toolpath.setup.tools.get(stroke.tool) else fail :unknown_tool(stroke.tool)
   depth = checked_depth(toolpath.setup, stroke)
+  count = checked_pass_count(stroke)
+  start = place(toolpath.setup, stroke.start)
   toolpath.use_tool(tool)
-  toolpath.travel_to(place(toolpath.setup, stroke.start))
-  toolpath.lower(depth)
 
+  for pass in 1..count + 1 {
+    // A closed stroke has come back to its start by itself, so it stays down.
+    if pass == 1 or not toolpath.odometer.has_drawn or toolpath.odometer.position != start {
+      toolpath.travel_to(start)
+      toolpath.lower(depth)
+    }
+
+    draw_path(edit toolpath, stroke)
+  }
+}
+
+fn draw_path(edit toolpath: Toolpath, stroke: Stroke) fails Problem {
+  proved require is_at_pen(toolpath, Pen { at: stroke.start, speed: stroke.speed })
+  claim toolpath.continues(old toolpath) and toolpath.is_drawing()
+  claim if succeeds {
+    draws_path(toolpath.setup, stroke, stroke.segments, toolpath.touches_since(old toolpath))
+  }
+
+  claim if fails Problem(problem) { has_problem(toolpath.setup, stroke, problem) }
+
+  var pen = Pen { at: stroke.start, speed: stroke.speed }
   for done, segment in stroke.segments {
     invariant toolpath.continues(old toolpath) and is_at_pen(toolpath, pen)
     invariant identical(pen, pen_after(stroke, stroke.segments[..done]))
-    invariant draws_stroke(
+    invariant draws_path(
       toolpath.setup,
       stroke,
       stroke.segments[..done],
@@ -238,4 +260,11 @@ fn checked_depth(setup: Setup, stroke: Stroke) -> Length fails Problem {
   depth = from_mm(given) else fail :bad_depth(given)
   if not 0 <= depth <= work.max_depth { fail :bad_depth(given) }
   depth
+}
+
+fn checked_pass_count(stroke: Stroke) -> Int fails Problem {
+  if stroke.extra_passes < 0 { fail :negative_extra_passes(stroke.extra_passes) }
+  count = i128(stroke.extra_passes) + 1
+  if count > max_passes { fail :too_many_passes(count) }
+  Int(count)
 }

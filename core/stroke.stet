@@ -2,12 +2,13 @@
 
 import ./length { Point, from_mm }
 
-// What's drawn between lowering the tool and raising it. With no segments, it's a dot.
+// A path that the tool follows without a lift, once for each pass. With no segments, it's a dot.
 pub data Stroke {
   start: Point,
   speed: Int,
   tool: Int = 1,
   depth: F64? = none,  // Below the work's surface. By default, it's that of the machine's `down`.
+  extra_passes: Int = 0,  // How many times its last pass is repeated.
   segments: List<Segment> = [],
   circle_radius: F64? = none,  // What `Stroke.circle` was given, since the path has lost its sign.
 }
@@ -16,10 +17,16 @@ pub data Stroke {
 pub type Segment = line_to(Point) | arc_to(Point, F64) | arc_around(Point, F64) | change_speed(Int)
 
 // The speed is in millimeters a minute, and the tool is the number of one of the machine's.
-pub fn Stroke.new(start: Point, speed: Int, tool: Int = 1, depth: F64? = none) -> Stroke {
-  claim identical(result, Stroke { start, speed, tool, depth, segments: [] })
+pub fn Stroke.new(
+  start: Point,
+  speed: Int,
+  tool: Int = 1,
+  depth: F64? = none,
+  extra_passes: Int = 0,
+) -> Stroke {
+  claim identical(result, Stroke { start, speed, tool, depth, extra_passes, segments: [] })
 
-  Stroke { start, speed, tool, depth }
+  Stroke { start, speed, tool, depth, extra_passes }
 }
 
 // A circle that's drawn counterclockwise, from the point to the right of its center. If its radius
@@ -30,9 +37,10 @@ pub fn Stroke.circle(
   speed: Int,
   tool: Int = 1,
   depth: F64? = none,
+  extra_passes: Int = 0,
 ) -> Stroke {
   claim result.speed == speed and result.tool == tool and identical(result.circle_radius, radius)
-  claim identical(result.depth, depth)
+  claim identical(result.depth, depth) and result.extra_passes == extra_passes
   claim identical(result.segments, [:arc_around(center, 360.0)])
   claim identical(
     result.start,
@@ -46,6 +54,7 @@ pub fn Stroke.circle(
     speed,
     tool,
     depth,
+    extra_passes,
     segments: [:arc_around(center, 360.0)],
     circle_radius: radius,
   }
@@ -84,6 +93,8 @@ pub fn Stroke.change_speed(edit self, speed: Int) {
   @segments.push(:change_speed(speed))
 }
 
+pub const max_passes = 1000
+
 pub type Problem =
   | outside_area(Point)
   | bad_angle(F64)
@@ -91,6 +102,8 @@ pub type Problem =
   | unknown_tool(Int)
   | negative_radius(F64)
   | bad_depth(F64)
+  | negative_extra_passes(Int)
+  | too_many_passes(i128)  // How many it needs in all, which may be more than an Int holds.
 
 Problem is Shown {
   fn text(self) -> Text {
@@ -101,6 +114,8 @@ Problem is Shown {
       :unknown_tool(number) => "the machine has no tool {number}"
       :negative_radius(radius) => "a radius can't be negative, and this one is {radius}"
       :bad_depth(depth) => "the depth {depth} isn't from 0 to max_depth, or the machine has no work"
+      :negative_extra_passes(count) => "extra_passes can't be negative, and this is {count}"
+      :too_many_passes(count) => "it needs {count} passes, and the limit is {max_passes}"
     }
   }
 }

@@ -7,4 +7,6 @@ test message {
   :unknown_tool(7)                => "stroke 3: the machine has no tool 7"
   :negative_radius(-0.5)          => "stroke 3: a radius can't be negative, and this one is -0.5"
   :bad_depth(3.5)                 => "stroke 3: the depth 3.5 isn't from 0 to max_depth, or the machine has no work"
+  :negative_extra_passes(-1)      => "stroke 3: extra_passes can't be negative, and this is -1"
+  :too_many_passes(1001)          => "stroke 3: it needs 1001 passes, and the limit is 1000"
 }

@@ -23,10 +23,12 @@ const modes = "G17 G21 G40 G91.1 G90 G94"
 const start = modes + " / G1 Z5 F300 / M3 S12000 / G4 P3"
 const end = "G0 X0 Y0 / M5 / M2"
 
-fn dot(depth: F64?) -> Stroke { Stroke(Point(10.0, 10.0), 600, depth: depth) }
+fn dot(depth: F64?, extra_passes: Int = 0) -> Stroke {
+  Stroke(Point(10.0, 10.0), 600, 1, depth, extra_passes)
+}
 
-fn line(depth: F64?) -> Stroke {
-  var stroke = dot(depth)
+fn line(depth: F64?, extra_passes: Int = 0) -> Stroke {
+  var stroke = dot(depth, extra_passes)
   stroke.line_to(Point(40.0, 10.0))
   stroke
 }
@@ -76,4 +78,43 @@ test "a machine with no work takes no depth, not even 0" {
     index: 0,
     problem: :bad_depth(held),
   } and held == 0.0
+}
+
+test "a craft cutter lifts, and goes back, to go over a line twice" {
+  expect listing(cutter, [line(none, extra_passes: 1)])
+    == "{modes} / M3 S30 / G4 P0.2 / G0 X10 Y10 / S90 / G4 P0.2 / G1 X40 F600 / S30 / G4 P0.2 / "
+      + "G0 X10 / S90 / G4 P0.2 / G1 X40 / S30 / G4 P0.2 / G0 X0 Y0 / M2"
+  expect gcode.write(cutter, [line(none, extra_passes: 1)]).depth is none
+}
+
+test "a stroke that comes back to its start goes straight on, from its first speed" {
+  var stroke = line(none, extra_passes: 1)
+  stroke.change_speed(900)
+  stroke.line_to(stroke.start)
+  expect listing(cutter, [stroke])
+    .contains("S90 / G4 P0.2 / G1 X40 F600 / X10 F900 / X40 F600 / X10 F900 / S30 / ")
+}
+
+test "a stroke whose moves all round to nothing is lifted between passes, like a dot" {
+  var speck = dot(1.0, extra_passes: 1)
+  speck.segments.push(each(:line_to(Point(10.004, 10.0)), :arc_around(Point(10.001, 10.0), 360.0)))
+  expect listing(router, [line(1.0), speck])
+    .ends_with("Z5 F300 / G0 X10 / G1 Z-1 / Z5 / Z-1 / Z5 / {end}")
+}
+
+test "a negative number of extra passes is refused" {
+  count = each(-1, Int.min_value())
+  expect gcode.write(router, [dot(3.0), dot(3.0, count)]) fails StrokeError {
+    index: 1,
+    problem: :negative_extra_passes(held),
+  } and held == count
+}
+
+test "a stroke may take 1,000 passes, and is refused for any more" {
+  expect listing(cutter, [dot(none, extra_passes: 999)]).count("S90") == 1000
+  count = each(1000, Int.max_value())
+  expect gcode.write(cutter, [dot(none), dot(none, count)]) fails StrokeError {
+    index: 1,
+    problem: :too_many_passes(held),
+  } and held == i128(count) + 1
 }

@@ -1,4 +1,4 @@
-// These name the split that `draws_stroke` and `draws_arcs` ask for.
+// These name the split that `draws_path` and `draws_arcs` ask for.
 
 part of drawing
 
@@ -10,14 +10,14 @@ pub proof fn one_more_segment(
   added: [Touch],
 ) {
   require 0 <= done < stroke.segments.size
-  require draws_stroke(setup, stroke, stroke.segments[..done], earlier)
+  require draws_path(setup, stroke, stroke.segments[..done], earlier)
   require draws_segment(
     setup,
     pen_after(stroke, stroke.segments[..done]),
     stroke.segments[done],
     added,
   )
-  claim draws_stroke(setup, stroke, stroke.segments[..done + 1], earlier + added)
+  claim draws_path(setup, stroke, stroke.segments[..done + 1], earlier + added)
 
   prove (earlier + added)[..earlier.size] == earlier and (earlier + added)[earlier.size..] == added
 }

@@ -1,0 +1,64 @@
+// The passes that a stroke is to be cut in. Only claims use this.
+
+import ./length { Position, from_mm }
+import ./machine { Tool }
+import ./setup { Setup }
+import ./stroke { Problem, Stroke }
+import ./touch { Touch }
+
+// All that a stroke asks for, apart from its path.
+pub spec data Cut { start: Position, tool: Tool, depth: Int, extra_passes: Int }
+
+// It's none if the stroke asks for what it can't have.
+pub spec fn wanted_cut(setup: Setup, stroke: Stroke) -> Cut? {
+  cut = Cut {
+    start: try setup.grid.place(stroke.start),
+    tool: try setup.tools.get(stroke.tool),
+    depth: try wanted_depth(setup, stroke),
+    extra_passes: stroke.extra_passes,
+  }
+
+  if cut.extra_passes >= 0 and cut.pass_count() <= 1000 { cut } else { none }
+}
+
+pub spec fn wanted_depth(setup: Setup, stroke: Stroke) -> Int? {
+  given = stroke.depth else return depth_of_down(setup)
+  work = try setup.work()
+  depth = try from_mm(given)
+  if 0 <= depth <= work.max_depth { depth } else { none }
+}
+
+spec fn depth_of_down(setup: Setup) -> Int {
+  if setup.lift is :z_axis(heights) and heights.work is some(work) {
+    max(heights.down - work.surface, work.surface - heights.down)
+  } else {
+    0
+  }
+}
+
+pub spec fn Cut.pass_count(self) -> Int { 1 + @extra_passes }
+
+// The touches of its first `count` passes along a path.
+pub spec fn Cut.passes(self, path: [Touch], count: Int) -> [Touch] {
+  if count <= 0 { return [] }
+  @passes(path, count - 1) + @descent(path, count) + path
+}
+
+// How a pass begins, counting from 1. The tool has been raised before any landing.
+pub spec fn Cut.descent(self, path: [Touch], pass: Int) -> [Touch] {
+  if pass == 1 or not @is_closed(path) { [:landing(@start, @tool, @depth)] } else { [] }
+}
+
+pub spec fn Cut.is_closed(self, path: [Touch]) -> Bool {
+  path.last() is some(last) and last.end() == @start
+}
+
+// Says that a refusal of the stroke's depth or its passes is true.
+pub spec fn has_pass_problem(setup: Setup, stroke: Stroke, problem: Problem) -> Bool {
+  match problem {
+    :bad_depth(depth) => identical(stroke.depth, depth) and wanted_depth(setup, stroke) is none
+    :negative_extra_passes(count) => count == stroke.extra_passes and count < 0
+    :too_many_passes(count) => count == 1 + stroke.extra_passes and count > 1000
+    else => false
+  }
+}
