@@ -1,13 +1,12 @@
 // The passes that a stroke is to be cut in. Only claims use this.
 
 import ./length { Position, from_mm }
-import ./machine { Tool }
-import ./setup { Setup }
+import ./setup { CheckedTool, Setup }
 import ./stroke { Problem, Stroke }
 import ./touch { Touch }
 
 // All that a stroke asks for, apart from its path.
-pub spec data Cut { start: Position, tool: Tool, depth: Int, extra_passes: Int }
+pub spec data Cut { start: Position, tool: CheckedTool, depth: Int, extra_passes: Int }
 
 // It's none if the stroke asks for what it can't have.
 pub spec fn wanted_cut(setup: Setup, stroke: Stroke) -> Cut? {
@@ -36,7 +35,17 @@ spec fn depth_of_down(setup: Setup) -> Int {
   }
 }
 
-pub spec fn Cut.pass_count(self) -> Int { 1 + @extra_passes }
+pub spec fn Cut.pass_count(self) -> Int { steps_to(@depth, @tool) + @extra_passes }
+
+// The passes that it takes to get to a depth.
+spec fn steps_to(depth: Int, tool: CheckedTool) -> Int {
+  if tool.step_down is some(step) and depth > 0 { (depth + step - 1) / step } else { 1 }
+}
+
+// One step down, then two, and so on while that's short of its depth, and then just its depth.
+pub spec fn Cut.depth_of(self, pass: Int) -> Int {
+  if @tool.step_down is some(step) and pass * step < @depth { pass * step } else { @depth }
+}
 
 // The touches of its first `count` passes along a path.
 pub spec fn Cut.passes(self, path: [Touch], count: Int) -> [Touch] {
@@ -46,7 +55,9 @@ pub spec fn Cut.passes(self, path: [Touch], count: Int) -> [Touch] {
 
 // How a pass begins, counting from 1. The tool has been raised before any landing.
 pub spec fn Cut.descent(self, path: [Touch], pass: Int) -> [Touch] {
-  if pass == 1 or not @is_closed(path) { [:landing(@start, @tool, @depth)] } else { [] }
+  depth = @depth_of(pass)
+  if pass == 1 or not @is_closed(path) { return [:landing(@start, @tool, depth)] }
+  if depth == @depth_of(pass - 1) { [] } else { [:plunge(@start, depth)] }
 }
 
 pub spec fn Cut.is_closed(self, path: [Touch]) -> Bool {
@@ -58,7 +69,10 @@ pub spec fn has_pass_problem(setup: Setup, stroke: Stroke, problem: Problem) -> 
   match problem {
     :bad_depth(depth) => identical(stroke.depth, depth) and wanted_depth(setup, stroke) is none
     :negative_extra_passes(count) => count == stroke.extra_passes and count < 0
-    :too_many_passes(count) => count == 1 + stroke.extra_passes and count > 1000
+    :too_many_passes(count) => setup.tools.get(stroke.tool) is some(tool)
+      and wanted_depth(setup, stroke) is some(depth)
+      and count == steps_to(depth, tool) + stroke.extra_passes
+      and count > 1000
     else => false
   }
 }

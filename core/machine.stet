@@ -31,7 +31,12 @@ pub data Work { surface: F64, max_depth: F64 }
 pub data Servo { up: Int, down: Int, pause: Duration = 200ms }
 
 // A pen, a blade or a bit. Only a machine with a Z axis can have a tool that spins.
-pub data Tool { number: Int, spindle: Spindle? = none }
+pub data Tool {
+  number: Int,
+  spindle: Spindle? = none,
+  // The most depth that it takes in one pass. It needs a machine with work.
+  step_down: F64? = none,
+}
 
 // `spin_up` is how long it takes to get up to speed or to come to rest, whichever is longer.
 pub data Spindle { rpm: Int, spin_up: Duration = 2s }
@@ -51,6 +56,7 @@ pub type MachineError =
   | bad_arc_tolerance
   | bad_home
   | bad_tool(Int)
+  | bad_step_down(Int)
   | needs_tool_change
 
 MachineError is Shown {
@@ -68,6 +74,8 @@ MachineError is Shown {
       :bad_home => "the machine's home is outside its area"
       :bad_tool(number) => "tool {number} needs a number of its own that isn't negative, and if it "
         + "spins, a Z axis, an rpm of at least 1 and a spin_up that isn't negative"
+      :bad_step_down(number) => "tool {number}'s step_down needs a Z axis with work, and must be "
+        + "from 0.000001 mm to 1,000 km"
       :needs_tool_change => "a machine with several tools needs a manual or automatic tool_change"
     }
   }

@@ -23,7 +23,7 @@ pub spec fn drawn_length(touches: [Touch]) -> F64 {
 
 spec fn plus_touch(total: F64, touch: Touch) -> F64 {
   match touch {
-    :landing(_, _, _) => total
+    :landing(_, _, _) | :plunge(_, _) => total
     :line(start, end, _) => total + distance_mm(start, end)
     :arc(arc, _) => total + arc_length_mm(arc)
   }
@@ -77,7 +77,7 @@ spec fn widened(extent: Bounds?, touch: Touch) -> Bounds {
 
 spec fn bounds_of(touch: Touch) -> Bounds {
   match touch {
-    :landing(place, _, _) => around(place)
+    :landing(place, _, _) | :plunge(place, _) => around(place)
     :line(start, end, _) => around_both(around(start), around(end))
     :arc(arc, _) => arc.bounds()
   }
@@ -103,7 +103,7 @@ pub spec fn holds_all(extent: Bounds?, touches: [Touch]) -> Bool {
 
 spec fn holds(bounds: Bounds, touch: Touch) -> Bool {
   match touch {
-    :landing(place, _, _) => bounds.has(place)
+    :landing(place, _, _) | :plunge(place, _) => bounds.has(place)
     :line(start, end, _) => bounds.has(start) and bounds.has(end)
     :arc(arc, _) => arc.stays_in(bounds)
   }

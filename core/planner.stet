@@ -9,7 +9,7 @@ import ./drawing {
 }
 import ./length { Length, Point, Position, from_mm, is_negative }
 import ./safety { is_sound }
-import ./setup { Setup }
+import ./setup { CheckedTool, Setup }
 import ./stroke { Problem, Segment, Stroke, StrokeError, max_passes }
 import ./toolpath { Toolpath }
 import ./touch { leads }
@@ -56,15 +56,19 @@ fn draw_stroke(edit toolpath: Toolpath, stroke: Stroke) fails Problem {
   _ = checked_speed(toolpath.setup, stroke.speed)
   tool = toolpath.setup.tools.get(stroke.tool) else fail :unknown_tool(stroke.tool)
   depth = checked_depth(toolpath.setup, stroke)
-  count = checked_pass_count(stroke)
+  count = checked_pass_count(stroke, tool, depth)
   start = place(toolpath.setup, stroke.start)
   toolpath.use_tool(tool)
 
   for pass in 1..count + 1 {
+    level = pass_depth(tool, depth, pass)
+
     // A closed stroke has come back to its start by itself, so it stays down.
     if pass == 1 or not toolpath.odometer.has_drawn or toolpath.odometer.position != start {
       toolpath.travel_to(start)
-      toolpath.lower(depth)
+      toolpath.lower(level)
+    } else if level != pass_depth(tool, depth, pass - 1) {
+      toolpath.lower(level)
     }
 
     draw_path(edit toolpath, stroke)
@@ -262,9 +266,17 @@ fn checked_depth(setup: Setup, stroke: Stroke) -> Length fails Problem {
   depth
 }
 
-fn checked_pass_count(stroke: Stroke) -> Int fails Problem {
+fn checked_pass_count(stroke: Stroke, tool: CheckedTool, depth: Length) -> Int fails Problem {
   if stroke.extra_passes < 0 { fail :negative_extra_passes(stroke.extra_passes) }
-  count = i128(stroke.extra_passes) + 1
+  steps = if tool.step_down is some(step) { max(depth.ceil_div(step), 1) } else { 1 }
+  count = i128(stroke.extra_passes) + steps
   if count > max_passes { fail :too_many_passes(count) }
   Int(count)
+}
+
+// Passes are counted from 1.
+fn pass_depth(tool: CheckedTool, depth: Length, pass: Int) -> Length {
+  proved require 1 <= pass <= max_passes
+
+  if tool.step_down is some(step) { min(pass * step, depth) } else { depth }
 }

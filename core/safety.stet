@@ -4,9 +4,8 @@
 import ./block { Block, Spin }
 import ./bulge { GridArc }
 import ./length { Position }
-import ./machine { Tool }
 import ./modal { State }
-import ./setup { Setup }
+import ./setup { CheckedTool, Setup }
 
 // All that's asked of a whole program, whatever it draws.
 pub spec fn is_sound(setup: Setup, blocks: [Block]) -> Bool {
@@ -123,7 +122,7 @@ pub spec fn is_calibrated(setup: Setup, state: State) -> Bool {
   state.has_modes and (not setup.applies_tool_length() or state.has_tool_length)
 }
 
-pub spec fn loaded_tool(setup: Setup, state: State) -> Tool? {
+pub spec fn loaded_tool(setup: Setup, state: State) -> CheckedTool? {
   setup.tools.get(
     try if setup.tool_change is :fixed { setup.tools.keys().first() } else { state.tool }
   )

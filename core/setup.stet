@@ -2,7 +2,7 @@
 
 import ./grid { Axis, Grid, Step }
 import ./length { Length, Position, Rectangle, from_mm, longest, to_mm }
-import ./machine { Lift, Machine, MachineError, Servo, Tool, ToolChange, Work }
+import ./machine { Lift, Machine, MachineError, Servo, Spindle, Tool, ToolChange, Work }
 
 pub type CheckedLift = z_axis(Heights) | servo(Servo)
 
@@ -20,6 +20,10 @@ spec fn CheckedWork.fits(self, up: Length, down: Length) -> Bool {
 // With no work, the only depth is 0, which stands for `down`.
 pub fn Heights.surface(self) -> Length { @work?.surface else @down }
 
+pub data CheckedTool { number: Int, spindle: Spindle?, step_down: StepDown? }
+
+pub type StepDown = Length where it > 0
+
 pub type Setup {
   pub readonly grid: Grid,
   pub readonly home: Position,
@@ -28,7 +32,7 @@ pub type Setup {
   pub readonly supports_arcs: Bool,
   pub readonly max_arc_radius: F64,
   pub readonly arc_tolerance: F64,
-  pub readonly tools: Map<Int, Tool>,
+  pub readonly tools: Map<Int, CheckedTool>,
   pub readonly tool_change: ToolChange,
 }
   claim @grid.can_reach(@home)
@@ -91,10 +95,24 @@ spec fn as_read(work: Work) -> CheckedWork? {
   CheckedWork { surface: try from_mm(work.surface), max_depth: try from_mm(work.max_depth) }
 }
 
-spec fn has_just(by_number: Map<Int, Tool>, tools: [Tool]) -> Bool {
+spec fn has_just(by_number: Map<Int, CheckedTool>, tools: [Tool]) -> Bool {
   by_number.size == tools.size
-    and every tool in tools { by_number.get(tool.number) == tool }
-    and every number, tool in by_number { tool.number == number and tools.has(tool) }
+    and every tool in tools {
+      by_number.get(tool.number) is some(checked) and checked.describes(tool)
+    }
+    and every number, checked in by_number {
+      checked.number == number and any tool in tools { checked.describes(tool) }
+    }
+}
+
+spec fn CheckedTool.describes(self, tool: Tool) -> Bool {
+  @number == tool.number
+    and @spindle == tool.spindle
+    and if tool.step_down is some(given) {
+      @step_down is some(step) and from_mm(given) == step
+    } else {
+      @step_down is none
+    }
 }
 
 // Says that the machine has none of the faults that a MachineError names.
@@ -135,6 +153,12 @@ spec fn are_usable(tools: [Tool], lift: Lift) -> Bool {
       and every earlier in tools[..i] { earlier.number != tool.number }
       and if tool.spindle is some(spindle) {
         lift is :z_axis(_) and spindle.rpm >= 1 and spindle.spin_up >= 0s
+      }
+      and if tool.step_down is some(given) {
+        lift is :z_axis(axis)
+          and axis.work is not none
+          and from_mm(given) is some(step)
+          and step > 0
       }
   }
 }
@@ -200,23 +224,33 @@ fn checked_work(work: Work, up: Length, down: Length) -> CheckedWork fails Machi
   CheckedWork { surface, max_depth }
 }
 
-fn checked_tools(machine: Machine) -> Map<Int, Tool> fails MachineError {
+fn checked_tools(machine: Machine) -> Map<Int, CheckedTool> fails MachineError {
   claim succeeds
     == (are_usable(machine.tools, machine.lift)
       and (machine.tool_change is not :fixed or machine.tools.size <= 1))
   claim if succeeds { has_just(result, machine.tools) }
 
   if machine.tool_change is :fixed and machine.tools.size > 1 { fail :needs_tool_change }
-  var tools = Map<Int, Tool>()
+  var tools = Map<Int, CheckedTool>()
   for done, tool in machine.tools {
     invariant has_just(tools, machine.tools[..done])
       and are_usable(machine.tools[..done], machine.lift)
 
     if not suits(tool, machine.lift) or tools.has(tool.number) { fail :bad_tool(tool.number) }
-    tools[tool.number] = tool
+    step_down = checked_step_down(tool, machine.lift)
+    tools[tool.number] = CheckedTool { number: tool.number, spindle: tool.spindle, step_down }
   }
 
   tools
+}
+
+fn checked_step_down(tool: Tool, lift: Lift) -> StepDown? fails MachineError {
+  given = tool.step_down else return none
+  if lift is :z_axis(axis) and axis.work is not none and from_mm(given) is some(step) and step > 0 {
+    return step
+  }
+
+  fail :bad_step_down(tool.number)
 }
 
 // A servo has taken the spindle's output, so starting a spindle there could lower the pen.

@@ -79,6 +79,18 @@ test "work that's just within those limits is accepted" {
     and heights.work?.max_depth == from_mm(max_depth)
 }
 
+test "a step_down has to read as a length above 0" {
+  step_down = each(0.000_000_4, 0.0, -1.0, 1.1e9, F64.infinity(), F64.nan())
+  machine = Machine { ..with_work(1.0, 0.0, 3.0), tools: [Tool { number: 7, step_down }] }
+  expect Setup(machine) fails :bad_step_down(7)
+}
+
+test "a step_down needs a machine with work" {
+  lift = each(plotter.lift, :servo(Servo { up: 30, down: 90 }))
+  machine = Machine { ..plotter, lift, tools: [Tool { number: 7, step_down: 1.0 }] }
+  expect Setup(machine) fails :bad_step_down(7)
+}
+
 test "a servo has to lift, with settings that can be written" {
   servo = each(
     Servo { up: 30, down: 30 },

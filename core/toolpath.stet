@@ -3,17 +3,16 @@
 import ./block { Block, Motion, Move, Spin }
 import ./bulge { GridArc }
 import ./length { Length, Position }
-import ./machine { Tool }
 import ./measures {
   deepest, extent_of, one_more_touch, plus_rapid, rapid_length, travel_of, whereabouts,
 }
 import ./modal { State }
 import ./odometer { Odometer }
 import ./safety {
-  can_draw, is_at_rest, is_calibrated, is_lowered, is_parked, is_raised, is_ready, is_safe,
-  is_safe_block, is_spinning, loaded_tool, position, repeats_nothing, state_after,
+  can_draw, depth_of_tool, is_at_rest, is_calibrated, is_lowered, is_parked, is_raised, is_ready,
+  is_safe, is_safe_block, is_spinning, loaded_tool, position, repeats_nothing, state_after,
 }
-import ./setup { Setup }
+import ./setup { CheckedTool, Setup }
 import ./touch { Touch, straight, touches, touches_of }
 
 pub type Toolpath {
@@ -21,7 +20,7 @@ pub type Toolpath {
   pub readonly blocks: List<Block> = [],
   pub readonly state: State = State {},
   pub readonly odometer: Odometer,
-  tool: Tool? = none,
+  tool: CheckedTool? = none,
 }
   claim is_safe(@setup, @blocks) and @state == state_after(@blocks)
   claim repeats_nothing(@blocks)
@@ -74,7 +73,7 @@ pub spec fn Toolpath.knows_its_tool(self) -> Bool {
     }
 }
 
-pub spec fn Toolpath.holds(self, tool: Tool?) -> Bool {
+pub spec fn Toolpath.holds(self, tool: CheckedTool?) -> Bool {
   loaded_tool(@setup, @state) == tool and is_ready(@setup, @state)
 }
 
@@ -114,13 +113,21 @@ pub fn Toolpath.raise(edit self) {
   }
 }
 
+// Goes straight to a depth, whether the tool is raised or at another depth.
 pub fn Toolpath.lower(edit self, depth: Length) {
   proved require @setup.allows_depth(depth)
   proved require @is_at(@odometer.position), @setup.grid.can_reach(@odometer.position)
-  proved require @knows_its_tool(), is_ready(@setup, @state), is_raised(@setup, @state)
-  claim @is_drawing() and @is_at(old @odometer.position)
+  proved require @knows_its_tool(), is_ready(@setup, @state)
+  proved require depth_of_tool(@setup, @state) != depth
+  claim @is_drawing() and @is_at(old @odometer.position) and depth_of_tool(@setup, @state) == depth
   claim loaded_tool(@setup, old @state) is some(tool)
-    and @touches() == (old self).touches() + [:landing(@odometer.position, tool, depth)]
+    and @touches()
+      == (old self).touches()
+        + if is_lowered(@setup, old @state) {
+          [:plunge(@odometer.position, depth)]
+        } else {
+          [:landing(@odometer.position, tool, depth)]
+        }
 
   match @setup.lift {
     :z_axis(heights) => {
@@ -176,7 +183,7 @@ pub fn Toolpath.add_arc(edit self, arc: GridArc, speed: Int) {
 }
 
 // Loads a tool and starts its spindle, unless it's the one in use.
-pub fn Toolpath.use_tool(edit self, tool: Tool) {
+pub fn Toolpath.use_tool(edit self, tool: CheckedTool) {
   proved require @knows_its_tool(), @setup.tools.get(tool.number) == tool
   claim @knows_its_tool() and @holds(tool) and @touches() == (old self).touches()
 
@@ -189,7 +196,7 @@ pub fn Toolpath.use_tool(edit self, tool: Tool) {
   }
 }
 
-fn Toolpath.load(edit self, tool: Tool) {
+fn Toolpath.load(edit self, tool: CheckedTool) {
   proved require @knows_its_tool(), @setup.tools.get(tool.number) == tool, @tool != tool
   claim loaded_tool(@setup, @state) == tool and is_calibrated(@setup, @state)
   claim not is_spinning(@setup, @state) and @touches() == (old self).touches()

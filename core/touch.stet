@@ -3,35 +3,35 @@
 import ./block { Block }
 import ./bulge { GridArc }
 import ./length { Position }
-import ./machine { Tool }
 import ./modal { State }
 import ./safety { depth_of_tool, is_lowered, loaded_tool, position, state_after }
-import ./setup { Setup }
+import ./setup { CheckedTool, Setup }
 
-// The tool comes down to some depth, or it moves across the work at some speed while it's down. In
-// a safe program, it keeps its depth as it does so.
+// The tool comes down to some depth, goes straight to another, or moves across the work at some
+// speed while it's down. In a safe program, it keeps its depth as it moves across.
 pub spec type Touch =
-  | landing(Position, Tool, Int)
+  | landing(Position, CheckedTool, Int)
+  | plunge(Position, Int)
   | line(Position, Position, Int)
   | arc(GridArc, Int)
 
 pub spec fn Touch.end(self) -> Position {
   match self {
-    :landing(end, _, _) | :line(_, end, _) => end
+    :landing(end, _, _) | :plunge(end, _) | :line(_, end, _) => end
     :arc(arc, _) => arc.end
   }
 }
 
 spec fn Touch.speed(self) -> Int? {
   match self {
-    :landing(_, _, _) => none
+    :landing(_, _, _) | :plunge(_, _) => none
     :line(_, _, speed) | :arc(_, speed) => speed
   }
 }
 
 pub spec fn Touch.new_depth(self) -> Int? {
   match self {
-    :landing(_, _, depth) => depth
+    :landing(_, _, depth) | :plunge(_, depth) => depth
     :line(_, _, _) | :arc(_, _) => none
   }
 }
@@ -50,6 +50,7 @@ pub spec fn touches_of(setup: Setup, before: State, block: Block) -> [Touch] {
   end = position(next) else return []
   tool = loaded_tool(setup, next) else return []
   if not is_lowered(setup, before) { return [:landing(end, tool, depth)] }
+  if depth_of_tool(setup, before) != depth { return [:plunge(end, depth)] }
 
   start = position(before) else return []
   speed = next.speed else return []

@@ -7,8 +7,8 @@ import ./pieces { Piece, bearing, distance }
 
 const modes = "G17 G21 G40 G91.1 G90 G94"
 
-// What was drawn between one lowering of the tool and the next lift.
-pub data Mark { tool: Int, start: Point, depth: F64?, pieces: List<Piece> = [] }
+// What was drawn at one depth, from when the tool got there until it was lifted or went deeper.
+pub data Mark { tool: Int, start: Point, depth: F64?, follows_lift: Bool, pieces: List<Piece> = [] }
 
 pub data Controller {
   machine: Machine,
@@ -69,6 +69,7 @@ fn Controller.depth(self) -> F64? {
 
 fn Controller.obey(edit self, line: Str) {
   was_lowered = @is_lowered()
+  depth_before = @depth()
   expect line.starts_with("G4 P") == (@pause_owed > 0s)
   expect (line == modes) == not @has_modes
   if line == modes {
@@ -95,7 +96,9 @@ fn Controller.obey(edit self, line: Str) {
     @move(line)
   }
 
-  if @is_lowered() and not was_lowered { @start_mark() }
+  if @is_lowered() and (not was_lowered or @depth() != depth_before) {
+    @start_mark(follows_lift: not was_lowered)
+  }
 }
 
 fn Controller.spin(edit self, line: Str) {
@@ -126,12 +129,12 @@ fn Controller.loaded_tool(self) -> Tool {
   @machine.tools.first_where(each => each.number == @tool) else panic("no tool is loaded")
 }
 
-fn Controller.start_mark(edit self) {
+fn Controller.start_mark(edit self, follows_lift: Bool) {
   tool = @loaded_tool()
   if @machine.lift is :z_axis(_) { expect @is_spinning == (tool.spindle is not none) }
   if tool.spindle is some(spindle) { expect @settings.get("S") == F64(spindle.rpm) }
   expect @settings.has("X") and @settings.has("Y")
-  @marks.push(Mark { tool: tool.number, start: @position, depth: @depth() })
+  @marks.push(Mark { tool: tool.number, start: @position, depth: @depth(), follows_lift })
 }
 
 fn Controller.set(edit self, word: Str) {

@@ -1,4 +1,6 @@
-import gcode { Machine, Point, Rectangle, Servo, Spindle, Stroke, StrokeError, Tool, Work, ZAxis }
+import gcode {
+  Machine, MachineError, Point, Rectangle, Servo, Spindle, Stroke, StrokeError, Tool, Work, ZAxis,
+}
 import ./controller { run }
 
 const axis = ZAxis { up: 5.0, down: -0.2, speed: 300, work: Work { surface: 0.0, max_depth: 3.0 } }
@@ -12,6 +14,9 @@ const router = Machine {
   supports_arcs: true,
   tools: [bit],
 }
+
+// The same, with a bit that takes only so much at a time.
+fn stepping(step_down: F64) -> Machine { Machine { ..router, tools: [Tool { ..bit, step_down }] } }
 
 const cutter = Machine {
   ..router,
@@ -66,7 +71,7 @@ test "a depth is read to the nanometer before it's checked" {
 
 test "a depth that's negative, too great or no number is refused, and not made to fit" {
   depth = each(3.000_001, -0.1, -0.000_001, 1e12, F64.nan(), F64.infinity(), -F64.infinity())
-  expect gcode.write(router, [dot(3.0), dot(depth)]) fails StrokeError {
+  expect gcode.write(stepping(1.0), [dot(3.0), dot(depth)]) fails StrokeError {
     index: 1,
     problem: :bad_depth(held),
   } and held.bits() == depth.bits()
@@ -104,7 +109,7 @@ test "a stroke whose moves all round to nothing is lifted between passes, like a
 
 test "a negative number of extra passes is refused" {
   count = each(-1, Int.min_value())
-  expect gcode.write(router, [dot(3.0), dot(3.0, count)]) fails StrokeError {
+  expect gcode.write(stepping(1.0), [dot(3.0), dot(3.0, count)]) fails StrokeError {
     index: 1,
     problem: :negative_extra_passes(held),
   } and held == count
@@ -117,4 +122,94 @@ test "a stroke may take 1,000 passes, and is refused for any more" {
     index: 1,
     problem: :too_many_passes(held),
   } and held == i128(count) + 1
+}
+
+test "an open stroke is raised, and goes back to its start, between steps down" {
+  expect listing(stepping(1.0), [line(2.5)])
+    == "{start} / G0 X10 Y10 / G1 Z-1 / X40 F600 / Z5 F300 / G0 X10 / G1 Z-2 / X40 F600 / Z5 F300 / "
+      + "G0 X10 / G1 Z-2.5 / X40 F600 / Z5 F300 / {end}"
+
+  program = gcode.write(stepping(1.0), [line(2.5)])
+  expect program.travel.drawing == 90.0 and program.travel.rapid.round_to(3) == 115.373
+  expect program.extent == Rectangle { min: Point(10.0, 10.0), max: Point(40.0, 10.0) }
+  expect program.depth == 2.5
+}
+
+test "a circle stays down between steps, and goes straight on into its extra pass" {
+  hole = Stroke.circle(Point(50.0, 50.0), 2.0, 600, depth: 2.0, extra_passes: 1)
+  expect listing(stepping(1.0), [hole])
+    == "{start} / G0 X52 Y50 / G1 Z-1 / G3 X48 I-2 J0 F600 / X52 I2 J0 / G1 Z-2 F300 / "
+      + "G3 X48 I-2 J0 F600 / X52 I2 J0 / X48 I-2 J0 / X52 I2 J0 / G1 Z5 F300 / {end}"
+  expect gcode.write(stepping(1.0), [hole]).travel.drawing.round_to(3) == 37.699
+}
+
+test "a dot is drilled in pecks, with none added by the error in a float" {
+  expect listing(stepping(0.7), [dot(2.1)])
+    == "{start} / G0 X10 Y10 / G1 Z-0.7 / Z5 / Z-1.4 / Z5 / Z-2.1 / Z5 / {end}"
+}
+
+test "a stroke is closed if it ends on the grid point where it began" {
+  var stroke = dot(2.0)
+  stroke.line_to(Point(20.0, 10.0))
+  stroke.change_speed(900)
+  stroke.line_to(Point(20.0, 20.0))
+  stroke.line_to(Point(10.004, 10.0))
+  expect listing(stepping(1.0), [stroke])
+    == "{start} / G0 X10 Y10 / G1 Z-1 / X20 F600 / Y20 F900 / X10 Y10 / Z-2 F300 / "
+      + "X20 F600 / Y20 F900 / X10 Y10 / Z5 F300 / {end}"
+}
+
+test "depth is counted away from up, and a stroke with none steps down to down" {
+  work = Work { surface: 5.0, max_depth: 3.0 }
+  machine = Machine { ..stepping(0.3), lift: :z_axis(ZAxis { ..axis, up: 0.0, down: 5.5, work }) }
+  strokes = [dot(none), Stroke(Point(20.0, 10.0), 600, depth: 0.0)]
+  expect listing(machine, strokes)
+    == "{modes} / G1 Z0 F300 / M3 S12000 / G4 P3 / G0 X10 Y10 / G1 Z5.3 / Z0 / Z5.5 / Z0 / "
+      + "G0 X20 / G1 Z5 / Z0 / {end}"
+  expect gcode.write(machine, strokes).depth == 0.5
+}
+
+test "a stroke starts again from the surface, even where the last one was cut" {
+  hole = Stroke.circle(Point(50.0, 50.0), 2.0, 600, depth: 2.0)
+  expect listing(stepping(1.0), [hole, hole]).contains("X52 I2 J0 / G1 Z5 F300 / Z-1 / G3 X48")
+}
+
+test "steps down and extra passes count toward one limit" {
+  expect listing(stepping(0.003), [dot(3.0)]).count("Z-") == 1000
+  (step_down, stroke, needed) = each(
+    (0.003, dot(3.0, extra_passes: 1), 1001),
+    (0.002_999, dot(3.0), 1001),
+    (0.000_001, dot(none), 200_000),
+    (1.0, dot(3.0, Int.max_value()), i128(Int.max_value()) + 3),
+  )
+
+  expect gcode.write(stepping(step_down), [dot(0.0), stroke]) fails StrokeError {
+    index: 1,
+    problem: :too_many_passes(held),
+  } and held == needed
+}
+
+fn with_work(surface: F64, max_depth: F64) -> Machine {
+  Machine { ..stepping(1.0), lift: :z_axis(ZAxis { ..axis, work: Work { surface, max_depth } }) }
+}
+
+test "work or a step_down that makes no sense is refused, even with no strokes" {
+  (machine, error) = each(
+    (with_work(5.0, 3.0), MachineError.bad_work),
+    (with_work(-0.3, 3.0), MachineError.bad_work),
+    (with_work(0.0, 0.1), MachineError.bad_work),
+    (with_work(0.0, F64.infinity()), MachineError.bad_work),
+    (stepping(0.000_000_4), MachineError.bad_step_down(1)),
+    (
+      Machine { ..stepping(1.0), lift: :z_axis(ZAxis { ..axis, work: none }) },
+      MachineError.bad_step_down(1),
+    ),
+  )
+
+  expect gcode.write(machine, []) fails MachineError(held) and held == error
+}
+
+test "the surface may be at down, with no depth allowed below it" {
+  expect listing(with_work(-0.2, 0.0), [dot(none)])
+    == "{start} / G0 X10 Y10 / G1 Z-0.2 / Z5 / {end}"
 }
