@@ -1,8 +1,9 @@
 // Writes a stroke of a million lines and one of a million arcs, with and without G2 and G3, and
 // checks that each still ends exactly where it should. Then it writes a million strokes, and checks
-// that each is there.
+// that each is there. Last, it cuts a stroke of a thousand lines in the most passes that are
+// allowed.
 
-import gcode { Machine, Point, Rectangle, Stroke, ZAxis }
+import gcode { Machine, Point, Rectangle, Stroke, Tool, Work, ZAxis }
 
 const count = 1_000_000
 
@@ -37,6 +38,28 @@ fn draws_every_dot() -> Bool {
   seen == count and program.text.count("G1 Z0\n") == count
 }
 
+// Each pass is a row of a thousand lines, a micron below the last.
+fn cuts_every_pass() -> Bool {
+  work = Work { surface: 0.0, max_depth: 1.0 }
+  router = Machine {
+    ..copy plotter,
+    lift: :z_axis(ZAxis { up: 5.0, down: 0.0, speed: 600, work }),
+    tools: [Tool { number: 1, step_down: 0.001 }],
+  }
+
+  var row = Stroke(Point(0.0, 0.0), 3000, depth: 1.0)
+  for x in 1..=1000 { row.line_to(Point(F64(x), 0.0)) }
+  program = gcode.write(router, [row]) catch _ { return false }
+  var passes = 0
+  for block in program.text.split('\n') {
+    depth = block.strip_prefix("G1 Z-") else continue
+    passes += 1
+    if depth.to_float() != F64(passes) / 1000.0 { return false }
+  }
+
+  passes == 1000 and program.travel.drawing == 1e6 and program.depth == 1.0
+}
+
 fn main() -> u8 {
   for (degrees, supports_arcs) in [(0.0, false), (90.0, true), (90.0, false)] {
     program = gcode.write(Machine { ..copy plotter, supports_arcs }, [zigzag(degrees)])
@@ -52,6 +75,11 @@ fn main() -> u8 {
 
   if not draws_every_dot() {
     Log.line("a dot is missing, or out of order")
+    return 1
+  }
+
+  if not cuts_every_pass() {
+    Log.line("a pass is missing, or at the wrong depth")
     return 1
   }
 

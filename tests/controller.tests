@@ -51,7 +51,7 @@ fn Controller.is_raised(self) -> Bool {
 fn Controller.is_lowered(self) -> Bool {
   match @machine.lift {
     :z_axis(axis) => if axis.work is some(work) {
-      @depth() is some(depth) and 0.0 <= depth <= work.max_depth
+      @depth() is some(depth) and 0.0 <= depth <= work.max_depth.round_to(6)
     } else {
       @settings.get("Z") == axis.down
     }

@@ -3,10 +3,10 @@
 
 import gcode {
   Lift, Machine, Point, Program, Rectangle, Segment, Servo, Spindle, Stroke, StrokeError, Tool,
-  ZAxis,
+  Work, ZAxis,
 }
 import random { Rng }
-import ./controller { Controller, run }
+import ./controller { Controller, Mark, run }
 import ./pieces { Piece, distance, rotated }
 
 fn pick<T: Plain>(edit rng: Rng, choices: [T]) -> T { choices[rng.below(choices.size)] }
@@ -33,7 +33,8 @@ fn random_tool(edit rng: Rng, number: Int, lift: Lift) -> Tool {
   Tool { number, spindle: Spindle { rpm, spin_up: random_pause(edit rng) } }
 }
 
-// No field is left at its default, or code that ignored it would pass.
+// No field is left at its default, or code that ignored it would pass. `with_random_work` sets
+// those for depths.
 fn random_machine(edit rng: Rng) -> Machine {
   max_speed = pick(edit rng, [600, 3000, 250_000])
   lift = random_lift(edit rng, max_speed)
@@ -260,4 +261,97 @@ test "each segment of a long stroke is drawn in its turn, and at its speed" (see
   }
 
   expect done == drawn.size
+}
+
+fn nanometers(mm: F64) -> Int { (mm * 1e6).round().to_int() else panic("it's a length") }
+
+fn with_random_work(edit rng: Rng, machine: Machine) -> Machine {
+  :z_axis(axis) = machine.lift else return machine
+  if rng.chance(0.2) { return machine }
+  usual = pick(edit rng, [0.0, 0.000_001, 0.3, 2.1])
+  work = Work {
+    surface: axis.down + usual * (axis.up - axis.down).sign(),
+    max_depth: usual + pick(edit rng, [0.0, 0.9, 1.234_567]),
+  }
+
+  var tools = copy machine.tools
+  for edit tool in tools {
+    if rng.chance(0.8) {
+      tool.step_down = pick(edit rng, [0.3, 0.7, 0.411_522, 1.0, 50.0])
+    }
+  }
+
+  Machine { ..machine, lift: :z_axis(ZAxis { ..axis, work }), tools }
+}
+
+// The depth of each pass in turn, by adding one step after another. Each is none with no work.
+fn wanted_depths(machine: Machine, stroke: Stroke) -> List<F64?> {
+  if machine.lift is :z_axis(axis) and axis.work is some(work) {
+    depth = nanometers(stroke.depth else (axis.down - work.surface).abs())
+    var depths = List<F64?>()
+    if machine.tools.first_where(tool => tool.number == stroke.tool)?.step_down is some(step) {
+      var reached = nanometers(step)
+      while reached < depth {
+        depths.push(F64(reached) / 1e6)
+        reached += nanometers(step)
+      }
+    }
+
+    return depths + List.filled(1 + stroke.extra_passes, some(F64(depth) / 1e6))
+  }
+
+  List<F64?>.filled(1 + stroke.extra_passes, none)
+}
+
+// `once` is the stroke as it's drawn in a single pass.
+fn wanted_marks(once: Mark, depths: [F64?]) -> List<Mark> {
+  is_closed = once.pieces.last()?.end == once.start
+  var marks = List<Mark>()
+  for pass, depth in depths {
+    if pass > 0 and is_closed and depth == depths[pass - 1] {
+      marks[marks.size - 1].pieces.extend(once.pieces)
+    } else {
+      marks.push(Mark { ..once, depth, follows_lift: pass == 0 or not is_closed })
+    }
+  }
+
+  marks
+}
+
+// The lines that start, stop or change a tool, which passes mustn't add to.
+fn tool_lines(program: Program) -> List<Text> {
+  program.text.lines().filter(line => line.contains("M")).map(line => "{line}")
+}
+
+test "each pass of a random job is at its depth, and follows the path that one pass would" (
+  seed: u32,
+) {
+  var rng = random.new(seed), plain_strokes = List<Stroke>(), strokes = List<Stroke>()
+  plain = random_machine(edit rng)
+  machine = with_random_work(edit rng, plain)
+  for i in 0..12 {
+    var stroke = fitting_stroke(edit rng, plain, i % 4).0
+    if rng.chance(0.5) { stroke.line_to(stroke.start) }
+    plain_strokes.push(stroke)
+    stroke.extra_passes = pick(edit rng, [0, 0, 1, 3])
+    if machine.lift is :z_axis(axis) and axis.work is some(work) and rng.chance(0.8) {
+      stroke.depth = work.max_depth * pick(edit rng, [0.0, 1.0, rng.float()])
+    }
+
+    strokes.push(stroke)
+  }
+
+  var wanted = List<Mark>()
+  for i, once in write_and_run(plain, plain_strokes).marks {
+    wanted.append(wanted_marks(once, wanted_depths(machine, strokes[i])))
+  }
+
+  program = gcode.write(machine, strokes)
+  ran = run(machine, machine.home else machine.area.min, program.text)
+  expect ran.marks == wanted
+  expect_measured(program, ran)
+  expect program.depth == wanted.filter_map(mark => mark.depth).max()
+
+  in_one_pass = gcode.write(plain, plain_strokes)
+  expect program.extent == in_one_pass.extent and tool_lines(program) == tool_lines(in_one_pass)
 }
