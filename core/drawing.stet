@@ -3,7 +3,8 @@
 part proofs/drawing
 
 import ./arc { Arc, arcs_around, arcs_between, end_around }
-import ./cut { has_pass_problem, wanted_cut }
+import ./bulge { GridArc }
+import ./cut { Cut, has_pass_problem, wanted_cut }
 import ./length { Point, Position, from_mm }
 import ./setup { Setup }
 import ./stroke { Problem, Segment, Stroke, StrokeError }
@@ -89,17 +90,26 @@ pub spec fn draws_arcs(setup: Setup, arcs: [Arc], speed: Int, touches: [Touch]) 
   }
 }
 
-// An arc that fits is drawn as one G2 or G3, or as the lines that the machine's tolerance calls
-// for.
+// An arc that fits is drawn as one G2 or G3 where it can be, and otherwise as the lines that the
+// machine's tolerance calls for. There's no choice in that, so every pass draws it the same way.
 pub spec fn draws_arc(setup: Setup, arc: Arc, speed: Int, touches: [Touch]) -> Bool {
   opaque
   start = setup.grid.place(arc.start) else return false
   end = setup.grid.place(arc.end) else return false
   count = arc.line_count(setup.arc_tolerance) else return false
   if any extreme in arc.extremes() { setup.grid.place(extreme) is none } { return false }
-  (arc.fitted(start, end, setup.max_arc_radius) is some(native)
-      and touches == [:arc(native, speed)])
-    or first_lines(setup, arc, count, count, speed) == touches
+  if count > 1 and as_one_move(setup, arc, start, end) is some(native) {
+    touches == [:arc(native, speed)]
+  } else {
+    first_lines(setup, arc, count, count, speed) == touches
+  }
+}
+
+pub spec fn as_one_move(setup: Setup, arc: Arc, start: Position, end: Position) -> GridArc? {
+  opaque
+  native = try arc.fitted(start, end, setup.max_arc_radius)
+  is_inside = setup.grid.area().contains(native.bounds())
+  if setup.supports_arcs and start != end and is_inside { native } else { none }
 }
 
 pub spec fn first_lines(setup: Setup, arc: Arc, done: Int, count: Size, speed: Int) -> [Touch]? {

@@ -2,6 +2,7 @@
 
 import ./arc { Arc, arcs_around, arcs_between }
 import ./bulge { GridArc }
+import ./cut { Cut, wanted_cut }
 import ./drawing {
   Pen, arc_is_outside, corner, draws_all, draws_arc, draws_arcs, first_lines, draws_path,
   draws_segment, draws_stroke, has_negative_radius, has_problem, is_justified, pen_after,
@@ -12,7 +13,7 @@ import ./safety { is_sound }
 import ./setup { CheckedTool, Setup }
 import ./stroke { Problem, Segment, Stroke, StrokeError, max_passes }
 import ./toolpath { Toolpath }
-import ./touch { leads }
+import ./touch { Touch, leads }
 
 pub fn plan(setup: Setup, strokes: [Stroke]) -> Toolpath fails StrokeError {
   claim if succeeds {
@@ -41,7 +42,7 @@ pub fn plan(setup: Setup, strokes: [Stroke]) -> Toolpath fails StrokeError {
 }
 
 fn draw_stroke(edit toolpath: Toolpath, stroke: Stroke) fails Problem {
-  proved require toolpath.knows_its_tool()
+  proved require toolpath.knows_its_tool(), toolpath.is_measured()
   claim toolpath.continues(old toolpath) and toolpath.knows_its_tool()
   claim if succeeds {
     draws_stroke(toolpath.setup, stroke, toolpath.touches_since(old toolpath))
@@ -60,33 +61,64 @@ fn draw_stroke(edit toolpath: Toolpath, stroke: Stroke) fails Problem {
   start = place(toolpath.setup, stroke.start)
   toolpath.use_tool(tool)
 
+  spec cut = Cut { start, tool, depth, extra_passes: stroke.extra_passes }
+  prove wanted_cut(toolpath.setup, stroke) == cut and count == cut.pass_count()
+  spec var path: [Touch] = []
   for pass in 1..count + 1 {
-    level = pass_depth(tool, depth, pass)
+    invariant toolpath.continues(old toolpath)
+      and toolpath.knows_its_tool()
+      and toolpath.holds(tool)
+    invariant toolpath.touches_since(old toolpath) == cut.passes(path, pass - 1)
+    invariant pass == 1 or draws_path(toolpath.setup, stroke, stroke.segments, path)
+    invariant pass == 1 or (toolpath.is_drawing() and toolpath.depth() == cut.depth_of(pass - 1))
+    invariant pass == 1 or has_come_back(toolpath, start) == cut.is_closed(path)
 
-    // A closed stroke has come back to its start by itself, so it stays down.
-    if pass == 1 or not toolpath.odometer.has_drawn or toolpath.odometer.position != start {
+    spec before = toolpath
+    level = pass_depth(tool, depth, pass)
+    prove level == cut.depth_of(pass)
+    if pass == 1 or not has_come_back(toolpath, start) {
       toolpath.travel_to(start)
       toolpath.lower(level)
     } else if level != pass_depth(tool, depth, pass - 1) {
       toolpath.lower(level)
     }
 
+    spec lowered = toolpath
+    prove lowered.touches() == before.touches() + cut.descent(path, pass)
     draw_path(edit toolpath, stroke)
+    spec added = toolpath.touches_since(lowered)
+    proof drawing.one_more_pass(toolpath.setup, stroke, cut, pass, path, added)
+    spec path = added
   }
+
+  proof drawing.after_the_last_pass(toolpath.setup, stroke, cut, path)
+}
+
+// Says that the pass which has just ended was of a closed stroke.
+fn has_come_back(toolpath: Toolpath, start: Position) -> Bool {
+  toolpath.odometer.has_drawn and toolpath.odometer.position == start
 }
 
 fn draw_path(edit toolpath: Toolpath, stroke: Stroke) fails Problem {
   proved require is_at_pen(toolpath, Pen { at: stroke.start, speed: stroke.speed })
-  claim toolpath.continues(old toolpath) and toolpath.is_drawing()
+  claim toolpath.stays_down(old toolpath)
   claim if succeeds {
     draws_path(toolpath.setup, stroke, stroke.segments, toolpath.touches_since(old toolpath))
+  }
+
+  claim if succeeds and toolpath.touches_since(old toolpath).last() is some(last) {
+    last.new_depth() is none and last.end() == toolpath.odometer.position
   }
 
   claim if fails Problem(problem) { has_problem(toolpath.setup, stroke, problem) }
 
   var pen = Pen { at: stroke.start, speed: stroke.speed }
   for done, segment in stroke.segments {
-    invariant toolpath.continues(old toolpath) and is_at_pen(toolpath, pen)
+    invariant toolpath.stays_down(old toolpath) and is_at_pen(toolpath, pen)
+    invariant if toolpath.touches_since(old toolpath).last() is some(last) {
+      last.new_depth() is none and last.end() == toolpath.odometer.position
+    }
+
     invariant identical(pen, pen_after(stroke, stroke.segments[..done]))
     invariant draws_path(
       toolpath.setup,
@@ -111,7 +143,7 @@ spec fn is_at_pen(toolpath: Toolpath, pen: Pen) -> Bool {
 
 fn draw_segment(edit toolpath: Toolpath, edit pen: Pen, segment: Segment) fails Problem {
   proved require is_at_pen(toolpath, pen)
-  claim toolpath.continues(old toolpath) and toolpath.is_drawing()
+  claim toolpath.stays_down(old toolpath)
   claim if succeeds {
     identical(pen, (old pen).after(segment)) and is_at_pen(toolpath, pen)
   }
@@ -146,8 +178,7 @@ fn draw_segment(edit toolpath: Toolpath, edit pen: Pen, segment: Segment) fails 
 
 // Says that the tool has only gone on drawing since `earlier`, and at that speed.
 spec fn has_drawn_on(toolpath: Toolpath, earlier: Toolpath, speed: Int) -> Bool {
-  toolpath.continues(earlier)
-    and toolpath.is_drawing()
+  toolpath.stays_down(earlier)
     and leads(
       earlier.odometer.position,
       toolpath.odometer.position,
@@ -235,6 +266,7 @@ fn draw_arc(edit toolpath: Toolpath, arc: Arc, speed: Int) fails Problem {
 // Returns the arc as one G2 or G3, or none if lines have to stand in for it. Rounding its ends can
 // push an arc that touched an edge over it, where each end of a line is rounded to a point inside.
 fn native_arc(setup: Setup, arc: Arc, start: Position, end: Position) -> GridArc? {
+  claim result == drawing.as_one_move(setup, arc, start, end)
   claim if result is some(native) {
     setup.supports_arcs
       and arc.fitted(start, end, setup.max_arc_radius) == native

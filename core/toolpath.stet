@@ -37,6 +37,13 @@ pub spec fn Toolpath.continues(self, earlier: Toolpath) -> Bool {
     and if earlier.is_measured() { @is_measured() }
 }
 
+// It's still drawing, with the tool and at the depth that it had.
+pub spec fn Toolpath.stays_down(self, earlier: Toolpath) -> Bool {
+  @continues(earlier) and @is_drawing() and @tool == earlier.tool and @state.z == earlier.state.z
+}
+
+pub spec fn Toolpath.depth(self) -> Int? { depth_of_tool(@setup, @state) }
+
 // The touches that have been added since it was `earlier`.
 pub spec fn Toolpath.touches_since(self, earlier: Toolpath) -> [Touch] {
   @touches()[min(earlier.touches().size, @touches().size)..]
@@ -118,8 +125,8 @@ pub fn Toolpath.lower(edit self, depth: Length) {
   proved require @setup.allows_depth(depth)
   proved require @is_at(@odometer.position), @setup.grid.can_reach(@odometer.position)
   proved require @knows_its_tool(), is_ready(@setup, @state)
-  proved require depth_of_tool(@setup, @state) != depth
-  claim @is_drawing() and @is_at(old @odometer.position) and depth_of_tool(@setup, @state) == depth
+  proved require @depth() != depth
+  claim @is_drawing() and @is_at(old @odometer.position) and @depth() == depth
   claim loaded_tool(@setup, old @state) is some(tool)
     and @touches()
       == (old self).touches()
@@ -161,7 +168,7 @@ pub fn Toolpath.travel_to(edit self, end: Position) {
 
 pub fn Toolpath.line_to(edit self, end: Position, speed: Int) {
   proved require @is_drawing(), @setup.grid.can_reach(end), 1 <= speed <= @setup.max_speed
-  claim @is_drawing() and @is_at(end)
+  claim @is_drawing() and @is_at(end) and @state.z == old @state.z
   claim @touches() == (old self).touches() + straight(old @odometer.position, end, speed)
 
   @emit(:move(Move { motion: :line, x: end.x, y: end.y, speed }))
@@ -173,7 +180,7 @@ pub fn Toolpath.add_arc(edit self, arc: GridArc, speed: Int) {
   proved require @is_drawing(), @setup.grid.can_reach(arc.end), 1 <= speed <= @setup.max_speed
   proved require @setup.supports_arcs, @is_at(arc.start), arc.end != arc.start
   proved require arc.stays_in(@setup.grid.area())
-  claim @is_drawing() and @is_at(arc.end)
+  claim @is_drawing() and @is_at(arc.end) and @state.z == old @state.z
   claim @touches() == (old self).touches() + [:arc(arc, speed)]
 
   motion: Motion = if arc.is_clockwise { :clockwise } else { :counterclockwise }

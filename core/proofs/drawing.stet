@@ -1,4 +1,5 @@
-// These name the split that `draws_path` and `draws_arcs` ask for.
+// The first two name the split that `draws_path` and `draws_arcs` ask for. The rest show that a
+// stroke has only one path, so that each pass follows the first.
 
 part of drawing
 
@@ -36,4 +37,80 @@ pub proof fn one_more_arc(
   claim draws_arcs(setup, arcs[..done + 1], speed, earlier + added)
 
   prove (earlier + added)[..earlier.size] == earlier and (earlier + added)[earlier.size..] == added
+}
+
+pub proof fn one_more_pass(
+  setup: Setup,
+  stroke: Stroke,
+  cut: Cut,
+  pass: Int,
+  path: [Touch],
+  added: [Touch],
+) {
+  require pass >= 1, pass == 1 or draws_path(setup, stroke, stroke.segments, path)
+  require draws_path(setup, stroke, stroke.segments, added)
+  claim pass == 1 or added == path
+  claim cut.passes(added, pass) == cut.passes(path, pass - 1) + cut.descent(path, pass) + added
+
+  if pass > 1 { only_one_path(setup, stroke, stroke.segments, path, added) }
+}
+
+pub proof fn after_the_last_pass(setup: Setup, stroke: Stroke, cut: Cut, path: [Touch]) {
+  require wanted_cut(setup, stroke) == cut, draws_path(setup, stroke, stroke.segments, path)
+  claim draws_stroke(setup, stroke, cut.passes(path, cut.pass_count()))
+
+  starts_with_path(cut, path, cut.pass_count())
+}
+
+proof fn starts_with_path(cut: Cut, path: [Touch], count: Int) {
+  require count >= 1
+  claim cut.passes(path, count).size > path.size
+    and cut.passes(path, count)[1..1 + path.size] == path
+
+  if count > 1 { starts_with_path(cut, path, count - 1) }
+}
+
+proof fn only_one_path(setup: Setup, stroke: Stroke, segments: [Segment], a: [Touch], b: [Touch]) {
+  require draws_path(setup, stroke, segments, a), draws_path(setup, stroke, segments, b)
+  claim a == b
+
+  last = segments.last() else return
+  earlier = segments[..segments.size - 1]
+  pen = pen_after(stroke, earlier)
+  prove every i in 0..=a.size, j in 0..=b.size {
+    if draws_path(setup, stroke, earlier, a[..i])
+        and draws_segment(setup, pen, last, a[i..])
+        and draws_path(setup, stroke, earlier, b[..j])
+        and draws_segment(setup, pen, last, b[j..]) {
+      a == b
+    }
+  } by {
+    only_one_path(setup, stroke, earlier, a[..i], b[..j])
+    if last is :arc_to(_, _) | :arc_around(_, _) {
+      only_one_way_round(setup, pen.arcs_of(last), pen.speed, a[i..], b[j..])
+    }
+
+    prove a[i..] == b[j..]
+    prove a == a[..i] + a[i..] and b == b[..j] + b[j..]
+  }
+}
+
+proof fn only_one_way_round(setup: Setup, arcs: [Arc], speed: Int, a: [Touch], b: [Touch]) {
+  require draws_arcs(setup, arcs, speed, a), draws_arcs(setup, arcs, speed, b)
+  claim a == b
+
+  last = arcs.last() else return
+  earlier = arcs[..arcs.size - 1]
+  prove every i in 0..=a.size, j in 0..=b.size {
+    if draws_arcs(setup, earlier, speed, a[..i])
+        and draws_arc(setup, last, speed, a[i..])
+        and draws_arcs(setup, earlier, speed, b[..j])
+        and draws_arc(setup, last, speed, b[j..]) {
+      a == b
+    }
+  } by {
+    only_one_way_round(setup, earlier, speed, a[..i], b[..j])
+    prove a[i..] == b[j..]
+    prove a == a[..i] + a[i..] and b == b[..j] + b[j..]
+  }
 }
