@@ -8,6 +8,7 @@ pub module
 must only panic explicitly
 
 import ./core/block { Block }
+import ./core/depths
 import ./core/drawing
 import ./core/length
 import ./core/machine as machines
