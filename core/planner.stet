@@ -76,6 +76,8 @@ fn draw_stroke(edit toolpath: Toolpath, stroke: Stroke) fails Problem {
     spec before = toolpath
     level = pass_depth(tool, depth, pass)
     prove level == cut.depth_of(pass)
+
+    // A closed stroke stays down. Any other is raised, and goes back to its start.
     if pass == 1 or not has_come_back(toolpath, start) {
       toolpath.travel_to(start)
       toolpath.lower(level)

@@ -8,6 +8,9 @@ pub type CheckedLift = z_axis(Heights) | servo(Servo)
 
 pub data Heights { up: Length, down: Length, speed: Int, work: CheckedWork? } where up != down
 
+// With no work, the only depth is 0, which stands for `down`.
+pub fn Heights.surface(self) -> Length { @work?.surface else @down }
+
 pub data CheckedWork { surface: Length, max_depth: Length }
 
 // The surface is between `up` and `down`, `down` is within `max_depth` of it, and the deepest Z
@@ -16,9 +19,6 @@ spec fn CheckedWork.fits(self, up: Length, down: Length) -> Bool {
   (up > @surface >= down >= @surface - @max_depth >= -longest)
     or (up < @surface <= down <= @surface + @max_depth <= longest)
 }
-
-// With no work, the only depth is 0, which stands for `down`.
-pub fn Heights.surface(self) -> Length { @work?.surface else @down }
 
 pub data CheckedTool { number: Int, spindle: Spindle?, step_down: StepDown? }
 
@@ -47,6 +47,9 @@ pub type Setup {
   claim @tool_change is not :fixed or @tools.size <= 1
 
 pub fn Setup.work(self) -> CheckedWork? {
+  // Both the code and its claims call this, so a slip here would change them alike.
+  claim if @lift is :z_axis(heights) { result == heights.work } else { result is none }
+
   if @lift is :z_axis(heights) { heights.work } else { none }
 }
 
