@@ -32,6 +32,7 @@ pub fn plan(setup: Setup, strokes: [Stroke]) -> Toolpath fails StrokeError {
 
   var toolpath = Toolpath(setup)
   for index, stroke in strokes {
+    // The touches so far are those of the strokes that are done, each with all of its passes.
     invariant draws_all(setup, strokes[..index], toolpath.touches()) and toolpath.is_measured()
 
     draw_stroke(edit toolpath, stroke) catch problem { fail StrokeError { index, problem } }

@@ -13,8 +13,6 @@ proof fn path_is_level(setup: Setup, stroke: Stroke, segments: [Segment], path: 
     }
   } by {
     path_is_level(setup, stroke, earlier, path[..i])
-    prove is_level(path[i..])
-    prove path == path[..i] + path[i..]
   }
 }
 
@@ -48,9 +46,7 @@ proof fn last_pass(setup: Setup, stroke: Stroke, cut: Cut, path: [Touch]) {
   claim ends_with_path(setup, stroke, cut.depth, cut.passes(path, cut.pass_count()))
 
   count = cut.pass_count()
-  prove count >= 1 and cut.depth_of(count) == cut.depth
   after_passes(cut, path, count)
   earlier = cut.passes(path, count - 1) + cut.descent(path, count)
-  prove earlier.size >= 1
   prove (earlier + path)[..earlier.size] == earlier and (earlier + path)[earlier.size..] == path
 }

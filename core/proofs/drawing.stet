@@ -89,9 +89,6 @@ proof fn only_one_path(setup: Setup, stroke: Stroke, segments: [Segment], a: [To
     if last is :arc_to(_, _) | :arc_around(_, _) {
       only_one_way_round(setup, pen.arcs_of(last), pen.speed, a[i..], b[j..])
     }
-
-    prove a[i..] == b[j..]
-    prove a == a[..i] + a[i..] and b == b[..j] + b[j..]
   }
 }
 
@@ -110,7 +107,5 @@ proof fn only_one_way_round(setup: Setup, arcs: [Arc], speed: Int, a: [Touch], b
     }
   } by {
     only_one_way_round(setup, earlier, speed, a[..i], b[..j])
-    prove a[i..] == b[j..]
-    prove a == a[..i] + a[i..] and b == b[..j] + b[j..]
   }
 }
