@@ -1,8 +1,8 @@
 # gcode
 A Stet package that writes drawing and cutting paths as G-code, for pen plotters, engravers and
 craft cutters that run GRBL, LinuxCNC or the like. You describe the machine and build strokes from
-lines and arcs. It adds the lifts and tool changes, rounds to the machine's grid, replaces the arcs
-that the machine can't draw, and leaves out words that are already in force.
+lines and arcs. It adds the lifts, passes and tool changes, rounds to the machine's grid, replaces the
+arcs that the machine can't draw, and leaves out words that are already in force.
 
 Add it to a program with `stet add PATH/TO/THIS/FOLDER local/gcode`. Lengths are in millimeters, and
 speeds in millimeters a minute.
@@ -44,8 +44,8 @@ demo/main.stet is a longer example, with two pens and a servo.
 ## Strokes
 | Call | What it does |
 |-|-|
-| `Stroke(start, speed, tool = 1)` | Starts a stroke. With nothing added, it's a dot. |
-| `Stroke.circle(center, radius, speed, tool = 1)` | Makes a whole circle. A radius that reads as 0, to the nearest nanometer, gives a dot. |
+| `Stroke(start, speed, tool = 1, depth = none, extra_passes = 0)` | Starts a stroke. With nothing added, it's a dot. |
+| `Stroke.circle(center, radius, speed, …)` | Makes a whole circle, with the same options. A radius that reads as 0, to the nearest nanometer, gives a dot. |
 | `line_to(end)` | Adds a line. |
 | `arc_to(end, degrees)` | Adds an arc that turns through less than 360°. Positive is counterclockwise. |
 | `arc_around(center, degrees)` | Adds an arc of up to 360° around a point. |
@@ -57,12 +57,12 @@ demo/main.stet is a longer example, with two pens and a servo.
 | `area` | | Where the tool may go, including the edges. |
 | `grid` | | The step that each X and Y is rounded to. For 96 steps a millimeter, give `1.0 / 96.0`. |
 | `max_speed` | | The fastest that it may draw or lift. |
-| `lift` | | `:z_axis(ZAxis { up, down, speed })`, or `:servo(Servo { up, down, pause })` for a servo that `M3 S…` sets. |
+| `lift` | | `:z_axis(ZAxis { up, down, speed })`, or `:servo(Servo { up, down, pause })` for a servo that `M3 S…` sets. For depths, give a Z axis `work: Work { surface, max_depth }`. |
 | `supports_arcs` | `false` | Whether it has G2 and G3. If not, arcs become lines. |
 | `max_arc_radius` | 10,000 | Larger arcs become lines too. |
 | `arc_tolerance` | 0.01 | How far those lines may be from the arc, before they're rounded. |
 | `home` | `area.min` | Where a program starts, changes tools and ends. |
-| `tools` | Tool 1 | Each is a `Tool { number }`. For a bit, add `spindle: Spindle { rpm, spin_up }`. |
+| `tools` | Tool 1 | Each is a `Tool { number }`. For a bit, add `spindle: Spindle { rpm, spin_up }`, and to cut in passes, `step_down`. |
 | `tool_change` | `:fixed` | `:fixed` for one tool, `:manual` to pause with M0, or `:automatic` for M6. |
 
 A bit's `spin_up` serves for stopping too, so give the longer of the times that it takes to get up to
@@ -72,31 +72,101 @@ speed and to come to rest. Before that bit is changed, `M5` is followed by a pau
 A program ends with `M2`, which turns a servo's output off, and an `M6` may do so too. If that lets
 your pen down, as with `down: 0`, choose a `home` that's in the area but off the paper.
 
+## Depths and passes
+This scores a line on a label, and then cuts the label out of 3 mm acrylic, a millimeter at a time.
+
+```stet
+import local/gcode { Machine, Point, Rectangle, Spindle, Stroke, Tool, Work, ZAxis }
+
+fn main() {
+  acrylic = Work { surface: 0.0, max_depth: 3.0 }
+  router = Machine {
+    area: Rectangle.sized(297.0, 210.0),
+    grid: 0.01,
+    max_speed: 3000,
+    lift: :z_axis(ZAxis { up: 5.0, down: -0.2, speed: 300, work: acrylic }),
+    supports_arcs: true,
+    tools: [Tool { number: 1, spindle: Spindle { rpm: 12_000, spin_up: 3s }, step_down: 1.0 }],
+  }
+
+  var score = Stroke(Point(40.0, 50.0), speed: 600, depth: 0.3)
+  score.line_to(Point(60.0, 50.0))
+  outline = Stroke.circle(Point(50.0, 50.0), radius: 20.0, speed: 600, depth: 3.0)
+
+  Console.print(gcode.write(router, [score, outline]).text.trim_end())
+}
+```
+```gcode
+G17 G21 G40 G91.1 G90 G94
+G1 Z5 F300
+M3 S12000
+G4 P3
+G0 X40 Y50
+G1 Z-0.3
+X60 F600
+Z5 F300
+G0 X70
+G1 Z-1
+G3 X30 I-20 J0 F600
+X70 I20 J0
+G1 Z-2 F300
+G3 X30 I-20 J0 F600
+X70 I20 J0
+G1 Z-3 F300
+G3 X30 I-20 J0 F600
+X70 I20 J0
+G1 Z5 F300
+G0 X0 Y0
+M5
+M2
+```
+
+All of these are optional. Their lengths are read to the nanometer, and aren't put on the grid.
+
+| Field | What it says |
+|-|-|
+| `surface`, of a Z axis's `work` | The Z of the material's top. It's between `up` and `down`, or at `down`. Depth is counted from it, away from `up`. |
+| `max_depth`, of that `work` | The deepest that anything may go. It's at least the depth of `down`. |
+| `step_down`, of a tool | The most depth that it takes in one pass. It needs `work`. |
+| `depth`, of a stroke | From 0 to `max_depth`. It needs `work`. With none, the stroke is as deep as `down`. |
+| `extra_passes`, of a stroke | How many times its last pass is repeated. This works on any machine, a servo's too. |
+
+A stroke is cut at one `step_down`, then two, and so on while that's short of its depth, and then at
+just its depth. Its extra passes follow, and it may have 1,000 in all. It's finished before the next
+stroke, which starts again from the surface. Every pass follows the same rounded path at the same
+speeds, and the spindle keeps running.
+
+A stroke that moves, and ends on the grid point where it began, is closed. It stays down between
+passes, and goes straight to the next depth. Any other is raised to `up` and returns to its start, so
+a dot is drilled in pecks.
+
 ## The result
 `gcode.write(machine, strokes)` returns a `Program`:
 - `text` is the G-code.
 - `extent` is the rectangle around all that's drawn, including bulges. It's none with no strokes.
 - `travel` has `drawing`, `rapid` and `total()`, in millimeters across the work, from home and back.
-  It leaves out lifts.
+  It counts every pass, and leaves out moves in Z.
+- `depth` is the greatest that the program reaches. It's none with no `work`, or no strokes.
 
 It fails with a `MachineError` if the description makes no sense. It fails with a `StrokeError`,
 which has the `index` and the `problem` of the first stroke that can't be drawn, if one leaves the
-area, asks for a speed, tool or angle that can't be had, or is a circle with a negative radius. Nothing
-is clipped or slowed down to make it fit.
+area, asks for a speed, tool, angle, depth or number of passes that can't be had, or is a circle with a
+negative radius. Nothing is clipped, slowed down or made shallower to fit.
 
 A stroke from `Stroke.circle` keeps its radius in `circle_radius`, which is what's checked. If you
 build one stroke from another's fields, carry that over too, as `Stroke { ..other, … }` does.
 
 ## What's proved
-These are proved of `gcode.write`, for every machine and every list of strokes. Its claims are in
-gcode.stet, and the files named here define their terms.
+These are proved of `gcode.write`, for every machine, every list of strokes and every pass. Its claims
+are in gcode.stet, and the files named here define their terms.
 
 **The program is safe on the machine that you described** (core/safety.stet).
 - The tool is raised before and throughout every rapid move.
 - Every move across the work ends on a grid point in the work area, and no point of an arc is outside
   it. That covers the arc as it's written, with its rounded ends and center.
-- Z goes only to your `up` and `down`, at your Z speed. A servo is set only to its `up` and `down`,
-  and each setting is followed by its `pause`.
+- Z moves by itself, at your Z speed. It goes only to your `up`, or to a depth from 0 to `max_depth`,
+  or with no `work`, to `up` and `down`. A servo is set only to its `up` and `down`, and each setting
+  is followed by its `pause`.
 - A tool that spins is started while it's raised, and gets its whole `spin_up` before it comes down.
   It turns at its own rpm for as long as it's down. No spindle is started for any other tool.
 - A tool is changed only at home, raised, and with a Z axis's spindle stopped. If the program set it
@@ -108,8 +178,11 @@ gcode.stet, and the files named here define their terms.
 - The program reaches its last line, M2, at home, with the tool raised and no spindle left on by it.
 - No word repeats a setting that's known. All the rest is proved with those words left out.
 
-**It draws your strokes, and nothing else** (core/drawing.stet).
-- Each stroke's tool comes down once, in order, at the stroke's start, and stays down to its end.
+**It draws your strokes, and nothing else** (core/drawing.stet and core/cut.stet).
+- The strokes are cut in order, each in just the passes that are described above, at their depths.
+- In each pass, the stroke's tool begins at its start, and stays at one depth to its end. Every pass
+  has the same moves as the first, at the same speeds.
+- A closed stroke stays down between passes, and any other is raised.
 - Each segment is drawn in its turn, at just the speed that you gave it. A `line_to` is one line, or
   none if it rounds to nothing.
 - A stroke's start, and the end of each `line_to` and `arc_to`, is the grid point in the area that's
@@ -117,18 +190,27 @@ gcode.stet, and the files named here define their terms.
   a step outside, no program is returned.
 - No program is returned if a stroke from `Stroke.circle` has a radius that's negative to the nearest
   nanometer, whatever has been added to it.
+- No program is returned if a stroke has a depth that's not allowed or a negative `extra_passes`, or
+  needs more than 1,000 passes.
 
-**A refusal is true** (core/setup.stet and core/drawing.stet).
+**It never cuts too much** (core/depths.stet, which derives these from the claims above).
+- No pass goes more than its tool's `step_down` below that stroke's pass before it, or below the
+  surface if it's the first.
+- Every stroke's whole path is cut at just its depth, and never deeper.
+- Z never goes beyond `max_depth`.
+
+**A refusal is true** (core/setup.stet, core/drawing.stet and core/cut.stet).
 - There's a `MachineError` if and only if the machine has one of the faults that it lists.
-- A `StrokeError` names a stroke that does have that speed, tool, angle, radius or point, and which the
-  machine can't do. So a job of lines and dots in the area, with the machine's tools and speeds, is
-  never refused.
+- A `StrokeError` names a stroke that does have that speed, tool, angle, radius, point, depth or
+  number of passes, and which the machine can't do. So a job of lines and dots in the area, with the
+  machine's tools, speeds and depths, and an allowed number of passes, is never refused.
 
 **The result describes that same program** (core/spelling.stet and core/measures.stet).
 - The text spells its instructions, and each length and pause in it reads back exactly.
 - The extent, in nanometers, holds all that's drawn, including bulges. For lines and dots, it's the
   smallest rectangle that does.
 - The travel adds up the length of each of its moves across the work, once.
+- The depth, in nanometers, is the greatest that the tool goes to.
 
 Nothing overflows or reads out of range.
 
@@ -139,7 +221,7 @@ Nothing overflows or reads out of range.
 - **At floats.** The proofs take each length as the whole number of nanometers that it's read as,
   which is proved to be within one of the float product of your number and a million. The grid's step
   is proved to be yours to 14 digits, and a grid point is a multiple of it, to the nearest nanometer.
-  The formulas for the length of one move, and for the extent in millimeters, aren't proved.
+  The formulas for the length of one move, and for the extent and depth in millimeters, aren't proved.
 - **At the controller.** `State.after` in core/modal.stet says what each instruction is taken to do,
   and core/spelling.stet how it's written. The machine is taken to start at home with a fixed tool in
   place and its spindle off, and to be at home after a tool change, with no spindle started. A bit
@@ -153,13 +235,16 @@ Nothing overflows or reads out of range.
 - That arcs, and the lines that replace them, follow your curve within the tolerance, and where an
   `arc_around` ends.
 - That a G2 or G3 has the same radius at both ends, to two nanometers.
-- That no rapid move or tool change is made without need, and that no pause follows the last `M5`.
-- That an arc is refused just when its bulge is outside, and when a machine with arcs gets lines.
+- That no rapid move or tool change is made without need, that the spindle isn't stopped and started
+  again between passes, and that no pause follows the last `M5`.
+- That an arc is refused just when its bulge is outside, and that a machine with arcs gets lines only
+  for those that NOTES.md lists.
 - That an arc's extent is hardly larger than the arc, and that each move's length is right.
 - That a length is read to the nearest nanometer, and that a circle whose radius reads as 0 is a dot.
 - Which `MachineError` you get, that a `StrokeError` is for the first stroke that can't be drawn, which
   of its problems is named, and the wording of each failure.
 
-The tests run random jobs on a strict controller that shares no code with the package, and
-test/large.stet writes a million segments and a million strokes. No program has been run on a real
-machine, so try your first one with the tool clear of the work.
+The tests run random jobs on a strict controller that shares no code with the package, and compare
+their passes with a plain model. test/large.stet writes a million segments, a million strokes and a
+thousand passes. No program has been run on a real machine, so try your first one with the tool clear
+of the work.

@@ -213,3 +213,13 @@ test "the surface may be at down, with no depth allowed below it" {
   expect listing(with_work(-0.2, 0.0), [dot(none)])
     == "{start} / G0 X10 Y10 / G1 Z-0.2 / Z5 / {end}"
 }
+
+test "the label in README.md is scored, and then cut out" {
+  var score = Stroke(Point(40.0, 50.0), speed: 600, depth: 0.3)
+  score.line_to(Point(60.0, 50.0))
+  outline = Stroke.circle(Point(50.0, 50.0), radius: 20.0, speed: 600, depth: 3.0)
+  lap = "G3 X30 I-20 J0 F600 / X70 I20 J0"
+  expect listing(stepping(1.0), [score, outline])
+    == "{start} / G0 X40 Y50 / G1 Z-0.3 / X60 F600 / Z5 F300 / G0 X70 / G1 Z-1 / {lap} / "
+      + "G1 Z-2 F300 / {lap} / G1 Z-3 F300 / {lap} / G1 Z5 F300 / {end}"
+}
