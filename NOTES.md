@@ -9,6 +9,9 @@ SPEC.md leaves these open. Each says what the package does today.
 - **Does the lift itself count as a rapid move?** It would if it were written as G0, so it's a G1.
 - **Does the grid apply to every number?** Only to X and Y. Heights and arc centers are written to the
   nanometer, since a center on the grid would give an arc two radii, which controllers refuse.
+- **Are strokes joined if their depths differ?** Yes. At the joint, Z goes straight up or down to the
+  depth of the second stroke's first pass, which is still counted from the surface. Carrying on at the
+  first stroke's depth would break rules 11 and 12.
 
 ## Rules that must always hold
 Each holds for every pass of a stroke.
@@ -28,6 +31,11 @@ Each holds for every pass of a stroke.
     surface if it's the first.
 12. Every stroke's whole path is cut at just its depth, and never deeper, and nothing goes beyond
     `max_depth`.
+13. With `joins_strokes` on, the tool is never raised to `up` between two strokes that are joined, and
+    it always is between any other two. A stroke is joined to the one just before it if it has the same
+    tool, and starts on the grid point where that one ended.
+14. With `joins_strokes` off, the tool is raised between any two strokes, even if they touch. The setting
+    changes nothing else: not what's cut, which jobs are refused or why, the extent or the travel.
 
 ## Other rules
 - A length is read to the nearest nanometer, and has to be within 1,000 km of the origin.
@@ -37,7 +45,8 @@ Each holds for every pass of a stroke.
 - A negative radius is reported ahead of any other problem with its stroke, and minus infinity counts
   as one. Any other radius that isn't a finite number is refused as outside the area.
 - A move that rounds to nothing isn't written.
-- The tool is lifted between any two strokes, even if one starts where the other ends.
+- A joined dot is still pecked: only the lift before its first pass is left out. If that pass is at the
+  depth where the tool already is, nothing is written for it, not even a servo's pause.
 - Whether a stroke is closed goes by its rounded path. One whose moves all round to nothing is a dot,
   and one that goes out and comes back along the same line is closed.
 - Depths, heights and steps are compared once they're read to the nanometer, so a depth of -0.0000004
