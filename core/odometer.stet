@@ -12,8 +12,8 @@ pub fn Travel.total(self) -> F64 { @drawing + @rapid }
 pub type Odometer {
   pub readonly position: Position,
   pub readonly extent: Bounds? = none,
-  pub readonly depth: Length? = none,    // The greatest so far.
-  pub readonly has_drawn: Bool = false,  // It has moved along the work since it last went down.
+  pub readonly depth: Length? = none,  // The greatest so far.
+  pub readonly touch_count: Int = 0,   // The descents, lines and arcs so far.
   pub readonly travel: Travel = Travel {},
 }
 
@@ -28,7 +28,7 @@ pub fn Odometer.add_rapid(edit self, end: Position) {
 // Records that the tool has gone down into the work where it is.
 pub fn Odometer.add_descent(edit self, depth: Length) {
   @depth = max(@depth else depth, depth)
-  @has_drawn = false
+  @touch_count += 1
   @cover(Bounds.around(@position))
 }
 
@@ -36,14 +36,14 @@ pub fn Odometer.add_line(edit self, end: Position) {
   if end == @position { return }
   @travel.drawing += distance_mm(@position, end)
   @position = end
-  @has_drawn = true
+  @touch_count += 1
   @cover(Bounds.around(end))
 }
 
 pub fn Odometer.add_arc(edit self, arc: GridArc) {
   @travel.drawing += arc_length_mm(arc)
   @position = arc.end
-  @has_drawn = true
+  @touch_count += 1
   @cover(arc.bounds())
 }
 

@@ -65,6 +65,9 @@ fn draw_stroke(edit toolpath: Toolpath, stroke: Stroke) fails Problem {
   spec cut = Cut { start, tool, depth, extra_passes: stroke.extra_passes }
   prove wanted_cut(toolpath.setup, stroke) == cut and count == cut.pass_count()
   spec var path: [Touch] = []
+
+  // The depth at which the tool stays down for the next pass. It's none if it has to be raised.
+  var stays_at: Length? = none
   for pass in 1..count + 1 {
     invariant toolpath.continues(old toolpath)
       and toolpath.knows_its_tool()
@@ -72,34 +75,33 @@ fn draw_stroke(edit toolpath: Toolpath, stroke: Stroke) fails Problem {
     invariant toolpath.touches_since(old toolpath) == cut.passes(path, pass - 1)
     invariant pass == 1 or draws_path(toolpath.setup, stroke, stroke.segments, path)
     invariant pass == 1 or (toolpath.is_drawing() and toolpath.depth() == cut.depth_of(pass - 1))
-    invariant pass == 1 or has_come_back(toolpath, start) == cut.is_closed(path)
+    invariant if pass > 1 and cut.is_closed(path) {
+      stays_at == cut.depth_of(pass - 1) and toolpath.is_at(start)
+    } else {
+      stays_at is none
+    }
 
     spec before = toolpath
     level = pass_depth(tool, depth, pass)
     prove level == cut.depth_of(pass)
 
-    // A closed stroke stays down. Any other is raised, and goes back to its start.
-    if pass == 1 or not has_come_back(toolpath, start) {
-      toolpath.travel_to(start)
-      toolpath.lower(level)
-    } else if level != pass_depth(tool, depth, pass - 1) {
-      toolpath.lower(level)
-    }
+    if stays_at is none { toolpath.travel_to(start) }
+    if stays_at != level { toolpath.lower(level) }
 
     spec lowered = toolpath
     prove lowered.touches() == before.touches() + cut.descent(path, pass)
+    touch_count = toolpath.odometer.touch_count
     draw_path(edit toolpath, stroke)
     spec added = toolpath.touches_since(lowered)
     proof drawing.one_more_pass(toolpath.setup, stroke, cut, pass, path, added)
     spec path = added
+
+    // A closed stroke stays down. Any other is raised, and goes back to its start.
+    has_moved = toolpath.odometer.touch_count > touch_count
+    stays_at = if has_moved and toolpath.odometer.position == start { level } else { none }
   }
 
   proof drawing.after_the_last_pass(toolpath.setup, stroke, cut, path)
-}
-
-// Says that the pass which has just ended was of a closed stroke.
-fn has_come_back(toolpath: Toolpath, start: Position) -> Bool {
-  toolpath.odometer.has_drawn and toolpath.odometer.position == start
 }
 
 fn draw_path(edit toolpath: Toolpath, stroke: Stroke) fails Problem {

@@ -53,7 +53,7 @@ pub spec fn Toolpath.touches_since(self, earlier: Toolpath) -> [Touch] {
 pub spec fn Toolpath.is_measured(self) -> Bool {
   @odometer.extent == extent_of(@touches())
     and @odometer.depth == deepest(@touches())
-    and @odometer.has_drawn == (@touches().last() is some(last) and last.new_depth() is none)
+    and @odometer.touch_count == @touches().size
     and identical(@odometer.travel, travel_of(@setup, @blocks))
     and @odometer.position == whereabouts(@setup, @state)
     and if is_lowered(@setup, @state) {
