@@ -13,6 +13,7 @@ pub data Machine {
   home: Point? = none,             // Where a program starts and ends. By default, that's area.min.
   tools: List<Tool> = [Tool { number: 1 }],
   tool_change: ToolChange = :fixed,
+  joins_strokes: Bool = false,  // Whether the tool stays down between strokes that touch.
 }
 
 // How the tool is raised and lowered.

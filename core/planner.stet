@@ -15,6 +15,9 @@ import ./stroke { Problem, Segment, Stroke, StrokeError, max_passes }
 import ./toolpath { Toolpath }
 import ./touch { Touch, leads }
 
+// How a stroke leaves the tool, which is still down.
+data Ending { tool: Int, place: Position, depth: Length }
+
 pub fn plan(setup: Setup, strokes: [Stroke]) -> Toolpath fails StrokeError {
   claim if succeeds {
     identical(result.setup, setup) and is_sound(setup, result.blocks)
@@ -30,19 +33,21 @@ pub fn plan(setup: Setup, strokes: [Stroke]) -> Toolpath fails StrokeError {
 
   claim if fails StrokeError(error) { is_justified(setup, strokes, error) }
 
-  var toolpath = Toolpath(setup)
+  var toolpath = Toolpath(setup), ending: Ending? = none
   for index, stroke in strokes {
     // The touches so far are those of the strokes that are done, each with all of its passes.
     invariant draws_all(setup, strokes[..index], toolpath.touches()) and toolpath.is_measured()
 
-    draw_stroke(edit toolpath, stroke) catch problem { fail StrokeError { index, problem } }
+    ending = draw_stroke(edit toolpath, stroke, ending) catch problem {
+      fail StrokeError { index, problem }
+    }
   }
 
   toolpath.finish()
   toolpath
 }
 
-fn draw_stroke(edit toolpath: Toolpath, stroke: Stroke) fails Problem {
+fn draw_stroke(edit toolpath: Toolpath, stroke: Stroke, previous: Ending?) -> Ending fails Problem {
   proved require toolpath.knows_its_tool(), toolpath.is_measured()
   claim toolpath.continues(old toolpath) and toolpath.knows_its_tool()
   claim if succeeds {
@@ -67,7 +72,7 @@ fn draw_stroke(edit toolpath: Toolpath, stroke: Stroke) fails Problem {
   spec var path: [Touch] = []
 
   // The depth at which the tool stays down for the next pass. It's none if it has to be raised.
-  var stays_at: Length? = none
+  var stays_at = depth_if_joined(toolpath.setup, previous, stroke.tool, start)
   for pass in 1..count + 1 {
     invariant toolpath.continues(old toolpath)
       and toolpath.knows_its_tool()
@@ -85,6 +90,7 @@ fn draw_stroke(edit toolpath: Toolpath, stroke: Stroke) fails Problem {
     level = pass_depth(tool, depth, pass)
     prove level == cut.depth_of(pass)
 
+    // A joined stroke's passes count from the surface too, so the tool may have to go less deep.
     if stays_at is none { toolpath.travel_to(start) }
     if stays_at != level { toolpath.lower(level) }
 
@@ -102,6 +108,17 @@ fn draw_stroke(edit toolpath: Toolpath, stroke: Stroke) fails Problem {
   }
 
   proof drawing.after_the_last_pass(toolpath.setup, stroke, cut, path)
+  Ending { tool: stroke.tool, place: toolpath.odometer.position, depth }
+}
+
+// Returns the depth that the tool is at, if a stroke is joined to the one before it.
+fn depth_if_joined(setup: Setup, previous: Ending?, tool: Int, start: Position) -> Length? {
+  ending = try previous
+  if setup.joins_strokes and ending.tool == tool and ending.place == start {
+    ending.depth
+  } else {
+    none
+  }
 }
 
 fn draw_path(edit toolpath: Toolpath, stroke: Stroke) fails Problem {

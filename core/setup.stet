@@ -34,6 +34,7 @@ pub type Setup {
   pub readonly arc_tolerance: F64,
   pub readonly tools: Map<Int, CheckedTool>,
   pub readonly tool_change: ToolChange,
+  pub readonly joins_strokes: Bool,
 }
   claim @grid.can_reach(@home)
   claim match @lift {
@@ -80,6 +81,7 @@ pub spec fn Setup.describes(self, machine: Machine) -> Bool {
     and identical(@arc_tolerance, machine.arc_tolerance)
     and has_just(@tools, machine.tools)
     and @tool_change == machine.tool_change
+    and @joins_strokes == machine.joins_strokes
     and match machine.lift {
       :z_axis(axis) => @lift is :z_axis(heights)
         and from_mm(axis.up) == heights.up
@@ -184,6 +186,7 @@ pub fn Setup.new(machine: Machine) -> Setup fails MachineError {
     arc_tolerance: machine.arc_tolerance,
     tools: checked_tools(machine),
     tool_change: machine.tool_change,
+    joins_strokes: machine.joins_strokes,
   }
 }
 
