@@ -1,7 +1,7 @@
 // Writes a stroke of a million lines and one of a million arcs, with and without G2 and G3, and
 // checks that each still ends exactly where it should. Then it writes a million strokes, and checks
-// that each is there. Last, it cuts a stroke of a thousand lines in the most passes that are
-// allowed.
+// that each is there, and joins a million that touch. Last, it cuts a stroke of a thousand lines in
+// the most passes that are allowed.
 
 import gcode { Machine, Point, Rectangle, Stroke, Tool, Work, ZAxis }
 
@@ -36,6 +36,22 @@ fn draws_every_dot() -> Bool {
   }
 
   seen == count and program.text.count("G1 Z0\n") == count
+}
+
+// Strokes of one line each, end to end, give the same program as one stroke of all those lines.
+fn joins_every_stroke() -> Bool {
+  whole = zigzag(0.0)
+  var strokes = List<Stroke>(), here = whole.start
+  for segment in whole.segments {
+    strokes.push(Stroke { start: here, speed: whole.speed, segments: [segment] })
+    if segment is :line_to(end) { here = end }
+  }
+
+  joined = gcode.write(Machine { ..copy plotter, joins_strokes: true }, strokes) catch _ {
+    return false
+  }
+
+  joined == (gcode.write(plotter, [whole]) catch _ { return false })
 }
 
 // Each pass is a row of a thousand lines, a micron below the last.
@@ -75,6 +91,11 @@ fn main() -> u8 {
 
   if not draws_every_dot() {
     Log.line("a dot is missing, or out of order")
+    return 1
+  }
+
+  if not joins_every_stroke() {
+    Log.line("strokes that touch weren't drawn as one")
     return 1
   }
 

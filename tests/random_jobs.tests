@@ -34,7 +34,7 @@ fn random_tool(edit rng: Rng, number: Int, lift: Lift) -> Tool {
 }
 
 // No field is left at its default, or code that ignored it would pass. `with_random_work` sets
-// those for depths.
+// those for depths, and the tests of joined strokes set `joins_strokes`.
 fn random_machine(edit rng: Rng) -> Machine {
   max_speed = pick(edit rng, [600, 3000, 250_000])
   lift = random_lift(edit rng, max_speed)
@@ -216,7 +216,16 @@ test "a random job is drawn as it was asked for, or refused because it doesn't f
 
 // Returns a stroke that's inside the area, and the pieces that it stands for.
 fn fitting_stroke(edit rng: Rng, machine: Machine, size: Int) -> (Stroke, List<Piece>) {
-  var here = random_point(edit rng, machine.area), speed = random_speed(edit rng, machine.max_speed)
+  fitting_stroke_from(edit rng, machine, random_point(edit rng, machine.area), size)
+}
+
+fn fitting_stroke_from(
+  edit rng: Rng,
+  machine: Machine,
+  start: Point,
+  size: Int,
+) -> (Stroke, List<Piece>) {
+  var here = start, speed = random_speed(edit rng, machine.max_speed)
   var stroke = Stroke(here, speed, pick(edit rng, machine.tools).number), pieces = List<Piece>()
   while pieces.size < size {
     (segment, wanted) = random_segment(edit rng, machine, here, speed)
@@ -284,6 +293,15 @@ fn with_random_work(edit rng: Rng, machine: Machine) -> Machine {
   Machine { ..machine, lift: :z_axis(ZAxis { ..axis, work }), tools }
 }
 
+fn with_random_passes(edit rng: Rng, machine: Machine, plain: Stroke) -> Stroke {
+  var stroke = Stroke { ..plain, extra_passes: pick(edit rng, [0, 0, 1, 3]) }
+  if machine.lift is :z_axis(axis) and axis.work is some(work) and rng.chance(0.8) {
+    stroke.depth = work.max_depth * pick(edit rng, [0.0, 1.0, rng.float()])
+  }
+
+  stroke
+}
+
 // The depth of each pass in turn, by adding one step after another. Each is none with no work.
 fn wanted_depths(machine: Machine, stroke: Stroke) -> List<F64?> {
   if machine.lift is :z_axis(axis) and axis.work is some(work) {
@@ -333,12 +351,7 @@ test "each pass of a random job is at its depth, and follows the path that one p
     var stroke = fitting_stroke(edit rng, plain, i % 4).0
     if rng.chance(0.5) { stroke.line_to(stroke.start) }
     plain_strokes.push(stroke)
-    stroke.extra_passes = pick(edit rng, [0, 0, 1, 3])
-    if machine.lift is :z_axis(axis) and axis.work is some(work) and rng.chance(0.8) {
-      stroke.depth = work.max_depth * pick(edit rng, [0.0, 1.0, rng.float()])
-    }
-
-    strokes.push(stroke)
+    strokes.push(with_random_passes(edit rng, machine, stroke))
   }
 
   var wanted = List<Mark>()
@@ -354,4 +367,92 @@ test "each pass of a random job is at its depth, and follows the path that one p
 
   in_one_pass = gcode.write(plain, plain_strokes)
   expect program.extent == in_one_pass.extent and tool_lines(program) == tool_lines(in_one_pass)
+}
+
+// Most of these start at the last one's end, or about a grid step or less from it, and keep its
+// tool.
+fn touching_strokes(edit rng: Rng, machine: Machine) -> List<Stroke> {
+  area = machine.area
+  var strokes = List<Stroke>(), here = machine.home else area.min
+  for _ in 0..30 {
+    near = Point(
+      (here.x + pick(edit rng, [0.0, 0.3, -1.0]) * machine.grid).clamp(area.min.x, area.max.x),
+      (here.y + pick(edit rng, [0.0, -0.3, 1.0]) * machine.grid).clamp(area.min.y, area.max.y),
+    )
+
+    start = pick(edit rng, [here, here, near, near, random_point(edit rng, area)])
+    (drawn, pieces) = fitting_stroke_from(edit rng, machine, start, rng.below(3))
+    var stroke = with_random_passes(edit rng, machine, drawn)
+    if strokes.last() is some(last) and rng.chance(0.8) { stroke.tool = last.tool }
+    here = pieces.last()?.end else start
+    if rng.chance(0.3) {
+      stroke.line_to(start)
+      here = start
+    }
+
+    strokes.push(stroke)
+  }
+
+  strokes
+}
+
+// The marks that each stroke makes when it's alone, less the lift between any two that touch.
+fn joined_marks(machine: Machine, strokes: [Stroke]) -> List<Mark> {
+  var marks = List<Mark>()
+  for stroke in strokes {
+    text = gcode.write(machine, [stroke]).text
+    var alone = run(machine, machine.home else machine.area.min, text).marks
+    if edit marks.last() is some(last)
+        and last.tool == alone[0].tool
+        and (last.pieces.last()?.end else last.start) == alone[0].start {
+      alone[0].follows_lift = false
+      if last.depth == alone[0].depth { last.pieces.append(alone.remove(0).pieces) }
+    }
+
+    marks.append(alone)
+  }
+
+  marks
+}
+
+test "joining a random job's strokes leaves out the lifts at its joints, and nothing else" (
+  seed: u32,
+) {
+  var rng = random.new(seed)
+  lifting = with_random_work(edit rng, random_machine(edit rng))
+  joining = Machine { ..lifting, joins_strokes: true }
+  strokes = touching_strokes(edit rng, lifting)
+  joined = gcode.write(joining, strokes)
+  ran = run(joining, joining.home else joining.area.min, joined.text)
+  expect ran.marks == joined_marks(lifting, strokes)
+  expect_measured(joined, ran)
+
+  lifted = gcode.write(lifting, strokes)
+  expect joined.extent == lifted.extent and joined.travel == lifted.travel
+  expect joined.depth == lifted.depth and tool_lines(joined) == tool_lines(lifted)
+}
+
+fn refusal(machine: Machine, strokes: [Stroke]) -> StrokeError? {
+  _ = gcode.write(machine, strokes) catch StrokeError(error) { return error }
+  none
+}
+
+test "a random job is refused for the same stroke and reason, joined or not" (seed: u32) {
+  var rng = random.new(seed)
+  lifting = with_random_work(edit rng, random_machine(edit rng))
+  var strokes = touching_strokes(edit rng, lifting)
+  index = rng.below(strokes.size)
+  edit bad = strokes[index]
+  match rng.below(7) {
+    0 => bad.speed = 0
+    1 => bad.tool = 99
+    2 => bad.depth = 99.0
+    3 => bad.extra_passes = pick(edit rng, [-1, 1000])
+    4 => bad.circle_radius = -1.0
+    5 => bad.arc_around(bad.start, 361.0)
+    else => bad.line_to(Point(-99.0, 0.0))
+  }
+
+  error = refusal(Machine { ..lifting, joins_strokes: true }, strokes)
+  expect error?.index == index and error == refusal(lifting, strokes)
 }
