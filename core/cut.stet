@@ -5,16 +5,18 @@ import ./setup { CheckedTool, Setup }
 import ./stroke { Problem, Stroke }
 import ./touch { Touch }
 
-// All that a stroke asks for, apart from its path.
-pub spec data Cut { start: Position, tool: CheckedTool, depth: Int, extra_passes: Int }
+// All that a stroke asks for, apart from its path. If it's joined to the stroke before it, `joint`
+// is the depth at which that one left the tool.
+pub spec data Cut { start: Position, tool: CheckedTool, depth: Int, extra_passes: Int, joint: Int? }
 
 // It's none if the stroke asks for what it can't have.
-pub spec fn wanted_cut(setup: Setup, stroke: Stroke) -> Cut? {
+pub spec fn wanted_cut(setup: Setup, stroke: Stroke, joint: Int?) -> Cut? {
   cut = Cut {
     start: try setup.grid.place(stroke.start),
     tool: try setup.tools.get(stroke.tool),
     depth: try wanted_depth(setup, stroke),
     extra_passes: stroke.extra_passes,
+    joint,
   }
 
   if cut.extra_passes >= 0 and cut.pass_count() <= 1000 { cut } else { none }
@@ -56,8 +58,14 @@ pub spec fn Cut.passes(self, path: [Touch], count: Int) -> [Touch] {
 // How a pass begins, counting from 1. The tool has been raised before any landing.
 pub spec fn Cut.descent(self, path: [Touch], pass: Int) -> [Touch] {
   depth = @depth_of(pass)
-  if pass == 1 or not @is_closed(path) { return [:landing(@start, @tool, depth)] }
-  if depth == @depth_of(pass - 1) { [] } else { [:plunge(@start, depth)] }
+  before = @depth_before(path, pass) else return [:landing(@start, @tool, depth)]
+  if depth == before { [] } else { [:plunge(@start, depth)] }
+}
+
+// The depth at which the tool stays down for a pass. It's none if it's raised first.
+pub spec fn Cut.depth_before(self, path: [Touch], pass: Int) -> Int? {
+  if pass == 1 { return @joint }
+  if @is_closed(path) { @depth_of(pass - 1) } else { none }
 }
 
 pub spec fn Cut.is_closed(self, path: [Touch]) -> Bool {

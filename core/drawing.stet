@@ -4,7 +4,7 @@ part proofs/drawing
 
 import ./arc { Arc, arcs_around, arcs_between, end_around }
 import ./bulge { GridArc }
-import ./cut { Cut, has_pass_problem, wanted_cut }
+import ./cut { Cut, has_pass_problem, wanted_cut, wanted_depth }
 import ./length { Point, Position, from_mm }
 import ./setup { Setup }
 import ./stroke { Problem, Segment, Stroke, StrokeError }
@@ -17,18 +17,32 @@ pub data Pen { at: Point, speed: Int }
 // Says that the touches are those of each stroke in turn, and that there are no others.
 pub spec fn draws_all(setup: Setup, strokes: [Stroke], touches: [Touch]) -> Bool {
   last = strokes.last() else return touches.is_empty()
+  earlier = strokes[..strokes.size - 1]
   any split in 0..=touches.size {
-    draws_all(setup, strokes[..strokes.size - 1], touches[..split])
-      and draws_stroke(setup, last, touches[split..])
+    draws_all(setup, earlier, touches[..split])
+      and draws_stroke(setup, last, joint_after(setup, earlier, last), touches[split..])
   }
 }
 
-// The stroke's path follows its first landing, and each of its passes follows that same path.
-pub spec fn draws_stroke(setup: Setup, stroke: Stroke, touches: [Touch]) -> Bool {
-  cut = wanted_cut(setup, stroke) else return false
-  any end in 1..=touches.size {
-    draws_path(setup, stroke, stroke.segments, touches[1..end])
-      and touches == cut.passes(touches[1..end], cut.pass_count())
+// If a stroke is joined to the last of those before it, this is that one's depth.
+pub spec fn joint_after(setup: Setup, earlier: [Stroke], stroke: Stroke) -> Int? {
+  previous = try earlier.last()
+  is_joined = setup.joins_strokes
+    and previous.tool == stroke.tool
+    and end_of(setup, previous) == setup.grid.place(stroke.start)
+  if is_joined { wanted_depth(setup, previous) } else { none }
+}
+
+pub spec fn end_of(setup: Setup, stroke: Stroke) -> Position? {
+  setup.grid.place(pen_after(stroke, stroke.segments).at)
+}
+
+// The touches end with the stroke's path, and each of its passes follows that same path.
+pub spec fn draws_stroke(setup: Setup, stroke: Stroke, joint: Int?, touches: [Touch]) -> Bool {
+  cut = wanted_cut(setup, stroke, joint) else return false
+  any split in 0..=touches.size {
+    draws_path(setup, stroke, stroke.segments, touches[split..])
+      and touches == cut.passes(touches[split..], cut.pass_count())
   }
 }
 

@@ -2,11 +2,11 @@
 
 import ./arc { Arc, arcs_around, arcs_between }
 import ./bulge { GridArc }
-import ./cut { Cut, wanted_cut }
+import ./cut { Cut, wanted_cut, wanted_depth }
 import ./drawing {
   Pen, arc_is_outside, corner, draws_all, draws_arc, draws_arcs, first_lines, draws_path,
-  draws_segment, draws_stroke, has_negative_radius, has_problem, is_justified, pen_after,
-  segment_has_problem,
+  draws_segment, draws_stroke, end_of, has_negative_radius, has_problem, is_justified, joint_after,
+  pen_after, segment_has_problem,
 }
 import ./length { Length, Point, Position, from_mm, is_negative }
 import ./safety { is_sound }
@@ -17,6 +17,18 @@ import ./touch { Touch, leads }
 
 // How a stroke leaves the tool, which is still down.
 data Ending { tool: Int, place: Position, depth: Length }
+
+spec fn Ending.is_that_of(self, setup: Setup, stroke: Stroke) -> Bool {
+  @tool == stroke.tool and end_of(setup, stroke) == @place and wanted_depth(setup, stroke) == @depth
+}
+
+spec fn Ending.describes(self, toolpath: Toolpath) -> Bool {
+  toolpath.is_drawing()
+    and toolpath.setup.tools.get(@tool) is some(tool)
+    and toolpath.tool == tool
+    and toolpath.is_at(@place)
+    and toolpath.depth() == @depth
+}
 
 pub fn plan(setup: Setup, strokes: [Stroke]) -> Toolpath fails StrokeError {
   claim if succeeds {
@@ -37,6 +49,11 @@ pub fn plan(setup: Setup, strokes: [Stroke]) -> Toolpath fails StrokeError {
   for index, stroke in strokes {
     // The touches so far are those of the strokes that are done, each with all of its passes.
     invariant draws_all(setup, strokes[..index], toolpath.touches()) and toolpath.is_measured()
+    invariant if ending is some(last) {
+      index > 0 and last.is_that_of(setup, strokes[index - 1]) and last.describes(toolpath)
+    } else {
+      index == 0
+    }
 
     ending = draw_stroke(edit toolpath, stroke, ending) catch problem {
       fail StrokeError { index, problem }
@@ -49,9 +66,20 @@ pub fn plan(setup: Setup, strokes: [Stroke]) -> Toolpath fails StrokeError {
 
 fn draw_stroke(edit toolpath: Toolpath, stroke: Stroke, previous: Ending?) -> Ending fails Problem {
   proved require toolpath.knows_its_tool(), toolpath.is_measured()
+  proved require if previous is some(ending) { ending.describes(toolpath) }
   claim toolpath.continues(old toolpath) and toolpath.knows_its_tool()
   claim if succeeds {
-    draws_stroke(toolpath.setup, stroke, toolpath.touches_since(old toolpath))
+    toolpath.setup.grid.place(stroke.start) is some(place)
+      and draws_stroke(
+        toolpath.setup,
+        stroke,
+        depth_if_joined(toolpath.setup, previous, stroke.tool, place),
+        toolpath.touches_since(old toolpath),
+      )
+  }
+
+  claim if succeeds {
+    result.is_that_of(toolpath.setup, stroke) and result.describes(toolpath)
   }
 
   claim if has_negative_radius(stroke) { fails }
@@ -67,23 +95,23 @@ fn draw_stroke(edit toolpath: Toolpath, stroke: Stroke, previous: Ending?) -> En
   start = place(toolpath.setup, stroke.start)
   toolpath.use_tool(tool)
 
-  spec cut = Cut { start, tool, depth, extra_passes: stroke.extra_passes }
-  prove wanted_cut(toolpath.setup, stroke) == cut and count == cut.pass_count()
-  spec var path: [Touch] = []
-
   // The depth at which the tool stays down for the next pass. It's none if it has to be raised.
   var stays_at = depth_if_joined(toolpath.setup, previous, stroke.tool, start)
+
+  spec cut = Cut { start, tool, depth, extra_passes: stroke.extra_passes, joint: stays_at }
+  prove wanted_cut(toolpath.setup, stroke, cut.joint) == cut and count == cut.pass_count()
+  spec var path: [Touch] = []
   for pass in 1..count + 1 {
     invariant toolpath.continues(old toolpath)
       and toolpath.knows_its_tool()
-      and toolpath.holds(tool)
+      and toolpath.tool == tool
     invariant toolpath.touches_since(old toolpath) == cut.passes(path, pass - 1)
     invariant pass == 1 or draws_path(toolpath.setup, stroke, stroke.segments, path)
     invariant pass == 1 or (toolpath.is_drawing() and toolpath.depth() == cut.depth_of(pass - 1))
-    invariant if pass > 1 and cut.is_closed(path) {
-      stays_at == cut.depth_of(pass - 1) and toolpath.is_at(start)
-    } else {
-      stays_at is none
+    invariant pass == 1 or end_of(toolpath.setup, stroke) == toolpath.odometer.position
+    invariant stays_at == cut.depth_before(path, pass)
+    invariant if stays_at is some(held) {
+      toolpath.is_drawing() and toolpath.is_at(start) and toolpath.depth() == held
     }
 
     spec before = toolpath
@@ -128,6 +156,7 @@ fn draw_path(edit toolpath: Toolpath, stroke: Stroke) fails Problem {
     draws_path(toolpath.setup, stroke, stroke.segments, toolpath.touches_since(old toolpath))
   }
 
+  claim if succeeds { end_of(toolpath.setup, stroke) == toolpath.odometer.position }
   claim if succeeds and toolpath.touches_since(old toolpath).last() is some(last) {
     last.new_depth() is none and last.end() == toolpath.odometer.position
   }

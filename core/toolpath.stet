@@ -20,7 +20,7 @@ pub type Toolpath {
   pub readonly blocks: List<Block> = [],
   pub readonly state: State = State {},
   pub readonly odometer: Odometer,
-  tool: CheckedTool? = none,
+  pub readonly tool: CheckedTool? = none,
 }
   claim is_safe(@setup, @blocks) and @state == state_after(@blocks)
   claim repeats_nothing(@blocks)
@@ -193,6 +193,7 @@ pub fn Toolpath.add_arc(edit self, arc: GridArc, speed: Int) {
 pub fn Toolpath.use_tool(edit self, tool: CheckedTool) {
   proved require @knows_its_tool(), @setup.tools.get(tool.number) == tool
   claim @knows_its_tool() and @holds(tool) and @touches() == (old self).touches()
+  claim @tool == tool and if old @tool == tool { identical(self, old self) }
 
   if @tool == tool { return }
   @load(tool)

@@ -56,18 +56,12 @@ pub proof fn one_more_pass(
 }
 
 pub proof fn after_the_last_pass(setup: Setup, stroke: Stroke, cut: Cut, path: [Touch]) {
-  require wanted_cut(setup, stroke) == cut, draws_path(setup, stroke, stroke.segments, path)
-  claim draws_stroke(setup, stroke, cut.passes(path, cut.pass_count()))
+  require wanted_cut(setup, stroke, cut.joint) == cut
+  require draws_path(setup, stroke, stroke.segments, path)
+  claim draws_stroke(setup, stroke, cut.joint, cut.passes(path, cut.pass_count()))
 
-  starts_with_path(cut, path, cut.pass_count())
-}
-
-proof fn starts_with_path(cut: Cut, path: [Touch], count: Int) {
-  require count >= 1
-  claim cut.passes(path, count).size > path.size
-    and cut.passes(path, count)[1..1 + path.size] == path
-
-  if count > 1 { starts_with_path(cut, path, count - 1) }
+  earlier = cut.passes(path, cut.pass_count() - 1) + cut.descent(path, cut.pass_count())
+  prove cut.passes(path, cut.pass_count())[earlier.size..] == path
 }
 
 proof fn only_one_path(setup: Setup, stroke: Stroke, segments: [Segment], a: [Touch], b: [Touch]) {
