@@ -41,8 +41,17 @@ pub spec fn is_safe_block(setup: Setup, before: State, block: Block) -> Bool {
     :ask_for_tool(tool) => setup.tool_change is :manual and can_load(setup, before, tool)
     :change_tool(tool) => setup.tool_change is :automatic and can_load(setup, before, tool)
     :set_modes => true
-    :use_tool_length(tool) => setup.applies_tool_length() and (tool is none or before.tool == tool)
+    :use_tool_length(tool) => setup.applies_tool_length()
+      and (tool is none or before.tool == tool)
+      and not is_lowered(setup, before)
   }
+}
+
+// A tool that's down leaves the work only by going all the way to `up`. So one that lands again has
+// been raised, and isn't dragged from one stroke to the next.
+pub proof fn leaves_only_by_a_lift(setup: Setup, before: State, block: Block) {
+  require is_safe_block(setup, before, block), is_lowered(setup, before)
+  claim is_raised(setup, before.after(block)) != is_lowered(setup, before.after(block))
 }
 
 // Nothing else happens until a servo has had time to move, or a spindle to get up to speed.

@@ -228,7 +228,7 @@ fn Toolpath.load(edit self, tool: CheckedTool) {
 
 // Where tools have lengths, a height means nothing until the loaded one's is applied.
 fn Toolpath.apply_tool_length(edit self, number: Int?) {
-  proved require number is none or number == @state.tool
+  proved require number is none or number == @state.tool, @state.z is none
 
   if @setup.tool_change is :automatic and @setup.lift is :z_axis(_) {
     @emit(:use_tool_length(number))
