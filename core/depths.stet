@@ -89,7 +89,6 @@ pub proof fn is_left_at_last_depth(setup: Setup, strokes: [Stroke], touches: [To
   } by {
     is_left_at_last_depth(setup, earlier, touches[..split])
     after_stroke(setup, last, joint, touches[..split], touches[split..])
-    prove touches[..split] + touches[split..] == touches
   }
 }
 
