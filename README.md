@@ -64,6 +64,7 @@ demo/main.stet is a longer example, with two pens and a servo.
 | `home` | `area.min` | Where a program starts, changes tools and ends. |
 | `tools` | Tool 1 | Each is a `Tool { number }`. For a bit, add `spindle: Spindle { rpm, spin_up }`, and to cut in passes, `step_down`. |
 | `tool_change` | `:fixed` | `:fixed` for one tool, `:manual` to pause with M0, or `:automatic` for M6. |
+| `joins_strokes` | `false` | Whether the tool stays down between strokes that touch. See "Joining strokes". |
 
 A bit's `spin_up` serves for stopping too, so give the longer of the times that it takes to get up to
 speed and to come to rest. Before that bit is changed, `M5` is followed by a pause (`G4`) of its whole
@@ -140,6 +141,32 @@ A stroke that moves, and ends on the grid point where it began, is closed. It st
 passes, and goes straight to the next depth. Any other is raised to `up` and returns to its start, so
 a dot is drilled in pecks.
 
+## Joining strokes
+The tool is raised between any two strokes, unless you give the machine `joins_strokes: true`. Then a
+stroke is joined to the one just before it if it has the same tool, and starts on the grid point where
+that one ended. The tool isn't raised to `up` between them, and carries on at the second stroke's own
+speed. That goes for a servo and a Z axis, for circles and dots, and for any number of strokes in a
+row. Three lines that go end to end, the second of them faster, are drawn like this.
+
+```gcode
+G0 X10 Y10
+S90
+G4 P0.2
+G1 X40 F600
+Y30 F900
+X10 F600
+S30
+G4 P0.2
+```
+
+- It's the rounded points that count. Strokes that are one grid step apart aren't joined, and nothing
+  bridges the gap. No stroke is reordered or turned round, and the first is joined to nothing.
+- They're still separate strokes. Each has its own passes, with the same lifts between those, and its
+  own `index` in a `StrokeError`.
+- Each still has its own depth, and starts again from the surface. At a joint, Z goes straight up or
+  down to the depth of the second stroke's first pass, if it isn't there already.
+- The same jobs are refused, for the same reasons, and the extent, travel and depth are the same.
+
 ## The result
 `gcode.write(machine, strokes)` returns a `Program`:
 - `text` is the G-code.
@@ -183,6 +210,8 @@ are in gcode.stet, and the files named here define their terms.
 - In each pass, the stroke's tool begins at its start, and stays at one depth to its end. Every pass
   has the same moves as the first, at the same speeds.
 - A closed stroke stays down between passes, and any other is raised.
+- The tool is never raised between two strokes that are joined, and it's raised to `up` between any
+  other two. With `joins_strokes` off, none are joined.
 - Each segment is drawn in its turn, at just the speed that you gave it. A `line_to` is one line, or
   none if it rounds to nothing.
 - A stroke's start, and the end of each `line_to` and `arc_to`, is the grid point in the area that's
@@ -197,6 +226,8 @@ are in gcode.stet, and the files named here define their terms.
 - No pass goes more than its tool's `step_down` below that stroke's pass before it, or below the
   surface if it's the first.
 - Every stroke's whole path is cut at just its depth, and never deeper.
+- A joined stroke is cut in the same passes, at the same depths, as if the tool had been raised before
+  it. So those two rules hold for it too.
 - Z never goes beyond `max_depth`.
 
 **A refusal is true** (core/setup.stet, core/drawing.stet and core/cut.stet).
@@ -237,6 +268,8 @@ Nothing overflows or reads out of range.
 - That a G2 or G3 has the same radius at both ends, to two nanometers.
 - That no rapid move or tool change is made without need, that the spindle isn't stopped and started
   again between passes, and that no pause follows the last `M5`.
+- That a job has the same refusal, extent, travel and depth with `joins_strokes` on as with it off.
+  Either way, its refusal is proved to be true, and its measures to be those of its program.
 - That an arc is refused just when its bulge is outside, and that a machine with arcs gets lines only
   for those that NOTES.md lists.
 - That an arc's extent is hardly larger than the arc, and that each move's length is right.
@@ -245,6 +278,6 @@ Nothing overflows or reads out of range.
   of its problems is named, and the wording of each failure.
 
 The tests run random jobs on a strict controller that shares no code with the package, and compare
-their passes with a plain model. test/large.stet writes a million segments, a million strokes and a
-thousand passes. No program has been run on a real machine, so try your first one with the tool clear
-of the work.
+their passes and joints with plain models. test/large.stet writes a million segments, a million
+strokes, a million joined ones and a thousand passes. No program has been run on a real machine, so
+try your first one with the tool clear of the work.
