@@ -1,0 +1,47 @@
+# Reviews
+
+## 2027-01-09, of commit 1c397df
+**No bug found.**
+
+### What was tried
+All of it went through a separate program that added the package as README.md says. Nothing was run
+on a real machine or controller.
+- 100,000 random jobs, each with `joins_strokes` on and off, against a separate interpreter and a
+  model with exact rounding. They mixed lifts, tool changes, depths, passes, 55,000 joints, ties,
+  edges off the grid, and arcs near 0°, 180° and 360°. Points, passes, lifts, pauses, refusals, extent,
+  travel and depth all agreed. No arc strayed more than its tolerance and a grid step, or 1.4 steps
+  beside an edge. About 700 jobs came within a nanometer of being refused, and the model skipped those.
+- Known answers: README.md's two programs, and a million arcs around one center, which end just where
+  they began, even on a tie.
+- Odd input: NaN, an infinite tolerance, an angle of 1e-320, a center 1e12 away, the largest
+  `extra_passes`, no tools, no strokes, and the same dot many times.
+- Size: a million strokes, arcs or tool changes take about a second or less, and the time is in
+  proportion to the job. So it is for 1,000 passes, and for the finest `arc_tolerance`.
+
+### For the owner to decide
+These are gaps that could hurt a user, worst first. The G-code was seen, and the harm is inferred.
+The first three use a Z axis with `up` 5, `surface` 0 and `max_depth` 3.
+1. **After a tool change, Z goes to `up` before X and Y go anywhere.** The program has `T1 M6`, the
+   modes, `G43 H1`, `G1 Z5 F300` and `M3 S12000`, and only then a move across. README.md assumes that a
+   change ends at home, but NOTES.md says that it may move the machine. If a changer stops high above
+   its rack or a probe, the bit comes down to Z5 there, starts, and leaves at that height. Should the
+   program go home first, or must the changer?
+2. **A bit that's changed by hand is taken to be as long as the last.** `M0 (MSG, load tool 1)` is
+   followed by the modes and `G1 Z5 F300`. Unless the operator sets Z's zero again, a bit that's 2 mm
+   longer cuts 2 mm too deep, even past `max_depth`. Should the message tell the operator
+   to do that?
+3. **Tool 0 is allowed with a changer,** and gives `T0 M6` and `G43 H0`. Many changers take that to
+   mean "unload", and would run the strokes with no tool. Should it be refused?
+4. **The first line leaves some modes as it finds them.** It sets no work offset (G54, G92) and no path
+   mode (G61, G64). An offset that's left from another job moves the whole area, and a controller that
+   blends moves rounds off corners, including those of a lift. Should the program set them?
+5. **Joined strokes that need several passes go up at the joint.** With a `step_down` of 1, two that are
+   2 deep go from `Z-2` to `Z-1` there. NOTES.md already asks about this. It costs only time.
+
+You've already accepted these three, and each is still as described.
+- `M2` may drop a servo's pen at home. The default home is the area's corner, which may be on the paper.
+- With a fixed blade or pen, no `M5` is written, so a spindle that's found running would spin it.
+- No pause comes between the first `M5` and the first tool change, or after the last `M5`.
+
+One harmless surprise: a `step_down` of `1.0 / 3.0` cuts a depth of 1 in four passes, the last of them a
+nanometer deep, since steps are read to the nanometer.
