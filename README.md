@@ -184,34 +184,36 @@ A stroke from `Stroke.circle` keeps its radius in `circle_radius`, which is what
 build one stroke from another's fields, carry that over too, as `Stroke { ..other, … }` does.
 
 ## What's proved
-These are proved of `gcode.write`, for every machine, every list of strokes and every pass. Its claims
-are in gcode.stet, and the files named here define their terms.
+These are proved of `gcode.write`, for every machine, every list of strokes and every pass, within the
+limits in "Where the proofs stop". "Raised" means all the way to `up`. The claims are in gcode.stet, and
+the files named here define their terms.
 
 **The program is safe on the machine that you described** (core/safety.stet).
 - The tool is raised before and throughout every rapid move.
 - Every move across the work ends on a grid point in the work area, and no point of an arc is outside
   it. That covers the arc as it's written, with its rounded ends and center.
-- Z moves by itself, at your Z speed. It goes only to your `up`, or to a depth from 0 to `max_depth`,
-  or with no `work`, to `up` and `down`. A servo is set only to its `up` and `down`, and each setting
-  is followed by its `pause`.
+- Z moves at your Z speed, and never together with X or Y. It goes only to `up`, or to a depth from 0
+  to `max_depth`. With no `work`, it goes only to `up` and `down`.
+- A servo is set only to its `up` and `down`, and each setting is followed by its `pause`.
 - A tool that spins is started while it's raised, and gets its whole `spin_up` before it comes down.
   It turns at its own rpm for as long as it's down. No spindle is started for any other tool.
-- A tool is changed only at home, raised, and with a Z axis's spindle stopped. If the program set it
-  turning, it has been given its whole `spin_up`, after the stop, to come to rest.
+- A tool is changed only while it's raised and at home. A machine with a Z axis stops its spindle
+  first, and a bit that the program started then gets its whole `spin_up` to come to rest.
 - With an automatic changer, Z never moves until the loaded tool's length is applied, at the start or
   after a change.
 - After any change, no axis moves until millimeters, absolute positions and the other modes of the
   first line are set again.
 - The program reaches its last line, M2, at home, with the tool raised and no spindle left on by it.
-- No word repeats a setting that's known. All the rest is proved with those words left out.
+- No word repeats a setting that's known to be in force. Every other rule here is proved of the program
+  with those words already left out.
 
 **It draws your strokes, and nothing else** (core/drawing.stet and core/cut.stet).
 - The strokes are cut in order, each in just the passes that are described above, at their depths.
 - In each pass, the stroke's tool begins at its start, and stays at one depth to its end. Every pass
   has the same moves as the first, at the same speeds.
 - A closed stroke stays down between passes, and any other is raised.
-- The tool is never raised between two strokes that are joined, and it's raised to `up` between any
-  other two. With `joins_strokes` off, none are joined.
+- The tool is never raised between two strokes that are joined, though Z may go up or down to the
+  second one's first pass. It's raised between any other two. With `joins_strokes` off, none are joined.
 - Each segment is drawn in its turn, at just the speed that you gave it. A `line_to` is one line, or
   none if it rounds to nothing.
 - A stroke's start, and the end of each `line_to` and `arc_to`, is the grid point in the area that's
@@ -225,16 +227,15 @@ are in gcode.stet, and the files named here define their terms.
 **It never cuts too much** (core/depths.stet, which derives these from the claims above).
 - No pass goes more than its tool's `step_down` below that stroke's pass before it, or below the
   surface if it's the first.
-- Every stroke's whole path is cut at just its depth, and never deeper.
+- A stroke's last pass cuts its whole path at just its depth, and no pass goes deeper.
 - A joined stroke is cut in the same passes, at the same depths, as if the tool had been raised before
   it. So those two rules hold for it too.
 - Z never goes beyond `max_depth`.
 
 **A refusal is true** (core/setup.stet, core/drawing.stet and core/cut.stet).
-- There's a `MachineError` if and only if the machine has one of the faults that it lists.
-- A `StrokeError` names a stroke that does have that speed, tool, angle, radius, point, depth or
-  number of passes, and which the machine can't do. So a job of lines and dots in the area, with the
-  machine's tools, speeds and depths, and an allowed number of passes, is never refused.
+- You get a `MachineError` if and only if the machine has a fault that one of its cases names.
+- The stroke that a `StrokeError` names really has that problem. So a job of lines and dots in the
+  area, with the machine's tools, speeds and depths, and an allowed number of passes, is never refused.
 
 **The result describes that same program** (core/spelling.stet and core/measures.stet).
 - The text spells its instructions, and each length and pause in it reads back exactly.
@@ -246,32 +247,39 @@ are in gcode.stet, and the files named here define their terms.
 Nothing overflows or reads out of range.
 
 ## Where the proofs stop
-- **At the trigonometry in core/arc.stet.** An arc is proved to be drawn as the G2 or G3, or the
-  lines, that this works out, and to be refused only for a point that it works out. It isn't proved
-  that those follow the curve you asked for. They're safe whatever it works out.
-- **At floats.** The proofs take each length as the whole number of nanometers that it's read as,
-  which is proved to be within one of the float product of your number and a million. The grid's step
-  is proved to be yours to 14 digits, and a grid point is a multiple of it, to the nearest nanometer.
-  The formulas for the length of one move, and for the extent and depth in millimeters, aren't proved.
+- **At the shape of arcs and circles.** They're proved to be safe, and to be drawn or refused as the
+  trigonometry in core/arc.stet says. That trigonometry is only tested, so it isn't proved that they
+  follow the curve you asked for. Nor is it proved where an `arc_around` ends, which can decide whether
+  a stroke is closed or joined.
+- **At floats.** The rules are about your lengths once they're read as whole nanometers. That reading
+  is proved to be right to about a nanometer, and the grid's step to 14 digits. A grid point is a
+  multiple of that step, to the nearest nanometer. The length of each move, and turning the extent and
+  depth back into millimeters, are only tested.
 - **At the controller.** `State.after` in core/modal.stet says what each instruction is taken to do,
-  and core/spelling.stet how it's written. The machine is taken to start at home with a fixed tool in
-  place and its spindle off, and to be at home after a tool change, with no spindle started. A bit
-  is taken to stop within its `spin_up`, and a G43 with no H to apply the loaded tool's length, as on
-  LinuxCNC. What M2 does isn't covered: it turns a servo's output off, which may let the pen down at
-  home.
-- **At calls that don't return.** A job can run out of memory. One check remains at run time, and
-  panics if it fails: that an arc in the work area needs a finite count of lines.
+  and core/spelling.stet how it's written. What M2 does isn't covered: it turns a servo's output off,
+  which may let the pen down at home. The proofs also assume these, so check them on your machine.
+  - The machine starts at home, with its spindle off and any fixed tool in place.
+  - Its zero is where you mean it to be, and it follows each move exactly. The program sets no work
+    offset, and doesn't turn off the blending of corners.
+  - A tool change ends at home, with no spindle started. Z then goes to `up` before X or Y moves, so a
+    changer mustn't leave the tool above its rack.
+  - After you change a bit by hand, you set Z's zero for it. Otherwise a longer bit cuts too deep, even
+    past `max_depth`.
+  - A bit stops within its `spin_up`, and a G43 with no H applies the loaded tool's length, as on
+    LinuxCNC.
+- **At calls that don't return.** A job can run out of memory. It isn't proved that every arc in the
+  area can be split into a finite number of lines. That's checked for each arc, and panics if it fails.
 
 ## What's only tested
-- That arcs, and the lines that replace them, follow your curve within the tolerance, and where an
-  `arc_around` ends.
+- That arcs, and the lines that replace them, follow your curve, and where an `arc_around` ends.
+  Rounding adds to the tolerance: the tests allow one more grid step, or three beside an edge.
 - That a G2 or G3 has the same radius at both ends, to two nanometers.
 - That no rapid move or tool change is made without need, that the spindle isn't stopped and started
   again between passes, and that no pause follows the last `M5`.
 - That a job has the same refusal, extent, travel and depth with `joins_strokes` on as with it off.
   Either way, its refusal is proved to be true, and its measures to be those of its program.
-- That an arc is refused just when its bulge is outside, and that a machine with arcs gets lines only
-  for those that NOTES.md lists.
+- That an arc is refused just when its angle isn't allowed, or it goes more than half a step outside.
+- That a machine with arcs gets lines only for the arcs that NOTES.md lists.
 - That an arc's extent is hardly larger than the arc, and that each move's length is right.
 - That a length is read to the nearest nanometer, and that a circle whose radius reads as 0 is a dot.
 - Which `MachineError` you get, that a `StrokeError` is for the first stroke that can't be drawn, which
