@@ -45,3 +45,43 @@ You've already accepted these three, and each is still as described.
 
 One harmless surprise: a `step_down` of `1.0 / 3.0` cuts a depth of 1 in four passes, the last of them a
 nanometer deep, since steps are read to the nanometer.
+
+## 2027-01-09, second review, of commit 3d3f0c3
+**No bug found.**
+
+### What was tried
+This looked where the review above didn't, again through a separate caller, and on no real machine.
+- A controller with 32-bit floats: 244,000 G2 and G3 moves, up to 3 m from the origin, through a model
+  of how GRBL reads numbers and arcs, written from memory. None was refused or became a full circle,
+  even on the finest grid or with no practical `max_arc_radius`. The longest line had 61 characters.
+- Changing one thing: 10,000 jobs were mirrored, turned, moved, reversed, drawn twice, and written with
+  `arc_around` for `arc_to`. The extent and drawing travel agreed in all but 37. Each of those has a
+  point within a nanometer of a tie, and its extent moved by one grid step at most.
+- 20,000 rounded rectangles, cut in passes, and then again with their own extent as the area. None was
+  refused. All were closed, but for 34 of the kind in 4 below.
+- Odd machines: a grid in inches, an area that's all negative or has no height, paths along every edge,
+  pauses of a microsecond and of 36,000 years, and 100,000 tools.
+- Other builds: 3,000 jobs gave the same bytes in JavaScript as natively. In a caller's project,
+  `stet prove deps` passes, and README.md's router is released under `must only panic explicitly`.
+- Memory is about 70 bytes a move, or five times the text. 100,000 lines in 100 passes take 3 s and
+  685 MB, and 20,000 circles as lines in 20 passes take 5 s and 1.1 GB.
+
+### For the owner to decide
+These add to the five above, worst first. The G-code was seen, and the harm is inferred.
+1. **`up` and `down` the wrong way round are accepted.** `ZAxis { up: -1.0, down: 5.0, speed: 300 }`
+   gives `G1 Z-1 F300` and then `G0 X10 Y10`. On an ordinary router, that makes every rapid move in the
+   work, and every stroke in the air. NOTES.md allows it, for plotters whose Z points at the paper.
+   Should such a machine have to say so?
+2. **There may be no way to set Z's zero at a change by hand.** README.md asks the operator to, but the
+   program only pauses with `M0`. As far as I know, neither GRBL nor LinuxCNC lets you jog or set a zero
+   during that pause. If so, a bit of another length cuts at the wrong depth. Should README.md advise
+   one program for each bit?
+3. **An `arc_to` that ends where it starts is dropped without a word.** From (50, 50),
+   `arc_to(Point(50.0, 50.0), 359.999)` gives a dot, and in the middle of a stroke it gives nothing.
+   Such an arc has no size, so that's within the rules. But a caller whose 360 was refused may try just
+   this, and lose the circle. Should it be refused?
+4. **A loop of `arc_around`s can end one step from its start.** On a grid of `1.0 / 64.0`, start at
+   (20.0078125, 10.0078125), and add four arcs of 90° around (10.0078125, 10.0078125). The stroke starts
+   at `Y10.015625` and ends at `Y10`. So 0.016 mm is left uncut, and the tool is raised between passes.
+   README.md names this gap. I saw it only where a point is halfway both between grid points and between
+   nanometers, and never on grids of 0.01, 0.0125, 0.0254 or 1/96. Does it matter to you?
