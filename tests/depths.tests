@@ -1,7 +1,7 @@
 import gcode {
   Machine, MachineError, Point, Rectangle, Servo, Spindle, Stroke, StrokeError, Tool, Work, ZAxis,
 }
-import ./controller { run }
+import ./samples { listing }
 
 const axis = ZAxis { up: 5.0, down: -0.2, speed: 300, work: Work { surface: 0.0, max_depth: 3.0 } }
 const bit = Tool { number: 1, spindle: Spindle { rpm: 12_000, spin_up: 3s } }
@@ -36,13 +36,6 @@ fn line(depth: F64?, extra_passes: Int = 0) -> Stroke {
   var stroke = dot(depth, extra_passes)
   stroke.line_to(Point(40.0, 10.0))
   stroke
-}
-
-// The whole program on one line, once the controller has run it.
-fn listing(machine: Machine, strokes: [Stroke]) -> Text {
-  program = gcode.write(machine, strokes)
-  _ = run(machine, Point(0.0, 0.0), program.text)
-  program.text.lines().join(" / ")
 }
 
 test "each stroke is cut at its own depth, which isn't put on the grid, or else at down" {

@@ -1,5 +1,5 @@
 import gcode { Machine, Point, Rectangle, Servo, Spindle, Stroke, StrokeError, Tool, Work, ZAxis }
-import ./controller { run }
+import ./samples { listing }
 
 const lifting = Machine {
   area: Rectangle.sized(297.0, 210.0),
@@ -29,13 +29,6 @@ fn line(x1: F64, y1: F64, x2: F64, y2: F64) -> Stroke {
 const bottom = line(10.0, 10.0, 40.0, 10.0)
 const side = line(40.0, 10.0, 40.0, 30.0)
 const top = line(40.0, 30.0, 10.0, 30.0)
-
-// The whole program on one line, once the controller has run it.
-fn listing(machine: Machine, strokes: [Stroke]) -> Text {
-  program = gcode.write(machine, strokes)
-  _ = run(machine, Point(0.0, 0.0), program.text)
-  program.text.lines().join(" / ")
-}
 
 test "strokes that touch are drawn with no lift, each at its own speed" {
   expect listing(joining, [bottom, Stroke { ..side, speed: 900 }, top])

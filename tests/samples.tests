@@ -1,6 +1,7 @@
 // Machines and strokes that several files of tests use.
 
 import gcode { Machine, Point, Rectangle, Spindle, Stroke, Tool, ZAxis }
+import ./controller { run }
 
 pub const plotter = Machine {
   area: Rectangle.sized(100.0, 100.0),
@@ -29,4 +30,11 @@ pub fn body(machine: Machine, strokes: [Stroke]) -> Text {
   program = gcode.write(machine, strokes)
   lines = program.text.lines()
   lines[1..lines.size - 1].join("; ")
+}
+
+// The whole program on one line, once the controller has run it.
+pub fn listing(machine: Machine, strokes: [Stroke]) -> Text {
+  program = gcode.write(machine, strokes)
+  _ = run(machine, Point(0.0, 0.0), program.text)
+  program.text.lines().join(" / ")
 }
