@@ -19,6 +19,22 @@ pub const engraver = Machine {
   tools: [Tool { number: 1, spindle: Spindle { rpm: 12_000, spin_up: 3s } }],
 }
 
+pub const knife_lift = ZAxis { up: 5.0, down: 0.0, speed: 300 }
+
+pub const knife = Machine {
+  area: Rectangle.sized(297.0, 210.0),
+  grid: 0.01,
+  max_speed: 3000,
+  lift: :z_axis(knife_lift),
+  supports_arcs: true,
+}
+
+pub const slit = Stroke {
+  start: Point(10.0, 10.0),
+  speed: 600,
+  segments: [:line_to(Point(40.0, 10.0))],
+}
+
 pub fn line(x1: F64, y1: F64, x2: F64, y2: F64) -> Stroke {
   var stroke = Stroke(Point(x1, y1), 1000)
   stroke.line_to(Point(x2, y2))
