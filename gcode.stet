@@ -57,6 +57,11 @@ pub fn write(machine: Machine, strokes: [Stroke]) -> Program fails MachineError 
     }
   }
 
+  // Raising the tool takes it away from the work, by the caller's own account of which way that is.
+  claim if succeeds and machine.lift is :z_axis(axis) {
+    if axis.points_down { axis.up < axis.down } else { axis.up > axis.down }
+  }
+
   claim if any given in strokes { drawing.has_negative_radius(given) } { fails }
 
   // The text is that of blocks which keep every rule, on the machine that the caller described.

@@ -21,7 +21,13 @@ pub type Lift = z_axis(ZAxis) | servo(Servo)
 
 // The Z at which the tool is clear of the work, the Z at which it draws a stroke that has no depth
 // of its own, and the speed of every move in Z.
-pub data ZAxis { up: F64, down: F64, speed: Int, work: Work? = none }
+pub data ZAxis {
+  up: F64,
+  down: F64,
+  speed: Int,
+  work: Work? = none,
+  points_down: Bool = false,  // Whether Z grows toward the work, so that `up` is less than `down`.
+}
 
 // The Z of the material's top, and the deepest that anything may go. Depth is counted from the
 // surface, away from `up`, whichever way Z points.
