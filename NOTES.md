@@ -36,6 +36,7 @@ Each holds for every pass of a stroke.
     tool, and starts on the grid point where that one ended.
 14. With `joins_strokes` off, the tool is raised between any two strokes, even if they touch. The setting
     changes nothing else: not what's cut, which jobs are refused or why, the extent or the travel.
+15. No program is returned for a Z axis whose `up` and `down` disagree with the way that I said it points.
 
 ## Other rules
 - A length is read to the nearest nanometer, and has to be within 1,000 km of the origin.
@@ -70,4 +71,3 @@ Each holds for every pass of a stroke.
   that it ends at home.
 - A servo's pause is 0.2 s and a spindle's is 2 s, unless they're given. G4's P is in seconds.
 - A servo machine can't have a spinning tool, since both use the spindle's output.
-- A Z axis's `up` may be less than its `down`, as on plotters whose Z points at the paper.

@@ -66,6 +66,11 @@ demo/main.stet is a longer example, with two pens and a servo.
 | `tool_change` | `:fixed` | `:fixed` for one tool, `:manual` to pause with M0, or `:automatic` for M6. |
 | `joins_strokes` | `false` | Whether the tool stays down between strokes that touch. See "Joining strokes". |
 
+A Z axis's `up` must be more than its `down`. If your Z grows toward the work, as on some plotters, give
+it `points_down: true`, and then `up` must be less. Otherwise the machine is refused with `bad_lift`,
+since every rapid move would go through the work. The setting changes nothing else, and a servo's two
+settings may be either way round.
+
 A bit's `spin_up` serves for stopping too, so give the longer of the times that it takes to get up to
 speed and to come to rest. Before that bit is changed, `M5` is followed by a pause (`G4`) of its whole
 `spin_up`. There's no pause before the first tool is loaded, or after the `M5` that ends the program.
@@ -190,6 +195,8 @@ the files named here define their terms.
 
 **The program is safe on the machine that you described** (core/safety.stet).
 - The tool is raised before and throughout every rapid move.
+- No program is returned for a Z axis unless its `up` is more than its `down`, or less with
+  `points_down` on.
 - Every move across the work ends on a grid point in the work area, and no point of an arc is outside
   it. That covers the arc as it's written, with its rounded ends and center.
 - Z moves at your Z speed, and never together with X or Y. It goes only to `up`, or to a depth from 0

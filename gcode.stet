@@ -59,7 +59,9 @@ pub fn write(machine: Machine, strokes: [Stroke]) -> Program fails MachineError 
 
   // Raising the tool takes it away from the work, by the caller's own account of which way that is.
   claim if succeeds and machine.lift is :z_axis(axis) {
-    if axis.points_down { axis.up < axis.down } else { axis.up > axis.down }
+    length.from_mm(axis.up) is some(up)
+      and length.from_mm(axis.down) is some(down)
+      and if axis.points_down { up < down } else { up > down }
   }
 
   claim if any given in strokes { drawing.has_negative_radius(given) } { fails }

@@ -72,8 +72,9 @@ MachineError is Shown {
       :bad_area => "the machine's area must hold a grid point, and be within 1,000 km of the origin"
       :bad_grid => "the machine's grid must be from 0.000001 mm to 1,000 km"
       :bad_max_speed => "the machine's max_speed must be at least 1"
-      :bad_lift => "the machine's lift needs an up and a down that differ, and either a Z speed "
-        + "from 1 to max_speed, or servo settings that aren't negative"
+      :bad_lift => "the machine's lift needs either a Z axis whose up is more than its down, or "
+        + "less if points_down is on, with a speed from 1 to max_speed, or a servo whose up and "
+        + "down differ, with settings that aren't negative"
       :bad_work => "the machine's work needs a surface that's between up and down, or at down, and "
         + "a max_depth that reaches down, is at most 1,000 km, and ends within that of the origin"
       :bad_max_arc_radius => "the machine's max_arc_radius must be more than 0"

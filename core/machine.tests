@@ -4,6 +4,7 @@ test "each failure names the part of the machine to mend" {
     (MachineError.bad_grid, "grid must"),
     (MachineError.bad_max_speed, "max_speed must"),
     (MachineError.bad_lift, "lift needs"),
+    (MachineError.bad_lift, "points_down"),
     (MachineError.bad_work, "work needs"),
     (MachineError.bad_max_arc_radius, "max_arc_radius must"),
     (MachineError.bad_arc_tolerance, "arc_tolerance must"),

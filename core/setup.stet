@@ -144,7 +144,7 @@ spec fn can_lift(machine: Machine) -> Bool {
   match machine.lift {
     :z_axis(axis) => from_mm(axis.up) is some(up)
       and from_mm(axis.down) is some(down)
-      and up != down
+      and (if axis.points_down { up < down } else { up > down })
       and 1 <= axis.speed <= machine.max_speed
       and if axis.work is some(work) { as_read(work) is some(exact) and exact.fits(up, down) }
     :servo(servo) =>
@@ -207,7 +207,8 @@ fn checked_lift(lift: Lift, max_speed: Int) -> CheckedLift fails MachineError {
     :z_axis(axis) => {
       up = from_mm(axis.up) else fail :bad_lift
       down = from_mm(axis.down) else fail :bad_lift
-      if up == down or not 1 <= axis.speed <= max_speed { fail :bad_lift }
+      clearance = if axis.points_down { down - up } else { up - down }
+      if clearance <= 0 or not 1 <= axis.speed <= max_speed { fail :bad_lift }
       work = if axis.work is some(given) { some(checked_work(given, up, down)) } else { none }
       :z_axis(Heights { up, down, speed: axis.speed, work })
     }

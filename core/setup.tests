@@ -50,7 +50,13 @@ fn with_work(sign: F64, surface: F64, max_depth: F64) -> Machine {
   work = Work { surface: sign * surface, max_depth }
   Machine {
     ..plotter,
-    lift: :z_axis(ZAxis { up: sign * 5.0, down: sign * -0.2, speed: 300, work }),
+    lift: :z_axis(ZAxis {
+      up: sign * 5.0,
+      down: sign * -0.2,
+      speed: 300,
+      work,
+      points_down: sign < 0.0,
+    }),
   }
 }
 

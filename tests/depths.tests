@@ -154,7 +154,8 @@ test "a stroke is closed if it ends on the grid point where it began" {
 
 test "depth is counted away from up, and a stroke with none steps down to down" {
   work = Work { surface: 5.0, max_depth: 3.0 }
-  machine = Machine { ..stepping(0.3), lift: :z_axis(ZAxis { ..axis, up: 0.0, down: 5.5, work }) }
+  inverted = ZAxis { ..axis, up: 0.0, down: 5.5, work, points_down: true }
+  machine = Machine { ..stepping(0.3), lift: :z_axis(inverted) }
   strokes = [dot(none), Stroke(Point(20.0, 10.0), 600, depth: 0.0)]
   expect listing(machine, strokes)
     == "{modes} / G1 Z0 F300 / M3 S12000 / G4 P3 / G0 X10 Y10 / G1 Z5.3 / Z0 / Z5.5 / Z0 / "

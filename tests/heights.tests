@@ -1,5 +1,5 @@
 import gcode { Machine, MachineError, Spindle, Stroke, Tool, Work, ZAxis }
-import ./samples { knife, knife_lift, slit }
+import ./samples { knife, knife_lift, listing, slit }
 
 fn with_axis(axis: ZAxis) -> Machine { Machine { ..knife, lift: :z_axis(axis) } }
 
@@ -13,4 +13,17 @@ test "a Z axis whose up and down are swapped is refused, whatever the job" {
 
   strokes: List<Stroke> = each([slit], [])
   expect gcode.write(machine, strokes) fails MachineError.bad_lift
+}
+
+test "a Z axis that points down needs an up that's less than its down" {
+  (up, down) = each((5.0, 0.0), (0.0, 0.0), (0.0, 0.000_000_4))
+  machine = with_axis(ZAxis { ..knife_lift, up, down, points_down: true })
+  expect gcode.write(machine, [slit]) fails MachineError.bad_lift
+}
+
+test "a Z axis that points down is raised to the lesser Z" {
+  machine = with_axis(ZAxis { ..knife_lift, up: 0.0, down: 5.0, points_down: true })
+  expect listing(machine, [slit])
+    == "G17 G21 G40 G91.1 G90 G94 / G1 Z0 F300 / G0 X10 Y10 / G1 Z5 / X40 F600 / Z0 F300 / "
+      + "G0 X0 Y0 / M2"
 }

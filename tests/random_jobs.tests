@@ -24,7 +24,7 @@ fn random_lift(edit rng: Rng, max_speed: Int) -> Lift {
   }
 
   (up, down) = pick(edit rng, [(5.0, -0.2), (0.0, 3.5), (120.0, 60.000_001)])
-  :z_axis(ZAxis { up, down, speed: random_speed(edit rng, max_speed) })
+  :z_axis(ZAxis { up, down, speed: random_speed(edit rng, max_speed), points_down: up < down })
 }
 
 fn random_tool(edit rng: Rng, number: Int, lift: Lift) -> Tool {
