@@ -1,5 +1,5 @@
 import gcode { Machine, MachineError, Point, Servo, Spindle, Stroke, StrokeError, Tool }
-import ./samples { body, engraver, line, plotter }
+import ./samples { body, engraver, knife, line, listing, plotter, slit }
 
 const modes = "G17 G21 G40 G91.1 G90 G94"
 const pens: List<Tool> = [Tool { number: 1 }, Tool { number: 2 }]
@@ -71,6 +71,16 @@ test "a manual change waits for the operator, while a servo holds the pen up" {
   draw = "{modes}; M3 S10; G0 X7 Y0; S90; S10; X0"
   expect body(machine, [dot(2), dot(1)])
     == "M3 S10; G0 X0 Y0; M0 (MSG, load tool 2); {draw}; M0 (MSG, load tool 1); {draw}"
+}
+
+test "on a Z axis, every pause tells the operator how long the tool has to be" {
+  start = "{modes} / G1 Z5 F300"
+  cut = "G0 X10 Y10 / G1 Z0 / X40 F600 / Z5 F300 / G0 X0 Y0"
+  machine = Machine { ..knife, tools: pens, tool_change: :manual }
+  expect listing(machine, [slit, Stroke { ..slit, tool: 2 }])
+    == "{start} / G0 X0 Y0 / M5 / "
+      + "M0 (MSG, load tool 1 at the length that Z was zeroed for) / {start} / {cut} / "
+      + "M0 (MSG, load tool 2 at the length that Z was zeroed for) / {start} / {cut} / M2"
 }
 
 test "a program doesn't take its modes for granted after a tool change" {
