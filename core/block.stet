@@ -27,12 +27,15 @@ pub data Move {
 // effect. A pen's servo is wired to the same output.
 pub data Spin { turns_on: Bool = true, level: Int?, pause: Duration }
 
+// What the operator is told about the length of the tool to load.
+pub type ToolLength = unstated | as_zeroed
+
 pub type Block =
   | move(Move)
   | spin(Spin)
   | stop_spindle
   | wait(Duration)
-  | ask_for_tool(Int)
+  | ask_for_tool(Int, ToolLength)
   | change_tool(Int)
   | set_modes
   | use_tool_length(Int?)  // With no number, it's that of whichever tool is loaded.
@@ -54,7 +57,9 @@ pub fn program_text(blocks: [Block]) -> Text {
       :spin(spin) => add_spin(edit text, spin)
       :stop_spindle => text.add("M5")
       :wait(pause) => add_pause(edit text, pause)
-      :ask_for_tool(number) => text.add("M0 (MSG, load tool {number})")
+      :ask_for_tool(number, :unstated) => text.add("M0 (MSG, load tool {number})")
+      :ask_for_tool(number, :as_zeroed) =>
+        text.add("M0 (MSG, load tool {number} at the length that Z was zeroed for)")
       :change_tool(number) => text.add("T{number} M6")
       :set_modes => text.add(modes)
       :use_tool_length(some(number)) => text.add("G43 H{number}")

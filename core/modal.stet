@@ -43,7 +43,7 @@ pub spec fn State.after(self, block: Block) -> State {
     :wait(pause) => State { ..self, waited: @waited + pause }
     // A changer or an operator may move the machine and change its settings. Neither starts a
     // spindle, but they may stop one.
-    :ask_for_tool(tool) | :change_tool(tool) => State {
+    :ask_for_tool(tool, _) | :change_tool(tool) => State {
       has_modes: false,
       is_spindle_on: if @is_spindle_on == false { false } else { none },
       tool,
@@ -63,7 +63,7 @@ pub spec fn State.has_no_need_of(self, block: Block) -> Bool {
     :move(_) => next.x == @x and next.y == @y and next.z == @z
     :spin(_) | :stop_spindle | :set_modes => next == self
     :wait(pause) => pause <= 0s
-    :ask_for_tool(_) | :change_tool(_) | :use_tool_length(_) => false
+    :ask_for_tool(_, _) | :change_tool(_) | :use_tool_length(_) => false
   }
 }
 
@@ -78,7 +78,7 @@ pub spec fn State.is_repeated_by(self, block: Block) -> Bool {
       or (spin.level is not none and spin.level == @spindle_level)
     :stop_spindle => @is_spindle_on == false
     :set_modes => @has_modes
-    :wait(_) | :ask_for_tool(_) | :change_tool(_) | :use_tool_length(_) => false
+    :wait(_) | :ask_for_tool(_, _) | :change_tool(_) | :use_tool_length(_) => false
   }
 }
 
@@ -87,7 +87,7 @@ spec fn differ_only_in_settings(short: Block, full: Block) -> Bool {
     :move(move) => short is :move(kept) and kept.to_center == move.to_center
     :spin(spin) => short is :spin(kept) and kept.pause == spin.pause
     :stop_spindle | :wait(_) | :set_modes => short == full
-    :ask_for_tool(_) | :change_tool(_) | :use_tool_length(_) => short == full
+    :ask_for_tool(_, _) | :change_tool(_) | :use_tool_length(_) => short == full
   }
 }
 
@@ -118,7 +118,7 @@ pub fn State.shorten(edit self, block: Block) -> Block? {
       @waited += pause
       block
     }
-    :ask_for_tool(tool) | :change_tool(tool) => {
+    :ask_for_tool(tool, _) | :change_tool(tool) => {
       self = State {
         has_modes: false,
         is_spindle_on: if @is_spindle_on == false { false } else { none },

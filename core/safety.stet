@@ -38,7 +38,11 @@ pub spec fn is_safe_block(setup: Setup, before: State, block: Block) -> Bool {
     :spin(spin) => is_safe_spin(setup, before, before.after(block), spin)
     :stop_spindle => setup.lift is :z_axis(_) and is_raised(setup, before)
     :wait(pause) => is_safe_wait(setup, before, pause)
-    :ask_for_tool(tool) => setup.tool_change is :manual and can_load(setup, before, tool)
+    // Nothing measures a tool that's loaded by hand, so on a Z axis its length is up to the
+    // operator.
+    :ask_for_tool(tool, length) => setup.tool_change is :manual
+      and can_load(setup, before, tool)
+      and (length is :as_zeroed) == (setup.lift is :z_axis(_))
     :change_tool(tool) => setup.tool_change is :automatic and can_load(setup, before, tool)
     :set_modes => true
     :use_tool_length(tool) => setup.applies_tool_length()

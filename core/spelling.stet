@@ -17,7 +17,9 @@ pub spec fn line_of(block: Block) -> [u8] {
     :spin(spin) => spin_line(spin)
     :stop_spindle => "M5"
     :wait(pause) => pause_line(pause)
-    :ask_for_tool(tool) => "M0 (MSG, load tool " + signed_decimal(tool) + ")"
+    :ask_for_tool(tool, :unstated) => "M0 (MSG, load tool " + signed_decimal(tool) + ")"
+    :ask_for_tool(tool, :as_zeroed) =>
+      "M0 (MSG, load tool " + signed_decimal(tool) + " at the length that Z was zeroed for)"
     :change_tool(tool) => "T" + signed_decimal(tool) + " M6"
     :set_modes => "G17 G21 G40 G91.1 G90 G94"
     :use_tool_length(some(tool)) => "G43 H" + signed_decimal(tool)

@@ -214,7 +214,7 @@ fn Toolpath.load(edit self, tool: CheckedTool) {
     :fixed => {}
     :manual => {
       @prepare_for_change()
-      @emit(:ask_for_tool(tool.number))
+      @emit(:ask_for_tool(tool.number, :unstated))
       @emit(:set_modes)
     }
     :automatic => {
