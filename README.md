@@ -75,6 +75,12 @@ A bit's `spin_up` serves for stopping too, so give the longer of the times that 
 speed and to come to rest. Before that bit is changed, `M5` is followed by a pause (`G4`) of its whole
 `spin_up`. There's no pause before the first tool is loaded, or after the `M5` that ends the program.
 
+Nothing measures a tool that's changed by hand, and a controller may not let you set Z's zero during the
+pause. So on a Z axis, every tool has to be loaded at the length that Z was zeroed for, and each pause
+says so: `M0 (MSG, load tool 2 at the length that Z was zeroed for)`. A bit that's 2 mm longer would cut
+2 mm too deep, even past `max_depth`. If your bits' lengths differ, write one program for each bit, as
+a `:fixed` tool, and zero Z before you run it. With a servo, the pause is `M0 (MSG, load tool 2)`.
+
 A program ends with `M2`, which turns a servo's output off, and an `M6` may do so too. If that lets
 your pen down, as with `down: 0`, choose a `home` that's in the area but off the paper.
 
@@ -206,6 +212,8 @@ the files named here define their terms.
   It turns at its own rpm for as long as it's down. No spindle is started for any other tool.
 - A tool is changed only while it's raised and at home. A machine with a Z axis stops its spindle
   first, and a bit that the program started then gets its whole `spin_up` to come to rest.
+- On a Z axis, every pause for a change by hand tells the operator to load the tool at the length that
+  Z was zeroed for.
 - With an automatic changer, Z never moves until the loaded tool's length is applied, at the start or
   after a change.
 - After any change, no axis moves until millimeters, absolute positions and the other modes of the
@@ -270,8 +278,8 @@ Nothing overflows or reads out of range.
     offset, and doesn't turn off the blending of corners.
   - A tool change ends at home, with no spindle started. Z then goes to `up` before X or Y moves, so a
     changer mustn't leave the tool above its rack.
-  - After you change a bit by hand, you set Z's zero for it. Otherwise a longer bit cuts too deep, even
-    past `max_depth`.
+  - A bit that you change by hand is loaded at the length that Z was zeroed for. The program can only
+    ask for that.
   - A bit stops within its `spin_up`, and a G43 with no H applies the loaded tool's length, as on
     LinuxCNC.
 - **At calls that don't return.** A job can run out of memory. It isn't proved that every arc in the

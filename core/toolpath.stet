@@ -1,6 +1,6 @@
 // A program as it's being built. Every block gets into it through `emit`.
 
-import ./block { Block, Motion, Move, Spin }
+import ./block { Block, Motion, Move, Spin, ToolLength }
 import ./bulge { GridArc }
 import ./length { Length, Position }
 import ./measures {
@@ -214,7 +214,8 @@ fn Toolpath.load(edit self, tool: CheckedTool) {
     :fixed => {}
     :manual => {
       @prepare_for_change()
-      @emit(:ask_for_tool(tool.number, :unstated))
+      length: ToolLength = if @setup.lift is :z_axis(_) { :as_zeroed } else { :unstated }
+      @emit(:ask_for_tool(tool.number, length))
       @emit(:set_modes)
     }
     :automatic => {

@@ -79,7 +79,8 @@ fn Controller.obey(edit self, line: Str) {
     @pause_owed = 0s
   } else if line.strip_prefix("M0 (MSG, load tool ") is some(rest) {
     expect @machine.tool_change is :manual
-    @load(rest.trim_suffix(")"))
+    ending = if @machine.lift is :z_axis(_) { " at the length that Z was zeroed for)" } else { ")" }
+    @load(rest.strip_suffix(ending) else panic("{line} should end with {ending}"))
   } else if line.strip_suffix(" M6") is some(rest) {
     expect @machine.tool_change is :automatic
     @load(rest.trim_prefix("T"))
@@ -117,7 +118,7 @@ fn Controller.spin(edit self, line: Str) {
 
 fn Controller.load(edit self, tool: Str) {
   expect @is_raised() and (@machine.lift is :servo(_) or not @is_spinning)
-  expect @position == @home and tool.to_int() != @tool
+  expect @position == @home and tool.to_int() is some(wanted) and wanted != @tool
   @tool = tool.to_int()
   @settings = Map()
   @has_modes = false

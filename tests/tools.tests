@@ -2,6 +2,7 @@ import gcode { Machine, MachineError, Point, Servo, Spindle, Stroke, StrokeError
 import ./samples { body, engraver, knife, line, listing, plotter, slit }
 
 const modes = "G17 G21 G40 G91.1 G90 G94"
+const zeroed = "at the length that Z was zeroed for"
 const pens: List<Tool> = [Tool { number: 1 }, Tool { number: 2 }]
 const bit = Tool { number: 1, spindle: Spindle { rpm: 9000 } }
 const servo = Servo { up: 10, down: 90, pause: 0s }
@@ -41,9 +42,9 @@ fn dot_at(x: F64, tool: Int) -> Stroke { Stroke(Point(x, 10.0), 600, tool) }
 
 test "a bit comes to rest before the operator is asked to change it" {
   expect body(three_tools(:manual), [dot_at(10.0, 1), dot_at(20.0, 2)])
-    == "G1 Z5 F600; G0 X0 Y0; M5; M0 (MSG, load tool 1); {modes}; "
+    == "G1 Z5 F600; G0 X0 Y0; M5; M0 (MSG, load tool 1 {zeroed}); {modes}; "
       + "G1 Z5 F600; M3 S12000; G4 P3; G0 X10 Y10; G1 Z-1; Z5; G0 X0 Y0; "
-      + "M5; G4 P3; M0 (MSG, load tool 2); {modes}; "
+      + "M5; G4 P3; M0 (MSG, load tool 2 {zeroed}); {modes}; "
       + "G1 Z5 F600; M3 S8000; G4 P1.5; G0 X20 Y10; G1 Z-1; Z5; G0 X0 Y0; M5"
 }
 
@@ -58,7 +59,7 @@ test "a changer waits for the tool that's coming out, and only if that one spins
 
 test "a bit that takes no time to spin up is changed with no pause" {
   expect body(three_tools(:manual, first_spin_up: 0s), [dot_at(10.0, 1), dot_at(20.0, 2)])
-    .contains("; M5; M0 (MSG, load tool 2); ")
+    .contains("; M5; M0 (MSG, load tool 2 {zeroed}); ")
 }
 
 test "no pause follows the M5 that ends a program" {
