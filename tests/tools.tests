@@ -127,3 +127,32 @@ test "a tool that makes no sense is refused" {
 
   expect gcode.write(machine, []) fails MachineError.bad_tool(_)
 }
+
+const pen_servo = Servo { up: 30, down: 90, pause: 200ms }
+
+test "a changer can't have a tool 0, whatever the lift, and even if no stroke uses it" {
+  lift = each(knife.lift, :servo(pen_servo))
+  tools = each([0, 1], [1, 0]).map(number => Tool { number })
+  machine = Machine { ..knife, lift, tools, tool_change: :automatic }
+  strokes: List<Stroke> = each([Stroke { ..slit, tool: 0 }], [slit], [])
+  expect gcode.write(machine, strokes) fails MachineError.bad_tool(0)
+}
+
+test "tool 0 may be a fixed tool" {
+  expect listing(Machine { ..knife, tools: [Tool { number: 0 }] }, [Stroke { ..slit, tool: 0 }])
+    == "{modes} / G1 Z5 F300 / G0 X10 Y10 / G1 Z0 / X40 F600 / Z5 F300 / G0 X0 Y0 / M2"
+}
+
+test "tool 0 may be loaded by hand, and a servo's pause says nothing of its length" {
+  machine = Machine {
+    ..knife,
+    lift: :servo(pen_servo),
+    tools: [Tool { number: 0 }],
+    tool_change: :manual,
+  }
+
+  start = "{modes} / M3 S30 / G4 P0.2"
+  expect listing(machine, [Stroke { ..slit, tool: 0 }])
+    == "{start} / G0 X0 Y0 / M0 (MSG, load tool 0) / {start} / G0 X10 Y10 / S90 / G4 P0.2 / "
+      + "G1 X40 F600 / S30 / G4 P0.2 / G0 X0 Y0 / M2"
+}
