@@ -43,7 +43,9 @@ pub spec fn is_safe_block(setup: Setup, before: State, block: Block) -> Bool {
     :ask_for_tool(tool, length) => setup.tool_change is :manual
       and can_load(setup, before, tool)
       and (length is :as_zeroed) == (setup.lift is :z_axis(_))
-    :change_tool(tool) => setup.tool_change is :automatic and can_load(setup, before, tool)
+    // A changer numbers its tools from 1, and may take 0 to mean "unload".
+    :change_tool(tool) =>
+      setup.tool_change is :automatic and tool >= 1 and can_load(setup, before, tool)
     :set_modes => true
     :use_tool_length(tool) => setup.applies_tool_length()
       and (tool is none or before.tool == tool)
