@@ -37,6 +37,7 @@ Each holds for every pass of a stroke.
 14. With `joins_strokes` off, the tool is raised between any two strokes, even if they touch. The setting
     changes nothing else: not what's cut, which jobs are refused or why, the extent or the travel.
 15. No program is returned for a Z axis whose `up` and `down` disagree with the way that I said it points.
+16. No program asks a changer for tool 0.
 
 ## Other rules
 - A length is read to the nearest nanometer, and has to be within 1,000 km of the origin.

@@ -63,7 +63,7 @@ demo/main.stet is a longer example, with two pens and a servo.
 | `arc_tolerance` | 0.01 | How far those lines may be from the arc, before they're rounded. |
 | `home` | `area.min` | Where a program starts, changes tools and ends. |
 | `tools` | Tool 1 | Each is a `Tool { number }`. For a bit, add `spindle: Spindle { rpm, spin_up }`, and to cut in passes, `step_down`. |
-| `tool_change` | `:fixed` | `:fixed` for one tool, `:manual` to pause with M0, or `:automatic` for M6. |
+| `tool_change` | `:fixed` | `:fixed` for one tool, `:manual` to pause with M0, or `:automatic` for M6. A changer can't have a tool 0, since many take `T0` to mean "unload". |
 | `joins_strokes` | `false` | Whether the tool stays down between strokes that touch. See "Joining strokes". |
 
 A Z axis's `up` must be more than its `down`. If your Z grows toward the work, as on some plotters, give
@@ -214,6 +214,7 @@ the files named here define their terms.
   first, and a bit that the program started then gets its whole `spin_up` to come to rest.
 - On a Z axis, every pause for a change by hand tells the operator to load the tool at the length that
   Z was zeroed for.
+- A changer is never asked for tool 0, and no program is returned if it lists one.
 - With an automatic changer, Z never moves until the loaded tool's length is applied, at the start or
   after a change.
 - After any change, no axis moves until millimeters, absolute positions and the other modes of the

@@ -66,6 +66,9 @@ pub type MachineError =
   | bad_step_down(Int)
   | needs_tool_change
 
+const spindle_needs =
+  "and if it spins, a Z axis, an rpm of at least 1 and a spin_up that isn't negative"
+
 MachineError is Shown {
   fn text(self) -> Text {
     match self {
@@ -80,8 +83,10 @@ MachineError is Shown {
       :bad_max_arc_radius => "the machine's max_arc_radius must be more than 0"
       :bad_arc_tolerance => "the machine's arc_tolerance must be at least 0.000001 mm"
       :bad_home => "the machine's home is outside its area"
-      :bad_tool(number) => "tool {number} needs a number of its own that isn't negative, and if it "
-        + "spins, a Z axis, an rpm of at least 1 and a spin_up that isn't negative"
+      :bad_tool(0) => "tool 0 can't be in an automatic changer, since many take T0 to mean unload. "
+        + "Otherwise it needs a number of its own, {spindle_needs}"
+      :bad_tool(number) =>
+        "tool {number} needs a number of its own that isn't negative, {spindle_needs}"
       :bad_step_down(number) => "tool {number}'s step_down needs a Z axis with work, and must be "
         + "from 0.000001 mm to 1,000 km"
       :needs_tool_change => "a machine with several tools needs a manual or automatic tool_change"

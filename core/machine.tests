@@ -10,6 +10,7 @@ test "each failure names the part of the machine to mend" {
     (MachineError.bad_arc_tolerance, "arc_tolerance must"),
     (MachineError.bad_home, "home is outside"),
     (MachineError.bad_tool(7), "tool 7 needs"),
+    (MachineError.bad_tool(0), "automatic changer, since many take T0 to mean unload"),
     (MachineError.bad_step_down(7), "tool 7's step_down needs"),
     (MachineError.needs_tool_change, "tool_change"),
   )

@@ -46,6 +46,7 @@ pub type Setup {
     tool.number == number and (tool.spindle is none or @lift is :z_axis(_))
   }
   claim @tool_change is not :fixed or @tools.size <= 1
+  claim @tool_change is not :automatic or every number, _ in @tools { number >= 1 }
 
 pub fn Setup.work(self) -> CheckedWork? {
   // Both the code and its claims call this, so a slip here would change them alike.
@@ -128,7 +129,7 @@ pub spec fn makes_sense(machine: Machine) -> Bool {
     and machine.max_arc_radius > 0.0
     and machine.arc_tolerance >= 0.000_001
     and can_lift(machine)
-    and are_usable(machine.tools, machine.lift)
+    and are_usable(machine.tools, machine)
     and (machine.tool_change is not :fixed or machine.tools.size <= 1)
 }
 
@@ -152,15 +153,16 @@ spec fn can_lift(machine: Machine) -> Bool {
   }
 }
 
-spec fn are_usable(tools: [Tool], lift: Lift) -> Bool {
+spec fn are_usable(tools: [Tool], machine: Machine) -> Bool {
   every i, tool in tools {
     tool.number >= 0
+      and (tool.number != 0 or machine.tool_change is not :automatic)
       and every earlier in tools[..i] { earlier.number != tool.number }
       and if tool.spindle is some(spindle) {
-        lift is :z_axis(_) and spindle.rpm >= 1 and spindle.spin_up >= 0s
+        machine.lift is :z_axis(_) and spindle.rpm >= 1 and spindle.spin_up >= 0s
       }
       and if tool.step_down is some(given) {
-        lift is :z_axis(axis)
+        machine.lift is :z_axis(axis)
           and axis.work is not none
           and from_mm(given) is some(step)
           and step > 0
@@ -233,17 +235,16 @@ fn checked_work(work: Work, up: Length, down: Length) -> CheckedWork fails Machi
 
 fn checked_tools(machine: Machine) -> Map<Int, CheckedTool> fails MachineError {
   claim succeeds
-    == (are_usable(machine.tools, machine.lift)
+    == (are_usable(machine.tools, machine)
       and (machine.tool_change is not :fixed or machine.tools.size <= 1))
   claim if succeeds { has_just(result, machine.tools) }
 
   if machine.tool_change is :fixed and machine.tools.size > 1 { fail :needs_tool_change }
   var tools = Map<Int, CheckedTool>()
   for done, tool in machine.tools {
-    invariant has_just(tools, machine.tools[..done])
-      and are_usable(machine.tools[..done], machine.lift)
+    invariant has_just(tools, machine.tools[..done]) and are_usable(machine.tools[..done], machine)
 
-    if not suits(tool, machine.lift) or tools.has(tool.number) { fail :bad_tool(tool.number) }
+    if not suits(tool, machine) or tools.has(tool.number) { fail :bad_tool(tool.number) }
     step_down = checked_step_down(tool, machine.lift)
     tools[tool.number] = CheckedTool { number: tool.number, spindle: tool.spindle, step_down }
   }
@@ -260,9 +261,10 @@ fn checked_step_down(tool: Tool, lift: Lift) -> StepDown? fails MachineError {
   fail :bad_step_down(tool.number)
 }
 
-// A servo has taken the spindle's output, so starting a spindle there could lower the pen.
-fn suits(tool: Tool, lift: Lift) -> Bool {
-  if tool.number < 0 { return false }
+// A changer may take tool 0 to mean "unload". A servo has taken the spindle's output, so starting a
+// spindle there could lower the pen.
+fn suits(tool: Tool, machine: Machine) -> Bool {
+  if tool.number < 0 or (tool.number == 0 and machine.tool_change is :automatic) { return false }
   spindle = tool.spindle else return true
-  lift is :z_axis(_) and spindle.rpm >= 1 and spindle.spin_up >= 0s
+  machine.lift is :z_axis(_) and spindle.rpm >= 1 and spindle.spin_up >= 0s
 }

@@ -41,7 +41,8 @@ fn random_machine(edit rng: Rng) -> Machine {
   tool_change = pick(edit rng, gcode.ToolChange.all)
   var tools: List<Tool> = [random_tool(edit rng, pick(edit rng, [1, 12]), lift)]
   if tool_change is not :fixed {
-    for number in [7, 0] { tools.push(random_tool(edit rng, number, lift)) }
+    third = if tool_change is :automatic { 2 } else { 0 }  // A changer can't have a tool 0.
+    for number in [7, third] { tools.push(random_tool(edit rng, number, lift)) }
   }
 
   // Each home is on its grid, so that the controller can be told where that is.
