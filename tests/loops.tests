@@ -1,5 +1,7 @@
 import gcode { Machine, Point, Stroke }
-import ./controller { run }
+import random { Rng }
+import ./controller { Mark, run }
+import ./pieces { distance, rotated }
 import ./samples { knife }
 
 const fine = Machine { ..knife, grid: 1.0 / 64.0 }
@@ -20,4 +22,86 @@ test "a loop of arcs that starts on a tie is closed, and stays down between its 
   }
 
   expect text.count("Z0") == 1 and text.count("Z5") == 2 and text.count("G0") == 2
+}
+
+fn marks_of(machine: Machine, strokes: [Stroke]) -> List<Mark> {
+  run(machine, Point(0.0, 0.0), gcode.write(machine, strokes).text).marks
+}
+
+fn end_of(machine: Machine, stroke: Stroke) -> Point {
+  mark = marks_of(machine, [stroke])[0]
+  mark.pieces.last()?.end else mark.start
+}
+
+// A place near 100 mm that's within a nanometer or so of halfway between two grid points.
+fn near_a_tie(edit rng: Rng, grid: F64) -> F64 {
+  ((100.0 / grid).round() + F64(rng.below(10)) + 0.5) * grid + F64(rng.below(5) - 2) * 0.5e-6
+}
+
+fn near(edit rng: Rng, point: Point, reach: F64) -> Point {
+  x = point.x + (2.0 * rng.float() - 1.0) * reach
+  Point(x, point.y + (2.0 * rng.float() - 1.0) * reach)
+}
+
+// Adds a line, and then arcs around one center that lead from there to `end`.
+fn add_way_to(edit rng: Rng, edit stroke: Stroke, end: Point) {
+  pivot = near(edit rng, end, 20.0)
+  degrees = [360.0, 180.0, 1.0 + 358.0 * rng.float()][rng.below(3)] * [1.0, -1.0][rng.below(2)]
+  stroke.line_to(rotated(end, pivot, -degrees.to_radians()))
+  count = 1 + rng.below(12)
+  for _ in 0..count { stroke.arc_around(pivot, degrees / F64(count)) }
+}
+
+test "any arc that comes back to within a nanometer of the start ends on its grid point" (
+  seed: u32,
+) {
+  var rng = random.new(seed)
+  grid = [1.0 / 64.0, 1.0 / 96.0, 0.01, 0.0254, 1.0][rng.below(5)]
+  machine = Machine { ..knife, grid, supports_arcs: rng.chance(0.5), joins_strokes: true }
+  first = Point(near_a_tie(edit rng, grid), near_a_tie(edit rng, grid))
+  dot = Stroke(first, 600)
+  var stroke = Stroke { ..dot, extra_passes: 1 }
+
+  // Each lap goes on from where the last one came back.
+  for _ in 0..3 {
+    add_way_to(edit rng, edit stroke, near(edit rng, first, [0.0, 1e-6][rng.below(2)]))
+    if rng.chance(0.3) { stroke.change_speed(900) }
+    expect end_of(machine, stroke) == end_of(machine, dot)
+
+    // So it isn't raised between its passes, or before a stroke that has the same start.
+    expect marks_of(machine, [stroke, dot]).size == 1
+  }
+}
+
+// The start is rounded up, and each of these ends is below the tie in X or in Y.
+test "a nanometer is the limit on each axis, and only for an arc_around" {
+  (x, y, is_back) = each(
+    (1.0, 0.0, true),
+    (0.0, 1.0, true),
+    (1.0, 1.0, true),
+    (1.1, 0.0, false),
+    (0.0, 1.1, false),
+    (0.5, 3.0, false),
+  )
+
+  end = Point(start.x - x * 1e-6, start.y - y * 1e-6)
+  var around = Stroke(start, 600)
+  around.line_to(Point(end.x - 10.0, end.y))
+  var given = copy around
+  around.arc_around(Point(end.x - 5.0, end.y), 180.0)
+  given.segments.push(each(:line_to(end), :arc_to(end, 180.0)))
+  expect end_of(fine, given) == end_of(fine, Stroke(end, 600))
+  expect (end_of(fine, around) == Point(20.015_625, 10.015_625)) == is_back
+}
+
+// Each arc ends half a nanometer past its own start, so starting each again from the stroke's start
+// would never get anywhere.
+test "coming back to the start doesn't make rounding add up" {
+  machine = Machine { ..knife, grid: 0.0001 }
+  extra = (0.5e-6 / 10.0).to_degrees()
+  degrees = each(extra, 360.0 - extra)
+  var stroke = Stroke(start, 600)
+  for _ in 0..2000 { stroke.arc_around(center, degrees) }
+  wanted = rotated(start, center, 2000.0 * degrees.to_radians())
+  expect distance(end_of(machine, stroke), wanted) <= machine.grid
 }
