@@ -38,6 +38,8 @@ Each holds for every pass of a stroke.
     changes nothing else: not what's cut, which jobs are refused or why, the extent or the travel.
 15. No program is returned for a Z axis whose `up` and `down` disagree with the way that I said it points.
 16. No program asks a changer for tool 0.
+17. An `arc_around` that comes back to within a nanometer of its stroke's start, in both X and Y, ends on
+    the start's grid point.
 
 ## Other rules
 - A length is read to the nearest nanometer, and has to be within 1,000 km of the origin.
@@ -46,6 +48,8 @@ Each holds for every pass of a stroke.
 - A point or a bulge that's up to half a grid step outside is drawn inside. Farther out, it's refused.
 - A negative radius is reported ahead of any other problem with its stroke, and minus infinity counts
   as one. Any other radius that isn't a finite number is refused as outside the area.
+- The nanometer of rule 17 is between the two points as they are, before either is read or rounded. A
+  thousandth more is allowed, for float error.
 - A move that rounds to nothing isn't written.
 - A joined dot is still pecked: only the lift before its first pass is left out. If that pass is at the
   depth where the tool already is, nothing is written for it, not even a servo's pause.

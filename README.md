@@ -51,6 +51,9 @@ demo/main.stet is a longer example, with two pens and a servo.
 | `arc_around(center, degrees)` | Adds an arc of up to 360° around a point. |
 | `change_speed(speed)` | Sets the speed of what follows, with no lift. |
 
+An `arc_around` that comes back to within a nanometer of its stroke's start, in both X and Y, ends on the
+start's grid point. What follows is still worked out from its true end, so rounding doesn't add up.
+
 ## The machine
 | Field | Default | What it says |
 |-|-|-|
@@ -235,6 +238,8 @@ the files named here define their terms.
 - A stroke's start, and the end of each `line_to` and `arc_to`, is the grid point in the area that's
   nearest to the point you gave, however many segments came before. If such a point is more than half
   a step outside, no program is returned.
+- An `arc_around` ends on the grid point of its stroke's start, if the end that's worked out for it is
+  within a nanometer of that start in both X and Y. Working out that end is only tested.
 - No program is returned if a stroke from `Stroke.circle` has a radius that's negative to the nearest
   nanometer, whatever has been added to it.
 - No program is returned if a stroke has a depth that's not allowed or a negative `extra_passes`, or
@@ -265,8 +270,8 @@ Nothing overflows or reads out of range.
 ## Where the proofs stop
 - **At the shape of arcs and circles.** They're proved to be safe, and to be drawn or refused as the
   trigonometry in core/arc.stet says. That trigonometry is only tested, so it isn't proved that they
-  follow the curve you asked for. Nor is it proved where an `arc_around` ends, which can decide whether
-  a stroke is closed or joined.
+  follow the curve you asked for. Nor is it proved that the end which is worked out for an `arc_around`
+  is right, and that can decide whether a stroke is closed or joined.
 - **At floats.** The rules are about your lengths once they're read as whole nanometers. That reading
   is proved to be right to about a nanometer, and the grid's step to 14 digits. A grid point is a
   multiple of that step, to the nearest nanometer. The length of each move, and turning the extent and

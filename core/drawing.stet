@@ -2,17 +2,14 @@
 
 part proofs/drawing
 
-import ./arc { Arc, arcs_around, arcs_between, end_around }
+import ./arc { Arc, Leg, arcs_around, arcs_between, end_around, legs_along }
 import ./bulge { GridArc }
 import ./cut { Cut, has_pass_problem, wanted_cut, wanted_depth }
 import ./length { Point, Position, from_mm }
+import ./pen { Pen }
 import ./setup { Setup }
 import ./stroke { Problem, Segment, Stroke, StrokeError }
 import ./touch { Touch, leads, straight }
-
-// Where a stroke has got to. This is the caller's own point, and never a rounded one, or each arc
-// would start from the last one's error.
-pub data Pen { at: Point, speed: Int }
 
 // Says that the touches are those of each stroke in turn, and that there are no others.
 pub spec fn draws_all(setup: Setup, strokes: [Stroke], touches: [Touch]) -> Bool {
@@ -34,7 +31,7 @@ pub spec fn joint_after(setup: Setup, earlier: [Stroke], stroke: Stroke) -> Int?
 }
 
 pub spec fn end_of(setup: Setup, stroke: Stroke) -> Position? {
-  setup.grid.place(pen_after(stroke, stroke.segments).at)
+  setup.grid.place(pen_after(stroke, stroke.segments).drawn_at())
 }
 
 // The touches end with the stroke's path, and each of its passes follows that same path.
@@ -62,60 +59,88 @@ pub spec fn draws_path(
 }
 
 pub spec fn pen_after(stroke: Stroke, segments: [Segment]) -> Pen {
-  last = segments.last() else return Pen { at: stroke.start, speed: stroke.speed }
-  pen_after(stroke, segments[..segments.size - 1]).after(last)
+  claim identical(result.stroke_start, stroke.start)
+
+  last = segments.last() else return Pen(stroke.start, stroke.speed)
+  moved(pen_after(stroke, segments[..segments.size - 1]), last)
 }
 
-pub spec fn Pen.after(self, segment: Segment) -> Pen {
+pub spec fn moved(pen: Pen, segment: Segment) -> Pen {
   match segment {
-    :line_to(end) | :arc_to(end, _) => Pen { ..self, at: end }
-    :arc_around(center, degrees) => Pen { ..self, at: end_around(@at, center, degrees) }
-    :change_speed(speed) => Pen { ..self, speed }
+    :line_to(end) | :arc_to(end, _) => Pen { ..pen, at: end, is_worked_out: false }
+    :arc_around(center, degrees) => Pen {
+      ..pen,
+      at: end_around(pen.at, center, degrees),
+      is_worked_out: true,
+    }
+    :change_speed(speed) => Pen { ..pen, speed }
   }
 }
 
 // Each end is rounded by itself, so no error is carried from one segment to the next.
 pub spec fn draws_segment(setup: Setup, pen: Pen, segment: Segment, touches: [Touch]) -> Bool {
-  start = setup.grid.place(pen.at) else return false
-  end = setup.grid.place(pen.after(segment).at) else return false
+  start = setup.grid.place(pen.drawn_at()) else return false
+  end = setup.grid.place(moved(pen, segment).drawn_at()) else return false
   match segment {
     :line_to(_) => touches == straight(start, end, pen.speed)
     :arc_to(_, _) | :arc_around(_, _) => leads(start, end, pen.speed, touches)
-      and draws_arcs(setup, pen.arcs_of(segment), pen.speed, touches)
+      and draws_arcs(setup, legs_of(pen, segment), pen.speed, touches)
     :change_speed(_) => touches.is_empty()
   }
 }
 
+// An arc_around that comes back to within a nanometer of its stroke's start leaves no gap there.
+pub proof fn a_loop_is_closed(
+  setup: Setup,
+  stroke: Stroke,
+  earlier: [Segment],
+  center: Point,
+  degrees: F64,
+  touches: [Touch],
+) {
+  spec pen = pen_after(stroke, earlier)
+  spec end = end_around(pen.at, center, degrees)
+
+  require draws_segment(setup, pen, :arc_around(center, degrees), touches)
+  require (end.x - stroke.start.x).abs() <= 1e-6, (end.y - stroke.start.y).abs() <= 1e-6
+
+  claim setup.grid.place(pen.drawn_at()) is some(from)
+    and setup.grid.place(stroke.start) is some(start)
+    and leads(from, start, pen.speed, touches)
+}
+
 // The proofs stop at arc.stet. They say that the points and the count of lines which it works out
 // are the ones that are drawn, and not that its trigonometry is right.
-spec fn Pen.arcs_of(self, segment: Segment) -> [Arc] {
+spec fn legs_of(pen: Pen, segment: Segment) -> [Leg] {
+  (from, to) = (pen.drawn_at(), moved(pen, segment).drawn_at())
   match segment {
-    :arc_to(end, degrees) => arcs_between(@at, end, degrees)
-    :arc_around(center, degrees) => arcs_around(@at, center, degrees)
+    :arc_to(end, degrees) => legs_along(arcs_between(pen.at, end, degrees), from, to)
+    :arc_around(center, degrees) => legs_along(arcs_around(pen.at, center, degrees), from, to)
     :line_to(_) | :change_speed(_) => []
   }
 }
 
-pub spec fn draws_arcs(setup: Setup, arcs: [Arc], speed: Int, touches: [Touch]) -> Bool {
-  last = arcs.last() else return touches.is_empty()
+pub spec fn draws_arcs(setup: Setup, legs: [Leg], speed: Int, touches: [Touch]) -> Bool {
+  last = legs.last() else return touches.is_empty()
   any split in 0..=touches.size {
-    draws_arcs(setup, arcs[..arcs.size - 1], speed, touches[..split])
+    draws_arcs(setup, legs[..legs.size - 1], speed, touches[..split])
       and draws_arc(setup, last, speed, touches[split..])
   }
 }
 
 // An arc that fits is drawn as one G2 or G3 where it can be, and otherwise as the lines that the
 // machine's tolerance calls for. There's no choice in that, so every pass draws it the same way.
-pub spec fn draws_arc(setup: Setup, arc: Arc, speed: Int, touches: [Touch]) -> Bool {
+pub spec fn draws_arc(setup: Setup, leg: Leg, speed: Int, touches: [Touch]) -> Bool {
   opaque
-  start = setup.grid.place(arc.start) else return false
-  end = setup.grid.place(arc.end) else return false
+  arc = leg.arc
+  start = setup.grid.place(leg.from) else return false
+  end = setup.grid.place(leg.to) else return false
   count = arc.line_count(setup.arc_tolerance) else return false
   if any extreme in arc.extremes() { setup.grid.place(extreme) is none } { return false }
   if count > 1 and as_one_move(setup, arc, start, end) is some(native) {
     touches == [:arc(native, speed)]
   } else {
-    first_lines(setup, arc, count, count, speed) == touches
+    first_lines(setup, leg, count, count, speed) == touches
   }
 }
 
@@ -126,16 +151,22 @@ pub spec fn as_one_move(setup: Setup, arc: Arc, start: Position, end: Position) 
   if setup.supports_arcs and start != end and is_inside { native } else { none }
 }
 
-pub spec fn first_lines(setup: Setup, arc: Arc, done: Int, count: Size, speed: Int) -> [Touch]? {
+pub spec fn first_lines(setup: Setup, leg: Leg, done: Int, count: Size, speed: Int) -> [Touch]? {
   if done <= 0 { return [] }
-  earlier = try first_lines(setup, arc, done - 1, count, speed)
-  start = try setup.grid.place(corner(arc, done - 1, count))
-  end = try setup.grid.place(corner(arc, done, count))
+  earlier = try first_lines(setup, leg, done - 1, count, speed)
+  start = try setup.grid.place(corner(leg, done - 1, count))
+  end = try setup.grid.place(corner(leg, done, count))
   earlier + straight(start, end, speed)
 }
 
-pub spec fn corner(arc: Arc, i: Int, count: Size) -> Point {
-  if i <= 0 { arc.start } else if i >= count { arc.end } else { arc.point_at(F64(i) / F64(count)) }
+pub spec fn corner(leg: Leg, i: Int, count: Size) -> Point {
+  if i <= 0 {
+    leg.from
+  } else if i >= count {
+    leg.to
+  } else {
+    leg.arc.point_at(F64(i) / F64(count))
+  }
 }
 
 // To the nearest nanometer, the radius that its circle was given is below 0. One of just half a
@@ -169,7 +200,7 @@ pub spec fn segment_has_problem(
   segment: Segment,
   problem: Problem,
 ) -> Bool {
-  if any arc in pen.arcs_of(segment) { arc_is_outside(setup, arc, problem) } { return true }
+  if any leg in legs_of(pen, segment) { arc_is_outside(setup, leg, problem) } { return true }
   match segment {
     :line_to(end) => is_outside(setup, end, problem)
     :arc_to(_, degrees) => identical(problem, :bad_angle(degrees)) and not -360.0 < degrees < 360.0
@@ -187,10 +218,10 @@ spec fn is_outside(setup: Setup, point: Point, problem: Problem) -> Bool {
   identical(problem, :outside_area(point)) and setup.grid.place(point) is none
 }
 
-pub spec fn arc_is_outside(setup: Setup, arc: Arc, problem: Problem) -> Bool {
+pub spec fn arc_is_outside(setup: Setup, leg: Leg, problem: Problem) -> Bool {
   opaque
-  count = arc.line_count(setup.arc_tolerance) else 1
-  is_outside(setup, arc.end, problem)
-    or any extreme in arc.extremes() { is_outside(setup, extreme, problem) }
-    or any i in 1..count { is_outside(setup, corner(arc, i, count), problem) }
+  count = leg.arc.line_count(setup.arc_tolerance) else 1
+  is_outside(setup, leg.to, problem)
+    or any extreme in leg.arc.extremes() { is_outside(setup, extreme, problem) }
+    or any i in 1..count { is_outside(setup, corner(leg, i, count), problem) }
 }

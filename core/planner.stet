@@ -1,14 +1,15 @@
 // Turns strokes into a toolpath, and refuses those that the machine can't draw.
 
-import ./arc { Arc, arcs_around, arcs_between }
+import ./arc { Arc, Leg, arcs_around, arcs_between, legs_along }
 import ./bulge { GridArc }
 import ./cut { Cut, wanted_cut, wanted_depth }
 import ./drawing {
-  Pen, arc_is_outside, corner, draws_all, draws_arc, draws_arcs, first_lines, draws_path,
-  draws_segment, draws_stroke, end_of, has_negative_radius, has_problem, is_justified, joint_after,
+  arc_is_outside, corner, draws_all, draws_arc, draws_arcs, first_lines, draws_path, draws_segment,
+  draws_stroke, end_of, has_negative_radius, has_problem, is_justified, joint_after, moved,
   pen_after, segment_has_problem,
 }
 import ./length { Length, Point, Position, from_mm, is_negative }
+import ./pen { Pen }
 import ./safety { is_sound }
 import ./setup { CheckedTool, Setup }
 import ./stroke { Problem, Segment, Stroke, StrokeError, max_passes }
@@ -150,7 +151,7 @@ fn depth_if_joined(setup: Setup, previous: Ending?, tool: Int, start: Position) 
 }
 
 fn draw_path(edit toolpath: Toolpath, stroke: Stroke) fails Problem {
-  proved require is_at_pen(toolpath, Pen { at: stroke.start, speed: stroke.speed })
+  proved require is_at_pen(toolpath, Pen(stroke.start, stroke.speed))
   claim toolpath.stays_down(old toolpath)
   claim if succeeds {
     draws_path(toolpath.setup, stroke, stroke.segments, toolpath.touches_since(old toolpath))
@@ -163,7 +164,7 @@ fn draw_path(edit toolpath: Toolpath, stroke: Stroke) fails Problem {
 
   claim if fails Problem(problem) { has_problem(toolpath.setup, stroke, problem) }
 
-  var pen = Pen { at: stroke.start, speed: stroke.speed }
+  var pen = Pen(stroke.start, stroke.speed)
   for done, segment in stroke.segments {
     invariant toolpath.stays_down(old toolpath) and is_at_pen(toolpath, pen)
     invariant if toolpath.touches_since(old toolpath).last() is some(last) {
@@ -188,7 +189,7 @@ fn draw_path(edit toolpath: Toolpath, stroke: Stroke) fails Problem {
 
 spec fn is_at_pen(toolpath: Toolpath, pen: Pen) -> Bool {
   toolpath.is_drawing()
-    and toolpath.setup.grid.place(pen.at) == toolpath.odometer.position
+    and toolpath.setup.grid.place(pen.drawn_at()) == toolpath.odometer.position
     and 1 <= pen.speed <= toolpath.setup.max_speed
 }
 
@@ -196,7 +197,7 @@ fn draw_segment(edit toolpath: Toolpath, edit pen: Pen, segment: Segment) fails 
   proved require is_at_pen(toolpath, pen)
   claim toolpath.stays_down(old toolpath)
   claim if succeeds {
-    identical(pen, (old pen).after(segment)) and is_at_pen(toolpath, pen)
+    identical(pen, moved(old pen, segment)) and is_at_pen(toolpath, pen)
   }
 
   claim if succeeds {
@@ -207,21 +208,23 @@ fn draw_segment(edit toolpath: Toolpath, edit pen: Pen, segment: Segment) fails 
     segment_has_problem(toolpath.setup, old pen, segment, problem)
   }
 
+  from = pen.drawn_at()
   match segment {
     :line_to(end) => {
       toolpath.line_to(place(toolpath.setup, end), pen.speed)
-      pen.at = end
+      pen = Pen { ..pen, at: end, is_worked_out: false }
     }
     :arc_to(end, degrees) => {
       if not degrees.abs() < 360.0 { fail :bad_angle(degrees) }
-      draw_arcs(edit toolpath, arcs_between(pen.at, end, degrees), pen.speed)
-      pen.at = end
+      arcs = arcs_between(pen.at, end, degrees)
+      pen = Pen { ..pen, at: end, is_worked_out: false }
+      draw_arcs(edit toolpath, legs_along(arcs, from, end), pen.speed)
     }
     :arc_around(center, degrees) => {
       if not degrees.abs() <= 360.0 { fail :bad_angle(degrees) }
       arcs = arcs_around(pen.at, center, degrees)
-      draw_arcs(edit toolpath, arcs, pen.speed)
-      pen.at = arcs[arcs.size - 1].end
+      pen = Pen { ..pen, at: arcs[arcs.size - 1].end, is_worked_out: true }
+      draw_arcs(edit toolpath, legs_along(arcs, from, pen.drawn_at()), pen.speed)
     }
     :change_speed(wanted) => pen.speed = checked_speed(toolpath.setup, wanted)
   }
@@ -238,61 +241,63 @@ spec fn has_drawn_on(toolpath: Toolpath, earlier: Toolpath, speed: Int) -> Bool 
     )
 }
 
-fn draw_arcs(edit toolpath: Toolpath, arcs: [Arc], speed: Int) fails Problem {
+fn draw_arcs(edit toolpath: Toolpath, legs: [Leg], speed: Int) fails Problem {
   proved require toolpath.is_drawing(), 1 <= speed <= toolpath.setup.max_speed
-  proved require every i, arc in arcs {
+  proved require every i, leg in legs {
     if i == 0 {
-      toolpath.setup.grid.place(arc.start) == toolpath.odometer.position
+      toolpath.setup.grid.place(leg.from) == toolpath.odometer.position
     } else {
-      identical(arc.start, arcs[i - 1].end)
+      identical(leg.from, legs[i - 1].to)
     }
   }
 
   claim has_drawn_on(toolpath, old toolpath, speed)
   claim if succeeds {
-    draws_arcs(toolpath.setup, arcs, speed, toolpath.touches_since(old toolpath))
+    draws_arcs(toolpath.setup, legs, speed, toolpath.touches_since(old toolpath))
   }
 
-  claim if succeeds and arcs.last() is some(last) {
-    toolpath.setup.grid.place(last.end) == toolpath.odometer.position
+  claim if succeeds and legs.last() is some(last) {
+    toolpath.setup.grid.place(last.to) == toolpath.odometer.position
   }
 
   claim if fails Problem(problem) {
-    any arc in arcs { arc_is_outside(toolpath.setup, arc, problem) }
+    any leg in legs { arc_is_outside(toolpath.setup, leg, problem) }
   }
 
-  for done, arc in arcs {
+  for done, leg in legs {
     invariant has_drawn_on(toolpath, old toolpath, speed)
     invariant done == 0
-      or toolpath.setup.grid.place(arcs[done - 1].end) == toolpath.odometer.position
+      or toolpath.setup.grid.place(legs[done - 1].to) == toolpath.odometer.position
 
     // The touches so far are those of the arcs that are done, as in the two loops above.
-    invariant draws_arcs(toolpath.setup, arcs[..done], speed, toolpath.touches_since(old toolpath))
+    invariant draws_arcs(toolpath.setup, legs[..done], speed, toolpath.touches_since(old toolpath))
 
     spec before = toolpath
-    draw_arc(edit toolpath, arc, speed)
+    draw_arc(edit toolpath, leg, speed)
     spec earlier = before.touches_since(old toolpath)
     spec added = toolpath.touches_since(before)
-    proof drawing.one_more_arc(toolpath.setup, arcs, speed, done, earlier, added)
+    proof drawing.one_more_arc(toolpath.setup, legs, speed, done, earlier, added)
   }
 }
 
-fn draw_arc(edit toolpath: Toolpath, arc: Arc, speed: Int) fails Problem {
+fn draw_arc(edit toolpath: Toolpath, leg: Leg, speed: Int) fails Problem {
   proved require toolpath.is_drawing(), 1 <= speed <= toolpath.setup.max_speed
-  proved require toolpath.setup.grid.place(arc.start) == toolpath.odometer.position
+  proved require toolpath.setup.grid.place(leg.from) == toolpath.odometer.position
   claim has_drawn_on(toolpath, old toolpath, speed)
   claim if succeeds {
-    toolpath.setup.grid.place(arc.end) == toolpath.odometer.position
-      and draws_arc(toolpath.setup, arc, speed, toolpath.touches_since(old toolpath))
+    toolpath.setup.grid.place(leg.to) == toolpath.odometer.position
+      and draws_arc(toolpath.setup, leg, speed, toolpath.touches_since(old toolpath))
   }
 
-  claim if fails Problem(problem) { arc_is_outside(toolpath.setup, arc, problem) }
+  claim if fails Problem(problem) { arc_is_outside(toolpath.setup, leg, problem) }
 
-  end = place(toolpath.setup, arc.end)
+  arc = leg.arc
+  end = place(toolpath.setup, leg.to)
 
   // Lines could cut across a bulge that's outside, but whether a stroke fits shouldn't depend on
   // how the machine draws arcs.
   for extreme in arc.extremes() { _ = place(toolpath.setup, extreme) }
+  prove every extreme in arc.extremes() { toolpath.setup.grid.place(extreme) is not none }
 
   count = arc.line_count(toolpath.setup.arc_tolerance)
     else panic("an arc in the work area has a finite size")
@@ -304,8 +309,8 @@ fn draw_arc(edit toolpath: Toolpath, arc: Arc, speed: Int) fails Problem {
 
   for i in 1..count {
     invariant has_drawn_on(toolpath, old toolpath, speed)
-    invariant toolpath.setup.grid.place(corner(arc, i - 1, count)) == toolpath.odometer.position
-    invariant first_lines(toolpath.setup, arc, i - 1, count, speed)
+    invariant toolpath.setup.grid.place(corner(leg, i - 1, count)) == toolpath.odometer.position
+    invariant first_lines(toolpath.setup, leg, i - 1, count, speed)
       == toolpath.touches_since(old toolpath)
 
     toolpath.line_to(place(toolpath.setup, arc.point_at(F64(i) / F64(count))), speed)

@@ -16,10 +16,11 @@ test "a loop of arcs that starts on a tie is closed, and stays down between its 
   for _ in 0..count { stroke.arc_around(center, degrees) }
   text = gcode.write(fine, [stroke]).text
   marks = run(fine, Point(0.0, 0.0), text).marks
-  expect marks.size == 1 and marks[0].pieces.size == 2 * count
-  for pass in marks[0].pieces.chunks(count) {
-    expect pass[0].start == Point(20.015_625, 10.015_625) and pass[count - 1].end == pass[0].start
-  }
+  expect marks.size == 1
+  pieces = marks[0].pieces
+  pass = pieces[..pieces.size / 2]
+  expect pieces == pass + pass
+  expect pass[0].start == Point(20.015_625, 10.015_625) and pass.last()?.end == pass[0].start
 
   expect text.count("Z0") == 1 and text.count("Z5") == 2 and text.count("G0") == 2
 }

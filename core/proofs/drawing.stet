@@ -25,16 +25,16 @@ pub proof fn one_more_segment(
 
 pub proof fn one_more_arc(
   setup: Setup,
-  arcs: [Arc],
+  legs: [Leg],
   speed: Int,
   done: Int,
   earlier: [Touch],
   added: [Touch],
 ) {
-  require 0 <= done < arcs.size
-  require draws_arcs(setup, arcs[..done], speed, earlier),
-    draws_arc(setup, arcs[done], speed, added)
-  claim draws_arcs(setup, arcs[..done + 1], speed, earlier + added)
+  require 0 <= done < legs.size
+  require draws_arcs(setup, legs[..done], speed, earlier),
+    draws_arc(setup, legs[done], speed, added)
+  claim draws_arcs(setup, legs[..done + 1], speed, earlier + added)
 
   prove (earlier + added)[..earlier.size] == earlier and (earlier + added)[earlier.size..] == added
 }
@@ -81,17 +81,17 @@ proof fn only_one_path(setup: Setup, stroke: Stroke, segments: [Segment], a: [To
   } by {
     only_one_path(setup, stroke, earlier, a[..i], b[..j])
     if last is :arc_to(_, _) | :arc_around(_, _) {
-      only_one_way_round(setup, pen.arcs_of(last), pen.speed, a[i..], b[j..])
+      only_one_way_round(setup, legs_of(pen, last), pen.speed, a[i..], b[j..])
     }
   }
 }
 
-proof fn only_one_way_round(setup: Setup, arcs: [Arc], speed: Int, a: [Touch], b: [Touch]) {
-  require draws_arcs(setup, arcs, speed, a), draws_arcs(setup, arcs, speed, b)
+proof fn only_one_way_round(setup: Setup, legs: [Leg], speed: Int, a: [Touch], b: [Touch]) {
+  require draws_arcs(setup, legs, speed, a), draws_arcs(setup, legs, speed, b)
   claim a == b
 
-  last = arcs.last() else return
-  earlier = arcs[..arcs.size - 1]
+  last = legs.last() else return
+  earlier = legs[..legs.size - 1]
   prove every i in 0..=a.size, j in 0..=b.size {
     if draws_arcs(setup, earlier, speed, a[..i])
         and draws_arc(setup, last, speed, a[i..])
