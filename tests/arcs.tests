@@ -2,7 +2,7 @@ import gcode { Machine, Point, Rectangle, Stroke, StrokeError }
 import math { pi }
 import ./controller { run }
 import ./pieces { distance, rotated }
-import ./samples { body, plotter }
+import ./samples { body, knife, listing, plotter, slit }
 
 const with_arcs = Machine { ..plotter, supports_arcs: true }
 
@@ -70,6 +70,30 @@ test "an arc can't turn more than once, or by what isn't a number" {
   )
 
   expect gcode.write(plotter, [stroke]) fails StrokeError { problem: :bad_angle(_), .. }
+}
+
+fn slit_and_arc(end: Point, degrees: F64) -> Stroke {
+  Stroke { ..slit, segments: slit.segments + [:arc_to(end, degrees)] }
+}
+
+test "an arc_to of more than half a turn can't end at its own start" {
+  (x, degrees) = each((40.0, 359.999), (40.0, -180.001), (40.000_000_4, 270.0))
+  expect gcode.write(knife, [slit, slit_and_arc(Point(x, 10.0), degrees)]) fails StrokeError(error)
+    and error == StrokeError { index: 1, problem: :bad_angle(degrees) }
+}
+
+test "one of half a turn or less is a corner, and draws nothing" {
+  corner = slit_and_arc(Point(40.0, 10.0), each(180.0, -180.0, 90.0, 0.0))
+  expect listing(knife, [corner])
+    == "G17 G21 G40 G91.1 G90 G94 / G1 Z5 F300 / G0 X10 Y10 / G1 Z0 / X40 F600 / Z5 F300 / "
+      + "G0 X0 Y0 / M2"
+}
+
+test "an arc_to whose ends differ is drawn, though they round to one grid point" {
+  stroke = Stroke { ..arc(Point(50.0, 50.0), Point(50.001, 50.0), 359.99), speed: 600 }
+  expect listing(knife, [stroke])
+    == "G17 G21 G40 G91.1 G90 G94 / G1 Z5 F300 / G0 X50 Y50 / G1 Z0 / "
+      + "G3 Y38.54 I0.00025 J-5.73 F600 / Y50 I-0.00025 J5.73 / G1 Z5 F300 / G0 X0 Y0 / M2"
 }
 
 test "a center that isn't a number is refused" {
