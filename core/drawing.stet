@@ -176,6 +176,20 @@ pub spec fn has_negative_radius(stroke: Stroke) -> Bool {
   radius * 1e6 < -0.5 or from_mm(radius) == -1
 }
 
+// The stroke goes most of the way round a circle whose size it doesn't give.
+pub spec fn has_sizeless_circle(stroke: Stroke) -> Bool {
+  any i, segment in stroke.segments {
+    is_sizeless_circle(pen_after(stroke, stroke.segments[..i]), segment)
+  }
+}
+
+pub spec fn is_sizeless_circle(pen: Pen, segment: Segment) -> Bool {
+  segment is :arc_to(end, degrees)
+    and (degrees > 180.0 or degrees < -180.0)
+    and Position.from_point(end) is some(place)
+    and Position.from_point(pen.at) == place
+}
+
 // Says that a refusal is true: the stroke does ask for that, and the machine can't do it.
 pub spec fn is_justified(setup: Setup, strokes: [Stroke], error: StrokeError) -> Bool {
   strokes.get(error.index) is some(stroke) and has_problem(setup, stroke, error.problem)

@@ -1,4 +1,4 @@
-import gcode { Machine, Point, Stroke }
+import gcode { Machine, Point, Stroke, StrokeError }
 import random { Rng }
 import ./controller { Mark, run }
 import ./pieces { distance, rotated }
@@ -105,4 +105,31 @@ test "coming back to the start doesn't make rounding add up" {
   for _ in 0..2000 { stroke.arc_around(center, degrees) }
   wanted = rotated(start, center, 2000.0 * degrees.to_radians())
   expect distance(end_of(machine, stroke), wanted) <= machine.grid
+}
+
+// The claim can't cover all of these, since it doesn't know where an arc_around should end.
+test "an arc_to of most of a turn to its own start is refused, however the stroke got there" (
+  seed: u32,
+) {
+  var rng = random.new(seed)
+  first = Point(near_a_tie(edit rng, fine.grid), near_a_tie(edit rng, fine.grid))
+  var stroke = Stroke(first, 600)
+  var here = Point(near_a_tie(edit rng, fine.grid), near_a_tie(edit rng, fine.grid))
+  match each(0..5) {
+    0 => here = first
+    1 => stroke.line_to(here)
+    2 => stroke.arc_to(here, 90.0)
+    3 => add_way_to(edit rng, edit stroke, here)
+    else => {
+      add_way_to(edit rng, edit stroke, near(edit rng, first, 1e-6))
+      here = first
+    }
+  }
+
+  if rng.chance(0.3) { stroke.change_speed(900) }
+  degrees = (180.001 + 179.998 * rng.float()) * [1.0, -1.0][rng.below(2)]
+  stroke.arc_to(here, degrees)
+  stroke.line_to(Point(-99.0, 0.0))  // A later problem has to wait its turn.
+  expect gcode.write(fine, [stroke]) fails StrokeError(error)
+    and error.problem == :bad_angle(degrees)
 }
