@@ -40,6 +40,7 @@ Each holds for every pass of a stroke.
 16. No program asks a changer for tool 0.
 17. An `arc_around` that comes back to within a nanometer of its stroke's start, in both X and Y, ends on
     the start's grid point.
+18. An `arc_to` of more than half a turn that ends at its own start is always refused.
 
 ## Other rules
 - A length is read to the nearest nanometer, and has to be within 1,000 km of the origin.
@@ -50,6 +51,8 @@ Each holds for every pass of a stroke.
   as one. Any other radius that isn't a finite number is refused as outside the area.
 - The nanometer of rule 17 is between the two points as they are, before either is read or rounded. A
   thousandth more is allowed, for float error.
+- After an `arc_around`, an `arc_to` also counts as ending at its own start if it ends within a
+  thousandth of a nanometer of it, or at the stroke's start when the `arc_around` came back there.
 - A move that rounds to nothing isn't written.
 - A joined dot is still pecked: only the lift before its first pass is left out. If that pass is at the
   depth where the tool already is, nothing is written for it, not even a servo's pause.

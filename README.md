@@ -51,6 +51,11 @@ demo/main.stet is a longer example, with two pens and a servo.
 | `arc_around(center, degrees)` | Adds an arc of up to 360° around a point. |
 | `change_speed(speed)` | Sets the speed of what follows, with no lift. |
 
+To draw a whole circle, use `Stroke.circle`, or in the middle of a stroke, `arc_around(center, 360.0)`.
+An `arc_to` can't, since ends that meet don't say how large the circle is. If its end is its own start,
+once both are read to the nanometer, it's refused with `bad_angle` for more than 180° either way, and
+otherwise draws nothing.
+
 An `arc_around` that comes back to within a nanometer of its stroke's start, in both X and Y, ends on the
 start's grid point. What follows is still worked out from its true end, so rounding doesn't add up.
 
@@ -242,6 +247,8 @@ the files named here define their terms.
   within a nanometer of that start in both X and Y. Working out that end is only tested.
 - No program is returned if a stroke from `Stroke.circle` has a radius that's negative to the nearest
   nanometer, whatever has been added to it.
+- No program is returned if an `arc_to` of more than 180°, either way, ends at its own start, to the
+  nanometer. After an `arc_around`, that's proved of the start that's worked out for it.
 - No program is returned if a stroke has a depth that's not allowed or a negative `extra_passes`, or
   needs more than 1,000 passes.
 

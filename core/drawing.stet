@@ -217,7 +217,8 @@ pub spec fn segment_has_problem(
   if any leg in legs_of(pen, segment) { arc_is_outside(setup, leg, problem) } { return true }
   match segment {
     :line_to(end) => is_outside(setup, end, problem)
-    :arc_to(_, degrees) => identical(problem, :bad_angle(degrees)) and not -360.0 < degrees < 360.0
+    :arc_to(end, degrees) => identical(problem, :bad_angle(degrees))
+      and (not -360.0 < degrees < 360.0 or (not -180.0 <= degrees <= 180.0 and pen.is_at(end)))
     :arc_around(_, degrees) =>
       identical(problem, :bad_angle(degrees)) and not -360.0 <= degrees <= 360.0
     :change_speed(speed) => is_bad_speed(setup, speed, problem)

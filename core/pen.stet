@@ -1,6 +1,6 @@
 // Where a stroke has got to.
 
-import ./length { Point }
+import ./length { Point, Position }
 
 // An arc_around's end is worked out in floats. This is a thousandth of a nanometer, in millimeters.
 const float_error = 1e-9
@@ -30,6 +30,21 @@ pub fn Pen.drawn_at(self) -> Point {
 
   is_back = @is_worked_out and are_within(1e-6 + float_error, @at, @stroke_start)
   if is_back { @stroke_start } else { @at }
+}
+
+// Says whether `point` is where the pen is, once both are read to the nanometer. A place that was
+// worked out could be read the other way on a tie, or may have been drawn at the stroke's start.
+pub fn Pen.is_at(self, point: Point) -> Bool {
+  spec reads_the_same =
+    Position.from_point(point) is some(place) and Position.from_point(@at) == place
+
+  claim if reads_the_same { result }
+  claim if not @is_worked_out { result == reads_the_same }
+
+  wanted = Position.from_point(point) else return false
+  Position.from_point(@at) == wanted
+    or Position.from_point(@drawn_at()) == wanted
+    or (@is_worked_out and are_within(float_error, @at, point))
 }
 
 fn are_within(gap: F64, a: Point, b: Point) -> Bool {

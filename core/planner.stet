@@ -5,8 +5,8 @@ import ./bulge { GridArc }
 import ./cut { Cut, wanted_cut, wanted_depth }
 import ./drawing {
   arc_is_outside, corner, draws_all, draws_arc, draws_arcs, first_lines, draws_path, draws_segment,
-  draws_stroke, end_of, has_negative_radius, has_problem, is_justified, joint_after, moved,
-  pen_after, segment_has_problem,
+  draws_stroke, end_of, has_negative_radius, has_problem, has_sizeless_circle, is_justified,
+  is_sizeless_circle, joint_after, moved, pen_after, segment_has_problem,
 }
 import ./length { Length, Point, Position, from_mm, is_negative }
 import ./pen { Pen }
@@ -41,7 +41,9 @@ pub fn plan(setup: Setup, strokes: [Stroke]) -> Toolpath fails StrokeError {
   }
 
   claim if succeeds {
-    every stroke in strokes { not has_negative_radius(stroke) }
+    every stroke in strokes {
+      not has_negative_radius(stroke) and not has_sizeless_circle(stroke)
+    }
   }
 
   claim if fails StrokeError(error) { is_justified(setup, strokes, error) }
@@ -83,7 +85,7 @@ fn draw_stroke(edit toolpath: Toolpath, stroke: Stroke, previous: Ending?) -> En
     result.is_that_of(toolpath.setup, stroke) and result.describes(toolpath)
   }
 
-  claim if has_negative_radius(stroke) { fails }
+  claim if has_negative_radius(stroke) or has_sizeless_circle(stroke) { fails }
   claim if fails Problem(problem) { has_problem(toolpath.setup, stroke, problem) }
 
   // This comes first, since a negative radius may also be what puts the start outside.
@@ -110,6 +112,7 @@ fn draw_stroke(edit toolpath: Toolpath, stroke: Stroke, previous: Ending?) -> En
     invariant pass == 1 or draws_path(toolpath.setup, stroke, stroke.segments, path)
     invariant pass == 1 or (toolpath.is_drawing() and toolpath.depth() == cut.depth_of(pass - 1))
     invariant pass == 1 or end_of(toolpath.setup, stroke) == toolpath.odometer.position
+    invariant pass == 1 or not has_sizeless_circle(stroke)
     invariant stays_at == cut.depth_before(path, pass)
     invariant if stays_at is some(held) {
       toolpath.is_drawing() and toolpath.is_at(start) and toolpath.depth() == held
@@ -162,6 +165,7 @@ fn draw_path(edit toolpath: Toolpath, stroke: Stroke) fails Problem {
     last.new_depth() is none and last.end() == toolpath.odometer.position
   }
 
+  claim if has_sizeless_circle(stroke) { fails }
   claim if fails Problem(problem) { has_problem(toolpath.setup, stroke, problem) }
 
   var pen = Pen(stroke.start, stroke.speed)
@@ -169,6 +173,10 @@ fn draw_path(edit toolpath: Toolpath, stroke: Stroke) fails Problem {
     invariant toolpath.stays_down(old toolpath) and is_at_pen(toolpath, pen)
     invariant if toolpath.touches_since(old toolpath).last() is some(last) {
       last.new_depth() is none and last.end() == toolpath.odometer.position
+    }
+
+    invariant every i in 0..done {
+      not is_sizeless_circle(pen_after(stroke, stroke.segments[..i]), stroke.segments[i])
     }
 
     invariant identical(pen, pen_after(stroke, stroke.segments[..done]))
@@ -204,6 +212,7 @@ fn draw_segment(edit toolpath: Toolpath, edit pen: Pen, segment: Segment) fails 
     draws_segment(toolpath.setup, old pen, segment, toolpath.touches_since(old toolpath))
   }
 
+  claim if is_sizeless_circle(old pen, segment) { fails }
   claim if fails Problem(problem) {
     segment_has_problem(toolpath.setup, old pen, segment, problem)
   }
@@ -216,6 +225,9 @@ fn draw_segment(edit toolpath: Toolpath, edit pen: Pen, segment: Segment) fails 
     }
     :arc_to(end, degrees) => {
       if not degrees.abs() < 360.0 { fail :bad_angle(degrees) }
+
+      // Its ends don't say how large its circle is, so that would be lost.
+      if degrees.abs() > 180.0 and pen.is_at(end) { fail :bad_angle(degrees) }
       arcs = arcs_between(pen.at, end, degrees)
       pen = Pen { ..pen, at: end, is_worked_out: false }
       draw_arcs(edit toolpath, legs_along(arcs, from, end), pen.speed)

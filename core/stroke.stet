@@ -72,7 +72,8 @@ pub fn Stroke.line_to(edit self, end: Point) {
 }
 
 // Adds an arc that turns through less than 360 degrees on its way to `end`. A positive angle is
-// counterclockwise, and 0 gives a line.
+// counterclockwise, and 0 gives a line. One of more than 180 can't end at its own start, so for a
+// whole circle, use `Stroke.circle` or `arc_around`.
 pub fn Stroke.arc_to(edit self, end: Point, degrees: F64) {
   claim @adds(old self, :arc_to(end, degrees))
 

@@ -69,8 +69,10 @@ test "any arc that comes back to within a nanometer of the start ends on its gri
     if rng.chance(0.3) { stroke.change_speed(900) }
     expect end_of(machine, stroke) == end_of(machine, dot)
 
-    // So it isn't raised between its passes, or before a stroke that has the same start.
-    expect marks_of(machine, [stroke, dot]).size == 1
+    // So it isn't raised before a stroke that has the same start. Nor is it between its passes,
+    // unless it's so small that it rounds to a dot, which is pecked.
+    marks = marks_of(machine, [stroke, dot])
+    expect marks.size == if marks[0].pieces.is_empty() { 2 } else { 1 }
   }
 }
 

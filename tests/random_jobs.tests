@@ -89,7 +89,7 @@ fn random_segment(edit rng: Rng, machine: Machine, start: Point, speed: Int) -> 
   reach = 3.0 * machine.grid
   near = Point(start.x + (rng.float() - 0.5) * reach, start.y + (rng.float() - 0.5) * reach)
   far = random_point(edit rng, machine.area)
-  point = pick(edit rng, [near, far, far])
+  point = if rng.chance(0.02) { start } else { pick(edit rng, [near, far, far]) }
   any_angle = 0.5 + rng.float() * 359.0
   degrees = pick(edit rng, [any_angle, any_angle / 10.0, 90.0, 180.0]) * pick(edit rng, [1.0, -1.0])
   match rng.below(4) {
@@ -111,6 +111,13 @@ fn random_segment(edit rng: Rng, machine: Machine, start: Point, speed: Int) -> 
       (:arc_around(point, turn), Piece { start, end, speed, center: point, angle })
     }
   }
+}
+
+fn is_circle_of_no_size(start: Point, segment: Segment) -> Bool {
+  segment is :arc_to(end, degrees)
+    and degrees.abs() > 180.0
+    and nanometers(end.x) == nanometers(start.x)
+    and nanometers(end.y) == nanometers(start.y)
 }
 
 fn distance_outside(area: Rectangle, point: Point) -> F64 {
@@ -180,7 +187,7 @@ fn write_and_run(machine: Machine, strokes: [Stroke]) -> Controller {
 }
 
 // The job grows by a segment at a time, so the pieces that each program adds are that segment's.
-test "a random job is drawn as it was asked for, or refused because it doesn't fit" (seed: u32) {
+test "a random job is drawn as it was asked for, or refused because it can't be" (seed: u32) {
   var rng = random.new(seed), strokes = List<Stroke>()
   machine = random_machine(edit rng)
   for last in 0..3 {
@@ -196,6 +203,12 @@ test "a random job is drawn as it was asked for, or refused because it doesn't f
 
       (segment, wanted) = random_segment(edit rng, machine, here, speed)
       strokes[last].segments.push(segment)
+      if is_circle_of_no_size(here, segment) {
+        expect gcode.write(machine, strokes) fails StrokeError { problem: :bad_angle(_), .. }
+        _ = strokes[last].segments.pop()
+        continue
+      }
+
       excess = wanted.samples().map(point => distance_outside(machine.area, point)).max() else 0.0
 
       // A point is read to the nearest nanometer.
@@ -231,6 +244,7 @@ fn fitting_stroke_from(
   while pieces.size < size {
     (segment, wanted) = random_segment(edit rng, machine, here, speed)
     if wanted.samples().any(point => distance_outside(machine.area, point) > 1e-9) { continue }
+    if is_circle_of_no_size(here, segment) { continue }
     speed = random_speed(edit rng, machine.max_speed)
     stroke.segments.extend([segment, :change_speed(speed)])
     pieces.push(wanted)
