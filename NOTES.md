@@ -1,17 +1,7 @@
 # Notes
 
 ## Open questions
-SPEC.md leaves these open. Each says what the package does today.
-- **Which G-code?** The common RS274/NGC dialect, as GRBL and LinuxCNC read it, in millimeters.
-  Firmware that needs a G word on every line, such as Marlin, isn't supported.
-- **Is a path that leaves the work area clipped or refused?** It's refused, and no program is
-  returned, since a clipped cut spoils the piece without saying so.
-- **Does the lift itself count as a rapid move?** It would if it were written as G0, so it's a G1.
-- **Does the grid apply to every number?** Only to X and Y. Heights and arc centers are written to the
-  nanometer, since a center on the grid would give an arc two radii, which controllers refuse.
-- **Are strokes joined if their depths differ?** Yes. At the joint, Z goes straight up or down to the
-  depth of the second stroke's first pass, which is still counted from the surface. Carrying on at the
-  first stroke's depth would break rules 11 and 12.
+None.
 
 ## Rules that must always hold
 Each holds for every pass of a stroke.
@@ -43,6 +33,11 @@ Each holds for every pass of a stroke.
 18. An `arc_to` of more than half a turn that ends at its own start is always refused.
 
 ## Other rules
+- The G-code is the common RS274/NGC dialect. Firmware that needs a G word on every line, such as
+  Marlin, isn't supported.
+- A lift is a G1, since a G0 would be a rapid move that starts in the work.
+- The grid applies only to X and Y. Heights and arc centers are written to the nanometer, since a center
+  on the grid would give an arc two radii, which controllers refuse.
 - A length is read to the nearest nanometer, and has to be within 1,000 km of the origin.
 - The grid's step isn't rounded, but each multiple of it is written to the nearest nanometer.
 - A point goes to the nearest grid point inside the area, and a tie goes toward +X or +Y.
@@ -54,8 +49,10 @@ Each holds for every pass of a stroke.
 - After an `arc_around`, an `arc_to` also counts as ending at its own start if it ends within a
   thousandth of a nanometer of it, or at the stroke's start when the `arc_around` came back there.
 - A move that rounds to nothing isn't written.
-- A joined dot is still pecked: only the lift before its first pass is left out. If that pass is at the
-  depth where the tool already is, nothing is written for it, not even a servo's pause.
+- Strokes are joined even if their depths differ. The second starts again from the surface, since
+  carrying on at the first one's depth would break rules 11 and 12.
+- If a joined dot's first pass is at the depth where the tool already is, nothing is written for it, not
+  even a servo's pause.
 - Whether a stroke is closed goes by its rounded path. One whose moves all round to nothing is a dot,
   and one that goes out and comes back along the same line is closed.
 - Depths, heights and steps are compared once they're read to the nanometer, so a depth of -0.0000004
@@ -74,8 +71,10 @@ Each holds for every pass of a stroke.
 - Unless it's fixed, the first tool is loaded like any other.
 - Before a tool change, a machine with a Z axis stops its spindle. After an automatic one, it applies
   the tool's length with G43. It also starts with a G43, for whichever tool is already loaded.
-- A tool change may move the machine or alter its settings, so after one the modes are set and
-  the tool is raised again, and the position, speed and kind of move are written again. Travel assumes
-  that it ends at home.
+- A tool change has to leave the machine at home, and travel is counted from there. It may alter the
+  machine's settings, so after one the modes are set and the tool is raised again, and the position,
+  speed and kind of move are written again.
+- A machine with several faults is refused for the first that's found. Its lift is checked before its
+  work, and its tools last, in the order that they're listed.
 - A servo's pause is 0.2 s and a spindle's is 2 s, unless they're given. G4's P is in seconds.
 - A servo machine can't have a spinning tool, since both use the spindle's output.

@@ -89,6 +89,12 @@ says so: `M0 (MSG, load tool 2 at the length that Z was zeroed for)`. A bit that
 2 mm too deep, even past `max_depth`. If your bits' lengths differ, write one program for each bit, as
 a `:fixed` tool, and zero Z before you run it. With a servo, the pause is `M0 (MSG, load tool 2)`.
 
+A changer has to leave the machine at `home`. After a change, Z goes to `up` before X or Y moves, so a
+tool that was left above its rack would come down there.
+
+The program sets no work offset (G54, G92) and no path mode (G61, G64), so set those before you run it.
+An offset that's left from another job moves the whole area, and blending moves rounds off corners.
+
 A program ends with `M2`, which turns a servo's output off, and an `M6` may do so too. If that lets
 your pen down, as with `down: 0`, choose a `home` that's in the area but off the paper.
 
@@ -184,6 +190,7 @@ G4 P0.2
   own `index` in a `StrokeError`.
 - Each still has its own depth, and starts again from the surface. At a joint, Z goes straight up or
   down to the depth of the second stroke's first pass, if it isn't there already.
+- A joined dot is still pecked: only the lift before its first pass is left out.
 - The same jobs are refused, for the same reasons, and the extent, travel and depth are the same.
 
 ## The result
@@ -287,10 +294,9 @@ Nothing overflows or reads out of range.
   and core/spelling.stet how it's written. What M2 does isn't covered: it turns a servo's output off,
   which may let the pen down at home. The proofs also assume these, so check them on your machine.
   - The machine starts at home, with its spindle off and any fixed tool in place.
-  - Its zero is where you mean it to be, and it follows each move exactly. The program sets no work
-    offset, and doesn't turn off the blending of corners.
-  - A tool change ends at home, with no spindle started. Z then goes to `up` before X or Y moves, so a
-    changer mustn't leave the tool above its rack.
+  - Its zero is where you mean it to be, its Z points the way that you said, and it follows each move
+    exactly.
+  - A tool change ends at home, with no spindle started.
   - A bit that you change by hand is loaded at the length that Z was zeroed for. The program can only
     ask for that.
   - A bit stops within its `spin_up`, and a G43 with no H applies the loaded tool's length, as on

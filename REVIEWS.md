@@ -1,4 +1,5 @@
 # Reviews
+The owner has answered every question in the two reviews below. README.md and NOTES.md say what holds now.
 
 ## 2027-01-09, of commit 1c397df
 **No bug found.**
