@@ -40,6 +40,10 @@ pub fn Pen.is_at(self, point: Point) -> Bool {
 
   claim if reads_the_same { result }
   claim if not @is_worked_out { result == reads_the_same }
+  claim if result and not reads_the_same {
+    Position.from_point(@drawn_at()) == Position.from_point(point)
+      or ((@at.x - point.x).abs() <= 1e-9 and (@at.y - point.y).abs() <= 1e-9)
+  }
 
   wanted = Position.from_point(point) else return false
   Position.from_point(@at) == wanted
