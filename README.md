@@ -321,5 +321,5 @@ Nothing overflows or reads out of range.
 
 The tests run random jobs on a strict controller that shares no code with the package, and compare
 their passes and joints with plain models. test/large.stet writes a million segments, a million
-strokes, a million joined ones and a thousand passes. No program has been run on a real machine, so
-try your first one with the tool clear of the work.
+strokes, a million joined ones, a thousand passes and a loop of a million arcs. No program has been run
+on a real machine, so try your first one with the tool clear of the work.

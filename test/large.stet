@@ -1,7 +1,7 @@
 // Writes a stroke of a million lines and one of a million arcs, with and without G2 and G3, and
 // checks that each still ends exactly where it should. Then it writes a million strokes, and checks
 // that each is there, and joins a million that touch. Last, it cuts a stroke of a thousand lines in
-// the most passes that are allowed.
+// the most passes that are allowed, and closes a loop of a million arcs that starts on a tie.
 
 import gcode { Machine, Point, Rectangle, Stroke, Tool, Work, ZAxis }
 
@@ -76,6 +76,16 @@ fn cuts_every_pass() -> Bool {
   passes == 1000 and program.travel.drawing == 1e6 and program.depth == 1.0
 }
 
+// It's closed, so the tool comes down only once for its two passes.
+fn closes_a_long_loop() -> Bool {
+  machine = Machine { ..copy plotter, grid: 1.0 / 64.0, supports_arcs: true }
+  var stroke = Stroke(Point(20.007_812_5, 10.007_812_5), 3000, extra_passes: 1)
+  for _ in 0..count { stroke.arc_around(Point(10.007_812_5, 10.007_812_5), 90.0) }
+
+  program = gcode.write(machine, [stroke]) catch _ { return false }
+  program.text.count("Z0") == 1 and program.text.count("X20.015625 Y10.015625") == 1 + count / 2
+}
+
 fn main() -> u8 {
   for (degrees, supports_arcs) in [(0.0, false), (90.0, true), (90.0, false)] {
     program = gcode.write(Machine { ..copy plotter, supports_arcs }, [zigzag(degrees)])
@@ -101,6 +111,11 @@ fn main() -> u8 {
 
   if not cuts_every_pass() {
     Log.line("a pass is missing, or at the wrong depth")
+    return 1
+  }
+
+  if not closes_a_long_loop() {
+    Log.line("a lap didn't end where the loop began")
     return 1
   }
 
