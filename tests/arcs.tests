@@ -29,7 +29,7 @@ test "however large an arc is, and however fine the tolerance, its lines keep to
 
   center = Point(radius, 0.0)
   text = gcode.write(machine, [arc(Point(2.0 * radius, 0.0), Point(0.0, 0.0), 180.0)]).text
-  lines = run(machine, Point(0.0, 0.0), text).marks[0].pieces
+  lines = run(machine, text).marks[0].pieces
   expect F64(lines.size) == (pi / 2.0 / (1.0 - tolerance / radius).acos()).ceil()
   for line in lines {
     expect distance(center, line.end).is_near(radius, machine.grid)
@@ -146,7 +146,7 @@ test "an arc of any size is one G2 or G3 that turns the right way, or two if it'
   (start, center) = (Point(radius, 0.0), Point(0.0, 0.0))
   stroke = Stroke { start, speed: 1000, segments: [:arc_around(center, degrees)] }
   program = gcode.write(machine, [stroke])
-  pieces = run(machine, machine.area.min, program.text).marks[0].pieces
+  pieces = run(machine, program.text).marks[0].pieces
   expect pieces.size == if size > 180.0 { 2 } else { 1 }
 
   // Each center is rounded to the nanometer, which changes a small arc's angle most.

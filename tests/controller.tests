@@ -24,7 +24,9 @@ pub data Controller {
   rapid_travel: F64 = 0.0,
 }
 
-pub fn run(machine: Machine, home: Point, text: Str) -> Controller {
+// The machine's home has to be on its grid, since nothing here rounds it.
+pub fn run(machine: Machine, text: Str) -> Controller {
+  home = machine.home else machine.area.min
   tool = if machine.tool_change is :fixed { some(machine.tools[0].number) } else { none }
   var controller = Controller { machine, home, position: home, tool }
   lines = text.lines()

@@ -18,7 +18,7 @@ test "any segments at all are either refused or drawn safely" (
       continue
     }
 
-    expect run(machine, Point(0.0, 0.0), program.text).marks.size == 1
+    expect run(machine, program.text).marks.size == 1
   }
 }
 

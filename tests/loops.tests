@@ -15,7 +15,7 @@ test "a loop of arcs that starts on a tie is closed, and stays down between its 
   var stroke = Stroke(start, 600, extra_passes: 1)
   for _ in 0..count { stroke.arc_around(center, degrees) }
   text = gcode.write(fine, [stroke]).text
-  marks = run(fine, Point(0.0, 0.0), text).marks
+  marks = run(fine, text).marks
   expect marks.size == 1
   pieces = marks[0].pieces
   pass = pieces[..pieces.size / 2]
@@ -26,7 +26,7 @@ test "a loop of arcs that starts on a tie is closed, and stays down between its 
 }
 
 fn marks_of(machine: Machine, strokes: [Stroke]) -> List<Mark> {
-  run(machine, Point(0.0, 0.0), gcode.write(machine, strokes).text).marks
+  run(machine, gcode.write(machine, strokes).text).marks
 }
 
 fn end_of(machine: Machine, stroke: Stroke) -> Point {

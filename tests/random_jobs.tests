@@ -45,7 +45,7 @@ fn random_machine(edit rng: Rng) -> Machine {
     for number in [7, third] { tools.push(random_tool(edit rng, number, lift)) }
   }
 
-  // Each home is on its grid, so that the controller can be told where that is.
+  // Each home is on its grid, as the controller needs.
   (grid, home) = pick(edit rng, [
     (0.001, Point(-7.777, 15.999)),
     (0.0125, Point(0.0, 0.0)),
@@ -179,7 +179,7 @@ fn expect_measured(program: Program, ran: Controller) {
 
 fn write_and_run(machine: Machine, strokes: [Stroke]) -> Controller {
   program = gcode.write(machine, strokes)
-  ran = run(machine, machine.home else machine.area.min, program.text)
+  ran = run(machine, program.text)
   expect_measured(program, ran)
   expect ran.marks.map(mark => mark.tool) == strokes.map(stroke => stroke.tool)
   for i, mark in ran.marks { expect_nearest(machine, mark.start, strokes[i].start) }
@@ -375,7 +375,7 @@ test "each pass of a random job is at its depth, and follows the path that one p
   }
 
   program = gcode.write(machine, strokes)
-  ran = run(machine, machine.home else machine.area.min, program.text)
+  ran = run(machine, program.text)
   expect ran.marks == wanted
   expect_measured(program, ran)
   expect program.depth == wanted.filter_map(mark => mark.depth).max()
@@ -416,7 +416,7 @@ fn joined_marks(machine: Machine, strokes: [Stroke]) -> List<Mark> {
   var marks = List<Mark>()
   for stroke in strokes {
     text = gcode.write(machine, [stroke]).text
-    var alone = run(machine, machine.home else machine.area.min, text).marks
+    var alone = run(machine, text).marks
     if edit marks.last() is some(last)
         and last.tool == alone[0].tool
         and (last.pieces.last()?.end else last.start) == alone[0].start {
@@ -438,7 +438,7 @@ test "joining a random job's strokes leaves out the lifts at its joints, and not
   joining = Machine { ..lifting, joins_strokes: true }
   strokes = touching_strokes(edit rng, lifting)
   joined = gcode.write(joining, strokes)
-  ran = run(joining, joining.home else joining.area.min, joined.text)
+  ran = run(joining, joined.text)
   expect ran.marks == joined_marks(lifting, strokes)
   expect_measured(joined, ran)
 

@@ -51,6 +51,6 @@ pub fn body(machine: Machine, strokes: [Stroke]) -> Text {
 // The whole program on one line, once the controller has run it.
 pub fn listing(machine: Machine, strokes: [Stroke]) -> Text {
   program = gcode.write(machine, strokes)
-  _ = run(machine, Point(0.0, 0.0), program.text)
+  _ = run(machine, program.text)
   program.text.lines().join(" / ")
 }
