@@ -1,21 +1,21 @@
 import gcode { Machine, Point, Rectangle, Stroke, StrokeError }
 import math { pi }
-import ./controller { run }
+import ./controller { modes, run }
 import ./pieces { distance, rotated }
-import ./samples { body, knife, listing, plotter, slit }
+import ./samples { dot, knife, listing, plotter, slit }
 
 const with_arcs = Machine { ..plotter, supports_arcs: true }
 
 fn arc(start: Point, end: Point, degrees: F64) -> Stroke {
-  var stroke = Stroke(start, 1000)
+  var stroke = Stroke(start, 600)
   stroke.arc_to(end, degrees)
   stroke
 }
 
 test "an arc is replaced by the fewest lines that are within the tolerance" {
   coarse = Machine { ..plotter, arc_tolerance: 1.0 }
-  expect body(coarse, [arc(Point(20.0, 0.0), Point(0.0, 0.0), 180.0)])
-    .contains("Z-0.2; X17.07 Y7.07 F1000; X10 Y10; X2.93 Y7.07; X0 Y0; Z5")
+  expect listing(coarse, [arc(Point(20.0, 0.0), Point(0.0, 0.0), 180.0)])
+    .contains("Z-0.2 / X17.07 Y7.07 F600 / X10 Y10 / X2.93 Y7.07 / X0 Y0 / Z5")
 }
 
 test "however large an arc is, and however fine the tolerance, its lines keep to it" {
@@ -46,7 +46,7 @@ test "an arc whose ends are inside is refused if its bulge isn't" {
     arc(Point(9.0, 40.0), Point(9.0, 60.0), -180.0),
     arc(Point(91.0, 40.0), Point(91.0, 60.0), 180.0),
     arc(Point(50.0, 50.0), Point(51.0, 50.0), 359.999),
-    Stroke.circle(Point(49.0, 50.0), 49.01, 1000),
+    Stroke.circle(Point(49.0, 50.0), 49.01, 600),
   )
 
   expect gcode.write(machine, [stroke]) fails StrokeError { problem: :outside_area(_), .. }
@@ -57,14 +57,14 @@ test "an arc is drawn though its center and the rest of its circle are outside" 
 }
 
 test "a circle may touch every edge" {
-  expect gcode.write(plotter, [Stroke.circle(Point(50.0, 50.0), 50.0, 1000)]) succeeds
+  expect gcode.write(plotter, [Stroke.circle(Point(50.0, 50.0), 50.0, 600)]) succeeds
 }
 
 test "an arc can't turn more than once, or by what isn't a number" {
   degrees = each(360.001, -720.0, F64.infinity(), F64.nan())
   start = Point(50.0, 50.0)
   stroke = each(
-    Stroke { start, speed: 1000, segments: [:arc_around(Point(51.0, 50.0), degrees)] },
+    Stroke { start, speed: 600, segments: [:arc_around(Point(51.0, 50.0), degrees)] },
     arc(start, Point(51.0, 50.0), degrees),
     arc(start, start, 360.0),  // Its ends don't say how large it is.
   )
@@ -85,39 +85,38 @@ test "an arc_to of more than half a turn can't end at its own start" {
 test "one of half a turn or less is a corner, and draws nothing" {
   corner = slit_and_arc(Point(40.0, 10.0), each(180.0, -180.0, 90.0, 0.0))
   expect listing(knife, [corner])
-    == "G17 G21 G40 G91.1 G90 G94 / G1 Z5 F300 / G0 X10 Y10 / G1 Z0 / X40 F600 / Z5 F300 / "
-      + "G0 X0 Y0 / M2"
+    == "{modes} / G1 Z5 F300 / G0 X10 Y10 / G1 Z0 / X40 F600 / Z5 F300 / G0 X0 Y0 / M2"
 }
 
 test "an arc_to whose ends differ is drawn, though they round to one grid point" {
-  stroke = Stroke { ..arc(Point(50.0, 50.0), Point(50.001, 50.0), 359.99), speed: 600 }
+  stroke = arc(Point(50.0, 50.0), Point(50.001, 50.0), 359.99)
   expect listing(knife, [stroke])
-    == "G17 G21 G40 G91.1 G90 G94 / G1 Z5 F300 / G0 X50 Y50 / G1 Z0 / "
+    == "{modes} / G1 Z5 F300 / G0 X50 Y50 / G1 Z0 / "
       + "G3 Y38.54 I0.00025 J-5.73 F600 / Y50 I-0.00025 J5.73 / G1 Z5 F300 / G0 X0 Y0 / M2"
 }
 
 test "a center that isn't a number is refused" {
-  var stroke = Stroke(Point(50.0, 50.0), 1000)
+  var stroke = dot(50.0, 50.0)
   stroke.arc_around(Point(each(F64.nan(), F64.infinity(), 1e308), 0.0), each(90.0, 360.0))
   expect gcode.write(plotter, [stroke]) fails StrokeError { problem: :outside_area(_), .. }
 }
 
 test "ten thousand arcs, each from the last one's end, close their circle" {
-  var stroke = Stroke(Point(90.0, 50.0), 1000)
+  var stroke = dot(90.0, 50.0)
   for _ in 0..10_000 { stroke.arc_around(Point(50.0, 50.0), 0.036) }
-  expect body(Machine { ..plotter, grid: 0.1, home: stroke.start }, [stroke])
-    .ends_with("; Y50; Z5 F600")
+  expect listing(Machine { ..plotter, grid: 0.1, home: stroke.start }, [stroke])
+    .ends_with(" / Y50 / Z5 F300 / M2")
 }
 
 test "a machine that has arcs gets G2 and G3, with each center" {
   var stroke = arc(Point(10.0, 10.0), Point(20.0, 20.0), -90.0)
   stroke.arc_around(Point(20.0, 25.0), 180.0)
-  expect body(with_arcs, [stroke]).contains("; G2 X20 Y20 I10 J0 F1000; G3 Y30 I0 J5; G1 Z5")
+  expect listing(with_arcs, [stroke]).contains(" / G2 X20 Y20 I10 J0 F600 / G3 Y30 I0 J5 / G1 Z5")
 }
 
 test "a circle is two halves, and its extent and travel include their bulges" {
-  circle = Stroke.circle(Point(50.0, 50.0), 50.0, 1000)
-  expect body(with_arcs, [circle]).contains("; G3 X0 I-50 J0 F1000; X100 I50 J0; G1 Z5")
+  circle = Stroke.circle(Point(50.0, 50.0), 50.0, 600)
+  expect listing(with_arcs, [circle]).contains(" / G3 X0 I-50 J0 F600 / X100 I50 J0 / G1 Z5")
   program = gcode.write(with_arcs, [circle])
   expect program.extent == Rectangle.sized(100.0, 100.0)
   expect program.travel.drawing.is_near(100.0 * pi, 1e-9)
@@ -144,7 +143,7 @@ test "an arc of any size is one G2 or G3 that turns the right way, or two if it'
   }
 
   (start, center) = (Point(radius, 0.0), Point(0.0, 0.0))
-  stroke = Stroke { start, speed: 1000, segments: [:arc_around(center, degrees)] }
+  stroke = Stroke { start, speed: 600, segments: [:arc_around(center, degrees)] }
   program = gcode.write(machine, [stroke])
   pieces = run(machine, program.text).marks[0].pieces
   expect pieces.size == if size > 180.0 { 2 } else { 1 }
@@ -157,21 +156,22 @@ test "an arc of any size is one G2 or G3 that turns the right way, or two if it'
 }
 
 test "a center is moved to suit the rounded ends" {
-  expect body(Machine { ..with_arcs, grid: 1.0 }, [
+  expect listing(Machine { ..with_arcs, grid: 1.0 }, [
     arc(Point(10.4, 10.0), Point(14.6, 10.0), 180.0),
-  ]).contains("G0 X10 Y10; G1 Z-0.2; G3 X15 I2.5 J0 F1000")
+  ]).contains("G0 X10 Y10 / G1 Z-0.2 / G3 X15 I2.5 J0 F600")
 }
 
 test "an arc that rounding would push over the edge is drawn as lines" {
   // It has a radius of 2.1 and is 2.4 from the edge. Rounded, those would be 2.5 and 2.
-  text = body(Machine { ..with_arcs, grid: 1.0 }, [arc(Point(10.4, 2.4), Point(14.6, 2.4), 180.0)])
+  text =
+    listing(Machine { ..with_arcs, grid: 1.0 }, [arc(Point(10.4, 2.4), Point(14.6, 2.4), 180.0)])
   expect not text.contains("G3") and text.contains("Y0") and not text.contains("Y-")
 }
 
 test "an arc whose ends round to one point doesn't become a full circle" {
   machine = Machine { ..with_arcs, grid: 1.0 }
-  expect body(machine, [arc(Point(9.9, 10.0), Point(10.1, 10.0), 170.0)])
-    == "G1 Z5 F600; G0 X10 Y10; G1 Z-0.2; Z5; G0 X0 Y0"
+  expect listing(machine, [arc(Point(9.9, 10.0), Point(10.1, 10.0), 170.0)])
+    == "{modes} / G1 Z5 F300 / G0 X10 Y10 / G1 Z-0.2 / Z5 / G0 X0 Y0 / M2"
 }
 
 test "an arc that's nearly straight, too large or too small is drawn as lines" {
@@ -179,8 +179,9 @@ test "an arc that's nearly straight, too large or too small is drawn as lines" {
   (machine, stroke) = each(
     (with_arcs, arc(start, Point(11.0, 50.0), 1.0)),
     (Machine { ..with_arcs, max_arc_radius: 39.9 }, arc(start, Point(90.0, 50.0), 180.0)),
-    (Machine { ..with_arcs, grid: 1e-4, arc_tolerance: 1e-4 }, Stroke.circle(start, 0.005, 1000)),
+    (Machine { ..with_arcs, grid: 1e-4, arc_tolerance: 1e-4 }, Stroke.circle(start, 0.005, 600)),
   )
 
-  expect body(machine, [stroke]) == body(Machine { ..machine, supports_arcs: false }, [stroke])
+  expect listing(machine, [stroke])
+    == listing(Machine { ..machine, supports_arcs: false }, [stroke])
 }

@@ -1,9 +1,7 @@
 import gcode { Point, Stroke, StrokeError }
-import ./samples { body, engraver }
+import ./samples { dot, engraver, listing }
 
 const center = Point(50.0, 50.0)
-
-fn dot(x: F64, y: F64) -> Stroke { Stroke(Point(x, y), 600) }
 
 fn circle(radius: F64) -> Stroke { Stroke.circle(center, radius, 600) }
 
@@ -40,7 +38,8 @@ test "a circle whose radius reads as 0 is a dot" {
 test "a radius that reads as 0 gives the dot at its center, even on a tie" {
   place = Point(50.004_999 + F64(each(0..=20)) * 1e-7, 50.0)
   radius = each(-0.000_000_4, 0.000_000_4)
-  expect body(engraver, [Stroke.circle(place, radius, 600)]) == body(engraver, [Stroke(place, 600)])
+  expect listing(engraver, [Stroke.circle(place, radius, 600)])
+    == listing(engraver, [Stroke(place, 600)])
 }
 
 test "a radius that isn't a finite number is refused" {
@@ -57,7 +56,7 @@ test "a stroke that's outside is refused ahead of a later circle with a negative
 test "a whole turn may start to the left of its center" {
   var stroke = dot(49.5, 50.0)
   stroke.arc_around(center, 360.0)
-  expect body(engraver, [stroke]).contains("; G3 X50.5 I0.5 J0; X49.5 I-0.5 J0; ")
+  expect listing(engraver, [stroke]).contains(" / G3 X50.5 I0.5 J0 / X49.5 I-0.5 J0 / ")
 }
 
 // The floats here are of every size, and include infinities and NaN.

@@ -5,7 +5,8 @@ import gcode { Machine, Point, Tool }
 import math { tau }
 import ./pieces { Piece, bearing, distance }
 
-const modes = "G17 G21 G40 G91.1 G90 G94"
+// The first line of every program.
+pub const modes = "G17 G21 G40 G91.1 G90 G94"
 
 // What was drawn at one depth, from when the tool got there until it was lifted or went deeper.
 pub data Mark { tool: Int, start: Point, depth: F64?, follows_lift: Bool, pieces: List<Piece> = [] }

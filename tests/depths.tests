@@ -1,7 +1,8 @@
 import gcode {
   Machine, MachineError, Point, Rectangle, Servo, Spindle, Stroke, StrokeError, Tool, Work, ZAxis,
 }
-import ./samples { listing }
+import ./controller { modes }
+import ./samples { dot, listing, slit }
 
 const axis = ZAxis { up: 5.0, down: -0.2, speed: 300, work: Work { surface: 0.0, max_depth: 3.0 } }
 const bit = Tool { number: 1, spindle: Spindle { rpm: 12_000, spin_up: 3s } }
@@ -24,47 +25,44 @@ const cutter = Machine {
   tools: [Tool { number: 1 }],
 }
 
-const modes = "G17 G21 G40 G91.1 G90 G94"
 const start = modes + " / G1 Z5 F300 / M3 S12000 / G4 P3"
 const end = "G0 X0 Y0 / M5 / M2"
 
-fn dot(depth: F64?, extra_passes: Int = 0) -> Stroke {
-  Stroke(Point(10.0, 10.0), 600, 1, depth, extra_passes)
-}
-
-fn line(depth: F64?, extra_passes: Int = 0) -> Stroke {
-  var stroke = dot(depth, extra_passes)
-  stroke.line_to(Point(40.0, 10.0))
-  stroke
-}
-
 test "each stroke is cut at its own depth, which isn't put on the grid, or else at down" {
-  strokes = [line(1.234_567), dot(none), Stroke.circle(Point(50.0, 50.0), 2.0, 600, depth: 0.0)]
+  strokes = [
+    Stroke { ..slit, depth: 1.234_567 },
+    dot(10.0, 10.0),
+    Stroke.circle(Point(50.0, 50.0), 2.0, 600, depth: 0.0),
+  ]
   expect listing(router, strokes)
     == "{start} / G0 X10 Y10 / G1 Z-1.234567 / X40 F600 / Z5 F300 / G0 X10 / G1 Z-0.2 / Z5 / "
       + "G0 X52 Y50 / G1 Z0 / G3 X48 I-2 J0 F600 / X52 I2 J0 / G1 Z5 F300 / {end}"
 }
 
 test "the result's depth is the greatest that's reached" {
-  expect gcode.write(router, [dot(1.0), dot(2.5), dot(none)]).depth == 2.5
-  expect gcode.write(router, [dot(0.1), dot(none)]).depth == 0.2
-  expect gcode.write(router, [dot(0.0)]).depth == 0.0
+  strokes = [dot(10.0, 10.0, depth: 1.0), dot(10.0, 10.0, depth: 2.5), dot(10.0, 10.0)]
+  expect gcode.write(router, strokes).depth == 2.5
+  expect gcode.write(router, [dot(10.0, 10.0, depth: 0.1), dot(10.0, 10.0)]).depth == 0.2
+  expect gcode.write(router, [dot(10.0, 10.0, depth: 0.0)]).depth == 0.0
 }
 
 test "the result has no depth without a stroke, or without work" {
   expect gcode.write(router, []).depth is none
   lift = each(cutter.lift, :z_axis(ZAxis { ..axis, work: none }))
-  expect gcode.write(Machine { ..cutter, lift }, [dot(none)]).depth is none
+  expect gcode.write(Machine { ..cutter, lift }, [dot(10.0, 10.0)]).depth is none
 }
 
 test "a depth is read to the nanometer before it's checked" {
-  expect listing(router, [dot(-0.000_000_4)]) == listing(router, [dot(0.0)])
-  expect listing(router, [dot(3.000_000_4)]) == listing(router, [dot(3.0)])
+  expect listing(router, [dot(10.0, 10.0, depth: -0.000_000_4)])
+    == listing(router, [dot(10.0, 10.0, depth: 0.0)])
+  expect listing(router, [dot(10.0, 10.0, depth: 3.000_000_4)])
+    == listing(router, [dot(10.0, 10.0, depth: 3.0)])
 }
 
 test "a depth that's negative, too great or no number is refused, and not made to fit" {
   depth = each(3.000_001, -0.1, -0.000_001, 1e12, F64.nan(), F64.infinity(), -F64.infinity())
-  expect gcode.write(stepping(1.0), [dot(3.0), dot(depth)]) fails StrokeError {
+  strokes = [dot(10.0, 10.0, depth: 3.0), dot(10.0, 10.0, depth: depth)]
+  expect gcode.write(stepping(1.0), strokes) fails StrokeError {
     index: 1,
     problem: :bad_depth(held),
   } and held.bits() == depth.bits()
@@ -72,21 +70,22 @@ test "a depth that's negative, too great or no number is refused, and not made t
 
 test "a machine with no work takes no depth, not even 0" {
   lift = each(cutter.lift, :z_axis(ZAxis { ..axis, work: none }))
-  expect gcode.write(Machine { ..cutter, lift }, [line(0.0)]) fails StrokeError {
+  strokes = [Stroke { ..slit, depth: 0.0 }]
+  expect gcode.write(Machine { ..cutter, lift }, strokes) fails StrokeError {
     index: 0,
     problem: :bad_depth(held),
   } and held == 0.0
 }
 
 test "a craft cutter lifts, and goes back, to go over a line twice" {
-  expect listing(cutter, [line(none, extra_passes: 1)])
+  expect listing(cutter, [Stroke { ..slit, extra_passes: 1 }])
     == "{modes} / M3 S30 / G4 P0.2 / G0 X10 Y10 / S90 / G4 P0.2 / G1 X40 F600 / S30 / G4 P0.2 / "
       + "G0 X10 / S90 / G4 P0.2 / G1 X40 / S30 / G4 P0.2 / G0 X0 Y0 / M2"
-  expect gcode.write(cutter, [line(none, extra_passes: 1)]).depth is none
+  expect gcode.write(cutter, [Stroke { ..slit, extra_passes: 1 }]).depth is none
 }
 
 test "a stroke that comes back to its start goes straight on, from its first speed" {
-  var stroke = line(none, extra_passes: 1)
+  var stroke = Stroke { ..slit, extra_passes: 1 }
   stroke.change_speed(900)
   stroke.line_to(stroke.start)
   expect listing(cutter, [stroke])
@@ -94,35 +93,37 @@ test "a stroke that comes back to its start goes straight on, from its first spe
 }
 
 test "a stroke whose moves all round to nothing is lifted between passes, like a dot" {
-  var speck = dot(1.0, extra_passes: 1)
+  var speck = dot(10.0, 10.0, depth: 1.0, extra_passes: 1)
   speck.segments.push(each(:line_to(Point(10.004, 10.0)), :arc_around(Point(10.001, 10.0), 360.0)))
-  expect listing(router, [line(1.0), speck])
+  expect listing(router, [Stroke { ..slit, depth: 1.0 }, speck])
     .ends_with("Z5 F300 / G0 X10 / G1 Z-1 / Z5 / Z-1 / Z5 / {end}")
 }
 
 test "a negative number of extra passes is refused" {
   count = each(-1, Int.min_value())
-  expect gcode.write(stepping(1.0), [dot(3.0), dot(3.0, count)]) fails StrokeError {
+  strokes = [dot(10.0, 10.0, depth: 3.0), dot(10.0, 10.0, depth: 3.0, extra_passes: count)]
+  expect gcode.write(stepping(1.0), strokes) fails StrokeError {
     index: 1,
     problem: :negative_extra_passes(held),
   } and held == count
 }
 
 test "a stroke may take 1,000 passes, and is refused for any more" {
-  expect listing(cutter, [dot(none, extra_passes: 999)]).count("S90") == 1000
+  expect listing(cutter, [dot(10.0, 10.0, extra_passes: 999)]).count("S90") == 1000
   count = each(1000, Int.max_value())
-  expect gcode.write(cutter, [dot(none), dot(none, count)]) fails StrokeError {
+  strokes = [dot(10.0, 10.0), dot(10.0, 10.0, extra_passes: count)]
+  expect gcode.write(cutter, strokes) fails StrokeError {
     index: 1,
     problem: :too_many_passes(held),
   } and held == i128(count) + 1
 }
 
 test "an open stroke is raised, and goes back to its start, between steps down" {
-  expect listing(stepping(1.0), [line(2.5)])
-    == "{start} / G0 X10 Y10 / G1 Z-1 / X40 F600 / Z5 F300 / G0 X10 / G1 Z-2 / X40 F600 / Z5 F300 / "
-      + "G0 X10 / G1 Z-2.5 / X40 F600 / Z5 F300 / {end}"
+  expect listing(stepping(1.0), [Stroke { ..slit, depth: 2.5 }])
+    == "{start} / G0 X10 Y10 / G1 Z-1 / X40 F600 / Z5 F300 / G0 X10 / G1 Z-2 / X40 F600 / "
+      + "Z5 F300 / G0 X10 / G1 Z-2.5 / X40 F600 / Z5 F300 / {end}"
 
-  program = gcode.write(stepping(1.0), [line(2.5)])
+  program = gcode.write(stepping(1.0), [Stroke { ..slit, depth: 2.5 }])
   expect program.travel.drawing == 90.0 and program.travel.rapid.round_to(3) == 115.373
   expect program.extent == Rectangle { min: Point(10.0, 10.0), max: Point(40.0, 10.0) }
   expect program.depth == 2.5
@@ -137,12 +138,12 @@ test "a circle stays down between steps, and goes straight on into its extra pas
 }
 
 test "a dot is drilled in pecks, with none added by the error in a float" {
-  expect listing(stepping(0.7), [dot(2.1)])
+  expect listing(stepping(0.7), [dot(10.0, 10.0, depth: 2.1)])
     == "{start} / G0 X10 Y10 / G1 Z-0.7 / Z5 / Z-1.4 / Z5 / Z-2.1 / Z5 / {end}"
 }
 
 test "a stroke is closed if it ends on the grid point where it began" {
-  var stroke = dot(2.0)
+  var stroke = dot(10.0, 10.0, depth: 2.0)
   stroke.line_to(Point(20.0, 10.0))
   stroke.change_speed(900)
   stroke.line_to(Point(20.0, 20.0))
@@ -156,7 +157,7 @@ test "depth is counted away from up, and a stroke with none steps down to down" 
   work = Work { surface: 5.0, max_depth: 3.0 }
   inverted = ZAxis { ..axis, up: 0.0, down: 5.5, work, points_down: true }
   machine = Machine { ..stepping(0.3), lift: :z_axis(inverted) }
-  strokes = [dot(none), Stroke(Point(20.0, 10.0), 600, depth: 0.0)]
+  strokes = [dot(10.0, 10.0), dot(20.0, 10.0, depth: 0.0)]
   expect listing(machine, strokes)
     == "{modes} / G1 Z0 F300 / M3 S12000 / G4 P3 / G0 X10 Y10 / G1 Z5.3 / Z0 / Z5.5 / Z0 / "
       + "G0 X20 / G1 Z5 / Z0 / {end}"
@@ -169,15 +170,16 @@ test "a stroke starts again from the surface, even where the last one was cut" {
 }
 
 test "steps down and extra passes count toward one limit" {
-  expect listing(stepping(0.003), [dot(3.0)]).count("Z-") == 1000
+  expect listing(stepping(0.003), [dot(10.0, 10.0, depth: 3.0)]).count("Z-") == 1000
   (step_down, stroke, needed) = each(
-    (0.003, dot(3.0, extra_passes: 1), 1001),
-    (0.002_999, dot(3.0), 1001),
-    (0.000_001, dot(none), 200_000),
-    (1.0, dot(3.0, Int.max_value()), i128(Int.max_value()) + 3),
+    (0.003, dot(10.0, 10.0, depth: 3.0, extra_passes: 1), 1001),
+    (0.002_999, dot(10.0, 10.0, depth: 3.0), 1001),
+    (0.000_001, dot(10.0, 10.0), 200_000),
+    (1.0, dot(10.0, 10.0, depth: 3.0, extra_passes: Int.max_value()), i128(Int.max_value()) + 3),
   )
 
-  expect gcode.write(stepping(step_down), [dot(0.0), stroke]) fails StrokeError {
+  strokes = [dot(10.0, 10.0, depth: 0.0), stroke]
+  expect gcode.write(stepping(step_down), strokes) fails StrokeError {
     index: 1,
     problem: :too_many_passes(held),
   } and held == needed
@@ -204,7 +206,7 @@ test "work or a step_down that makes no sense is refused, even with no strokes" 
 }
 
 test "the surface may be at down, with no depth allowed below it" {
-  expect listing(with_work(-0.2, 0.0), [dot(none)])
+  expect listing(with_work(-0.2, 0.0), [dot(10.0, 10.0)])
     == "{start} / G0 X10 Y10 / G1 Z-0.2 / Z5 / {end}"
 }
 

@@ -1,7 +1,7 @@
 import gcode { Machine, Point, Rectangle, Segment, Stroke }
 import random
 import ./controller { run }
-import ./samples { body, line, plotter }
+import ./samples { dot, line, listing, plotter }
 
 // The floats here are of every size, and include infinities and NaN.
 test "any segments at all are either refused or drawn safely" (
@@ -10,7 +10,7 @@ test "any segments at all are either refused or drawn safely" (
 ) {
   area = Rectangle { min: Point(-100.0, -100.0), max: Point(100.0, 100.0) }
   machine = Machine { ..plotter, area, home: Point(0.0, 0.0), supports_arcs }
-  var stroke = Stroke(Point(1.0, 2.0), 1000)
+  var stroke = dot(1.0, 2.0)
   for segment in segments {
     stroke.segments.push(segment)
     program = gcode.write(machine, [stroke]) catch _ {
@@ -31,10 +31,10 @@ test "the largest area can be drawn to its edges on the finest grid" {
     max_arc_radius: F64.infinity(),
   }
 
-  expect body(machine, [line(1e9, 1e9, -1e9, 999_999_999.999_999)])
-    .contains("X-1000000000 Y999999999.999999 F1000")
-  expect body(machine, [Stroke.circle(Point(0.0, 0.0), 1e9, 1000)])
-    .contains("G3 X-1000000000 I-1000000000 J0 F1000; X1000000000 I1000000000 J0")
+  expect listing(machine, [line(1e9, 1e9, -1e9, 999_999_999.999_999)])
+    .contains("X-1000000000 Y999999999.999999 F600")
+  expect listing(machine, [Stroke.circle(Point(0.0, 0.0), 1e9, 600)])
+    .contains("G3 X-1000000000 I-1000000000 J0 F600 / X1000000000 I1000000000 J0")
 }
 
 // The machine takes `steps` steps to go `pitch` millimeters, as in one turn of a screw or a pulley.

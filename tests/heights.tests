@@ -1,4 +1,5 @@
 import gcode { Machine, MachineError, Spindle, Stroke, Tool, Work, ZAxis }
+import ./controller { modes }
 import ./samples { knife, knife_lift, listing, slit }
 
 fn with_axis(axis: ZAxis) -> Machine { Machine { ..knife, lift: :z_axis(axis) } }
@@ -24,6 +25,5 @@ test "a Z axis that points down needs an up that's less than its down" {
 test "a Z axis that points down is raised to the lesser Z" {
   machine = with_axis(ZAxis { ..knife_lift, up: 0.0, down: 5.0, points_down: true })
   expect listing(machine, [slit])
-    == "G17 G21 G40 G91.1 G90 G94 / G1 Z0 F300 / G0 X10 Y10 / G1 Z5 / X40 F600 / Z0 F300 / "
-      + "G0 X0 Y0 / M2"
+    == "{modes} / G1 Z0 F300 / G0 X10 Y10 / G1 Z5 / X40 F600 / Z0 F300 / G0 X0 Y0 / M2"
 }

@@ -1,5 +1,6 @@
 import gcode { Machine, Point, Rectangle, Servo, Spindle, Stroke, StrokeError, Tool, Work, ZAxis }
-import ./samples { listing }
+import ./controller { modes }
+import ./samples { dot, line, listing }
 
 const lifting = Machine {
   area: Rectangle.sized(297.0, 210.0),
@@ -11,19 +12,10 @@ const lifting = Machine {
 
 const joining = Machine { ..lifting, joins_strokes: true }
 
-const modes = "G17 G21 G40 G91.1 G90 G94"
 const start = modes + " / M3 S30 / G4 P0.2"
 const down = "S90 / G4 P0.2"
 const up = "S30 / G4 P0.2"
 const end = "G0 X0 Y0 / M2"
-
-fn dot(x: F64, y: F64) -> Stroke { Stroke(Point(x, y), 600) }
-
-fn line(x1: F64, y1: F64, x2: F64, y2: F64) -> Stroke {
-  var stroke = dot(x1, y1)
-  stroke.line_to(Point(x2, y2))
-  stroke
-}
 
 // Three sides of a rectangle, each of which starts where the last one ended.
 const bottom = line(10.0, 10.0, 40.0, 10.0)
@@ -103,7 +95,7 @@ test "an extra pass repeats only its own stroke" {
 }
 
 test "a joined dot is still lifted between its own passes" {
-  expect listing(joining, [bottom, Stroke { ..dot(40.0, 10.0), extra_passes: 1 }, side])
+  expect listing(joining, [bottom, dot(40.0, 10.0, extra_passes: 1), side])
     == "{start} / G0 X10 Y10 / {down} / G1 X40 F600 / {up} / {down} / Y30 / {up} / {end}"
 }
 
@@ -148,7 +140,7 @@ test "Z doesn't move at a joint if it's already at the depth of the first pass" 
 }
 
 test "a joined dot is still drilled in pecks" {
-  strokes = [Stroke { ..bottom, depth: 1.0 }, Stroke { ..dot(40.0, 10.0), depth: 2.5 }, side]
+  strokes = [Stroke { ..bottom, depth: 1.0 }, dot(40.0, 10.0, depth: 2.5), side]
   expect listing(router, strokes)
     == "{router_start} / G1 Z-1 / X40 F600 / Z5 F300 / Z-2 / Z5 / Z-2.5 / Z-0.2 / Y30 F600 / "
       + router_end

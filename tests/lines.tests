@@ -1,19 +1,20 @@
 import gcode { Machine, Point, Servo, Stroke, StrokeError }
-import ./samples { body, line, plotter }
+import ./controller { modes }
+import ./samples { dot, line, listing, plotter }
 
 test "the tool is raised first, between strokes, and at the end" {
   program = gcode.write(plotter, [line(10.0, 10.0, 20.0, 10.0), line(20.0, 30.0, 0.0, 100.0)])
   expect program.text == """
     G17 G21 G40 G91.1 G90 G94
-    G1 Z5 F600
+    G1 Z5 F300
     G0 X10 Y10
     G1 Z-0.2
-    X20 F1000
-    Z5 F600
+    X20 F600
+    Z5 F300
     G0 Y30
     G1 Z-0.2
-    X0 Y100 F1000
-    Z5 F600
+    X0 Y100 F600
+    Z5 F300
     G0 Y0
     M2
 
@@ -22,28 +23,32 @@ test "the tool is raised first, between strokes, and at the end" {
 
 test "a servo is given time to move, and is turned on just once" {
   machine = Machine { ..plotter, lift: :servo(Servo { up: 0, down: 90, pause: 150ms }) }
-  expect body(machine, [line(1.0, 1.0, 2.0, 1.0)])
-    == "M3 S0; G4 P0.15; G0 X1 Y1; S90; G4 P0.15; G1 X2 F1000; S0; G4 P0.15; G0 X0 Y0"
+  expect listing(machine, [line(1.0, 1.0, 2.0, 1.0)])
+    == "{modes} / M3 S0 / G4 P0.15 / G0 X1 Y1 / S90 / G4 P0.15 / G1 X2 F600 / S0 / G4 P0.15 / "
+      + "G0 X0 Y0 / M2"
 }
 
 test "a lift that needs no time gets no pause" {
   machine = Machine { ..plotter, lift: :servo(Servo { up: 0, down: 90, pause: 0s }) }
-  expect body(machine, [line(1.0, 1.0, 2.0, 1.0)])
-    == "M3 S0; G0 X1 Y1; S90; G1 X2 F1000; S0; G0 X0 Y0"
+  expect listing(machine, [line(1.0, 1.0, 2.0, 1.0)])
+    == "{modes} / M3 S0 / G0 X1 Y1 / S90 / G1 X2 F600 / S0 / G0 X0 Y0 / M2"
 }
 
 test "with no strokes, the machine just goes home" {
-  expect body(Machine { ..plotter, home: Point(3.0, 4.0) }, []) == "G1 Z5 F600; G0 X3 Y4"
+  expect listing(Machine { ..plotter, home: Point(3.0, 4.0) }, [])
+    == "{modes} / G1 Z5 F300 / G0 X3 Y4 / M2"
 }
 
 test "a stroke that's shorter than the grid is a dot" {
-  dot = each(Stroke(Point(1.0, 1.0), 1000), line(1.0, 1.0, 1.004, 0.996))
-  expect body(plotter, [dot]) == "G1 Z5 F600; G0 X1 Y1; G1 Z-0.2; Z5; G0 X0 Y0"
+  speck = each(dot(1.0, 1.0), line(1.0, 1.0, 1.004, 0.996))
+  expect listing(plotter, [speck])
+    == "{modes} / G1 Z5 F300 / G0 X1 Y1 / G1 Z-0.2 / Z5 / G0 X0 Y0 / M2"
 }
 
 test "the tool is lifted even between strokes that meet" {
-  expect body(plotter, [line(0.0, 0.0, 1.0, 0.0), line(1.0, 0.0, 0.0, 0.0)])
-    == "G1 Z5 F600; G0 X0 Y0; G1 Z-0.2; X1 F1000; Z5 F600; Z-0.2; X0 F1000; Z5 F600"
+  expect listing(plotter, [line(0.0, 0.0, 1.0, 0.0), line(1.0, 0.0, 0.0, 0.0)])
+    == "{modes} / G1 Z5 F300 / G0 X0 Y0 / G1 Z-0.2 / X1 F600 / Z5 F300 / Z-0.2 / X0 F600 / "
+      + "Z5 F300 / M2"
 }
 
 test "the speed can change within a stroke" {
@@ -51,23 +56,23 @@ test "the speed can change within a stroke" {
   stroke.change_speed(50)
   stroke.line_to(Point(1.001, 0.0))  // This rounds away, so the next move has to carry the speed.
   stroke.line_to(Point(2.0, 0.0))
-  expect body(plotter, [stroke]).contains("; X1 F1000; X2 F50; ")
+  expect listing(plotter, [stroke]).contains(" / X1 F600 / X2 F50 / ")
 }
 
 test "a fast machine is given all of its speed" {
   stroke = Stroke { ..line(0.0, 0.0, 1.0, 0.0), speed: 250_000 }
-  expect body(Machine { ..plotter, max_speed: 250_000 }, [stroke]).contains("; X1 F250000; ")
+  expect listing(Machine { ..plotter, max_speed: 250_000 }, [stroke]).contains(" / X1 F250000 / ")
 }
 
 test "steps that are smaller than the grid still add up to the whole way" {
-  var stroke = Stroke(Point(0.0, 0.0), 1000)
+  var stroke = dot(0.0, 0.0)
   for i in 1..=10_000 { stroke.line_to(Point(F64(i) * 0.004, 0.0)) }
-  expect body(plotter, [stroke]).ends_with("; X39.99; X40; Z5 F600; G0 X0")
+  expect listing(plotter, [stroke]).ends_with(" / X39.99 / X40 / Z5 F300 / G0 X0 / M2")
 }
 
 test "a grid of 96 steps to the millimeter has a point at each millimeter, and at the edge" {
-  expect body(Machine { ..plotter, grid: 1.0 / 96.0 }, [line(10.0, 0.01, 100.0, 50.0)])
-    .contains("G0 X10 Y0.010417; G1 Z-0.2; X100 Y50 F1000")
+  expect listing(Machine { ..plotter, grid: 1.0 / 96.0 }, [line(10.0, 0.01, 100.0, 50.0)])
+    .contains("G0 X10 Y0.010417 / G1 Z-0.2 / X100 Y50 F600")
 }
 
 test "a point outside the area is refused, with its stroke" {
@@ -93,7 +98,8 @@ test "a point that isn't a number is refused" {
 }
 
 test "float error at the edge is forgiven" {
-  expect body(plotter, [line(-1e-13, 50.0, 100.004, 50.0)]).contains("G0 X0 Y50; G1 Z-0.2; X100 F")
+  expect listing(plotter, [line(-1e-13, 50.0, 100.004, 50.0)])
+    .contains("G0 X0 Y50 / G1 Z-0.2 / X100 F")
 }
 
 test "a speed that the machine doesn't have is refused" {

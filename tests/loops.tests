@@ -2,7 +2,7 @@ import gcode { Machine, Point, Stroke, StrokeError }
 import random { Rng }
 import ./controller { Mark, run }
 import ./pieces { distance, rotated }
-import ./samples { knife }
+import ./samples { dot, knife }
 
 const fine = Machine { ..knife, grid: 1.0 / 64.0 }
 
@@ -60,18 +60,18 @@ test "any arc that comes back to within a nanometer of the start ends on its gri
   grid = [1.0 / 64.0, 1.0 / 96.0, 0.01, 0.0254, 1.0][rng.below(5)]
   machine = Machine { ..knife, grid, supports_arcs: rng.chance(0.5), joins_strokes: true }
   first = Point(near_a_tie(edit rng, grid), near_a_tie(edit rng, grid))
-  dot = Stroke(first, 600)
-  var stroke = Stroke { ..dot, extra_passes: 1 }
+  at_first = dot(first.x, first.y)
+  var stroke = Stroke { ..at_first, extra_passes: 1 }
 
   // Each lap goes on from where the last one came back.
   for _ in 0..3 {
     add_way_to(edit rng, edit stroke, near(edit rng, first, [0.0, 1e-6][rng.below(2)]))
     if rng.chance(0.3) { stroke.change_speed(900) }
-    expect end_of(machine, stroke) == end_of(machine, dot)
+    expect end_of(machine, stroke) == end_of(machine, at_first)
 
     // So it isn't raised before a stroke that has the same start. Nor is it between its passes,
     // unless it's so small that it rounds to a dot, which is pecked.
-    marks = marks_of(machine, [stroke, dot])
+    marks = marks_of(machine, [stroke, at_first])
     expect marks.size == if marks[0].pieces.is_empty() { 2 } else { 1 }
   }
 }

@@ -1,5 +1,5 @@
 import gcode { Machine, Point, Rectangle, Stroke, Tool, Travel }
-import ./samples { line, plotter }
+import ./samples { dot, line, plotter }
 
 test "travel is from home and back, along the rounded path" {
   travel = gcode.write(plotter, [line(3.004, 4.0, 6.0, 7.996)]).travel
@@ -14,12 +14,12 @@ test "travel includes the trips home for tools" {
     tool_change: :manual,
   }
 
-  strokes = [Stroke(Point(3.0, 4.0), 1000, 1), Stroke(Point(3.0, 4.0), 1000, 2)]
+  strokes = [dot(3.0, 4.0, tool: 1), dot(3.0, 4.0, tool: 2)]
   expect gcode.write(machine, strokes).travel == Travel { drawing: 0.0, rapid: 20.0 }
 }
 
 test "the extent has the lines and dots, but not home" {
-  program = gcode.write(plotter, [line(30.0, 20.004, 10.0, 40.0), Stroke(Point(50.0, 30.0), 1000)])
+  program = gcode.write(plotter, [line(30.0, 20.004, 10.0, 40.0), dot(50.0, 30.0)])
   expect program.extent == Rectangle { min: Point(10.0, 20.0), max: Point(50.0, 40.0) }
 }
 

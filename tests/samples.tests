@@ -7,7 +7,7 @@ pub const plotter = Machine {
   area: Rectangle.sized(100.0, 100.0),
   grid: 0.01,
   max_speed: 3000,
-  lift: :z_axis(ZAxis { up: 5.0, down: -0.2, speed: 600 }),
+  lift: :z_axis(ZAxis { up: 5.0, down: -0.2, speed: 300 }),
 }
 
 pub const engraver = Machine {
@@ -29,24 +29,17 @@ pub const knife = Machine {
   supports_arcs: true,
 }
 
-pub const slit = Stroke {
-  start: Point(10.0, 10.0),
-  speed: 600,
-  segments: [:line_to(Point(40.0, 10.0))],
+pub fn dot(x: F64, y: F64, tool: Int = 1, depth: F64? = none, extra_passes: Int = 0) -> Stroke {
+  Stroke(Point(x, y), 600, tool, depth, extra_passes)
 }
 
 pub fn line(x1: F64, y1: F64, x2: F64, y2: F64) -> Stroke {
-  var stroke = Stroke(Point(x1, y1), 1000)
+  var stroke = dot(x1, y1)
   stroke.line_to(Point(x2, y2))
   stroke
 }
 
-// The program's blocks on one line, without the first and last, which are always the same.
-pub fn body(machine: Machine, strokes: [Stroke]) -> Text {
-  program = gcode.write(machine, strokes)
-  lines = program.text.lines()
-  lines[1..lines.size - 1].join("; ")
-}
+pub const slit = line(10.0, 10.0, 40.0, 10.0)
 
 // The whole program on one line, once the controller has run it.
 pub fn listing(machine: Machine, strokes: [Stroke]) -> Text {

@@ -1,31 +1,30 @@
 import gcode { Machine, MachineError, Point, Servo, Spindle, Stroke, StrokeError, Tool }
-import ./samples { body, engraver, knife, line, listing, plotter, slit }
+import ./controller { modes }
+import ./samples { dot, engraver, knife, line, listing, plotter, slit }
 
-const modes = "G17 G21 G40 G91.1 G90 G94"
 const zeroed = "at the length that Z was zeroed for"
 const pens: List<Tool> = [Tool { number: 1 }, Tool { number: 2 }]
 const bit = Tool { number: 1, spindle: Spindle { rpm: 9000 } }
 const servo = Servo { up: 10, down: 90, pause: 0s }
 
-fn dot(tool: Int) -> Stroke { Stroke(Point(7.0, 0.0), 1000, tool) }
-
 test "a fixed bit spins up before it cuts, and stops at home" {
-  expect body(Machine { ..plotter, tools: [bit] }, [line(1.0, 1.0, 2.0, 1.0)])
-    == "G1 Z5 F600; M3 S9000; G4 P2; G0 X1 Y1; G1 Z-0.2; X2 F1000; Z5 F600; G0 X0 Y0; M5"
+  expect listing(Machine { ..plotter, tools: [bit] }, [line(1.0, 1.0, 2.0, 1.0)])
+    == "{modes} / G1 Z5 F300 / M3 S9000 / G4 P2 / G0 X1 Y1 / G1 Z-0.2 / X2 F600 / Z5 F300 / "
+      + "G0 X0 Y0 / M5 / M2"
 }
 
 test "a bit is given its own time to spin up" {
   slow = Tool { number: 1, spindle: Spindle { rpm: 24_000, spin_up: 7500ms } }
-  expect body(Machine { ..plotter, tools: [slow] }, [dot(1)])
-    == "G1 Z5 F600; M3 S24000; G4 P7.5; G0 X7 Y0; G1 Z-0.2; Z5; G0 X0; M5"
+  expect listing(Machine { ..plotter, tools: [slow] }, [dot(7.0, 0.0)])
+    == "{modes} / G1 Z5 F300 / M3 S24000 / G4 P7.5 / G0 X7 Y0 / G1 Z-0.2 / Z5 / G0 X0 / M5 / M2"
 }
 
 test "a tool is changed at home with its spindle stopped, and every word is then written again" {
   machine = Machine { ..plotter, tools: [bit, Tool { ..bit, number: 2 }], tool_change: :automatic }
-  cut = "G1 Z5 F600; M3 S9000; G4 P2; G0 X7 Y0; G1 Z-0.2; Z5; G0 X0; M5"
-  expect body(machine, [dot(1), dot(2)])
-    == "G43; G1 Z5 F600; G0 X0 Y0; M5; T1 M6; {modes}; G43 H1; {cut}; "
-      + "G4 P2; T2 M6; {modes}; G43 H2; {cut}"
+  cut = "G1 Z5 F300 / M3 S9000 / G4 P2 / G0 X7 Y0 / G1 Z-0.2 / Z5 / G0 X0 / M5"
+  expect listing(machine, [dot(7.0, 0.0, tool: 1), dot(7.0, 0.0, tool: 2)])
+    == "{modes} / G43 / G1 Z5 F300 / G0 X0 Y0 / M5 / T1 M6 / {modes} / G43 H1 / {cut} / "
+      + "G4 P2 / T2 M6 / {modes} / G43 H2 / {cut} / M2"
 }
 
 fn three_tools(tool_change: gcode.ToolChange, first_spin_up: Duration = 3s) -> Machine {
@@ -38,40 +37,41 @@ fn three_tools(tool_change: gcode.ToolChange, first_spin_up: Duration = 3s) -> M
   Machine { ..engraver, tools, tool_change }
 }
 
-fn dot_at(x: F64, tool: Int) -> Stroke { Stroke(Point(x, 10.0), 600, tool) }
-
 test "a bit comes to rest before the operator is asked to change it" {
-  expect body(three_tools(:manual), [dot_at(10.0, 1), dot_at(20.0, 2)])
-    == "G1 Z5 F600; G0 X0 Y0; M5; M0 (MSG, load tool 1 {zeroed}); {modes}; "
-      + "G1 Z5 F600; M3 S12000; G4 P3; G0 X10 Y10; G1 Z-1; Z5; G0 X0 Y0; "
-      + "M5; G4 P3; M0 (MSG, load tool 2 {zeroed}); {modes}; "
-      + "G1 Z5 F600; M3 S8000; G4 P1.5; G0 X20 Y10; G1 Z-1; Z5; G0 X0 Y0; M5"
+  expect listing(three_tools(:manual), [dot(10.0, 10.0, tool: 1), dot(20.0, 10.0, tool: 2)])
+    == "{modes} / G1 Z5 F600 / G0 X0 Y0 / M5 / M0 (MSG, load tool 1 {zeroed}) / {modes} / "
+      + "G1 Z5 F600 / M3 S12000 / G4 P3 / G0 X10 Y10 / G1 Z-1 / Z5 / G0 X0 Y0 / "
+      + "M5 / G4 P3 / M0 (MSG, load tool 2 {zeroed}) / {modes} / "
+      + "G1 Z5 F600 / M3 S8000 / G4 P1.5 / G0 X20 Y10 / G1 Z-1 / Z5 / G0 X0 Y0 / M5 / M2"
 }
 
 test "a changer waits for the tool that's coming out, and only if that one spins" {
-  expect body(three_tools(:automatic), [dot_at(10.0, 2), dot_at(20.0, 3), dot_at(30.0, 1)])
-    == "G43; G1 Z5 F600; G0 X0 Y0; M5; T2 M6; {modes}; G43 H2; "
-      + "G1 Z5 F600; M3 S8000; G4 P1.5; G0 X10 Y10; G1 Z-1; Z5; G0 X0 Y0; "
-      + "M5; G4 P1.5; T3 M6; {modes}; G43 H3; "
-      + "G1 Z5 F600; G0 X20 Y10; G1 Z-1; Z5; G0 X0 Y0; T1 M6; {modes}; G43 H1; "
-      + "G1 Z5 F600; M3 S12000; G4 P3; G0 X30 Y10; G1 Z-1; Z5; G0 X0 Y0; M5"
+  strokes = [dot(10.0, 10.0, tool: 2), dot(20.0, 10.0, tool: 3), dot(30.0, 10.0, tool: 1)]
+  expect listing(three_tools(:automatic), strokes)
+    == "{modes} / G43 / G1 Z5 F600 / G0 X0 Y0 / M5 / T2 M6 / {modes} / G43 H2 / "
+      + "G1 Z5 F600 / M3 S8000 / G4 P1.5 / G0 X10 Y10 / G1 Z-1 / Z5 / G0 X0 Y0 / "
+      + "M5 / G4 P1.5 / T3 M6 / {modes} / G43 H3 / "
+      + "G1 Z5 F600 / G0 X20 Y10 / G1 Z-1 / Z5 / G0 X0 Y0 / T1 M6 / {modes} / G43 H1 / "
+      + "G1 Z5 F600 / M3 S12000 / G4 P3 / G0 X30 Y10 / G1 Z-1 / Z5 / G0 X0 Y0 / M5 / M2"
 }
 
 test "a bit that takes no time to spin up is changed with no pause" {
-  expect body(three_tools(:manual, first_spin_up: 0s), [dot_at(10.0, 1), dot_at(20.0, 2)])
-    .contains("; M5; M0 (MSG, load tool 2 {zeroed}); ")
+  machine = three_tools(:manual, first_spin_up: 0s)
+  expect listing(machine, [dot(10.0, 10.0, tool: 1), dot(20.0, 10.0, tool: 2)])
+    .contains(" / M5 / M0 (MSG, load tool 2 {zeroed}) / ")
 }
 
 test "no pause follows the M5 that ends a program" {
-  expect body(engraver, [dot_at(10.0, 1)])
-    == "G1 Z5 F600; M3 S12000; G4 P3; G0 X10 Y10; G1 Z-1; Z5; G0 X0 Y0; M5"
+  expect listing(engraver, [dot(10.0, 10.0)])
+    == "{modes} / G1 Z5 F600 / M3 S12000 / G4 P3 / G0 X10 Y10 / G1 Z-1 / Z5 / G0 X0 Y0 / M5 / M2"
 }
 
 test "a manual change waits for the operator, while a servo holds the pen up" {
   machine = Machine { ..plotter, lift: :servo(servo), tools: pens, tool_change: :manual }
-  draw = "{modes}; M3 S10; G0 X7 Y0; S90; S10; X0"
-  expect body(machine, [dot(2), dot(1)])
-    == "M3 S10; G0 X0 Y0; M0 (MSG, load tool 2); {draw}; M0 (MSG, load tool 1); {draw}"
+  draw = "{modes} / M3 S10 / G0 X7 Y0 / S90 / S10 / X0"
+  expect listing(machine, [dot(7.0, 0.0, tool: 2), dot(7.0, 0.0, tool: 1)])
+    == "{modes} / M3 S10 / G0 X0 Y0 / M0 (MSG, load tool 2) / {draw} / M0 (MSG, load tool 1) / "
+      + "{draw} / M2"
 }
 
 test "on a Z axis, every pause tells the operator how long the tool has to be" {
@@ -86,7 +86,7 @@ test "on a Z axis, every pause tells the operator how long the tool has to be" {
 
 test "a program doesn't take its modes for granted after a tool change" {
   machine = Machine { ..plotter, tools: pens, tool_change: each(:manual, :automatic) }
-  lines = gcode.write(machine, [dot(2)]).text.lines()
+  lines = gcode.write(machine, [dot(7.0, 0.0, tool: 2)]).text.lines()
   change =
     lines.find_where(line => line.contains("tool 2") or line == "T2 M6") else panic("no change")
   expect lines[change + 1] == modes
@@ -94,19 +94,19 @@ test "a program doesn't take its modes for granted after a tool change" {
 
 test "a changer's machine applies the length of the tool that it holds before its first lift" {
   machine = Machine { ..plotter, tools: pens, tool_change: :automatic }
-  expect body(machine, []) == "G43; G1 Z5 F600; G0 X0 Y0"
+  expect listing(machine, []) == "{modes} / G43 / G1 Z5 F300 / G0 X0 Y0 / M2"
 }
 
 test "strokes keep their order, and a tool is loaded only when it differs" {
   machine = Machine { ..plotter, tools: pens, tool_change: :automatic }
-  program = gcode.write(machine, [dot(1), dot(1), dot(2), dot(1)])
-  expect program.text.lines().filter(block => block.ends_with("M6")).join("; ")
-    == "T1 M6; T2 M6; T1 M6"
+  program = gcode.write(machine, [1, 1, 2, 1].map(tool => dot(7.0, 0.0, tool)))
+  expect program.text.lines().filter(block => block.ends_with("M6")).join(" / ")
+    == "T1 M6 / T2 M6 / T1 M6"
   expect program.text.count("M5") == 1
 }
 
 test "a tool that the machine doesn't have is refused" {
-  expect gcode.write(plotter, [dot(1), dot(2)]) fails StrokeError {
+  expect gcode.write(plotter, [dot(7.0, 0.0, tool: 1), dot(7.0, 0.0, tool: 2)]) fails StrokeError {
     index: 1,
     problem: :unknown_tool(2),
   }
