@@ -1,31 +1,26 @@
 import gcode { Point, Stroke, StrokeError }
-import ./samples { dot, engraver, listing }
+import ./samples { dot, engraver, listing, refusal }
 
 const center = Point(50.0, 50.0)
 
 fn circle(radius: F64) -> Stroke { Stroke.circle(center, radius, 600) }
 
-fn refusal(strokes: [Stroke]) -> StrokeError? {
-  _ = gcode.write(engraver, strokes) catch StrokeError(error) { return error }
-  none
-}
-
 test "a circle with a negative radius is refused, whatever is added to it" {
   var hole = circle(-0.5)
   if each(false, true) { hole.line_to(Point(60.0, 50.0)) }
-  expect refusal([dot(10.0, 10.0), hole]) is some(error)
+  expect refusal(engraver, [dot(10.0, 10.0), hole]) is some(error)
     and error.index == 1
     and "{error}".contains("-0.5")
 }
 
 test "a radius that's a nanometer below 0 is refused" {
-  expect refusal([dot(10.0, 10.0), circle(-0.000_001)])?.index == 1
+  expect refusal(engraver, [dot(10.0, 10.0), circle(-0.000_001)])?.index == 1
 }
 
 test "a negative radius is named as the problem, however large it is and wherever its circle is" {
   radius = each(-0.000_000_5, -0.000_000_51, -0.5, -60.0, -1e12, -F64.max_value())
   stroke = Stroke.circle(each(center, Point(0.2, 50.0), Point(400.0, 50.0)), radius, 600)
-  expect refusal([stroke, dot(400.0, 10.0)])
+  expect refusal(engraver, [stroke, dot(400.0, 10.0)])
     == StrokeError { index: 0, problem: :negative_radius(radius) }
 }
 
@@ -43,7 +38,7 @@ test "a radius that reads as 0 gives the dot at its center, even on a tie" {
 }
 
 test "a radius that isn't a finite number is refused" {
-  expect refusal([circle(each(F64.nan(), F64.infinity(), -F64.infinity()))])?.index == 0
+  expect refusal(engraver, [circle(each(F64.nan(), F64.infinity(), -F64.infinity()))])?.index == 0
 }
 
 test "a stroke that's outside is refused ahead of a later circle with a negative radius" {

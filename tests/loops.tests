@@ -7,13 +7,13 @@ import ./samples { dot, knife }
 const fine = Machine { ..knife, grid: 1.0 / 64.0 }
 
 // Both are halfway between two of that machine's grid points, and between two nanometers.
-const center = Point(10.007_812_5, 10.007_812_5)
-const start = Point(20.007_812_5, 10.007_812_5)
+const tie_center = Point(10.007_812_5, 10.007_812_5)
+const tie_start = Point(20.007_812_5, 10.007_812_5)
 
 test "a loop of arcs that starts on a tie is closed, and stays down between its passes" {
   (count, degrees) = each((4, 90.0), (4, -90.0), (2, 180.0), (3, 120.0), (12, 30.0))
-  var stroke = Stroke(start, 600, extra_passes: 1)
-  for _ in 0..count { stroke.arc_around(center, degrees) }
+  var stroke = Stroke(tie_start, 600, extra_passes: 1)
+  for _ in 0..count { stroke.arc_around(tie_center, degrees) }
   text = gcode.write(fine, [stroke]).text
   marks = run(fine, text).marks
   expect marks.size == 1
@@ -87,8 +87,8 @@ test "a nanometer is the limit on each axis, and only for an arc_around" {
     (0.5, 3.0, false),
   )
 
-  end = Point(start.x - x * 1e-6, start.y - y * 1e-6)
-  var around = Stroke(start, 600)
+  end = Point(tie_start.x - x * 1e-6, tie_start.y - y * 1e-6)
+  var around = Stroke(tie_start, 600)
   around.line_to(Point(end.x - 10.0, end.y))
   var given = copy around
   around.arc_around(Point(end.x - 5.0, end.y), 180.0)
@@ -103,9 +103,9 @@ test "coming back to the start doesn't make rounding add up" {
   machine = Machine { ..knife, grid: 0.0001 }
   extra = (0.5e-6 / 10.0).to_degrees()
   degrees = each(extra, 360.0 - extra)
-  var stroke = Stroke(start, 600)
-  for _ in 0..2000 { stroke.arc_around(center, degrees) }
-  wanted = rotated(start, center, 2000.0 * degrees.to_radians())
+  var stroke = Stroke(tie_start, 600)
+  for _ in 0..2000 { stroke.arc_around(tie_center, degrees) }
+  wanted = rotated(tie_start, tie_center, 2000.0 * degrees.to_radians())
   expect distance(end_of(machine, stroke), wanted) <= machine.grid
 }
 

@@ -8,6 +8,7 @@ import gcode {
 import random { Rng }
 import ./controller { Controller, Mark, run }
 import ./pieces { Piece, distance, rotated }
+import ./samples { refusal }
 
 fn pick<T: Plain>(edit rng: Rng, choices: [T]) -> T { choices[rng.below(choices.size)] }
 
@@ -445,11 +446,6 @@ test "joining a random job's strokes leaves out the lifts at its joints, and not
   lifted = gcode.write(lifting, strokes)
   expect joined.extent == lifted.extent and joined.travel == lifted.travel
   expect joined.depth == lifted.depth and tool_lines(joined) == tool_lines(lifted)
-}
-
-fn refusal(machine: Machine, strokes: [Stroke]) -> StrokeError? {
-  _ = gcode.write(machine, strokes) catch StrokeError(error) { return error }
-  none
 }
 
 test "a random job is refused for the same stroke and reason, joined or not" (seed: u32) {

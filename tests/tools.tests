@@ -1,14 +1,14 @@
 import gcode { Machine, MachineError, Point, Servo, Spindle, Stroke, StrokeError, Tool }
 import ./controller { modes }
-import ./samples { dot, engraver, knife, line, listing, plotter, slit }
+import ./samples { dot, engraver, knife, line, listing, plotter, servo_cutter, servo_start, slit }
 
 const zeroed = "at the length that Z was zeroed for"
 const pens: List<Tool> = [Tool { number: 1 }, Tool { number: 2 }]
-const bit = Tool { number: 1, spindle: Spindle { rpm: 9000 } }
-const servo = Servo { up: 10, down: 90, pause: 0s }
+const burr = Tool { number: 1, spindle: Spindle { rpm: 9000 } }  // It has the default spin_up.
+const instant_servo = Servo { up: 10, down: 90, pause: 0s }
 
 test "a fixed bit spins up before it cuts, and stops at home" {
-  expect listing(Machine { ..plotter, tools: [bit] }, [line(1.0, 1.0, 2.0, 1.0)])
+  expect listing(Machine { ..plotter, tools: [burr] }, [line(1.0, 1.0, 2.0, 1.0)])
     == "{modes} / G1 Z5 F300 / M3 S9000 / G4 P2 / G0 X1 Y1 / G1 Z-0.2 / X2 F600 / Z5 F300 / "
       + "G0 X0 Y0 / M5 / M2"
 }
@@ -20,7 +20,12 @@ test "a bit is given its own time to spin up" {
 }
 
 test "a tool is changed at home with its spindle stopped, and every word is then written again" {
-  machine = Machine { ..plotter, tools: [bit, Tool { ..bit, number: 2 }], tool_change: :automatic }
+  machine = Machine {
+    ..plotter,
+    tools: [burr, Tool { ..burr, number: 2 }],
+    tool_change: :automatic,
+  }
+
   cut = "G1 Z5 F300 / M3 S9000 / G4 P2 / G0 X7 Y0 / G1 Z-0.2 / Z5 / G0 X0 / M5"
   expect listing(machine, [dot(7.0, 0.0, tool: 1), dot(7.0, 0.0, tool: 2)])
     == "{modes} / G43 / G1 Z5 F300 / G0 X0 Y0 / M5 / T1 M6 / {modes} / G43 H1 / {cut} / "
@@ -67,7 +72,7 @@ test "no pause follows the M5 that ends a program" {
 }
 
 test "a manual change waits for the operator, while a servo holds the pen up" {
-  machine = Machine { ..plotter, lift: :servo(servo), tools: pens, tool_change: :manual }
+  machine = Machine { ..plotter, lift: :servo(instant_servo), tools: pens, tool_change: :manual }
   draw = "{modes} / M3 S10 / G0 X7 Y0 / S90 / S10 / X0"
   expect listing(machine, [dot(7.0, 0.0, tool: 2), dot(7.0, 0.0, tool: 1)])
     == "{modes} / M3 S10 / G0 X0 Y0 / M0 (MSG, load tool 2) / {draw} / M0 (MSG, load tool 1) / "
@@ -119,19 +124,17 @@ test "several tools need a way to change them" {
 test "a tool that makes no sense is refused" {
   machine = each(
     Machine { ..plotter, tools: [Tool { number: -1 }] },
-    Machine { ..plotter, tools: [bit, bit], tool_change: :manual },
-    Machine { ..plotter, tools: [Tool { ..bit, spindle: Spindle { rpm: 0 } }] },
-    Machine { ..plotter, tools: [Tool { ..bit, spindle: Spindle { rpm: 1, spin_up: -1s } }] },
-    Machine { ..plotter, tools: [bit], lift: :servo(servo) },
+    Machine { ..plotter, tools: [burr, burr], tool_change: :manual },
+    Machine { ..plotter, tools: [Tool { ..burr, spindle: Spindle { rpm: 0 } }] },
+    Machine { ..plotter, tools: [Tool { ..burr, spindle: Spindle { rpm: 1, spin_up: -1s } }] },
+    Machine { ..plotter, tools: [burr], lift: :servo(instant_servo) },
   )
 
   expect gcode.write(machine, []) fails MachineError.bad_tool(_)
 }
 
-const pen_servo = Servo { up: 30, down: 90, pause: 200ms }
-
 test "a changer can't have a tool 0, whatever the lift, and even if no stroke uses it" {
-  lift = each(knife.lift, :servo(pen_servo))
+  lift = each(knife.lift, servo_cutter.lift)
   tools = each([0, 1], [1, 0]).map(number => Tool { number })
   machine = Machine { ..knife, lift, tools, tool_change: :automatic }
   strokes: List<Stroke> = each([Stroke { ..slit, tool: 0 }], [slit], [])
@@ -144,15 +147,8 @@ test "tool 0 may be a fixed tool" {
 }
 
 test "tool 0 may be loaded by hand, and a servo's pause says nothing of its length" {
-  machine = Machine {
-    ..knife,
-    lift: :servo(pen_servo),
-    tools: [Tool { number: 0 }],
-    tool_change: :manual,
-  }
-
-  start = "{modes} / M3 S30 / G4 P0.2"
+  machine = Machine { ..servo_cutter, tools: [Tool { number: 0 }], tool_change: :manual }
   expect listing(machine, [Stroke { ..slit, tool: 0 }])
-    == "{start} / G0 X0 Y0 / M0 (MSG, load tool 0) / {start} / G0 X10 Y10 / S90 / G4 P0.2 / "
-      + "G1 X40 F600 / S30 / G4 P0.2 / G0 X0 Y0 / M2"
+    == "{servo_start} / G0 X0 Y0 / M0 (MSG, load tool 0) / {servo_start} / G0 X10 Y10 / S90 / "
+      + "G4 P0.2 / G1 X40 F600 / S30 / G4 P0.2 / G0 X0 Y0 / M2"
 }
