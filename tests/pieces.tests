@@ -1,12 +1,20 @@
 // Plain geometry for the tests. It goes by centers and radii, and shares no code with the package.
 
-import gcode { Point }
+import gcode { Point, Rectangle }
 import math { tau }
 
 // A line if it has no center, and otherwise an arc that turns through `angle` radians.
 pub data Piece { start: Point, end: Point, speed: Int, center: Point? = none, angle: F64 = 0.0 }
 
 pub fn distance(a: Point, b: Point) -> F64 { (a.x - b.x).hypot(a.y - b.y) }
+
+// It's negative for a point that's inside.
+pub fn distance_outside(area: Rectangle, point: Point) -> F64 {
+  max(
+    max(area.min.x - point.x, point.x - area.max.x),
+    max(area.min.y - point.y, point.y - area.max.y),
+  )
+}
 
 pub fn bearing(from: Point, to: Point) -> F64 { (to.y - from.y).atan2(to.x - from.x) }
 
