@@ -2,7 +2,7 @@ import gcode { Machine, Point, Rectangle, Stroke, StrokeError }
 import math { pi }
 import ./controller { modes, run }
 import ./pieces { distance, rotated }
-import ./samples { dot, knife, listing, plotter, slit }
+import ./samples { dot, knife, line, listing, plotter, slit }
 
 const with_arcs = Machine { ..plotter, supports_arcs: true }
 
@@ -31,9 +31,9 @@ test "however large an arc is, and however fine the tolerance, its lines keep to
   text = gcode.write(machine, [arc(Point(2.0 * radius, 0.0), Point(0.0, 0.0), 180.0)]).text
   lines = run(machine, text).marks[0].pieces
   expect F64(lines.size) == (pi / 2.0 / (1.0 - tolerance / radius).acos()).ceil()
-  for line in lines {
-    expect distance(center, line.end).is_near(radius, machine.grid)
-    expect line.distance_to(center) >= radius - tolerance - machine.grid
+  for piece in lines {
+    expect distance(center, piece.end).is_near(radius, machine.grid)
+    expect piece.distance_to(center) >= radius - tolerance - machine.grid
   }
 }
 
@@ -120,6 +120,17 @@ test "a circle is two halves, and its extent and travel include their bulges" {
   program = gcode.write(with_arcs, [circle])
   expect program.extent == Rectangle.sized(100.0, 100.0)
   expect program.travel.drawing.is_near(100.0 * pi, 1e-9)
+}
+
+test "a whole turn may come in the middle of a stroke" {
+  var stroke = line(10.0, 50.0, 40.0, 50.0)
+  stroke.arc_around(Point(40.0, 60.0), -360.0)
+  stroke.line_to(Point(70.0, 50.0))
+  expect listing(knife, [stroke])
+    == "{modes} / G1 Z5 F300 / G0 X10 Y50 / G1 Z0 / X40 F600 / G2 Y70 I0 J10 / Y50 I0 J-10 / "
+      + "G1 X70 / Z5 F300 / G0 X0 Y0 / M2"
+  expect gcode.write(knife, [stroke]).extent
+    == Rectangle { min: Point(10.0, 50.0), max: Point(70.0, 70.0) }
 }
 
 // Each of these is more than the tolerance from straight, and the first radius is almost the least.

@@ -28,7 +28,7 @@ pub data Controller {
 // The machine's home has to be on its grid, since nothing here rounds it.
 pub fn run(machine: Machine, text: Str) -> Controller {
   home = machine.home else machine.area.min
-  tool = if machine.tool_change is :fixed { some(machine.tools[0].number) } else { none }
+  tool = if machine.tool_change is :fixed { machine.tools.first()?.number } else { none }
   var controller = Controller { machine, home, position: home, tool }
   lines = text.lines()
   expect lines[lines.size - 1] == "M2"

@@ -1,4 +1,4 @@
-import gcode { Machine, Point, Rectangle, Stroke, StrokeError, Tool }
+import gcode { Machine, Point, Rectangle, Stroke, StrokeError, Tool, Work, ZAxis }
 import ./controller { modes }
 import ./samples {
   dot, knife, line, listing, plain_end, router_end, router_start, servo_cutter, servo_start,
@@ -120,6 +120,19 @@ test "Z doesn't move at a joint if it's already at the depth of the first pass" 
   expect listing(joining_router, [Stroke { ..bottom, depth: 1.0 }, Stroke { ..side, depth: 2.0 }])
     == "{router_start} / G0 X10 Y10 / G1 Z-1 / X40 F600 / Y30 / Z5 F300 / G0 Y10 / G1 Z-2 / "
       + "Y30 F600 / Z5 F300 / {router_end}"
+}
+
+test "strokes are joined on a Z axis that points down" {
+  work = Work { surface: 5.0, max_depth: 3.0 }
+  lift = ZAxis { up: 0.0, down: 5.2, speed: 300, work, points_down: true }
+  machine = Machine { ..joining_router, lift: :z_axis(lift) }
+  strokes = [Stroke { ..bottom, depth: 1.0 }, Stroke { ..side, depth: 2.0 }]
+  expect listing(machine, strokes)
+    == "{modes} / G1 Z0 F300 / M3 S12000 / G4 P3 / G0 X10 Y10 / G1 Z6 / X40 F600 / Y30 / Z0 F300 / "
+      + "G0 Y10 / G1 Z7 / Y30 F600 / Z0 F300 / {router_end}"
+
+  program = gcode.write(machine, strokes)
+  expect program.travel.drawing == 70.0 and program.depth == 2.0
 }
 
 test "a joined dot is still drilled in pecks" {

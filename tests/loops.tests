@@ -1,8 +1,8 @@
-import gcode { Machine, Point, Stroke, StrokeError }
+import gcode { Machine, Point, Stroke, StrokeError, Tool }
 import random { Rng }
-import ./controller { Mark, run }
+import ./controller { Mark, modes, run }
 import ./pieces { distance, rotated }
-import ./samples { dot, knife }
+import ./samples { dot, knife, line, listing, router }
 
 const fine = Machine { ..knife, grid: 1.0 / 64.0 }
 
@@ -23,6 +23,18 @@ test "a loop of arcs that starts on a tie is closed, and stays down between its 
   expect pass[0].start == Point(20.015_625, 10.015_625) and pass.last()?.end == pass[0].start
 
   expect text.count("Z0") == 1 and text.count("Z5") == 2 and text.count("G0") == 2
+}
+
+test "a loop that starts on a tie is joined to a stroke from the same start" {
+  tools: List<Tool> = [Tool { number: 1, step_down: 1.0 }]
+  machine = Machine { ..router, grid: fine.grid, tools, joins_strokes: true }
+  tie = 20.007_812_5
+  var ring = dot(tie, tie, depth: 2.0)
+  for _ in 0..2 { ring.arc_around(Point(15.007_812_5, tie), 180.0) }
+  lap = "G3 X10.015625 I-5 J0 F600 / X20.015625 I5 J0"
+  expect listing(machine, [ring, Stroke { ..line(tie, tie, 30.0, tie), depth: 1.0 }])
+    == "{modes} / G1 Z5 F300 / G0 X20.015625 Y20.015625 / G1 Z-1 / {lap} / G1 Z-2 F300 / {lap} / "
+      + "G1 Z-1 F300 / X30 F600 / Z5 F300 / G0 X0 Y0 / M2"
 }
 
 fn marks_of(machine: Machine, strokes: [Stroke]) -> List<Mark> {

@@ -1,6 +1,8 @@
 import gcode { Machine, MachineError, Point, Servo, Spindle, Stroke, StrokeError, Tool }
 import ./controller { modes }
-import ./samples { dot, engraver, knife, line, listing, plotter, servo_cutter, servo_start, slit }
+import ./samples {
+  dot, engraver, knife, line, listing, plotter, router, servo_cutter, servo_start, slit,
+}
 
 const zeroed = "at the length that Z was zeroed for"
 const pens: List<Tool> = [Tool { number: 1 }, Tool { number: 2 }]
@@ -102,6 +104,24 @@ test "a changer's machine applies the length of the tool that it holds before it
   expect listing(machine, []) == "{modes} / G43 / G1 Z5 F300 / G0 X0 Y0 / M2"
 }
 
+test "a changer with a servo has no spindle to stop, and no length to apply" {
+  machine = Machine { ..servo_cutter, tools: pens, tool_change: :automatic }
+  expect listing(machine, [Stroke { ..slit, tool: 2 }])
+    == "{servo_start} / G0 X0 Y0 / T2 M6 / {servo_start} / G0 X10 Y10 / S90 / G4 P0.2 / "
+      + "G1 X40 F600 / S30 / G4 P0.2 / G0 X0 Y0 / M2"
+}
+
+test "each of a changer's tools goes down by its own steps" {
+  tools: List<Tool> = [Tool { number: 1, step_down: 1.0 }, Tool { number: 2, step_down: 0.5 }]
+  machine = Machine { ..router, tools, tool_change: :automatic }
+  strokes = [dot(10.0, 10.0, depth: 2.0), dot(10.0, 10.0, tool: 2, depth: 1.0)]
+  expect listing(machine, strokes)
+    == "{modes} / G43 / G1 Z5 F300 / G0 X0 Y0 / M5 / T1 M6 / {modes} / G43 H1 / G1 Z5 F300 / "
+      + "G0 X10 Y10 / G1 Z-1 / Z5 / Z-2 / Z5 / G0 X0 Y0 / T2 M6 / {modes} / G43 H2 / G1 Z5 F300 / "
+      + "G0 X10 Y10 / G1 Z-0.5 / Z5 / Z-1 / Z5 / G0 X0 Y0 / M2"
+  expect gcode.write(machine, strokes).depth == 2.0
+}
+
 test "strokes keep their order, and a tool is loaded only when it differs" {
   machine = Machine { ..plotter, tools: pens, tool_change: :automatic }
   program = gcode.write(machine, [1, 1, 2, 1].map(tool => dot(7.0, 0.0, tool)))
@@ -115,6 +135,12 @@ test "a tool that the machine doesn't have is refused" {
     index: 1,
     problem: :unknown_tool(2),
   }
+}
+
+test "a machine with no tools can only go home" {
+  machine = Machine { ..knife, tools: [] }
+  expect listing(machine, []) == "{modes} / G1 Z5 F300 / G0 X0 Y0 / M2"
+  expect gcode.write(machine, [slit]) fails StrokeError { index: 0, problem: :unknown_tool(1) }
 }
 
 test "several tools need a way to change them" {
