@@ -65,7 +65,7 @@ pub fn write(machine: Machine, strokes: [Stroke]) -> Program fails MachineError 
   }
 
   claim if any given in strokes { drawing.has_negative_radius(given) } { fails }
-  claim if any given in strokes { drawing.has_sizeless_circle(given) } { fails }
+  claim if any given in strokes { drawing.has_major_arc_to_own_start(given) } { fails }
 
   // The text is that of blocks which keep every rule, on the machine that the caller described.
   claim if succeeds {

@@ -27,18 +27,18 @@ pub data Move {
 // effect. A pen's servo is wired to the same output.
 pub data Spin { turns_on: Bool = true, level: Int?, pause: Duration }
 
-// What the operator is told about the length of the tool to load.
-pub type ToolLength = unstated | as_zeroed
+// Whether a pause for a change by hand only names the tool, or also says how long it has to be.
+pub type PauseWording = tool_only | tool_and_length
 
 pub type Block =
   | move(Move)
   | spin(Spin)
   | stop_spindle
   | wait(Duration)
-  | ask_for_tool(Int, ToolLength)
+  | ask_for_tool(Int, PauseWording)
   | change_tool(Int)
   | set_modes
-  | use_tool_length(Int?)  // With no number, it's that of whichever tool is loaded.
+  | use_tool_length(Int?)  // G43. With no number, it's that of whichever tool is loaded.
 
 // The XY plane, millimeters, no cutter compensation, arc centers from the arc's start, absolute
 // positions, and speeds per minute. An earlier program or a tool change may have altered them.
@@ -57,8 +57,8 @@ pub fn program_text(blocks: [Block]) -> Text {
       :spin(spin) => add_spin(edit text, spin)
       :stop_spindle => text.add("M5")
       :wait(pause) => add_pause(edit text, pause)
-      :ask_for_tool(number, :unstated) => text.add("M0 (MSG, load tool {number})")
-      :ask_for_tool(number, :as_zeroed) =>
+      :ask_for_tool(number, :tool_only) => text.add("M0 (MSG, load tool {number})")
+      :ask_for_tool(number, :tool_and_length) =>
         text.add("M0 (MSG, load tool {number} at the length that Z was zeroed for)")
       :change_tool(number) => text.add("T{number} M6")
       :set_modes => text.add(modes)

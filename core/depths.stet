@@ -6,7 +6,8 @@ part proofs/depths
 import ./block { Block }
 import ./cut { Cut, wanted_cut, wanted_depth }
 import ./drawing {
-  after_the_last_pass, draws_all, draws_path, draws_segment, draws_stroke, joint_after, pen_after,
+  after_the_last_pass, draws_all, draws_path, draws_segment, draws_stroke, joint_after,
+  cursor_after,
 }
 import ./safety { is_safe, state_after }
 import ./setup { Setup }

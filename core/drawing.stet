@@ -6,7 +6,7 @@ import ./arc { Arc, Leg, arcs_around, arcs_between, end_around, legs_along }
 import ./bulge { GridArc }
 import ./cut { Cut, has_pass_problem, wanted_cut, wanted_depth }
 import ./length { Point, Position, from_mm }
-import ./pen { Pen }
+import ./cursor { Cursor }
 import ./setup { Setup }
 import ./stroke { Problem, Segment, Stroke, StrokeError }
 import ./touch { Touch, leads, straight }
@@ -31,7 +31,7 @@ pub spec fn joint_after(setup: Setup, earlier: [Stroke], stroke: Stroke) -> Int?
 }
 
 pub spec fn end_of(setup: Setup, stroke: Stroke) -> Position? {
-  setup.grid.place(pen_after(stroke, stroke.segments).drawn_at())
+  setup.grid.place(cursor_after(stroke, stroke.segments).drawn_at())
 }
 
 // The touches end with the stroke's path, and each of its passes follows that same path.
@@ -54,37 +54,42 @@ pub spec fn draws_path(
   earlier = segments[..segments.size - 1]
   any split in 0..=touches.size {
     draws_path(setup, stroke, earlier, touches[..split])
-      and draws_segment(setup, pen_after(stroke, earlier), last, touches[split..])
+      and draws_segment(setup, cursor_after(stroke, earlier), last, touches[split..])
   }
 }
 
-pub spec fn pen_after(stroke: Stroke, segments: [Segment]) -> Pen {
+pub spec fn cursor_after(stroke: Stroke, segments: [Segment]) -> Cursor {
   claim identical(result.stroke_start, stroke.start)
 
-  last = segments.last() else return Pen(stroke.start, stroke.speed)
-  moved(pen_after(stroke, segments[..segments.size - 1]), last)
+  last = segments.last() else return Cursor(stroke.start, stroke.speed)
+  moved(cursor_after(stroke, segments[..segments.size - 1]), last)
 }
 
-pub spec fn moved(pen: Pen, segment: Segment) -> Pen {
+pub spec fn moved(cursor: Cursor, segment: Segment) -> Cursor {
   match segment {
-    :line_to(end) | :arc_to(end, _) => Pen { ..pen, at: end, is_worked_out: false }
-    :arc_around(center, degrees) => Pen {
-      ..pen,
-      at: end_around(pen.at, center, degrees),
+    :line_to(end) | :arc_to(end, _) => Cursor { ..cursor, at: end, is_worked_out: false }
+    :arc_around(center, degrees) => Cursor {
+      ..cursor,
+      at: end_around(cursor.at, center, degrees),
       is_worked_out: true,
     }
-    :change_speed(speed) => Pen { ..pen, speed }
+    :change_speed(speed) => Cursor { ..cursor, speed }
   }
 }
 
 // Each end is rounded by itself, so no error is carried from one segment to the next.
-pub spec fn draws_segment(setup: Setup, pen: Pen, segment: Segment, touches: [Touch]) -> Bool {
-  start = setup.grid.place(pen.drawn_at()) else return false
-  end = setup.grid.place(moved(pen, segment).drawn_at()) else return false
+pub spec fn draws_segment(
+  setup: Setup,
+  cursor: Cursor,
+  segment: Segment,
+  touches: [Touch],
+) -> Bool {
+  start = setup.grid.place(cursor.drawn_at()) else return false
+  end = setup.grid.place(moved(cursor, segment).drawn_at()) else return false
   match segment {
-    :line_to(_) => touches == straight(start, end, pen.speed)
-    :arc_to(_, _) | :arc_around(_, _) => leads(start, end, pen.speed, touches)
-      and draws_arcs(setup, legs_of(pen, segment), pen.speed, touches)
+    :line_to(_) => touches == straight(start, end, cursor.speed)
+    :arc_to(_, _) | :arc_around(_, _) => leads(start, end, cursor.speed, touches)
+      and draws_arcs(setup, legs_of(cursor, segment), cursor.speed, touches)
     :change_speed(_) => touches.is_empty()
   }
 }
@@ -98,24 +103,24 @@ pub proof fn a_loop_is_closed(
   degrees: F64,
   touches: [Touch],
 ) {
-  spec pen = pen_after(stroke, earlier)
-  spec end = end_around(pen.at, center, degrees)
+  spec cursor = cursor_after(stroke, earlier)
+  spec end = end_around(cursor.at, center, degrees)
 
-  require draws_segment(setup, pen, :arc_around(center, degrees), touches)
+  require draws_segment(setup, cursor, :arc_around(center, degrees), touches)
   require (end.x - stroke.start.x).abs() <= 1e-6, (end.y - stroke.start.y).abs() <= 1e-6
 
-  claim setup.grid.place(pen.drawn_at()) is some(from)
+  claim setup.grid.place(cursor.drawn_at()) is some(from)
     and setup.grid.place(stroke.start) is some(start)
-    and leads(from, start, pen.speed, touches)
+    and leads(from, start, cursor.speed, touches)
 }
 
 // The proofs stop at arc.stet. They say that the points and the count of lines which it works out
 // are the ones that are drawn, and not that its trigonometry is right.
-spec fn legs_of(pen: Pen, segment: Segment) -> [Leg] {
-  (from, to) = (pen.drawn_at(), moved(pen, segment).drawn_at())
+spec fn legs_of(cursor: Cursor, segment: Segment) -> [Leg] {
+  (from, to) = (cursor.drawn_at(), moved(cursor, segment).drawn_at())
   match segment {
-    :arc_to(end, degrees) => legs_along(arcs_between(pen.at, end, degrees), from, to)
-    :arc_around(center, degrees) => legs_along(arcs_around(pen.at, center, degrees), from, to)
+    :arc_to(end, degrees) => legs_along(arcs_between(cursor.at, end, degrees), from, to)
+    :arc_around(center, degrees) => legs_along(arcs_around(cursor.at, center, degrees), from, to)
     :line_to(_) | :change_speed(_) => []
   }
 }
@@ -176,18 +181,19 @@ pub spec fn has_negative_radius(stroke: Stroke) -> Bool {
   radius * 1e6 < -0.5 or from_mm(radius) == -1
 }
 
-// The stroke goes most of the way round a circle whose size it doesn't give.
-pub spec fn has_sizeless_circle(stroke: Stroke) -> Bool {
+// A major arc is one of more than half a turn. An arc_to of that kind is refused if it ends at its
+// own start, since nothing then says how large it is.
+pub spec fn has_major_arc_to_own_start(stroke: Stroke) -> Bool {
   any i, segment in stroke.segments {
-    is_sizeless_circle(pen_after(stroke, stroke.segments[..i]), segment)
+    is_major_arc_to_own_start(cursor_after(stroke, stroke.segments[..i]), segment)
   }
 }
 
-pub spec fn is_sizeless_circle(pen: Pen, segment: Segment) -> Bool {
+pub spec fn is_major_arc_to_own_start(cursor: Cursor, segment: Segment) -> Bool {
   segment is :arc_to(end, degrees)
     and (degrees > 180.0 or degrees < -180.0)
     and Position.from_point(end) is some(place)
-    and Position.from_point(pen.at) == place
+    and Position.from_point(cursor.at) == place
 }
 
 // Says that a refusal is true: the stroke does ask for that, and the machine can't do it.
@@ -204,21 +210,21 @@ pub spec fn has_problem(setup: Setup, stroke: Stroke, problem: Problem) -> Bool 
     or has_pass_problem(setup, stroke, problem)
     or is_outside(setup, stroke.start, problem)
     or any i, segment in stroke.segments {
-      segment_has_problem(setup, pen_after(stroke, stroke.segments[..i]), segment, problem)
+      segment_has_problem(setup, cursor_after(stroke, stroke.segments[..i]), segment, problem)
     }
 }
 
 pub spec fn segment_has_problem(
   setup: Setup,
-  pen: Pen,
+  cursor: Cursor,
   segment: Segment,
   problem: Problem,
 ) -> Bool {
-  if any leg in legs_of(pen, segment) { arc_is_outside(setup, leg, problem) } { return true }
+  if any leg in legs_of(cursor, segment) { arc_is_outside(setup, leg, problem) } { return true }
   match segment {
     :line_to(end) => is_outside(setup, end, problem)
     :arc_to(end, degrees) => identical(problem, :bad_angle(degrees))
-      and (not -360.0 < degrees < 360.0 or (not -180.0 <= degrees <= 180.0 and pen.is_at(end)))
+      and (not -360.0 < degrees < 360.0 or (not -180.0 <= degrees <= 180.0 and cursor.is_at(end)))
     :arc_around(_, degrees) =>
       identical(problem, :bad_angle(degrees)) and not -360.0 <= degrees <= 360.0
     :change_speed(speed) => is_bad_speed(setup, speed, problem)

@@ -5,11 +5,11 @@ import ./bulge { GridArc }
 import ./cut { Cut, wanted_cut, wanted_depth }
 import ./drawing {
   arc_is_outside, corner, draws_all, draws_arc, draws_arcs, first_lines, draws_path, draws_segment,
-  draws_stroke, end_of, has_negative_radius, has_problem, has_sizeless_circle, is_justified,
-  is_sizeless_circle, joint_after, moved, pen_after, segment_has_problem,
+  draws_stroke, end_of, has_negative_radius, has_problem, has_major_arc_to_own_start, is_justified,
+  is_major_arc_to_own_start, joint_after, moved, cursor_after, segment_has_problem,
 }
 import ./length { Length, Point, Position, from_mm, is_negative }
-import ./pen { Pen }
+import ./cursor { Cursor }
 import ./safety { is_sound }
 import ./setup { CheckedTool, Setup }
 import ./stroke { Problem, Segment, Stroke, StrokeError, max_passes }
@@ -42,7 +42,7 @@ pub fn plan(setup: Setup, strokes: [Stroke]) -> Toolpath fails StrokeError {
 
   claim if succeeds {
     every stroke in strokes {
-      not has_negative_radius(stroke) and not has_sizeless_circle(stroke)
+      not has_negative_radius(stroke) and not has_major_arc_to_own_start(stroke)
     }
   }
 
@@ -85,7 +85,7 @@ fn draw_stroke(edit toolpath: Toolpath, stroke: Stroke, previous: Ending?) -> En
     result.is_that_of(toolpath.setup, stroke) and result.describes(toolpath)
   }
 
-  claim if has_negative_radius(stroke) or has_sizeless_circle(stroke) { fails }
+  claim if has_negative_radius(stroke) or has_major_arc_to_own_start(stroke) { fails }
   claim if fails Problem(problem) { has_problem(toolpath.setup, stroke, problem) }
 
   // This comes first, since a negative radius may also be what puts the start outside.
@@ -112,7 +112,7 @@ fn draw_stroke(edit toolpath: Toolpath, stroke: Stroke, previous: Ending?) -> En
     invariant pass == 1 or draws_path(toolpath.setup, stroke, stroke.segments, path)
     invariant pass == 1 or (toolpath.is_drawing() and toolpath.depth() == cut.depth_of(pass - 1))
     invariant pass == 1 or end_of(toolpath.setup, stroke) == toolpath.odometer.position
-    invariant pass == 1 or not has_sizeless_circle(stroke)
+    invariant pass == 1 or not has_major_arc_to_own_start(stroke)
     invariant stays_at == cut.depth_before(path, pass)
     invariant if stays_at is some(held) {
       toolpath.is_drawing() and toolpath.is_at(start) and toolpath.depth() == held
@@ -154,7 +154,7 @@ fn depth_if_joined(setup: Setup, previous: Ending?, tool: Int, start: Position) 
 }
 
 fn draw_path(edit toolpath: Toolpath, stroke: Stroke) fails Problem {
-  proved require is_at_pen(toolpath, Pen(stroke.start, stroke.speed))
+  proved require is_at_cursor(toolpath, Cursor(stroke.start, stroke.speed))
   claim toolpath.stays_down(old toolpath)
   claim if succeeds {
     draws_path(toolpath.setup, stroke, stroke.segments, toolpath.touches_since(old toolpath))
@@ -165,21 +165,21 @@ fn draw_path(edit toolpath: Toolpath, stroke: Stroke) fails Problem {
     last.new_depth() is none and last.end() == toolpath.odometer.position
   }
 
-  claim if has_sizeless_circle(stroke) { fails }
+  claim if has_major_arc_to_own_start(stroke) { fails }
   claim if fails Problem(problem) { has_problem(toolpath.setup, stroke, problem) }
 
-  var pen = Pen(stroke.start, stroke.speed)
+  var cursor = Cursor(stroke.start, stroke.speed)
   for done, segment in stroke.segments {
-    invariant toolpath.stays_down(old toolpath) and is_at_pen(toolpath, pen)
+    invariant toolpath.stays_down(old toolpath) and is_at_cursor(toolpath, cursor)
     invariant if toolpath.touches_since(old toolpath).last() is some(last) {
       last.new_depth() is none and last.end() == toolpath.odometer.position
     }
 
     invariant every i in 0..done {
-      not is_sizeless_circle(pen_after(stroke, stroke.segments[..i]), stroke.segments[i])
+      not is_major_arc_to_own_start(cursor_after(stroke, stroke.segments[..i]), stroke.segments[i])
     }
 
-    invariant identical(pen, pen_after(stroke, stroke.segments[..done]))
+    invariant identical(cursor, cursor_after(stroke, stroke.segments[..done]))
     invariant draws_path(
       toolpath.setup,
       stroke,
@@ -188,57 +188,57 @@ fn draw_path(edit toolpath: Toolpath, stroke: Stroke) fails Problem {
     )
 
     spec before = toolpath
-    draw_segment(edit toolpath, edit pen, segment)
+    draw_segment(edit toolpath, edit cursor, segment)
     spec earlier = before.touches_since(old toolpath)
     spec added = toolpath.touches_since(before)
     proof drawing.one_more_segment(toolpath.setup, stroke, done, earlier, added)
   }
 }
 
-spec fn is_at_pen(toolpath: Toolpath, pen: Pen) -> Bool {
+spec fn is_at_cursor(toolpath: Toolpath, cursor: Cursor) -> Bool {
   toolpath.is_drawing()
-    and toolpath.setup.grid.place(pen.drawn_at()) == toolpath.odometer.position
-    and 1 <= pen.speed <= toolpath.setup.max_speed
+    and toolpath.setup.grid.place(cursor.drawn_at()) == toolpath.odometer.position
+    and 1 <= cursor.speed <= toolpath.setup.max_speed
 }
 
-fn draw_segment(edit toolpath: Toolpath, edit pen: Pen, segment: Segment) fails Problem {
-  proved require is_at_pen(toolpath, pen)
+fn draw_segment(edit toolpath: Toolpath, edit cursor: Cursor, segment: Segment) fails Problem {
+  proved require is_at_cursor(toolpath, cursor)
   claim toolpath.stays_down(old toolpath)
   claim if succeeds {
-    identical(pen, moved(old pen, segment)) and is_at_pen(toolpath, pen)
+    identical(cursor, moved(old cursor, segment)) and is_at_cursor(toolpath, cursor)
   }
 
   claim if succeeds {
-    draws_segment(toolpath.setup, old pen, segment, toolpath.touches_since(old toolpath))
+    draws_segment(toolpath.setup, old cursor, segment, toolpath.touches_since(old toolpath))
   }
 
-  claim if is_sizeless_circle(old pen, segment) { fails }
+  claim if is_major_arc_to_own_start(old cursor, segment) { fails }
   claim if fails Problem(problem) {
-    segment_has_problem(toolpath.setup, old pen, segment, problem)
+    segment_has_problem(toolpath.setup, old cursor, segment, problem)
   }
 
-  from = pen.drawn_at()
+  from = cursor.drawn_at()
   match segment {
     :line_to(end) => {
-      toolpath.line_to(place(toolpath.setup, end), pen.speed)
-      pen = Pen { ..pen, at: end, is_worked_out: false }
+      toolpath.line_to(place(toolpath.setup, end), cursor.speed)
+      cursor = Cursor { ..cursor, at: end, is_worked_out: false }
     }
     :arc_to(end, degrees) => {
       if not degrees.abs() < 360.0 { fail :bad_angle(degrees) }
 
       // Its ends don't say how large its circle is, so that would be lost.
-      if degrees.abs() > 180.0 and pen.is_at(end) { fail :bad_angle(degrees) }
-      arcs = arcs_between(pen.at, end, degrees)
-      pen = Pen { ..pen, at: end, is_worked_out: false }
-      draw_arcs(edit toolpath, legs_along(arcs, from, end), pen.speed)
+      if degrees.abs() > 180.0 and cursor.is_at(end) { fail :bad_angle(degrees) }
+      arcs = arcs_between(cursor.at, end, degrees)
+      cursor = Cursor { ..cursor, at: end, is_worked_out: false }
+      draw_arcs(edit toolpath, legs_along(arcs, from, end), cursor.speed)
     }
     :arc_around(center, degrees) => {
       if not degrees.abs() <= 360.0 { fail :bad_angle(degrees) }
-      arcs = arcs_around(pen.at, center, degrees)
-      pen = Pen { ..pen, at: arcs[arcs.size - 1].end, is_worked_out: true }
-      draw_arcs(edit toolpath, legs_along(arcs, from, pen.drawn_at()), pen.speed)
+      arcs = arcs_around(cursor.at, center, degrees)
+      cursor = Cursor { ..cursor, at: arcs[arcs.size - 1].end, is_worked_out: true }
+      draw_arcs(edit toolpath, legs_along(arcs, from, cursor.drawn_at()), cursor.speed)
     }
-    :change_speed(wanted) => pen.speed = checked_speed(toolpath.setup, wanted)
+    :change_speed(wanted) => cursor.speed = checked_speed(toolpath.setup, wanted)
   }
 }
 

@@ -40,9 +40,9 @@ pub spec fn is_safe_block(setup: Setup, before: State, block: Block) -> Bool {
     :wait(pause) => is_safe_wait(setup, before, pause)
     // Nothing measures a tool that's loaded by hand, so on a Z axis its length is up to the
     // operator.
-    :ask_for_tool(tool, length) => setup.tool_change is :manual
+    :ask_for_tool(tool, wording) => setup.tool_change is :manual
       and can_load(setup, before, tool)
-      and (length is :as_zeroed) == (setup.lift is :z_axis(_))
+      and (wording is :tool_and_length) == (setup.lift is :z_axis(_))
     // A changer numbers its tools from 1, and may take 0 to mean "unload".
     :change_tool(tool) =>
       setup.tool_change is :automatic and tool >= 1 and can_load(setup, before, tool)

@@ -17,8 +17,8 @@ pub spec fn line_of(block: Block) -> [u8] {
     :spin(spin) => spin_line(spin)
     :stop_spindle => "M5"
     :wait(pause) => pause_line(pause)
-    :ask_for_tool(tool, :unstated) => "M0 (MSG, load tool " + signed_decimal(tool) + ")"
-    :ask_for_tool(tool, :as_zeroed) =>
+    :ask_for_tool(tool, :tool_only) => "M0 (MSG, load tool " + signed_decimal(tool) + ")"
+    :ask_for_tool(tool, :tool_and_length) =>
       "M0 (MSG, load tool " + signed_decimal(tool) + " at the length that Z was zeroed for)"
     :change_tool(tool) => "T" + signed_decimal(tool) + " M6"
     :set_modes => "G17 G21 G40 G91.1 G90 G94"

@@ -1,6 +1,6 @@
 // A program as it's being built. Every block gets into it through `emit`.
 
-import ./block { Block, Motion, Move, Spin, ToolLength }
+import ./block { Block, Motion, Move, Spin, PauseWording }
 import ./bulge { GridArc }
 import ./length { Length, Position }
 import ./measures {
@@ -214,8 +214,8 @@ fn Toolpath.load(edit self, tool: CheckedTool) {
     :fixed => {}
     :manual => {
       @prepare_for_change()
-      length: ToolLength = if @setup.lift is :z_axis(_) { :as_zeroed } else { :unstated }
-      @emit(:ask_for_tool(tool.number, length))
+      wording: PauseWording = if @setup.lift is :z_axis(_) { :tool_and_length } else { :tool_only }
+      @emit(:ask_for_tool(tool.number, wording))
       @emit(:set_modes)
     }
     :automatic => {

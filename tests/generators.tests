@@ -2,7 +2,7 @@
 
 import gcode { Lift, Machine, Point, Rectangle, Segment, Servo, Spindle, Stroke, Tool, Work, ZAxis }
 import random { Rng }
-import ./models { is_circle_of_no_size }
+import ./models { is_major_arc_to_own_start }
 import ./pieces { Piece, distance_outside, rotated }
 
 pub fn pick<T: Plain>(edit rng: Rng, choices: [T]) -> T { choices[rng.below(choices.size)] }
@@ -145,7 +145,7 @@ fn fitting_stroke_from(
   while pieces.size < size {
     (segment, wanted) = random_segment(edit rng, machine, here, speed)
     if wanted.samples().any(point => distance_outside(machine.area, point) > 1e-9) { continue }
-    if is_circle_of_no_size(here, segment) { continue }
+    if is_major_arc_to_own_start(here, segment) { continue }
     speed = random_speed(edit rng, machine.max_speed)
     stroke.segments.extend([segment, :change_speed(speed)])
     pieces.push(wanted)

@@ -7,7 +7,7 @@ import ./pieces { Piece, distance, distance_outside }
 
 fn nanometers(mm: F64) -> Int { (mm * 1e6).round().to_int() else panic("it's a length") }
 
-pub fn is_circle_of_no_size(start: Point, segment: Segment) -> Bool {
+pub fn is_major_arc_to_own_start(start: Point, segment: Segment) -> Bool {
   segment is :arc_to(end, degrees)
     and degrees.abs() > 180.0
     and nanometers(end.x) == nanometers(start.x)

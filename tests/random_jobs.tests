@@ -9,7 +9,7 @@ import ./generators {
   touching_strokes, with_random_passes, with_random_work,
 }
 import ./models {
-  expect_follows, expect_measured, expect_nearest, is_circle_of_no_size, joined_marks,
+  expect_follows, expect_measured, expect_nearest, is_major_arc_to_own_start, joined_marks,
   wanted_depths, wanted_marks,
 }
 import ./pieces { distance_outside }
@@ -46,7 +46,7 @@ test "a random job is drawn as it was asked for, or refused because it can't be"
 
       (segment, wanted) = random_segment(edit rng, machine, here, speed)
       strokes[last].segments.push(segment)
-      if is_circle_of_no_size(here, segment) {
+      if is_major_arc_to_own_start(here, segment) {
         expect gcode.write(machine, strokes) fails StrokeError { problem: :bad_angle(_), .. }
         _ = strokes[last].segments.pop()
         continue

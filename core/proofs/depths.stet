@@ -8,7 +8,7 @@ proof fn path_is_level(setup: Setup, stroke: Stroke, segments: [Segment], path: 
   earlier = segments[..segments.size - 1]
   prove every i in 0..=path.size {
     if draws_path(setup, stroke, earlier, path[..i])
-        and draws_segment(setup, pen_after(stroke, earlier), last, path[i..]) {
+        and draws_segment(setup, cursor_after(stroke, earlier), last, path[i..]) {
       is_level(path)
     }
   } by {

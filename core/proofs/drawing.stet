@@ -14,7 +14,7 @@ pub proof fn one_more_segment(
   require draws_path(setup, stroke, stroke.segments[..done], earlier)
   require draws_segment(
     setup,
-    pen_after(stroke, stroke.segments[..done]),
+    cursor_after(stroke, stroke.segments[..done]),
     stroke.segments[done],
     added,
   )
@@ -70,18 +70,18 @@ proof fn only_one_path(setup: Setup, stroke: Stroke, segments: [Segment], a: [To
 
   last = segments.last() else return
   earlier = segments[..segments.size - 1]
-  pen = pen_after(stroke, earlier)
+  cursor = cursor_after(stroke, earlier)
   prove every i in 0..=a.size, j in 0..=b.size {
     if draws_path(setup, stroke, earlier, a[..i])
-        and draws_segment(setup, pen, last, a[i..])
+        and draws_segment(setup, cursor, last, a[i..])
         and draws_path(setup, stroke, earlier, b[..j])
-        and draws_segment(setup, pen, last, b[j..]) {
+        and draws_segment(setup, cursor, last, b[j..]) {
       a == b
     }
   } by {
     only_one_path(setup, stroke, earlier, a[..i], b[..j])
     if last is :arc_to(_, _) | :arc_around(_, _) {
-      only_one_way_round(setup, legs_of(pen, last), pen.speed, a[i..], b[j..])
+      only_one_way_round(setup, legs_of(cursor, last), cursor.speed, a[i..], b[j..])
     }
   }
 }

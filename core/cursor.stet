@@ -7,19 +7,21 @@ const float_error = 1e-9
 
 // `at` is the caller's own point, and never a rounded one, or each arc would start from the last
 // one's error.
-pub data Pen {
+pub data Cursor {
   stroke_start: Point,
   at: Point,
   speed: Int,
   is_worked_out: Bool = false,  // `at` is the end of an arc_around, and wasn't given.
 }
 
-pub fn Pen.new(start: Point, speed: Int) -> Pen { Pen { stroke_start: start, at: start, speed } }
+pub fn Cursor.new(start: Point, speed: Int) -> Cursor {
+  Cursor { stroke_start: start, at: start, speed }
+}
 
 // The point whose grid point the tool is on. A loop that comes back to within a nanometer of its
 // start could round the other way, so it's drawn to the start. That mustn't change `at`, or the
 // gaps would add up.
-pub fn Pen.drawn_at(self) -> Point {
+pub fn Cursor.drawn_at(self) -> Point {
   // Both the code and its claims call this, so a slip here would change them alike.
   spec x = (@at.x - @stroke_start.x).abs()
   spec y = (@at.y - @stroke_start.y).abs()
@@ -32,9 +34,10 @@ pub fn Pen.drawn_at(self) -> Point {
   if is_back { @stroke_start } else { @at }
 }
 
-// Says whether `point` is where the pen is, once both are read to the nanometer. A place that was
-// worked out could be read the other way on a tie, or may have been drawn at the stroke's start.
-pub fn Pen.is_at(self, point: Point) -> Bool {
+// Says whether `point` is where the cursor is, once both are read to the nanometer. A place that
+// was worked out could be read the other way on a tie, or may have been drawn at the stroke's
+// start.
+pub fn Cursor.is_at(self, point: Point) -> Bool {
   spec reads_the_same =
     Position.from_point(point) is some(place) and Position.from_point(@at) == place
 
