@@ -6,10 +6,25 @@ import ./machine { Lift, Machine, MachineError, Servo, Spindle, Tool, ToolChange
 
 pub type CheckedLift = z_axis(Heights) | servo(Servo)
 
-pub data Heights { up: Length, down: Length, speed: Int, work: CheckedWork? } where up != down
+// The way that Z grows. Code that goes between a depth and a Z does so by these two methods.
+pub type Direction = away_from_work | toward_work
+
+fn Direction.z_below(self, top: Length, depth: Length) -> Int {
+  if self is :toward_work { top + depth } else { top - depth }
+}
+
+// It's negative if `z` is farther from the work than `top` is.
+fn Direction.depth_below(self, top: Length, z: Length) -> Int {
+  if self is :toward_work { z - top } else { top - z }
+}
+
+pub data Heights { direction: Direction, up: Length, down: Length, speed: Int, work: CheckedWork? }
+  where direction.depth_below(up, down) > 0
 
 // With no work, the only depth is 0, which stands for `down`.
-pub fn Heights.surface(self) -> Length { @work?.surface else @down }
+fn Heights.surface(self) -> Length { @work?.surface else @down }
+
+pub fn Heights.z_at(self, depth: Length) -> Int { @direction.z_below(@surface(), depth) }
 
 pub data CheckedWork { surface: Length, max_depth: Length }
 
@@ -57,7 +72,8 @@ pub fn Setup.work(self) -> CheckedWork? {
 
 // How deep a stroke is if it doesn't say.
 pub fn Setup.depth_of_down(self) -> Length {
-  if @lift is :z_axis(heights) { (heights.down - heights.surface()).abs() } else { 0 }
+  :z_axis(heights) = @lift else return 0
+  heights.direction.depth_below(heights.surface(), heights.down)
 }
 
 pub spec fn Setup.allows_depth(self, depth: Int) -> Bool {
@@ -209,10 +225,11 @@ fn checked_lift(lift: Lift, max_speed: Int) -> CheckedLift fails MachineError {
     :z_axis(axis) => {
       up = from_mm(axis.up) else fail :bad_lift
       down = from_mm(axis.down) else fail :bad_lift
-      clearance = if axis.points_down { down - up } else { up - down }
-      if clearance <= 0 or not 1 <= axis.speed <= max_speed { fail :bad_lift }
-      work = if axis.work is some(given) { some(checked_work(given, up, down)) } else { none }
-      :z_axis(Heights { up, down, speed: axis.speed, work })
+      direction: Direction = if axis.points_down { :toward_work } else { :away_from_work }
+      if direction.depth_below(up, down) <= 0 { fail :bad_lift }
+      if not 1 <= axis.speed <= max_speed { fail :bad_lift }
+      work = axis.work.map(given => checked_work(given, direction, up, down))
+      :z_axis(Heights { direction, up, down, speed: axis.speed, work })
     }
     :servo(servo) => {
       if servo.up == servo.down or min(servo.up, servo.down) < 0 or servo.pause < 0s {
@@ -224,12 +241,13 @@ fn checked_lift(lift: Lift, max_speed: Int) -> CheckedLift fails MachineError {
   }
 }
 
-fn checked_work(work: Work, up: Length, down: Length) -> CheckedWork fails MachineError {
+fn checked_work(work: Work, direction: Direction, up: Length, down: Length) -> CheckedWork
+    fails MachineError {
   surface = from_mm(work.surface) else fail :bad_work
   max_depth = from_mm(work.max_depth) else fail :bad_work
-  if surface == up or not min(up, down) <= surface <= max(up, down) { fail :bad_work }
-  deepest = if down < up { surface - max_depth } else { surface + max_depth }
-  if max_depth < (down - surface).abs() or deepest.abs() > longest { fail :bad_work }
+  if direction.depth_below(up, surface) <= 0 { fail :bad_work }
+  if not 0 <= direction.depth_below(surface, down) <= max_depth { fail :bad_work }
+  if direction.z_below(surface, max_depth).abs() > longest { fail :bad_work }
   CheckedWork { surface, max_depth }
 }
 

@@ -137,15 +137,8 @@ pub fn Toolpath.lower(edit self, depth: Length) {
         }
 
   match @setup.lift {
-    :z_axis(heights) => {
-      z = if heights.down < heights.up {
-        heights.surface() - depth
-      } else {
-        heights.surface() + depth
-      }
-
-      @emit(:move(Move { motion: :line, z, speed: heights.speed }))
-    }
+    :z_axis(heights) =>
+      @emit(:move(Move { motion: :line, z: heights.z_at(depth), speed: heights.speed }))
     :servo(servo) => @emit(:spin(Spin { level: servo.down, pause: servo.pause }))
   }
 
