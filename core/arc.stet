@@ -28,18 +28,6 @@ pub fn end_around(start: Point, center: Point, degrees: F64) -> Point {
   if degrees.abs() == 360.0 { start } else { turned(start, center, degrees.to_radians()) }
 }
 
-// An arc, and the points whose grid points it's drawn between. Those are its own ends, except where
-// a loop is closed.
-pub data Leg { arc: Arc, from: Point, to: Point }
-
-pub fn legs_along(arcs: [Arc], from: Point, to: Point) -> List<Leg> {
-  List.filled_by(arcs.size, i => Leg {
-    arc: arcs[i],
-    from: if i == 0 { from } else { arcs[i].start },
-    to: if i == arcs.size - 1 { to } else { arcs[i].end },
-  })
-}
-
 fn halves(whole: Arc, middle: Point) -> List<Arc> {
   angle = whole.angle / 2.0
   [Arc { start: whole.start, end: middle, angle }, Arc { start: middle, end: whole.end, angle }]

@@ -2,7 +2,7 @@
 
 part proofs/drawing
 
-import ./arc { Arc, Leg, arcs_around, arcs_between, end_around, legs_along }
+import ./arc { Arc, arcs_around, arcs_between, end_around }
 import ./bulge { GridArc }
 import ./cut { Cut, has_pass_problem, wanted_cut, wanted_depth }
 import ./length { Point, Position, from_mm }
@@ -10,6 +10,7 @@ import ./cursor { Cursor }
 import ./setup { Setup }
 import ./stroke { Problem, Segment, Stroke, StrokeError }
 import ./touch { Touch, leads, straight }
+import ./waypoint { Leg, Waypoint, legs_along }
 
 // Says that the touches are those of each stroke in turn, and that there are no others.
 pub spec fn draws_all(setup: Setup, strokes: [Stroke], touches: [Touch]) -> Bool {
@@ -31,7 +32,7 @@ pub spec fn joint_after(setup: Setup, earlier: [Stroke], stroke: Stroke) -> Int?
 }
 
 pub spec fn end_of(setup: Setup, stroke: Stroke) -> Position? {
-  setup.grid.place(cursor_after(stroke, stroke.segments).drawn_at())
+  setup.grid.place(cursor_after(stroke, stroke.segments).waypoint.drawn_point)
 }
 
 // The touches end with the stroke's path, and each of its passes follows that same path.
@@ -67,11 +68,10 @@ pub spec fn cursor_after(stroke: Stroke, segments: [Segment]) -> Cursor {
 
 pub spec fn moved(cursor: Cursor, segment: Segment) -> Cursor {
   match segment {
-    :line_to(end) | :arc_to(end, _) => Cursor { ..cursor, at: end, is_worked_out: false }
-    :arc_around(center, degrees) => Cursor {
-      ..cursor,
-      at: end_around(cursor.at, center, degrees),
-      is_worked_out: true,
+    :line_to(end) | :arc_to(end, _) => Cursor { ..cursor, waypoint: Waypoint(end) }
+    :arc_around(center, degrees) => {
+      end = end_around(cursor.waypoint.true_point, center, degrees)
+      Cursor { ..cursor, waypoint: Waypoint.after_arc_around(end, cursor.stroke_start) }
     }
     :change_speed(speed) => Cursor { ..cursor, speed }
   }
@@ -84,12 +84,12 @@ pub spec fn draws_segment(
   segment: Segment,
   touches: [Touch],
 ) -> Bool {
-  start = setup.grid.place(cursor.drawn_at()) else return false
-  end = setup.grid.place(moved(cursor, segment).drawn_at()) else return false
+  start = setup.grid.place(cursor.waypoint.drawn_point) else return false
+  end = setup.grid.place(moved(cursor, segment).waypoint.drawn_point) else return false
   match segment {
     :line_to(_) => touches == straight(start, end, cursor.speed)
     :arc_to(_, _) | :arc_around(_, _) => leads(start, end, cursor.speed, touches)
-      and draws_arcs(setup, legs_of(cursor, segment), cursor.speed, touches)
+      and draws_legs(setup, legs_of(cursor, segment), cursor.speed, touches)
     :change_speed(_) => touches.is_empty()
   }
 }
@@ -104,12 +104,12 @@ pub proof fn a_loop_is_closed(
   touches: [Touch],
 ) {
   spec cursor = cursor_after(stroke, earlier)
-  spec end = end_around(cursor.at, center, degrees)
+  spec end = end_around(cursor.waypoint.true_point, center, degrees)
 
   require draws_segment(setup, cursor, :arc_around(center, degrees), touches)
   require (end.x - stroke.start.x).abs() <= 1e-6, (end.y - stroke.start.y).abs() <= 1e-6
 
-  claim setup.grid.place(cursor.drawn_at()) is some(from)
+  claim setup.grid.place(cursor.waypoint.drawn_point) is some(from)
     and setup.grid.place(stroke.start) is some(start)
     and leads(from, start, cursor.speed, touches)
 }
@@ -117,29 +117,30 @@ pub proof fn a_loop_is_closed(
 // The proofs stop at arc.stet. They say that the points and the count of lines which it works out
 // are the ones that are drawn, and not that its trigonometry is right.
 spec fn legs_of(cursor: Cursor, segment: Segment) -> [Leg] {
-  (from, to) = (cursor.drawn_at(), moved(cursor, segment).drawn_at())
+  (from, to) = (cursor.waypoint, moved(cursor, segment).waypoint)
   match segment {
-    :arc_to(end, degrees) => legs_along(arcs_between(cursor.at, end, degrees), from, to)
-    :arc_around(center, degrees) => legs_along(arcs_around(cursor.at, center, degrees), from, to)
+    :arc_to(end, degrees) => legs_along(arcs_between(from.true_point, end, degrees), from, to)
+    :arc_around(center, degrees) =>
+      legs_along(arcs_around(from.true_point, center, degrees), from, to)
     :line_to(_) | :change_speed(_) => []
   }
 }
 
-pub spec fn draws_arcs(setup: Setup, legs: [Leg], speed: Int, touches: [Touch]) -> Bool {
+pub spec fn draws_legs(setup: Setup, legs: [Leg], speed: Int, touches: [Touch]) -> Bool {
   last = legs.last() else return touches.is_empty()
   any split in 0..=touches.size {
-    draws_arcs(setup, legs[..legs.size - 1], speed, touches[..split])
-      and draws_arc(setup, last, speed, touches[split..])
+    draws_legs(setup, legs[..legs.size - 1], speed, touches[..split])
+      and draws_leg(setup, last, speed, touches[split..])
   }
 }
 
-// An arc that fits is drawn as one G2 or G3 where it can be, and otherwise as the lines that the
+// A leg that fits is drawn as one G2 or G3 where it can be, and otherwise as the lines that the
 // machine's tolerance calls for. There's no choice in that, so every pass draws it the same way.
-pub spec fn draws_arc(setup: Setup, leg: Leg, speed: Int, touches: [Touch]) -> Bool {
+pub spec fn draws_leg(setup: Setup, leg: Leg, speed: Int, touches: [Touch]) -> Bool {
   opaque
-  arc = leg.arc
-  start = setup.grid.place(leg.from) else return false
-  end = setup.grid.place(leg.to) else return false
+  arc = leg.arc()
+  start = setup.grid.place(leg.from.drawn_point) else return false
+  end = setup.grid.place(leg.to.drawn_point) else return false
   count = arc.line_count(setup.arc_tolerance) else return false
   if any extreme in arc.extremes() { setup.grid.place(extreme) is none } { return false }
   if count > 1 and as_one_move(setup, arc, start, end) is some(native) {
@@ -166,11 +167,11 @@ pub spec fn first_lines(setup: Setup, leg: Leg, done: Int, count: Size, speed: I
 
 pub spec fn corner(leg: Leg, i: Int, count: Size) -> Point {
   if i <= 0 {
-    leg.from
+    leg.from.drawn_point
   } else if i >= count {
-    leg.to
+    leg.to.drawn_point
   } else {
-    leg.arc.point_at(F64(i) / F64(count))
+    leg.arc().point_at(F64(i) / F64(count))
   }
 }
 
@@ -193,7 +194,7 @@ pub spec fn is_major_arc_to_own_start(cursor: Cursor, segment: Segment) -> Bool 
   segment is :arc_to(end, degrees)
     and (degrees > 180.0 or degrees < -180.0)
     and Position.from_point(end) is some(place)
-    and Position.from_point(cursor.at) == place
+    and Position.from_point(cursor.waypoint.true_point) == place
 }
 
 // Says that a refusal is true: the stroke does ask for that, and the machine can't do it.
@@ -220,11 +221,12 @@ pub spec fn segment_has_problem(
   segment: Segment,
   problem: Problem,
 ) -> Bool {
-  if any leg in legs_of(cursor, segment) { arc_is_outside(setup, leg, problem) } { return true }
+  if any leg in legs_of(cursor, segment) { leg_is_outside(setup, leg, problem) } { return true }
   match segment {
     :line_to(end) => is_outside(setup, end, problem)
     :arc_to(end, degrees) => identical(problem, :bad_angle(degrees))
-      and (not -360.0 < degrees < 360.0 or (not -180.0 <= degrees <= 180.0 and cursor.is_at(end)))
+      and (not -360.0 < degrees < 360.0
+        or (not -180.0 <= degrees <= 180.0 and cursor.waypoint.is_at(end)))
     :arc_around(_, degrees) =>
       identical(problem, :bad_angle(degrees)) and not -360.0 <= degrees <= 360.0
     :change_speed(speed) => is_bad_speed(setup, speed, problem)
@@ -239,10 +241,10 @@ spec fn is_outside(setup: Setup, point: Point, problem: Problem) -> Bool {
   identical(problem, :outside_area(point)) and setup.grid.place(point) is none
 }
 
-pub spec fn arc_is_outside(setup: Setup, leg: Leg, problem: Problem) -> Bool {
+pub spec fn leg_is_outside(setup: Setup, leg: Leg, problem: Problem) -> Bool {
   opaque
-  count = leg.arc.line_count(setup.arc_tolerance) else 1
-  is_outside(setup, leg.to, problem)
-    or any extreme in leg.arc.extremes() { is_outside(setup, extreme, problem) }
+  count = leg.arc().line_count(setup.arc_tolerance) else 1
+  is_outside(setup, leg.to.drawn_point, problem)
+    or any extreme in leg.arc().extremes() { is_outside(setup, extreme, problem) }
     or any i in 1..count { is_outside(setup, corner(leg, i, count), problem) }
 }

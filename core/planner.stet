@@ -1,10 +1,10 @@
 // Turns strokes into a toolpath, and refuses those that the machine can't draw.
 
-import ./arc { Arc, Leg, arcs_around, arcs_between, legs_along }
+import ./arc { Arc }
 import ./bulge { GridArc }
 import ./cut { Cut, wanted_cut, wanted_depth }
 import ./drawing {
-  arc_is_outside, corner, draws_all, draws_arc, draws_arcs, first_lines, draws_path, draws_segment,
+  leg_is_outside, corner, draws_all, draws_leg, draws_legs, first_lines, draws_path, draws_segment,
   draws_stroke, end_of, has_negative_radius, has_problem, has_major_arc_to_own_start, is_justified,
   is_major_arc_to_own_start, joint_after, moved, cursor_after, segment_has_problem,
 }
@@ -15,6 +15,7 @@ import ./setup { CheckedTool, Setup }
 import ./stroke { Problem, Segment, Stroke, StrokeError, max_passes }
 import ./toolpath { Toolpath }
 import ./touch { Touch, leads }
+import ./waypoint { Leg }
 
 // How a stroke leaves the tool, which is still down.
 data Ending { tool: Int, place: Position, depth: Length }
@@ -197,7 +198,7 @@ fn draw_path(edit toolpath: Toolpath, stroke: Stroke) fails Problem {
 
 spec fn is_at_cursor(toolpath: Toolpath, cursor: Cursor) -> Bool {
   toolpath.is_drawing()
-    and toolpath.setup.grid.place(cursor.drawn_at()) == toolpath.odometer.position
+    and toolpath.setup.grid.place(cursor.waypoint.drawn_point) == toolpath.odometer.position
     and 1 <= cursor.speed <= toolpath.setup.max_speed
 }
 
@@ -217,28 +218,25 @@ fn draw_segment(edit toolpath: Toolpath, edit cursor: Cursor, segment: Segment) 
     segment_has_problem(toolpath.setup, old cursor, segment, problem)
   }
 
-  from = cursor.drawn_at()
   match segment {
     :line_to(end) => {
       toolpath.line_to(place(toolpath.setup, end), cursor.speed)
-      cursor = Cursor { ..cursor, at: end, is_worked_out: false }
+      cursor.line_to(end)
     }
     :arc_to(end, degrees) => {
       if not degrees.abs() < 360.0 { fail :bad_angle(degrees) }
 
       // Its ends don't say how large its circle is, so that would be lost.
-      if degrees.abs() > 180.0 and cursor.is_at(end) { fail :bad_angle(degrees) }
-      arcs = arcs_between(cursor.at, end, degrees)
-      cursor = Cursor { ..cursor, at: end, is_worked_out: false }
-      draw_arcs(edit toolpath, legs_along(arcs, from, end), cursor.speed)
+      if degrees.abs() > 180.0 and cursor.waypoint.is_at(end) { fail :bad_angle(degrees) }
+      legs = cursor.arc_to(end, degrees)
+      draw_legs(edit toolpath, legs, cursor.speed)
     }
     :arc_around(center, degrees) => {
       if not degrees.abs() <= 360.0 { fail :bad_angle(degrees) }
-      arcs = arcs_around(cursor.at, center, degrees)
-      cursor = Cursor { ..cursor, at: arcs[arcs.size - 1].end, is_worked_out: true }
-      draw_arcs(edit toolpath, legs_along(arcs, from, cursor.drawn_at()), cursor.speed)
+      legs = cursor.arc_around(center, degrees)
+      draw_legs(edit toolpath, legs, cursor.speed)
     }
-    :change_speed(wanted) => cursor.speed = checked_speed(toolpath.setup, wanted)
+    :change_speed(speed) => cursor.change_speed(checked_speed(toolpath.setup, speed))
   }
 }
 
@@ -253,11 +251,11 @@ spec fn has_drawn_on(toolpath: Toolpath, earlier: Toolpath, speed: Int) -> Bool 
     )
 }
 
-fn draw_arcs(edit toolpath: Toolpath, legs: [Leg], speed: Int) fails Problem {
+fn draw_legs(edit toolpath: Toolpath, legs: [Leg], speed: Int) fails Problem {
   proved require toolpath.is_drawing(), 1 <= speed <= toolpath.setup.max_speed
   proved require every i, leg in legs {
     if i == 0 {
-      toolpath.setup.grid.place(leg.from) == toolpath.odometer.position
+      toolpath.setup.grid.place(leg.from.drawn_point) == toolpath.odometer.position
     } else {
       identical(leg.from, legs[i - 1].to)
     }
@@ -265,46 +263,46 @@ fn draw_arcs(edit toolpath: Toolpath, legs: [Leg], speed: Int) fails Problem {
 
   claim has_drawn_on(toolpath, old toolpath, speed)
   claim if succeeds {
-    draws_arcs(toolpath.setup, legs, speed, toolpath.touches_since(old toolpath))
+    draws_legs(toolpath.setup, legs, speed, toolpath.touches_since(old toolpath))
   }
 
   claim if succeeds and legs.last() is some(last) {
-    toolpath.setup.grid.place(last.to) == toolpath.odometer.position
+    toolpath.setup.grid.place(last.to.drawn_point) == toolpath.odometer.position
   }
 
   claim if fails Problem(problem) {
-    any leg in legs { arc_is_outside(toolpath.setup, leg, problem) }
+    any leg in legs { leg_is_outside(toolpath.setup, leg, problem) }
   }
 
   for done, leg in legs {
     invariant has_drawn_on(toolpath, old toolpath, speed)
     invariant done == 0
-      or toolpath.setup.grid.place(legs[done - 1].to) == toolpath.odometer.position
+      or toolpath.setup.grid.place(legs[done - 1].to.drawn_point) == toolpath.odometer.position
 
-    // The touches so far are those of the arcs that are done, as in the two loops above.
-    invariant draws_arcs(toolpath.setup, legs[..done], speed, toolpath.touches_since(old toolpath))
+    // The touches so far are those of the legs that are done.
+    invariant draws_legs(toolpath.setup, legs[..done], speed, toolpath.touches_since(old toolpath))
 
     spec before = toolpath
-    draw_arc(edit toolpath, leg, speed)
+    draw_leg(edit toolpath, leg, speed)
     spec earlier = before.touches_since(old toolpath)
     spec added = toolpath.touches_since(before)
-    proof drawing.one_more_arc(toolpath.setup, legs, speed, done, earlier, added)
+    proof drawing.one_more_leg(toolpath.setup, legs, speed, done, earlier, added)
   }
 }
 
-fn draw_arc(edit toolpath: Toolpath, leg: Leg, speed: Int) fails Problem {
+fn draw_leg(edit toolpath: Toolpath, leg: Leg, speed: Int) fails Problem {
   proved require toolpath.is_drawing(), 1 <= speed <= toolpath.setup.max_speed
-  proved require toolpath.setup.grid.place(leg.from) == toolpath.odometer.position
+  proved require toolpath.setup.grid.place(leg.from.drawn_point) == toolpath.odometer.position
   claim has_drawn_on(toolpath, old toolpath, speed)
   claim if succeeds {
-    toolpath.setup.grid.place(leg.to) == toolpath.odometer.position
-      and draws_arc(toolpath.setup, leg, speed, toolpath.touches_since(old toolpath))
+    toolpath.setup.grid.place(leg.to.drawn_point) == toolpath.odometer.position
+      and draws_leg(toolpath.setup, leg, speed, toolpath.touches_since(old toolpath))
   }
 
-  claim if fails Problem(problem) { arc_is_outside(toolpath.setup, leg, problem) }
+  claim if fails Problem(problem) { leg_is_outside(toolpath.setup, leg, problem) }
 
-  arc = leg.arc
-  end = place(toolpath.setup, leg.to)
+  arc = leg.arc()
+  end = place(toolpath.setup, leg.to.drawn_point)
 
   // Lines could cut across a bulge that's outside, but whether a stroke fits shouldn't depend on
   // how the machine draws arcs.

@@ -1,4 +1,4 @@
-// The first two name the split that `draws_path` and `draws_arcs` ask for. The rest show that a
+// The first two name the split that `draws_path` and `draws_legs` ask for. The rest show that a
 // stroke has only one path, so that each pass follows the first.
 
 part of drawing
@@ -23,7 +23,7 @@ pub proof fn one_more_segment(
   prove (earlier + added)[..earlier.size] == earlier and (earlier + added)[earlier.size..] == added
 }
 
-pub proof fn one_more_arc(
+pub proof fn one_more_leg(
   setup: Setup,
   legs: [Leg],
   speed: Int,
@@ -32,9 +32,9 @@ pub proof fn one_more_arc(
   added: [Touch],
 ) {
   require 0 <= done < legs.size
-  require draws_arcs(setup, legs[..done], speed, earlier),
-    draws_arc(setup, legs[done], speed, added)
-  claim draws_arcs(setup, legs[..done + 1], speed, earlier + added)
+  require draws_legs(setup, legs[..done], speed, earlier),
+    draws_leg(setup, legs[done], speed, added)
+  claim draws_legs(setup, legs[..done + 1], speed, earlier + added)
 
   prove (earlier + added)[..earlier.size] == earlier and (earlier + added)[earlier.size..] == added
 }
@@ -87,16 +87,16 @@ proof fn only_one_path(setup: Setup, stroke: Stroke, segments: [Segment], a: [To
 }
 
 proof fn only_one_way_round(setup: Setup, legs: [Leg], speed: Int, a: [Touch], b: [Touch]) {
-  require draws_arcs(setup, legs, speed, a), draws_arcs(setup, legs, speed, b)
+  require draws_legs(setup, legs, speed, a), draws_legs(setup, legs, speed, b)
   claim a == b
 
   last = legs.last() else return
   earlier = legs[..legs.size - 1]
   prove every i in 0..=a.size, j in 0..=b.size {
-    if draws_arcs(setup, earlier, speed, a[..i])
-        and draws_arc(setup, last, speed, a[i..])
-        and draws_arcs(setup, earlier, speed, b[..j])
-        and draws_arc(setup, last, speed, b[j..]) {
+    if draws_legs(setup, earlier, speed, a[..i])
+        and draws_leg(setup, last, speed, a[i..])
+        and draws_legs(setup, earlier, speed, b[..j])
+        and draws_leg(setup, last, speed, b[j..]) {
       a == b
     }
   } by {
