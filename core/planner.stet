@@ -1,21 +1,18 @@
 // Turns strokes into a toolpath, and refuses those that the machine can't draw.
 
-import ./arc { Arc }
-import ./bulge { GridArc }
+import ./checks { checked_speed, place }
 import ./cut { Cut, wanted_cut, wanted_depth }
 import ./drawing {
-  leg_is_outside, corner, draws_all, draws_leg, draws_legs, first_lines, draws_path, draws_segment,
-  draws_stroke, end_of, has_negative_radius, has_problem, has_major_arc_to_own_start, is_justified,
-  is_major_arc_to_own_start, joint_after, moved, cursor_after, segment_has_problem,
+  draws_all, draws_path, draws_stroke, end_of, has_major_arc_to_own_start, has_negative_radius,
+  has_problem, is_justified,
 }
-import ./length { Length, Point, Position, from_mm, is_negative }
-import ./cursor { Cursor }
+import ./length { Length, Position, from_mm, is_negative }
+import ./path { draw_path }
 import ./safety { is_sound }
 import ./setup { CheckedTool, Setup }
-import ./stroke { Problem, Segment, Stroke, StrokeError, max_passes }
+import ./stroke { Problem, Stroke, StrokeError, max_passes }
 import ./toolpath { Toolpath }
-import ./touch { Touch, leads }
-import ./waypoint { Leg }
+import ./touch { Touch }
 
 // How a stroke leaves the tool, which is still down.
 data Ending { tool: Int, place: Position, depth: Length }
@@ -152,208 +149,6 @@ fn depth_if_joined(setup: Setup, previous: Ending?, tool: Int, start: Position) 
   } else {
     none
   }
-}
-
-fn draw_path(edit toolpath: Toolpath, stroke: Stroke) fails Problem {
-  proved require is_at_cursor(toolpath, Cursor(stroke.start, stroke.speed))
-  claim toolpath.stays_down(old toolpath)
-  claim if succeeds {
-    draws_path(toolpath.setup, stroke, stroke.segments, toolpath.touches_since(old toolpath))
-  }
-
-  claim if succeeds { end_of(toolpath.setup, stroke) == toolpath.odometer.position }
-  claim if succeeds and toolpath.touches_since(old toolpath).last() is some(last) {
-    last.new_depth() is none and last.end() == toolpath.odometer.position
-  }
-
-  claim if has_major_arc_to_own_start(stroke) { fails }
-  claim if fails Problem(problem) { has_problem(toolpath.setup, stroke, problem) }
-
-  var cursor = Cursor(stroke.start, stroke.speed)
-  for done, segment in stroke.segments {
-    invariant toolpath.stays_down(old toolpath) and is_at_cursor(toolpath, cursor)
-    invariant if toolpath.touches_since(old toolpath).last() is some(last) {
-      last.new_depth() is none and last.end() == toolpath.odometer.position
-    }
-
-    invariant every i in 0..done {
-      not is_major_arc_to_own_start(cursor_after(stroke, stroke.segments[..i]), stroke.segments[i])
-    }
-
-    invariant identical(cursor, cursor_after(stroke, stroke.segments[..done]))
-    invariant draws_path(
-      toolpath.setup,
-      stroke,
-      stroke.segments[..done],
-      toolpath.touches_since(old toolpath),
-    )
-
-    spec before = toolpath
-    draw_segment(edit toolpath, edit cursor, segment)
-    spec earlier = before.touches_since(old toolpath)
-    spec added = toolpath.touches_since(before)
-    proof drawing.one_more_segment(toolpath.setup, stroke, done, earlier, added)
-  }
-}
-
-spec fn is_at_cursor(toolpath: Toolpath, cursor: Cursor) -> Bool {
-  toolpath.is_drawing()
-    and toolpath.setup.grid.place(cursor.waypoint.drawn_point) == toolpath.odometer.position
-    and 1 <= cursor.speed <= toolpath.setup.max_speed
-}
-
-fn draw_segment(edit toolpath: Toolpath, edit cursor: Cursor, segment: Segment) fails Problem {
-  proved require is_at_cursor(toolpath, cursor)
-  claim toolpath.stays_down(old toolpath)
-  claim if succeeds {
-    identical(cursor, moved(old cursor, segment)) and is_at_cursor(toolpath, cursor)
-  }
-
-  claim if succeeds {
-    draws_segment(toolpath.setup, old cursor, segment, toolpath.touches_since(old toolpath))
-  }
-
-  claim if is_major_arc_to_own_start(old cursor, segment) { fails }
-  claim if fails Problem(problem) {
-    segment_has_problem(toolpath.setup, old cursor, segment, problem)
-  }
-
-  match segment {
-    :line_to(end) => {
-      toolpath.line_to(place(toolpath.setup, end), cursor.speed)
-      cursor.line_to(end)
-    }
-    :arc_to(end, degrees) => {
-      if not degrees.abs() < 360.0 { fail :bad_angle(degrees) }
-
-      // Its ends don't say how large its circle is, so that would be lost.
-      if degrees.abs() > 180.0 and cursor.waypoint.is_at(end) { fail :bad_angle(degrees) }
-      legs = cursor.arc_to(end, degrees)
-      draw_legs(edit toolpath, legs, cursor.speed)
-    }
-    :arc_around(center, degrees) => {
-      if not degrees.abs() <= 360.0 { fail :bad_angle(degrees) }
-      legs = cursor.arc_around(center, degrees)
-      draw_legs(edit toolpath, legs, cursor.speed)
-    }
-    :change_speed(speed) => cursor.change_speed(checked_speed(toolpath.setup, speed))
-  }
-}
-
-// Says that the tool has only gone on drawing since `earlier`, and at that speed.
-spec fn has_drawn_on(toolpath: Toolpath, earlier: Toolpath, speed: Int) -> Bool {
-  toolpath.stays_down(earlier)
-    and leads(
-      earlier.odometer.position,
-      toolpath.odometer.position,
-      speed,
-      toolpath.touches_since(earlier),
-    )
-}
-
-fn draw_legs(edit toolpath: Toolpath, legs: [Leg], speed: Int) fails Problem {
-  proved require toolpath.is_drawing(), 1 <= speed <= toolpath.setup.max_speed
-  proved require every i, leg in legs {
-    if i == 0 {
-      toolpath.setup.grid.place(leg.from.drawn_point) == toolpath.odometer.position
-    } else {
-      identical(leg.from, legs[i - 1].to)
-    }
-  }
-
-  claim has_drawn_on(toolpath, old toolpath, speed)
-  claim if succeeds {
-    draws_legs(toolpath.setup, legs, speed, toolpath.touches_since(old toolpath))
-  }
-
-  claim if succeeds and legs.last() is some(last) {
-    toolpath.setup.grid.place(last.to.drawn_point) == toolpath.odometer.position
-  }
-
-  claim if fails Problem(problem) {
-    any leg in legs { leg_is_outside(toolpath.setup, leg, problem) }
-  }
-
-  for done, leg in legs {
-    invariant has_drawn_on(toolpath, old toolpath, speed)
-    invariant done == 0
-      or toolpath.setup.grid.place(legs[done - 1].to.drawn_point) == toolpath.odometer.position
-
-    // The touches so far are those of the legs that are done.
-    invariant draws_legs(toolpath.setup, legs[..done], speed, toolpath.touches_since(old toolpath))
-
-    spec before = toolpath
-    draw_leg(edit toolpath, leg, speed)
-    spec earlier = before.touches_since(old toolpath)
-    spec added = toolpath.touches_since(before)
-    proof drawing.one_more_leg(toolpath.setup, legs, speed, done, earlier, added)
-  }
-}
-
-fn draw_leg(edit toolpath: Toolpath, leg: Leg, speed: Int) fails Problem {
-  proved require toolpath.is_drawing(), 1 <= speed <= toolpath.setup.max_speed
-  proved require toolpath.setup.grid.place(leg.from.drawn_point) == toolpath.odometer.position
-  claim has_drawn_on(toolpath, old toolpath, speed)
-  claim if succeeds {
-    toolpath.setup.grid.place(leg.to.drawn_point) == toolpath.odometer.position
-      and draws_leg(toolpath.setup, leg, speed, toolpath.touches_since(old toolpath))
-  }
-
-  claim if fails Problem(problem) { leg_is_outside(toolpath.setup, leg, problem) }
-
-  arc = leg.arc()
-  end = place(toolpath.setup, leg.to.drawn_point)
-
-  // Lines could cut across a bulge that's outside, but whether a stroke fits shouldn't depend on
-  // how the machine draws arcs.
-  for extreme in arc.extremes() { _ = place(toolpath.setup, extreme) }
-  prove every extreme in arc.extremes() { toolpath.setup.grid.place(extreme) is not none }
-
-  count = arc.line_count(toolpath.setup.arc_tolerance)
-    else panic("an arc in the work area has a finite size")
-  if count > 1
-      and native_arc(toolpath.setup, arc, toolpath.odometer.position, end) is some(native) {
-    toolpath.add_arc(native, speed)
-    return
-  }
-
-  for i in 1..count {
-    invariant has_drawn_on(toolpath, old toolpath, speed)
-    invariant toolpath.setup.grid.place(corner(leg, i - 1, count)) == toolpath.odometer.position
-    invariant first_lines(toolpath.setup, leg, i - 1, count, speed)
-      == toolpath.touches_since(old toolpath)
-
-    toolpath.line_to(place(toolpath.setup, arc.point_at(F64(i) / F64(count))), speed)
-  }
-
-  toolpath.line_to(end, speed)
-}
-
-// Returns the arc as one G2 or G3, or none if lines have to stand in for it. Rounding its ends can
-// push an arc that touched an edge over it, where each end of a line is rounded to a point inside.
-fn native_arc(setup: Setup, arc: Arc, start: Position, end: Position) -> GridArc? {
-  claim result == drawing.as_one_move(setup, arc, start, end)
-  claim if result is some(native) {
-    setup.supports_arcs
-      and arc.fitted(start, end, setup.max_arc_radius) == native
-      and native.start == start
-      and native.end == end
-      and start != end
-      and native.stays_in(setup.grid.area())
-  }
-
-  if not setup.supports_arcs or start == end { return none }
-  fitted = try arc.fitted(start, end, setup.max_arc_radius)
-  if setup.grid.area().contains(fitted.bounds()) { fitted } else { none }
-}
-
-fn place(setup: Setup, point: Point) -> Position fails Problem {
-  setup.grid.place(point) else fail :outside_area(point)
-}
-
-fn checked_speed(setup: Setup, speed: Int) -> Int fails Problem {
-  if not 1 <= speed <= setup.max_speed { fail :bad_speed(speed) }
-  speed
 }
 
 fn checked_depth(setup: Setup, stroke: Stroke) -> Length fails Problem {
