@@ -10,8 +10,9 @@ import ./legs { draw_legs }
 import ./stroke { Problem, Segment, Stroke }
 import ./toolpath { Toolpath }
 
-pub fn draw_path(edit toolpath: Toolpath, stroke: Stroke) fails Problem {
-  proved require is_at_cursor(toolpath, Cursor(stroke.start, stroke.speed))
+// Returns whether the path is closed, which means that it moved the tool, and brought it back.
+pub fn draw_path(edit toolpath: Toolpath, stroke: Stroke) -> Bool fails Problem {
+  proved require is_at_cursor(toolpath, Cursor(stroke.start, stroke.speed)), toolpath.is_measured()
   claim toolpath.stays_down(old toolpath)
   claim if succeeds {
     draws_path(toolpath.setup, stroke, stroke.segments, toolpath.touches_since(old toolpath))
@@ -22,9 +23,16 @@ pub fn draw_path(edit toolpath: Toolpath, stroke: Stroke) fails Problem {
     last.new_depth() is none and last.end() == toolpath.odometer.position
   }
 
+  claim if succeeds {
+    result
+      == (toolpath.touches_since(old toolpath).size > 0
+        and toolpath.odometer.position == old toolpath.odometer.position)
+  }
+
   claim if has_major_arc_to_own_start(stroke) { fails }
   claim if fails Problem(problem) { has_problem(toolpath.setup, stroke, problem) }
 
+  (start, touch_count) = (toolpath.odometer.position, toolpath.odometer.touch_count)
   var cursor = Cursor(stroke.start, stroke.speed)
   for done, segment in stroke.segments {
     invariant toolpath.stays_down(old toolpath) and is_at_cursor(toolpath, cursor)
@@ -50,6 +58,9 @@ pub fn draw_path(edit toolpath: Toolpath, stroke: Stroke) fails Problem {
     spec added = toolpath.touches_since(before)
     proof drawing.one_more_segment(toolpath.setup, stroke, done, earlier, added)
   }
+
+  has_moved = toolpath.odometer.touch_count > touch_count
+  has_moved and toolpath.odometer.position == start
 }
 
 spec fn is_at_cursor(toolpath: Toolpath, cursor: Cursor) -> Bool {

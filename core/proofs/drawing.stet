@@ -39,22 +39,6 @@ pub proof fn one_more_leg(
   prove (earlier + added)[..earlier.size] == earlier and (earlier + added)[earlier.size..] == added
 }
 
-pub proof fn one_more_pass(
-  setup: Setup,
-  stroke: Stroke,
-  cut: Cut,
-  pass: Int,
-  path: [Touch],
-  added: [Touch],
-) {
-  require pass >= 1, pass == 1 or draws_path(setup, stroke, stroke.segments, path)
-  require draws_path(setup, stroke, stroke.segments, added)
-  claim pass == 1 or added == path
-  claim cut.passes(added, pass) == cut.passes(path, pass - 1) + cut.descent(path, pass) + added
-
-  if pass > 1 { only_one_path(setup, stroke, stroke.segments, path, added) }
-}
-
 pub proof fn after_the_last_pass(setup: Setup, stroke: Stroke, cut: Cut, path: [Touch]) {
   require wanted_cut(setup, stroke, cut.joint) == cut
   require draws_path(setup, stroke, stroke.segments, path)
@@ -64,7 +48,13 @@ pub proof fn after_the_last_pass(setup: Setup, stroke: Stroke, cut: Cut, path: [
   prove cut.passes(path, cut.pass_count())[earlier.size..] == path
 }
 
-proof fn only_one_path(setup: Setup, stroke: Stroke, segments: [Segment], a: [Touch], b: [Touch]) {
+pub proof fn only_one_path(
+  setup: Setup,
+  stroke: Stroke,
+  segments: [Segment],
+  a: [Touch],
+  b: [Touch],
+) {
   require draws_path(setup, stroke, segments, a), draws_path(setup, stroke, segments, b)
   claim a == b
 
