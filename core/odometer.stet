@@ -1,4 +1,5 @@
-// Follows the tool over the work, and measures how far it goes and what it covers.
+// Follows the tool, and keeps the measures that a caller is given: how far it travels, what it
+// covers and how deep it goes. The length of a line and of an arc are worked out here too.
 
 import math { tau }
 import ./bulge { GridArc }
@@ -13,7 +14,6 @@ pub type Odometer {
   pub readonly position: Position,
   pub readonly extent: Bounds? = none,
   pub readonly depth: Length? = none,  // The greatest so far.
-  pub readonly touch_count: Int = 0,   // The descents, lines and arcs so far.
   pub readonly travel: Travel = Travel {},
 }
 
@@ -28,7 +28,6 @@ pub fn Odometer.add_rapid(edit self, end: Position) {
 // Records that the tool has gone down into the work where it is.
 pub fn Odometer.add_descent(edit self, depth: Length) {
   @depth = max(@depth else depth, depth)
-  @touch_count += 1
   @cover(Bounds.around(@position))
 }
 
@@ -36,14 +35,12 @@ pub fn Odometer.add_line(edit self, end: Position) {
   if end == @position { return }
   @travel.drawing += distance_mm(@position, end)
   @position = end
-  @touch_count += 1
   @cover(Bounds.around(end))
 }
 
 pub fn Odometer.add_arc(edit self, arc: GridArc) {
   @travel.drawing += arc_length_mm(arc)
   @position = arc.end
-  @touch_count += 1
   @cover(arc.bounds())
 }
 

@@ -12,7 +12,7 @@ import ./toolpath { Toolpath }
 
 // Returns whether the path is closed, which means that it moved the tool, and brought it back.
 pub fn draw_path(edit toolpath: Toolpath, stroke: Stroke) -> Bool fails Problem {
-  proved require is_at_cursor(toolpath, Cursor(stroke.start, stroke.speed)), toolpath.is_measured()
+  proved require is_at_cursor(toolpath, Cursor(stroke.start, stroke.speed))
   claim toolpath.stays_down(old toolpath)
   claim if succeeds {
     draws_path(toolpath.setup, stroke, stroke.segments, toolpath.touches_since(old toolpath))
@@ -32,7 +32,8 @@ pub fn draw_path(edit toolpath: Toolpath, stroke: Stroke) -> Bool fails Problem 
   claim if has_major_arc_to_own_start(stroke) { fails }
   claim if fails Problem(problem) { has_problem(toolpath.setup, stroke, problem) }
 
-  (start, touch_count) = (toolpath.odometer.position, toolpath.odometer.touch_count)
+  start = toolpath.odometer.position
+  blocks_before = toolpath.blocks.size
   var cursor = Cursor(stroke.start, stroke.speed)
   for done, segment in stroke.segments {
     invariant toolpath.stays_down(old toolpath) and is_at_cursor(toolpath, cursor)
@@ -59,7 +60,8 @@ pub fn draw_path(edit toolpath: Toolpath, stroke: Stroke) -> Bool fails Problem 
     proof drawing.one_more_segment(toolpath.setup, stroke, done, earlier, added)
   }
 
-  has_moved = toolpath.odometer.touch_count > touch_count
+  // A move that rounds to nothing isn't written, so a path that adds no block is a dot.
+  has_moved = toolpath.blocks.size > blocks_before
   has_moved and toolpath.odometer.position == start
 }
 

@@ -37,9 +37,14 @@ pub spec fn Toolpath.continues(self, earlier: Toolpath) -> Bool {
     and if earlier.is_measured() { @is_measured() }
 }
 
-// It's still drawing, with the tool and at the depth that it had.
+// It's still drawing, with the tool and at the depth that it had. Each block since has drawn a line
+// or an arc.
 pub spec fn Toolpath.stays_down(self, earlier: Toolpath) -> Bool {
-  @continues(earlier) and @is_drawing() and @tool == earlier.tool and @state.z == earlier.state.z
+  @continues(earlier)
+    and @is_drawing()
+    and @tool == earlier.tool
+    and @state.z == earlier.state.z
+    and @blocks.size == earlier.blocks.size + @touches_since(earlier).size
 }
 
 pub spec fn Toolpath.depth(self) -> Int? { depth_of_tool(@setup, @state) }
@@ -53,7 +58,6 @@ pub spec fn Toolpath.touches_since(self, earlier: Toolpath) -> [Touch] {
 pub spec fn Toolpath.is_measured(self) -> Bool {
   @odometer.extent == extent_of(@touches())
     and @odometer.depth == deepest(@touches())
-    and @odometer.touch_count == @touches().size
     and identical(@odometer.travel, travel_of(@setup, @blocks))
     and @odometer.position == whereabouts(@setup, @state)
     and if is_lowered(@setup, @state) {
@@ -99,6 +103,7 @@ fn Toolpath.emit(edit self, block: Block) {
   proved require @state.has_no_need_of(block) or is_safe_block(@setup, @state, block)
   claim @state
     == if (old @state).has_no_need_of(block) { old @state } else { (old @state).after(block) }
+  claim @blocks.size == old @blocks.size + if (old @state).has_no_need_of(block) { 0 } else { 1 }
   claim identical(@odometer, old @odometer) and @tool == old @tool
   claim @touches() == (old self).touches() + touches_of(@setup, old @state, block)
   claim identical(
@@ -163,6 +168,7 @@ pub fn Toolpath.line_to(edit self, end: Position, speed: Int) {
   proved require @is_drawing(), @setup.grid.can_reach(end), 1 <= speed <= @setup.max_speed
   claim @is_drawing() and @is_at(end) and @state.z == old @state.z
   claim @touches() == (old self).touches() + straight(old @odometer.position, end, speed)
+  claim @blocks.size == old @blocks.size + straight(old @odometer.position, end, speed).size
 
   @emit(:move(Move { motion: :line, x: end.x, y: end.y, speed }))
   @odometer.add_line(end)
@@ -175,6 +181,7 @@ pub fn Toolpath.add_arc(edit self, arc: GridArc, speed: Int) {
   proved require arc.stays_in(@setup.grid.area())
   claim @is_drawing() and @is_at(arc.end) and @state.z == old @state.z
   claim @touches() == (old self).touches() + [:arc(arc, speed)]
+  claim @blocks.size == old @blocks.size + 1
 
   motion: Motion = if arc.is_clockwise { :clockwise } else { :counterclockwise }
   @emit(:move(Move { motion, x: arc.end.x, y: arc.end.y, to_center: arc.to_center, speed }))

@@ -1,5 +1,6 @@
-// The first two name the split that `draws_path` and `draws_legs` ask for. The rest show that a
-// stroke has only one path, so that each pass follows the first.
+// The lemmas behind the claims that a program draws its strokes. Some show that touches which are
+// added to those of a path, of an arc's legs or of a stroke's passes are what its definition asks
+// for. The others show that a stroke has only one path, so that each pass follows the first.
 
 part of drawing
 
