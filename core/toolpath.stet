@@ -151,8 +151,9 @@ pub fn Toolpath.lower(edit self, depth: Length) {
   proof one_more_touch((old self).touches(), @touches()[@touches().size - 1])
 }
 
-// Raises the tool if it's down, and makes a rapid move.
-pub fn Toolpath.travel_to(edit self, end: Position) {
+// Raises the tool if it's down, and makes a rapid move. It's inline because a call here made
+// pecking 3% slower.
+pub inline fn Toolpath.travel_to(edit self, end: Position) {
   proved require @setup.grid.can_reach(end), is_calibrated(@setup, @state)
   claim @is_at(end) and is_raised(@setup, @state) and @touches() == (old self).touches()
   claim if (old self).knows_its_tool() { @knows_its_tool() }
