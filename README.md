@@ -1,11 +1,23 @@
 # gcode
-A Stet package that writes drawing and cutting paths as G-code, for pen plotters, engravers and
-craft cutters that run GRBL, LinuxCNC or the like. You describe the machine and build strokes from
-lines and arcs. It adds the lifts, passes and tool changes, rounds to the machine's grid, replaces the
-arcs that the machine can't draw, and leaves out words that are already in force.
+This Stet package writes drawing and cutting paths as G-code, which is the text of moves that a pen
+plotter, an engraver or a craft cutter follows. It's for machines that run GRBL, LinuxCNC or the like.
 
-Add it to a program with `stet add PATH/TO/THIS/FOLDER local/gcode`. Lengths are in millimeters, and
-speeds in millimeters a minute.
+You describe your machine, and build your drawing from strokes. A stroke is a path of lines and arcs that
+the tool follows without being lifted. The package adds the lifts, passes and tool changes, rounds to the
+machine's grid, replaces the arcs that the machine can't draw, and leaves out words that are already in
+force. If the job can't be done as you asked, it tells you why and writes nothing.
+
+## Your first program
+Make a project, and add this package to it.
+
+```sh
+stet new letter tool empty
+cd letter
+stet add PATH/TO/THIS/FOLDER local/gcode
+```
+
+Put this in src/main.stet. It draws the letter D on a plotter that takes A4 paper. Lengths are always in
+millimeters, and speeds are in millimeters a minute.
 
 ```stet
 import local/gcode { Machine, Point, Rectangle, Stroke, ZAxis }
@@ -28,6 +40,10 @@ fn main() {
   Log.line("{program.travel.total().round()} mm")  // 80 mm
 }
 ```
+
+`stet run` prints the program below, and logs that the pen travels 80 mm. The program sets the
+controller's modes, raises the pen, goes to the letter, draws it, and then raises the pen and goes home.
+
 ```gcode
 G17 G21 G40 G91.1 G90 G94
 G1 Z5 F600
@@ -39,9 +55,44 @@ G1 Z5 F600
 G0 X0 Y0
 M2
 ```
-demo/main.stet is a longer example, with two pens and a servo.
+
+There's a longer example in demo/main.stet, with two pens and a servo.
+
+## Before you run a program on a machine
+No program from this package has been run on a real machine, so try your first one with the tool clear
+of the work. The package only knows what you tell it, and its proofs assume what follows, so check each
+of these yourself.
+
+**On any machine**
+- The machine has to start at `home`, with its spindle off and any fixed tool in place.
+- Its zero has to be where you mean it to be, and its Z has to point the way that you said.
+- It has to follow each move exactly. The program sets no work offset (G54, G92) and no path mode (G61,
+  G64), so set those first. An offset that's left from another job moves the whole area, and blending
+  moves rounds off corners.
+
+**If a servo lifts the pen**
+- A program ends with `M2`, which turns a servo's output off, and an `M6` may do so too. If that lets
+  your pen down, as with `down: 0`, choose a `home` that's in the area but off the paper.
+
+**If a bit spins**
+- It has to get up to speed within its `spin_up`, and come to rest within it too, so give the longer of
+  those two times.
+- There's no pause before the first tool is loaded, or after the `M5` that ends the program.
+
+**If tools are changed**
+- A change has to leave the machine at `home`, with no spindle started. After a change, Z goes to `up`
+  before X or Y moves, so a tool that was left above its rack would come down there.
+- With an automatic changer and a Z axis, a G43 with no H has to apply the loaded tool's length, as it
+  does on LinuxCNC.
+- If you change tools by hand on a Z axis, load each at the length that Z was zeroed for. The program
+  can only ask for that, since nothing measures the tool, and a controller may not let you set Z's zero
+  during the pause. A bit that's 2 mm longer would cut 2 mm too deep, even past `max_depth`. If your
+  bits' lengths differ, write one program for each bit, as a `:fixed` tool, and zero Z before you run
+  it.
 
 ## Strokes
+You start a stroke at a point, and then add segments, each of which begins where the last one ended.
+
 | Call | What it does |
 |-|-|
 | `Stroke(start, speed, tool = 1, depth = none, extra_passes = 0)` | Starts a stroke. With nothing added, it's a dot. |
@@ -60,6 +111,8 @@ An `arc_around` that comes back to within a nanometer of its stroke's start, in 
 start's grid point. What follows is still worked out from its true end, so rounding doesn't add up.
 
 ## The machine
+A `Machine` needs the first four of these fields, and the rest have defaults.
+
 | Field | Default | What it says |
 |-|-|-|
 | `area` | | Where the tool may go, including the edges. |
@@ -74,29 +127,17 @@ start's grid point. What follows is still worked out from its true end, so round
 | `tool_change` | `:fixed` | `:fixed` for one tool, `:manual` to pause with M0, or `:automatic` for M6. A changer can't have a tool 0, since many take `T0` to mean "unload". |
 | `joins_strokes` | `false` | Whether the tool stays down between strokes that touch. See "Joining strokes". |
 
+Each point goes to the nearest grid point in the area. A point or a bulge that's up to half a grid step
+outside is drawn inside, and one that's farther out is refused. Only X and Y are put on the grid.
+
 A Z axis's `up` must be more than its `down`. If your Z grows toward the work, as on some plotters, give
 it `points_down: true`, and then `up` must be less. Otherwise the machine is refused with `bad_lift`,
 since every rapid move would go through the work. The setting changes nothing else, and a servo's two
 settings may be either way round.
 
-A bit's `spin_up` serves for stopping too, so give the longer of the times that it takes to get up to
-speed and to come to rest. Before that bit is changed, `M5` is followed by a pause (`G4`) of its whole
-`spin_up`. There's no pause before the first tool is loaded, or after the `M5` that ends the program.
-
-Nothing measures a tool that's changed by hand, and a controller may not let you set Z's zero during the
-pause. So on a Z axis, every tool has to be loaded at the length that Z was zeroed for, and each pause
-says so: `M0 (MSG, load tool 2 at the length that Z was zeroed for)`. A bit that's 2 mm longer would cut
-2 mm too deep, even past `max_depth`. If your bits' lengths differ, write one program for each bit, as
-a `:fixed` tool, and zero Z before you run it. With a servo, the pause is `M0 (MSG, load tool 2)`.
-
-A changer has to leave the machine at `home`. After a change, Z goes to `up` before X or Y moves, so a
-tool that was left above its rack would come down there.
-
-The program sets no work offset (G54, G92) and no path mode (G61, G64), so set those before you run it.
-An offset that's left from another job moves the whole area, and blending moves rounds off corners.
-
-A program ends with `M2`, which turns a servo's output off, and an `M6` may do so too. If that lets
-your pen down, as with `down: 0`, choose a `home` that's in the area but off the paper.
+Before a bit is changed, `M5` is followed by a pause (`G4`) of its whole `spin_up`. For a change by hand,
+a program for a Z axis pauses with `M0 (MSG, load tool 2 at the length that Z was zeroed for)`, and one
+for a servo pauses with `M0 (MSG, load tool 2)`.
 
 ## Depths and passes
 This scores a line on a label, and then cuts the label out of 3 mm acrylic, a millimeter at a time.
@@ -209,7 +250,20 @@ negative radius. Nothing is clipped, slowed down or made shallower to fit.
 A stroke from `Stroke.circle` keeps its radius in `circle_radius`, which is what's checked. If you
 build one stroke from another's fields, carry that over too, as `Stroke { ..other, … }` does.
 
-## What's proved
+## What's proved, and what's only tested
+It's proved, for every machine and every job, that the tool is raised before each rapid move, never
+leaves the work area, and never cuts deeper than you said. Your strokes are drawn in order, with your
+tools and at your speeds. Each start or end that you give goes to its nearest grid point, so rounding
+doesn't add up. If a job is refused, the reason is true.
+
+The shape of arcs is only tested. An arc is proved to stay in the area, but not to follow the curve that
+you asked for. The length of each move is only tested too, and so is which reason you get when there are
+several. Nothing is proved or tested of a real machine, which is why you need the checks in "Before you
+run a program on a machine".
+
+The rest of this page gives the details.
+
+### What's proved
 These are proved of `gcode.write`, for every machine, every list of strokes and every pass, within the
 limits in "Where the proofs stop". "Raised" means all the way to `up`. The claims are in gcode.stet, and
 the files named here define their terms.
@@ -281,45 +335,38 @@ the files named here define their terms.
 
 Nothing overflows or reads out of range.
 
-## Where the proofs stop
-- **At the shape of arcs and circles.** They're proved to be safe, and to be drawn or refused as the
-  trigonometry in core/arc.stet says. That trigonometry is only tested, so it isn't proved that they
-  follow the curve you asked for. Nor is it proved that the end which is worked out for an `arc_around`
-  is right, and that can decide whether a stroke is closed or joined.
-- **At floats.** The rules are about your lengths once they're read as whole nanometers. That reading
-  is proved to be right to about a nanometer, and the grid's step to 14 digits. A grid point is a
-  multiple of that step, to the nearest nanometer. The length of each move, and turning the extent and
+### Where the proofs stop
+- **They stop at the shape of arcs and circles.** Those are proved to be safe, and to be drawn or
+  refused as the trigonometry in core/arc.stet says. That trigonometry is only tested, so it isn't
+  proved that they follow the curve you asked for. Nor is it proved that the end which is worked out for
+  an `arc_around` is right, and that can decide whether a stroke is closed or joined.
+- **They stop at floats.** The rules are about your lengths once they're read as whole nanometers. That
+  reading is proved to be right to about a nanometer, and the grid's step to 14 digits. A grid point is
+  a multiple of that step, to the nearest nanometer. The length of each move, and turning the extent and
   depth back into millimeters, are only tested.
-- **At the controller.** `State.after` in core/modal.stet says what each instruction is taken to do,
-  and core/spelling.stet how it's written. What M2 does isn't covered: it turns a servo's output off,
-  which may let the pen down at home. The proofs also assume these, so check them on your machine.
-  - The machine starts at home, with its spindle off and any fixed tool in place.
-  - Its zero is where you mean it to be, its Z points the way that you said, and it follows each move
-    exactly.
-  - A tool change ends at home, with no spindle started.
-  - A bit that you change by hand is loaded at the length that Z was zeroed for. The program can only
-    ask for that.
-  - A bit stops within its `spin_up`, and a G43 with no H applies the loaded tool's length, as on
-    LinuxCNC.
-- **At calls that don't return.** A job can run out of memory. It isn't proved that every arc in the
-  area can be split into a finite number of lines. That's checked for each arc, and panics if it fails.
+- **They stop at the controller.** `State.after` in core/modal.stet says what each instruction is taken
+  to do, and core/spelling.stet says how it's written. What M2 does isn't covered. The proofs also assume
+  all that's listed in "Before you run a program on a machine".
+- **They stop at calls that don't return.** A job can run out of memory. It isn't proved that every arc
+  in the area can be split into a finite number of lines. That's checked for each arc, and panics if it
+  fails.
 
-## What's only tested
-- That arcs, and the lines that replace them, follow your curve, and where an `arc_around` ends.
+### What's only tested
+Tests check each of these, and no proof does.
+- Arcs, and the lines that replace them, follow your curve, and an `arc_around` ends where it should.
   Rounding adds to the tolerance: the tests allow one more grid step, or three beside an edge.
-- That a G2 or G3 has the same radius at both ends, to two nanometers.
-- That no rapid move or tool change is made without need, that the spindle isn't stopped and started
-  again between passes, and that no pause follows the last `M5`.
-- That a job has the same refusal, extent, travel and depth with `joins_strokes` on as with it off.
-  Either way, its refusal is proved to be true, and its measures to be those of its program.
-- That an arc is refused just when its angle isn't allowed, or it goes more than half a step outside.
-- That a machine with arcs gets lines only for the arcs that NOTES.md lists.
-- That an arc's extent is hardly larger than the arc, and that each move's length is right.
-- That a length is read to the nearest nanometer, and that a circle whose radius reads as 0 is a dot.
-- Which `MachineError` you get, that a `StrokeError` is for the first stroke that can't be drawn, which
-  of its problems is named, and the wording of each failure.
+- A G2 or G3 has the same radius at both ends, to two nanometers.
+- No rapid move or tool change is made without need, the spindle isn't stopped and started again between
+  passes, and no pause follows the last `M5`.
+- A job has the same refusal, extent, travel and depth with `joins_strokes` on as with it off. Either
+  way, its refusal is proved to be true, and its measures to be those of its program.
+- An arc is refused just when its angle isn't allowed, or it goes more than half a step outside.
+- A machine with arcs gets lines only for the arcs that NOTES.md lists.
+- An arc's extent is hardly larger than the arc, and each move's length is right.
+- A length is read to the nearest nanometer, and a circle whose radius reads as 0 is a dot.
+- You get the `MachineError` for the first fault, or the `StrokeError` for the first stroke that can't be
+  drawn and the first of its problems, and each failure is worded as it should be.
 
 The tests run random jobs on a strict controller that shares no code with the package, and compare
 their passes and joints with plain models. test/large.stet writes a million segments, a million
-strokes, a million joined ones, a thousand passes and a loop of a million arcs. No program has been run
-on a real machine, so try your first one with the tool clear of the work.
+strokes, a million joined ones, a thousand passes and a loop of a million arcs.

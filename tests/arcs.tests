@@ -1,4 +1,4 @@
-import gcode { Machine, Point, Rectangle, Stroke, StrokeError }
+import gcode { Machine, Point, Rectangle, Stroke, StrokeError, ZAxis }
 import math { pi }
 import ./controller { modes, run }
 import ./pieces { distance, rotated }
@@ -195,4 +195,15 @@ test "an arc that's nearly straight, too large or too small is drawn as lines" {
 
   expect listing(machine, [stroke])
     == listing(Machine { ..machine, supports_arcs: false }, [stroke])
+}
+
+test "the first program in README.md draws its letter" {
+  machine = Machine { ..knife, lift: :z_axis(ZAxis { up: 5.0, down: 0.0, speed: 600 }) }
+  var letter = Stroke(Point(10.0, 10.0), speed: 1200)
+  letter.line_to(Point(10.0, 30.0))
+  letter.arc_to(Point(10.0, 10.0), degrees: -180.0)
+  expect listing(machine, [letter])
+    == "{modes} / G1 Z5 F600 / G0 X10 Y10 / G1 Z0 / Y30 F1200 / G2 Y10 I0 J-10 / G1 Z5 F600 / "
+      + "G0 X0 Y0 / M2"
+  expect gcode.write(machine, [letter]).travel.total().round() == 80.0
 }
