@@ -77,6 +77,14 @@ pub fn Leg.arc(self) -> Arc {
 
 // Returns a leg for each of the arcs, which lead from one waypoint to the other.
 pub fn legs_along(arcs: [Arc], from: Waypoint, to: Waypoint) -> List<Leg> {
+  // Closing a loop never changes the shape of an arc.
+  claim result.size == arcs.size
+  claim if arcs.size > 0
+      and identical(from.true_point, arcs[0].start)
+      and identical(to.true_point, arcs[arcs.size - 1].end) {
+    every i, leg in result { identical(leg.arc(), arcs[i]) }
+  }
+
   List.filled_by(arcs.size, i => Leg {
     from: if i == 0 { from } else { Waypoint(arcs[i].start) },
     to: if i == arcs.size - 1 { to } else { Waypoint(arcs[i].end) },
